@@ -1,0 +1,81 @@
+// Where the group sleeps each night, and on what terms, as hotels.csv gives it.
+import time { Date }
+import ./refusal { Refusal }
+import ./sheet { Row }
+
+pub type Yuan = Decimal(2)
+pub type Price = Yuan where 0 <= it <= 1_000_000_000
+pub type Percent = Int where 0 <= it <= 100
+
+// `price` is for one room and one night. A room can be given up at no charge until the end of the
+// day `free_until`, and for `late_fee` percent of its price after that.
+pub data Terms { price: Price, free_until: Date, late_fee: Percent }
+
+// `reference` is what the hotel calls the group's booking.
+pub data Hotel { id: Text, name: Text, reference: Text }
+
+// `beds` is the most that one room can have, counting extra beds for children.
+pub data Stay { hotel: Hotel, check_in: Date, check_out: Date, beds: Int, terms: Terms }
+
+// The stays are in order, and each begins on the day that the one before it ends.
+pub type Itinerary { pub readonly stays: List<Stay> } where stays.size > 0
+
+pub fn Itinerary.start(self) -> Date { @stays[0].check_in }
+pub fn Itinerary.end(self) -> Date { @stays[@stays.size - 1].check_out }
+
+pub fn Stay.nights(self) -> List<Date> {
+  @check_in.through(@check_out).filter(night => night < @check_out)
+}
+
+pub fn parse(contents: [u8]) -> Itinerary {
+  rows = sheet.read("hotels.csv", contents, [
+    "id", "name", "reference", "check_in", "check_out", "beds", "price", "free_until", "late_fee",
+  ])
+
+  var stays = List<Stay>()
+  for row in rows {
+    stay = parse_stay(row)
+    if stays.last() is some(previous) and previous.check_out != stay.check_in {
+      fail row.problem("check_in must be {previous.check_out}, when the stay above it ends")
+    }
+
+    if stays.any(other => other.hotel.id == stay.hotel.id and other.hotel != stay.hotel) {
+      fail row.problem("{stay.hotel.id} has another name or reference above")
+    }
+
+    stays.push(stay)
+  }
+
+  if stays.is_empty() { fail Refusal("hotels.csv lists no hotel") }
+  Itinerary { stays }
+}
+
+fn parse_stay(row: Row) -> Stay {
+  id = row.text("id")
+
+  // The id goes in file names, and some disks don't tell upper case from lower.
+  if id.size > 64 or not id.bytes.all(c => c is 'a'..='z' | '0'..='9' | '_') {
+    fail row.problem("id must be at most 64 lower-case letters, digits and underscores")
+  }
+
+  check_in = row.date("check_in")
+  check_out = row.date("check_out")
+  if check_out <= check_in { fail row.problem("check_out must be after check_in") }
+
+  Stay {
+    hotel: Hotel { id, name: row.text("name"), reference: row.text("reference") },
+    check_in,
+    check_out,
+    beds: row.integer("beds", 2, 99),
+    terms: parse_terms(row),
+  }
+}
+
+fn parse_terms(row: Row) -> Terms {
+  price = parse_price(row.text("price"))
+    else fail row.problem("price must be an amount such as 480.50, from 0 to a billion")
+
+  Terms { price, free_until: row.date("free_until"), late_fee: row.integer("late_fee", 0, 100) }
+}
+
+fn parse_price(text: Str) -> Price? { Price.of(try Yuan.read(text)) }

@@ -1,0 +1,73 @@
+// Reads the operator's spreadsheets, and words what's wrong with a cell.
+import csv
+import time { Date }
+import unicode
+import ./refusal { Refusal }
+
+pub type Row { file: Text, line: Int, cells: Map<Text, Text> }
+
+// Every one of `columns` has to be there, so that a misspelled heading isn't read as blank cells.
+// Other columns are ignored.
+pub fn read(file: Str, contents: [u8], columns: [Str]) -> List<Row> {
+  text = contents.utf8() else fail Refusal("{file} isn't UTF-8. Save it as \"CSV UTF-8\"")
+  read_rows(file, text, columns) catch csv.ParseError(e) { fail Refusal("{file}: {e}") }
+}
+
+fn read_rows(file: Str, text: Str, columns: [Str]) -> List<Row> {
+  var reader = csv.named_reader(text, ','), rows = List<Row>()
+  reader.rename_columns(name => unicode.trim(name).lower_ascii())
+  for column in columns {
+    if not reader.names.has(column) { fail Refusal("{file} has no column named {column}") }
+  }
+
+  while reader.next() {
+    if reader.row.all(cell => unicode.trim(cell).is_empty()) { continue }
+    var cells = Map<Text, Text>()
+    for at, name in reader.names { cells[name] = unicode.trim(reader.row[at]) }
+    rows.push(Row { file, line: reader.line, cells })
+  }
+
+  rows
+}
+
+pub fn Row.problem(self, message: Str) -> Refusal { Refusal("{@file}, line {@line}: {message}") }
+
+// Returns none for a blank cell. A line break is refused, since it could forge a line of a letter.
+pub fn Row.optional(self, column: Str) -> Text? {
+  cell = @cells.get(column) else panic("the column was given to `read`")
+  if cell.char_list().any(c => c.is_unsafe_to_print()) {
+    fail @problem("{column} has a line break or another control character")
+  }
+
+  if cell.is_empty() { none } else { cell }
+}
+
+pub fn Row.text(self, column: Str) -> Text {
+  @optional(column) else fail @problem("{column} is blank")
+}
+
+pub fn Row.integer(self, column: Str, low: Int, high: Int) -> Int {
+  claim if succeeds { low <= result <= high }
+
+  if @text(column).to_int() is some(number) and low <= number <= high { return number }
+  fail @problem("{column} must be a whole number from {low} to {high}")
+}
+
+pub fn Row.date(self, column: Str) -> Date {
+  parse_date(@text(column)) else fail @problem("{column} must be a date such as 2027-04-01")
+}
+
+pub fn Row.optional_date(self, column: Str) -> Date? {
+  if @optional(column) is none { none } else { @date(column) }
+}
+
+// Excel in China saves 2027-04-01 as 2027/4/1.
+fn parse_date(text: Str) -> Date? {
+  [year, month, day] = text.split('/').list() else return Date.parse(text)
+  if year.size != 4 { return none }
+  Date.of(try year.to_int(), try month.to_int(), try day.to_int())
+}
+
+expect parse_date("2027/4/1") == Date.of(2027, 4, 1)
+expect parse_date("1/4/27") is none
+expect parse_date("2027/2/29") is none
