@@ -1,8 +1,42 @@
 // Helpers that the tests share.
 import time { Date }
+import ./itinerary { Itinerary }
+import ./travelers { Group }
 
 pub fn april(day: Int) -> Date { Date.of(2027, 4, day) else panic("April has that day") }
 
 pub fn hotels_csv(rows: [Str]) -> Text {
   "id,name,reference,check_in,check_out,beds,price,free_until,late_fee\n" + rows.join("\n")
+}
+
+pub fn travelers_csv(rows: [Str]) -> Text {
+  "id,name,sex,type,family,own_adult,sharing,roommate,arrives,departs\n" + rows.join("\n")
+}
+
+pub fn tour_of(rows: [Str]) -> Itinerary {
+  itinerary.parse(hotels_csv(rows)) catch e { panic("{e.message}") }
+}
+
+// Two nights in one hotel, from 1 April, at 400 a room. It's free to cancel until 20 March.
+pub fn short_tour(late_fee: Int = 100, beds: Int = 3) -> Itinerary {
+  tour_of(["xian,Xi'an Hotel,G1,2027-04-01,2027-04-03,{beds},400,2027-03-20,{late_fee}"])
+}
+
+// Each traveler is an id and a sex, and then words such as `family=x`, as in "bo M sharing=anyone".
+pub fn travelers_from(people: [Str]) -> Text {
+  rows = people.map(person => {
+    words = person.words().list()
+    cells = ["family", "own_adult", "sharing", "roommate", "arrives", "departs"].map(column => {
+      words.filter_map(word => word.strip_prefix("{column}=")).join("")
+    })
+
+    kind = if person.contains("own_adult=") { "child" } else { "adult" }
+    "{words[0]},{words[0].upper_ascii()},{words[1]},{kind},{cells.join(",")}"
+  })
+
+  travelers_csv(rows.map(row => row[..]))
+}
+
+pub fn group_of(people: [Str], tour: Itinerary = short_tour()) -> Group {
+  travelers.parse(travelers_from(people), tour) catch e { panic("{e.message}") }
 }

@@ -1,0 +1,58 @@
+import ./fixtures { april, group_of, short_tour, travelers_csv, travelers_from }
+
+fn refusal(contents: [u8]) -> Text {
+  _ = parse(contents, short_tour()) catch e { return e.message }
+  "accepted"
+}
+
+test "blank cells mean the whole tour, and no strangers" {
+  group = parse(travelers_csv(["T1,王芳,女,Adult,,,,,,"]), short_tour())
+  expect group.values() == [
+    Traveler {
+      id: "T1",
+      name: "王芳",
+      sex: :female,
+      family: none,
+      role: :adult(Wishes { sharing: :known, roommate: none }),
+      arrives: april(1),
+      departs: april(3),
+    },
+  ]
+}
+
+test "a traveler who can't be roomed as described is refused" {
+  (person, message) = each(
+    ("ma F", "the id ma is used twice"),
+    ("bo X", "sex must be M or F"),
+    ("bo M sharing=yes", "sharing must be single, known or anyone"),
+    ("bo M roommate=bo", "roommate must be someone else's id"),
+    ("bo M sharing=single roommate=ma", "someone with a single room can't have a roommate"),
+    ("bo M arrives=2027-03-31", "the hotels only cover 2027-04-01 to 2027-04-03"),
+    ("bo M departs=2027-04-04", "the hotels only cover 2027-04-01 to 2027-04-03"),
+    ("bo M arrives=2027-04-03", "the trip must last at least one night"),
+    ("bo M family=x own_adult=", "own_adult is blank"),
+    ("bo M family=x own_adult=pa", "own_adult pa isn't in the group"),
+    ("bo M family=x own_adult=bo", "own_adult bo is a child"),
+    ("bo M family=y own_adult=ma", "bo and own_adult ma must name the same family"),
+    ("bo M family=x own_adult=ma", "own_adult ma isn't there for every night of bo's trip"),
+    (
+      "bo M family=x own_adult=ma sharing=anyone",
+      "a child shares with own_adult, so leave sharing and roommate blank",
+    ),
+  )
+
+  expect refusal(travelers_from(["ma F family=x departs=2027-04-02", person]))
+    == "travelers.csv, line 3: {message}"
+}
+
+test "a child isn't taken for an adult" {
+  expect refusal(travelers_csv(["bo,Bo,M,kid,,,,,,"])).ends_with("type must be adult or child")
+  expect refusal(travelers_csv(["bo,Bo,M,adult,,ma,,,,"]))
+    .ends_with("only a child has an own_adult")
+}
+
+test "a request for a roommate that isn't returned is reported" {
+  group = group_of(["a F roommate=b", "b F roommate=a", "c F roommate=a", "d F roommate=gone"])
+  expect unmatched_requests(group)
+    == ["c asks for a, who doesn't ask for c", "d asks for gone, who isn't in the group"]
+}
