@@ -1,0 +1,73 @@
+// Who may share a room with whom.
+import time { Date }
+import ./lists { Guest }
+import ./travelers { Group, Traveler }
+
+// An adult and the children who sleep in their room on one night. A party is never split.
+pub data Party { adult: Traveler, children: List<Traveler> }
+
+pub fn Party.members(self) -> List<Traveler> { [@adult] + @children }
+pub fn Party.guests(self) -> List<Guest> { @members().map(member => member.guest()) }
+
+pub fn parties_on(group: Group, night: Date) -> List<Party> {
+  var parties = Map<Text, Party>()
+  for id, traveler in group {
+    if traveler.stays_on(night) and traveler.role is :adult(_) {
+      parties[id] = Party { adult: traveler, children: [] }
+    }
+  }
+
+  for _, traveler in group {
+    if traveler.stays_on(night) and traveler.role is :child(own_adult) {
+      edit party = parties.get(own_adult) else panic("a child's adult is there every night")
+      party.children.push(traveler)
+    }
+  }
+
+  parties.values()
+}
+
+pub fn are_related(a: Party, b: Party) -> Bool {
+  a.adult.family is not none and a.adult.family == b.adult.family
+}
+
+pub fn chose_each_other(a: Party, b: Party) -> Bool {
+  a.adult.role is :adult(first)
+    and b.adult.role is :adult(second)
+    and first.roommate == b.adult.id
+    and second.roommate == a.adult.id
+}
+
+pub fn may_share(a: Party, b: Party, beds: Int) -> Bool {
+  // Strangers share only if both agreed, and never with a child in the room.
+  claim if result and (a.adult.family is none or a.adult.family != b.adult.family) {
+    agreed_to(a.adult, b.adult)
+      and agreed_to(b.adult, a.adult)
+      and a.children.size + b.children.size == 0
+  }
+
+  // Nobody is put in a room that someone has paid to have alone.
+  claim if result {
+    every adult in [a.adult, b.adult] { adult.role is :adult(wishes) and wishes.sharing != :single }
+  }
+
+  // There's a bed for everyone.
+  claim if result { 2 + a.children.size + b.children.size <= beds }
+
+  :adult(first) = a.adult.role else return false
+  :adult(second) = b.adult.role else return false
+  if first.sharing == :single or second.sharing == :single { return false }
+  children = a.children.size + b.children.size
+  if 2 + children > beds { return false }
+
+  // Two adults who each have a child fill two rooms, so they aren't crowded into one.
+  if are_related(a, b) { return a.children.is_empty() or b.children.is_empty() }
+  if children > 0 { return false }
+  if chose_each_other(a, b) { return true }
+  first.sharing == :anyone and second.sharing == :anyone and a.adult.sex == b.adult.sex
+}
+
+pub spec fn agreed_to(traveler: Traveler, other: Traveler) -> Bool {
+  traveler.role is :adult(wishes)
+    and (wishes.roommate == other.id or (wishes.sharing == :anyone and traveler.sex == other.sex))
+}

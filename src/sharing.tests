@@ -1,0 +1,46 @@
+import ./fixtures { april, group_of }
+
+fn first_two_may_share(people: [Str], beds: Int = 3) -> Bool {
+  parties = parties_on(group_of(people), april(1))
+  result = may_share(parties[0], parties[1], beds)
+  expect may_share(parties[1], parties[0], beds) == result
+  result
+}
+
+test "children are in their own adult's party, on their own nights" {
+  group = group_of([
+    "kid M family=x own_adult=ma departs=2027-04-02",
+    "pa M family=x arrives=2027-04-02",
+    "ma F family=x",
+  ])
+
+  expect parties_on(group, april(1)).map(p => p.guests().map(g => g.id).join("+")) == ["ma+kid"]
+  expect parties_on(group, april(2)).map(p => p.guests().map(g => g.id).join("+")) == ["pa", "ma"]
+}
+
+test "strangers share only if both agreed" {
+  expect first_two_may_share(["a F sharing=anyone", "b F sharing=anyone"])
+  expect first_two_may_share(["a F roommate=b", "b M roommate=a"])
+  expect not first_two_may_share(["a F", "b F"])
+  expect not first_two_may_share(["a F sharing=anyone", "b F"])
+  expect not first_two_may_share(["a F sharing=anyone", "b M sharing=anyone"])
+  expect not first_two_may_share(["a F roommate=b", "b F"])
+  expect not first_two_may_share(["a F family=x", "b F family=y"])
+}
+
+test "a family shares, unless one has a single room" {
+  expect first_two_may_share(["a F family=x", "b M family=x"])
+  expect not first_two_may_share(["a F family=x sharing=single", "b M family=x"])
+}
+
+test "only family joins a child's room, and only if there's a bed" {
+  kid = "kid M family=x own_adult=a"
+  expect first_two_may_share(["a F family=x", "b M family=x", kid])
+  expect not first_two_may_share(["a F family=x", "b M family=x", kid], beds: 2)
+  expect not first_two_may_share(["a F family=x sharing=anyone", "b F sharing=anyone", kid])
+  expect not first_two_may_share(["a F family=x roommate=b", "b F roommate=a", kid])
+  expect not first_two_may_share(
+    ["a F family=x", "b M family=x", kid, "tot F family=x own_adult=b"],
+    beds: 4,
+  )
+}
