@@ -1,0 +1,90 @@
+// Chooses the roommates for one night, and moves as few people as it can.
+import ./sharing { Party, are_related, chose_each_other, may_share }
+
+pub data Lodger {
+  party: Party,
+  room: Int?,             // where the hotel now has this adult tonight, or none for a newcomer
+  usual_roommate: Text?,  // the adult they share with on other nights
+}
+
+pub type Pairing {
+  pub readonly beds: Int,
+  pub readonly pairs: List<(Lodger, Lodger)>,
+  pub readonly alone: List<Lodger>,
+}
+  claim every pair in @pairs { may_share(pair.0.party, pair.1.party, @beds) }
+
+// `paid_rooms` is how many rooms cost the same whether they're used or not. Two strangers who each
+// have a room aren't moved together just to leave one of those empty.
+pub fn pair_up(take lodgers: List<Lodger>, beds: Int, paid_rooms: Int) -> Pairing {
+  claim result.beds == beds
+
+  // Nobody is left out or placed twice.
+  claim every lodger: Lodger {
+    result.places_of(lodger) == (old lodgers).count(l => l == lodger)
+  }
+
+  var pairing = Pairing { beds, pairs: [], alone: lodgers }
+  pairing.join((a, b) => chose_each_other(a.party, b.party))
+  pairing.join((a, b) => share_now(a, b) and are_related(a.party, b.party))
+  pairing.join_usual_first((a, b) => are_related(a.party, b.party))
+  pairing.join((a, b) => share_now(a, b))
+
+  // While rooms can be given up, it costs nothing to have the same roommate as on other nights.
+  if paid_rooms == 0 { pairing.join((a, b) => usually_share(a, b)) }
+
+  // Newcomers fill the free beds first, since that moves nobody and needs no new room.
+  pairing.join_usual_first((a, b) => (a.room is none) != (b.room is none))
+  pairing.join_usual_first((a, b) => a.room is none and b.room is none)
+  pairing.join_usual_first((_, _) => true, enough_rooms: paid_rooms)
+  pairing
+}
+
+pub spec fn Pairing.places_of(self, lodger: Lodger) -> Int {
+  @alone.count(other => other == lodger)
+    + @pairs.count(pair => pair.0 == lodger)
+    + @pairs.count(pair => pair.1 == lodger)
+}
+
+// Who is in each room that's needed.
+pub fn Pairing.rooms(self) -> List<List<Lodger>> {
+  var rooms = List<List<Lodger>>()
+  for (first, second) in @pairs { rooms.push([first, second]) }
+  for lodger in @alone { rooms.push([lodger]) }
+  rooms
+}
+
+fn share_now(a: Lodger, b: Lodger) -> Bool { a.room is not none and a.room == b.room }
+
+fn usually_share(a: Lodger, b: Lodger) -> Bool {
+  a.usual_roommate == b.party.adult.id and b.usual_roommate == a.party.adult.id
+}
+
+fn Pairing.join_usual_first(
+  edit self,
+  is_wanted: fn(Lodger, Lodger) -> Bool,
+  enough_rooms: Int = 0,
+) {
+  @join((a, b) => usually_share(a, b) and is_wanted(a, b), enough_rooms)
+  @join(is_wanted, enough_rooms)
+}
+
+// Pairs each lodger who's alone with the next who suits them, until `enough_rooms` hold everyone.
+fn Pairing.join(edit self, is_wanted: fn(Lodger, Lodger) -> Bool, enough_rooms: Int = 0) {
+  claim @beds == old @beds
+  claim every lodger: Lodger { @places_of(lodger) == (old self).places_of(lodger) }
+
+  var at: Size = 0
+  while at < @alone.size and @pairs.size + @alone.size > enough_rooms {
+    found = @alone[at + 1..].find_where(other => {
+      is_wanted(@alone[at], other) and may_share(@alone[at].party, other.party, @beds)
+    })
+
+    if found is some(offset) {
+      second = @alone.remove(at + 1 + offset)
+      @pairs.push((@alone.remove(at), second))
+    } else {
+      at += 1
+    }
+  }
+}

@@ -1,0 +1,51 @@
+import ./fixtures { april, group_of }
+
+// `rooms` says who is in each booked room, as in "a+b", and `usual` who shares on other nights.
+fn paired(people: [Str], rooms: [Str] = [], usual: [Str] = [], paid_rooms: Int = 0) -> Text {
+  lodgers = sharing.parties_on(group_of(people), april(1)).map(party => {
+    id = party.adult.id
+    pair = usual.first_where(ids => ids.split('+').has(id))
+    Lodger {
+      party,
+      room: rooms.find_where(ids => ids.split('+').has(id)),
+      usual_roommate: pair.map(ids => ids.split('+').filter(other => other != id).join("")),
+    }
+  })
+
+  result = pair_up(lodgers, beds: 3, paid_rooms: paid_rooms).rooms()
+  result.map(room => room.map(lodger => lodger.party.adult.id).join("+")).sorted().join(" ")
+}
+
+const a = "a F sharing=anyone"
+const b = "b F sharing=anyone"
+const c = "c F sharing=anyone"
+const d = "d F sharing=anyone"
+
+test "a chosen roommate comes before family, and family before strangers" {
+  expect paired([a, "b F family=x sharing=anyone", "c M family=x"]) == "a b+c"
+  expect paired(["a F family=x", "b F family=x roommate=c", "c F roommate=b"]) == "a b+c"
+  expect paired([a, "b F family=x sharing=anyone", "c M family=x"], ["a+b"]) == "a b+c"
+}
+
+test "roommates stay together" {
+  expect paired([a, b, c, d], ["a+d", "b+c"], usual: ["a+b", "c+d"]) == "a+d b+c"
+  expect paired(["a F family=x", "b F family=x", "c F family=x"], ["a", "b+c"]) == "a b+c"
+}
+
+test "roommates part when one no longer agrees" { expect paired([a, "b F"], ["a+b"]) == "a b" }
+
+test "newcomers fill free beds, so that nobody moves" {
+  expect paired([a, b, c, d], ["a", "b"]) == "a+c b+d"
+}
+
+test "people keep the roommate they have on other nights" {
+  expect paired([a, b, c], usual: ["b+c"]) == "a b+c"
+  expect paired([a, b, c], ["a"], usual: ["b+c"]) == "a b+c"
+}
+
+test "two who are left alone move together only if that saves a room" {
+  expect paired([a, b], ["a", "b"]) == "a+b"
+  expect paired([a, b], ["a", "b"], paid_rooms: 2) == "a b"
+  expect paired([a, b, "m M"], ["a", "b"], paid_rooms: 2) == "a+b m"
+  expect paired([a, b, c, d, "m M"], ["a", "b", "c", "d"], paid_rooms: 4) == "a+b c d m"
+}
