@@ -40,3 +40,5 @@ pub fn travelers_from(people: [Str]) -> Text {
 pub fn group_of(people: [Str], tour: Itinerary = short_tour()) -> Group {
   travelers.parse(travelers_from(people), tour) catch e { panic("{e.message}") }
 }
+
+pub fn march(day: Int) -> Date { Date.of(2027, 3, day) else panic("March has that day") }

@@ -11,6 +11,30 @@ pub type Percent = Int where 0 <= it <= 100
 // day `free_until`, and for `late_fee` percent of its price after that.
 pub data Terms { price: Price, free_until: Date, late_fee: Percent }
 
+// What it costs to give up one room for one night.
+pub fn Terms.cancellation_fee(self, today: Date) -> Yuan {
+  claim if today <= @free_until { result == 0 }
+
+  // After the deadline it's the agreed share of the price, to the nearest fen.
+  claim if today > @free_until { -50 < 100 * result.units - @price.units * @late_fee <= 50 }
+  claim 0 <= result <= @price
+
+  if today <= @free_until { return 0 }
+  price: Yuan = @price
+  price.mul_div(@late_fee, 100, :half_up) else never
+}
+
+// A room that has to be paid for in full is worth keeping, since someone may yet join.
+pub fn Terms.is_worth_keeping(self, today: Date) -> Bool {
+  // An empty room is never kept if giving it up would be cheaper, or while that's still free.
+  claim if result { today > @free_until and @cancellation_fee(today) == @price }
+
+  // A room is never given up late for nothing.
+  claim if not result and today > @free_until { @cancellation_fee(today) < @price }
+
+  today > @free_until and @cancellation_fee(today) >= @price
+}
+
 // `reference` is what the hotel calls the group's booking.
 pub data Hotel { id: Text, name: Text, reference: Text }
 

@@ -54,3 +54,11 @@ test "a bad file is refused" {
   expect refusal([0xce, 0xf7]) == `hotels.csv isn't UTF-8. Save it as "CSV UTF-8"`
   expect refusal(hotels_csv(["a,b"])).starts_with("hotels.csv: ")
 }
+
+test "the deadline's own day is still free" {
+  terms = Terms { price: 333.33, free_until: april(1), late_fee: 50 }
+  expect terms.cancellation_fee(april(1)) == 0
+  expect terms.cancellation_fee(april(2)) == 166.67
+  expect not terms.is_worth_keeping(april(2))
+  expect Terms { ..terms, late_fee: 100 }.is_worth_keeping(april(2))
+}

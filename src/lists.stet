@@ -15,6 +15,9 @@ pub data RoomNight { night: Date, room: Int }
 // Who sleeps in each booked room. A room with no guests is booked, but empty.
 pub type RoomingList = Map<RoomNight, List<Guest>>
 
+// The lists of several hotels, by hotel id.
+pub type Lists = Map<Text, RoomingList>
+
 // `lodge` gives a room these guests, and books it if need be.
 pub type Change = lodge(List<Guest>) | cancel
 pub type Changes = Map<RoomNight, Change>

@@ -1,0 +1,153 @@
+// Works out each hotel's new list from the one that it has.
+import time { Date }
+import ./itinerary { Itinerary, Stay }
+import ./lists { Guest, Lists, RoomNight, RoomingList }
+import ./pairing { Lodger }
+import ./refusal { Refusal }
+import ./sharing { Party }
+import ./travelers { Group }
+
+// The guests of each room on one night.
+type Rooms = Map<Int, List<Guest>>
+
+type Numbering {
+  usual_room: Map<Text, Int>,  // each guest's room on other nights at this hotel
+  highest: Int,
+}
+
+// Nights before `today` stay as they were. A later night that the tour no longer has is given up.
+pub fn plan(booked: Lists, tour: Itinerary, group: Group, today: Date) -> Lists {
+  var planned: Lists = Map(), booked_rooms = Map<(Text, Date), Rooms>()
+  var numberings = Map<Text, Numbering>(), usual_roommates = Map<Text, Text>()
+  for hotel, list in booked {
+    planned[hotel] = Map()
+    numberings[hotel] = Numbering.of(list)
+    for place, guests in list {
+      note_roommates(edit usual_roommates, guests)
+      if place.night < today {
+        planned.get_or_insert(hotel, Map())[place] = guests
+      } else {
+        booked_rooms.get_or_insert((hotel, place.night), Map())[place.room] = guests
+      }
+    }
+  }
+
+  for stay in tour.stays {
+    edit list = planned.get_or_insert(stay.hotel.id, Map())
+    edit numbering = numberings.get_or_insert(stay.hotel.id, Numbering.of(Map()))
+    for night in stay.nights() {
+      if night < today { continue }
+      parties = sharing.parties_on(group, night)
+      check_beds(parties, stay)
+      before = booked_rooms.get_or_insert((stay.hotel.id, night), Map())
+      lodgers = lodgers_of(parties, before, usual_roommates)
+      for room, guests in plan_night(lodgers, before.keys(), stay, today, edit numbering) {
+        note_roommates(edit usual_roommates, guests)
+        list[RoomNight { night, room }] = guests
+      }
+    }
+  }
+
+  planned
+}
+
+fn note_roommates(edit usual_roommates: Map<Text, Text>, guests: [Guest]) {
+  if guests.filter(guest => not guest.is_child) is [first, second] {
+    usual_roommates[first.id] = second.id
+    usual_roommates[second.id] = first.id
+  }
+}
+
+fn check_beds(parties: [Party], stay: Stay) {
+  if parties.first_where(party => 1 + party.children.size > stay.beds) is some(party) {
+    fail Refusal(
+      "{party.adult.id} and {party.children.size} children don't fit in the {stay.beds} beds of a "
+        + "room at {stay.hotel.id}. Give a child another own_adult, or ask for a larger room"
+    )
+  }
+}
+
+fn lodgers_of(parties: [Party], before: Rooms, usual_roommates: Map<Text, Text>) -> List<Lodger> {
+  var room_of = Map<Text, Int>()
+  for room, guests in before {
+    for guest in guests { room_of[guest.id] = room }
+  }
+
+  parties.map(party => Lodger {
+    party,
+    room: room_of.get(party.adult.id),
+    usual_roommate: usual_roommates.get(party.adult.id),
+  })
+}
+
+fn plan_night(
+  take lodgers: List<Lodger>,
+  booked: [Int],
+  stay: Stay,
+  today: Date,
+  edit numbering: Numbering,
+) -> Rooms {
+  paid_rooms = if stay.terms.is_worth_keeping(today) { booked.sorted() } else { [] }
+  needed = pairing.pair_up(lodgers, stay.beds, paid_rooms.size).rooms()
+  var rooms = numbering.assign(needed, booked.sorted())
+  for room in paid_rooms {
+    if not rooms.has(room) { rooms[room] = [] }
+  }
+
+  rooms
+}
+
+fn Numbering.of(list: RoomingList) -> Numbering {
+  var numbering = Numbering { usual_room: Map(), highest: 0 }
+  for place, guests in list { numbering.note(place.room, guests) }
+  numbering
+}
+
+fn Numbering.note(edit self, room: Int, guests: [Guest]) {
+  @highest = max(@highest, room)
+  for guest in guests { @usual_room[guest.id] = room }
+}
+
+fn Numbering.usual_rooms(self, lodgers: [Lodger]) -> List<Int> {
+  lodgers.filter_map(lodger => @usual_room.get(lodger.party.adult.id))
+}
+
+// No room is added while a booked one is free.
+fn Numbering.assign(edit self, take needed: List<List<Lodger>>, booked: [Int]) -> Rooms {
+  var seating = Seating { waiting: needed, rooms: Map() }
+
+  // Those with one room between them go first, since two who are moving together can have either.
+  seating.offer(lodgers => if own_rooms(lodgers) is [room] { [room] } else { [] })
+  seating.offer(lodgers => own_rooms(lodgers))
+  seating.offer(lodgers => @usual_rooms(lodgers).filter(room => booked.has(room)))
+  seating.offer(_ => copy booked)
+  seating.offer(lodgers => @usual_rooms(lodgers))
+  seating.offer(_ => {
+    @highest += 1
+    [@highest]
+  })
+
+  for room, guests in seating.rooms { @note(room, guests) }
+  seating.rooms
+}
+
+fn own_rooms(lodgers: [Lodger]) -> List<Int> {
+  var rooms = lodgers.filter_map(lodger => lodger.room)
+  rooms.dedup()
+  rooms
+}
+
+type Seating { waiting: List<List<Lodger>>, rooms: Rooms }
+
+// Gives each set of roommates that's waiting the first of its choices that's still free.
+fn Seating.offer(edit self, choices: fn([Lodger]) -> List<Int>) {
+  for lodgers in replace(edit @waiting, []) {
+    if choices(lodgers).first_where(room => not @rooms.has(room)) is some(room) {
+      // The order is fixed, so that sorting the spreadsheet doesn't cause an amendment.
+      guests = lodgers.flat_map(lodger => lodger.party.guests())
+      @rooms[room] = guests.sorted_by(guest => (guest.is_child, guest.id[..]))
+    } else {
+      @waiting.push(lodgers)
+    }
+  }
+}

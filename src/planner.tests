@@ -1,0 +1,87 @@
+import ./fixtures { april, group_of, march, short_tour, tour_of }
+
+const a = "a F sharing=anyone"
+const b = "b F sharing=anyone"
+const c = "c F sharing=anyone"
+const d = "d F sharing=anyone"
+
+// Plans for each group in turn: the first on 1 March, and the others on `today`.
+fn replan(groups: [List<Str>], today: Date, tour: Itinerary = short_tour()) -> Lists {
+  var planned: Lists = Map()
+  for at, people in groups {
+    planned = plan(
+      planned,
+      tour,
+      group_of(people, tour),
+      if at == 0 { march(1) } else { today },
+    ) catch e {
+      panic("{e.message}")
+    }
+  }
+
+  planned
+}
+
+fn shown(planned: Lists, day: Int = 1, hotel: Str = "xian") -> Text {
+  list = planned.get(hotel) else return "no list"
+  rooms = list.filter_map((place, guests) => {
+    if place.night == april(day) { "{place.room}:{guests.map(g => g.id).join("+")}" } else { none }
+  })
+
+  rooms.sorted().join(" ")
+}
+
+test "a first list has the same rooms every night" {
+  planned =
+    replan([[a, "kid M family=x own_adult=ma", "pa M family=x", "ma F family=x", b]], march(1))
+  expect shown(planned, each(1, 2)) == "1:ma+pa+kid 2:a+b"
+}
+
+test "a room is booked only for its guests' nights, and keeps its number" {
+  planned = replan([["m M departs=2027-04-02", "n M", "o M arrives=2027-04-02"]], march(1))
+  expect shown(planned, 1) == "1:m 2:n"
+  expect shown(planned, 2) == "2:n 3:o"
+}
+
+test "a guest who comes a night earlier keeps the room" {
+  expect shown(replan([["m M arrives=2027-04-02"], ["m M"]], march(2))) == "1:m"
+}
+
+test "two who are left alone give up a room while that saves money" {
+  (day, late_fee) = each((20, 100), (21, 99))
+  expect shown(replan([[a, b, c, d], [a, c]], march(day), short_tour(late_fee))) == "1:a+c"
+}
+
+test "rooms that must be paid for in full are kept, and used for whoever joins" {
+  expect shown(replan([[a, b, c, d], [a, c]], march(21))) == "1:a 2:c"
+  expect shown(replan([[a, b, c, d], [c, d]], march(21))) == "1: 2:c+d"
+  expect shown(replan([[a, b, c, d], [c, d], [c, d, "m M"]], march(21))) == "1:m 2:c+d"
+  expect shown(replan([[a, b, c, d], [a, c, "m M"]], march(21))) == "1:a+c 2:m"
+}
+
+test "each hotel's own deadline counts" {
+  tour = tour_of([
+    "xian,Xian,G1,2027-04-01,2027-04-02,2,400,2027-03-10,100",
+    "dali,Dali,G2,2027-04-02,2027-04-03,2,300,2027-03-20,100",
+  ])
+
+  planned = replan([[a, b, c, d], [a, c]], march(15), tour)
+  expect (shown(planned, 1), shown(planned, 2, "dali")) == ("1:a 2:c", "1:a+c")
+}
+
+test "nights that are over don't change" {
+  planned = replan([[a, b], [a, c]], april(2))
+  expect (shown(planned, 1), shown(planned, 2)) == ("1:a+b", "1:a+c")
+}
+
+test "a hotel that the tour drops loses all its rooms" {
+  tour = tour_of(["dali,Dali,G2,2027-04-01,2027-04-03,2,300,2027-03-20,100"])
+  planned = plan(replan([[a, b]], march(1)), tour, group_of([a, b]), march(25))
+  expect (shown(planned), shown(planned, 1, "dali")) == ("", "1:a+b")
+}
+
+test "children who don't fit in their adult's room are refused" {
+  group = group_of(["ma F family=x", "k M family=x own_adult=ma", "l M family=x own_adult=ma"])
+  expect plan(Map(), short_tour(beds: 2), group, march(1)) fails Refusal { .. }
+  expect shown(plan(Map(), short_tour(beds: 3), group, march(1))) == "1:ma+k+l"
+}
