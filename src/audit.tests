@@ -1,0 +1,52 @@
+import ./fixtures { april, group_of, march, short_tour }
+import ./lists { RoomNight }
+
+// Audits these rooms, such as "a+b", for the tour's last night.
+fn fault_in(people: [Str], rooms: [Str], hotel: Str = "xian", today: Date = april(2)) -> Fault? {
+  group = group_of(people)
+  var list: lists.RoomingList = Map()
+  for room, ids in rooms {
+    list[RoomNight { night: april(2), room }] = ids.split('+').map(id => {
+      group.get(id)?.guest() else Guest { id, name: id, sex: :male, is_child: false }
+    })
+  }
+
+  find_fault(Map.of_pairs([(copy hotel, list)]), short_tour(), group, today)
+}
+
+const family: List<Str> = ["ma F family=x", "pa M family=x", "kid F family=x own_adult=ma"]
+
+test "fair lists pass" {
+  expect fault_in(family, ["ma+pa+kid"]) is none
+  expect fault_in(["a F sharing=anyone", "b F sharing=anyone"], ["a+b"]) is none
+  expect fault_in(["a F roommate=b", "b M roommate=a"], ["a+b"]) is none
+}
+
+test "a missing, double or needless bed is found" {
+  expect fault_in(["a F", "b F"], ["a"]) == :wrong_bed_count
+  expect fault_in(["a F"], ["a"], today: march(1)) == :wrong_bed_count
+  expect fault_in(["a F"], ["a", "a"]) == :wrong_bed_count
+  expect fault_in(["a F"], ["a", "gone"]) == :wrong_guest
+  expect fault_in(["a F departs=2027-04-02"], ["a"]) == :wrong_guest
+  expect fault_in(["a F"], ["a"], hotel: "dali") == :wrong_room
+  expect fault_in(family + ["gran F family=x"], ["ma+pa+kid+gran"]) == :wrong_room
+}
+
+test "a child in the wrong room is found" {
+  expect fault_in(family, ["ma", "pa+kid"]) == :child_apart
+  expect fault_in(
+    ["ma F family=x sharing=anyone", "kid F family=x own_adult=ma", "a F sharing=anyone"],
+    ["ma+kid+a"],
+  ) == :no_consent
+}
+
+test "sharing that wasn't agreed to is found" {
+  (first, second) = each(
+    ("a F sharing=anyone", "b F"),
+    ("a F sharing=anyone", "b M sharing=anyone"),
+    ("a F roommate=b", "b F"),
+    ("a F family=x sharing=single", "b F family=x"),
+  )
+
+  expect fault_in([first, second], ["a+b"]) == :no_consent
+}
