@@ -1,0 +1,76 @@
+// All that one hotel has been told, and how much of it the hotel has confirmed.
+import time { Date }
+import ./itinerary { Hotel }
+import ./lists { Changes, RoomNight, RoomingList }
+import ./refusal { Refusal }
+
+// Letter 0 is the first list, as changes to an empty one, and letter n is amendment n. The hotel's
+// details are kept as they were that day, so that the letter can be written again word for word.
+pub data Letter { hotel: Hotel, date: Date, changes: Changes }
+
+// The hotel's list isn't stored, so it can't drift from the letters.
+pub type Account {
+  pub readonly letters: List<Letter> = [],
+  pub readonly confirmed_count: Size = 0,  // the hotel has confirmed this many, from the first
+}
+  claim @confirmed_count <= @letters.size
+
+pub fn Account.new() -> Account { Account {} }
+
+// The list that a hotel gets by applying these letters in order.
+pub fn replay(letters: [Letter]) -> RoomingList {
+  claim every place: RoomNight { result.get(place) == told(letters, place) }
+
+  var list: RoomingList = Map()
+  for at, letter in letters {
+    invariant every place: RoomNight { list.get(place) == told(letters[..at], place) }
+
+    lists.apply(edit list, letter.changes)
+  }
+
+  list
+}
+
+// What a room holds according to the last letter that mentions it, or none if it isn't booked.
+pub spec fn told(letters: [Letter], place: RoomNight) -> List<lists.Guest>? {
+  last = letters.last() else return none
+  match last.changes.get(place) {
+    some(:lodge(guests)) => guests
+    some(:cancel) => none
+    none => told(letters[..letters.size - 1], place)
+  }
+}
+
+pub fn Account.current_list(self) -> RoomingList { replay(@letters) }
+pub fn Account.confirmed_list(self) -> RoomingList { replay(@letters[..@confirmed_count]) }
+
+// Adds a letter that brings the hotel's list to `wanted`, unless it's that already.
+pub fn Account.amend(edit self, hotel: Hotel, wanted: RoomingList, today: Date) {
+  // The amendments, applied in order to the first list, give exactly the wanted list.
+  claim every place: RoomNight { told(@letters, place) == wanted.get(place) }
+
+  // Earlier letters and confirmations stay as they were.
+  claim old @letters.size <= @letters.size <= old @letters.size + 1
+  claim identical(@letters[..old @letters.size], (old @letters)[..])
+  claim @confirmed_count == old @confirmed_count
+
+  // A new letter isn't empty, and mentions only rooms that changed.
+  claim every letter in @letters[old @letters.size..] {
+    letter.changes.size > 0
+      and every place, _ in letter.changes { told(old @letters, place) != wanted.get(place) }
+  }
+
+  changes = lists.changes_between(@current_list(), wanted)
+  if not changes.is_empty() { @letters.push(Letter { hotel, date: today, changes }) }
+}
+
+// Confirming a letter confirms those before it, so a reply that comes late takes nothing back.
+pub fn Account.confirm(edit self, number: Int) {
+  claim succeeds == (0 <= number < @letters.size)
+  claim @confirmed_count
+    == if succeeds { max(old @confirmed_count, number + 1) } else { old @confirmed_count }
+  claim identical(@letters, old @letters)
+
+  if not (0 <= number < @letters.size) { fail Refusal("that hotel has no letter {number}") }
+  @confirmed_count = max(@confirmed_count, number + 1)
+}
