@@ -1,0 +1,59 @@
+// All that's remembered about one tour between runs.
+import time { Date }
+import ./account { Account }
+import ./audit
+import ./itinerary { Itinerary }
+import ./lists { Lists }
+import ./planner
+import ./refusal { Refusal }
+import ./travelers { Group }
+
+pub type History {
+  pub readonly accounts: Map<Text, Account> = Map(),  // by hotel id
+}
+
+pub fn History.new() -> History { History {} }
+
+pub fn History.current_lists(self) -> Lists {
+  var current: Lists = Map()
+  for id, account in @accounts { current[id] = account.current_list() }
+  current
+}
+
+// Returns the history with a new letter for each hotel whose list has to change.
+pub fn History.amended(self, tour: Itinerary, group: Group, today: Date) -> History {
+  claim if succeeds {
+    audit.find_fault(result.current_lists(), tour, group, today) is none
+  }
+
+  booked = @current_lists()
+  planned = planner.plan(booked, tour, group, today)
+  var next = copy self
+  for id, list in planned {
+    edit account = next.accounts.get_or_insert(id, Account())
+    hotel = tour.stays.first_where(stay => stay.hotel.id == id)?.hotel
+      else account.letters.last()?.hotel
+      else panic("a hotel that has left the tour is only kept if it has a letter")
+    account.amend(hotel, list, today)
+  }
+
+  next.accounts.retain((_, account) => not account.letters.is_empty())
+
+  // This audits what the hotels will get by applying their letters, and not just the plan.
+  if audit.find_fault(next.current_lists(), tour, group, today) is some(fault) {
+    panic("the new lists break a rule, so nothing was written: {fault.message}")
+  }
+
+  next
+}
+
+pub fn History.account(self, hotel: Str) -> read Account {
+  @accounts.get(hotel) else fail no_such_hotel(hotel)
+}
+
+pub fn History.confirm(edit self, hotel: Str, number: Int) {
+  edit account = @accounts.get(hotel) else fail no_such_hotel(hotel)
+  account.confirm(number)
+}
+
+fn no_such_hotel(hotel: Str) -> Refusal { Refusal("no list has been written for {hotel}") }
