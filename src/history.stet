@@ -2,6 +2,7 @@
 import time { Date }
 import ./account { Account }
 import ./audit
+import ./costs { Cost, Rates }
 import ./itinerary { Itinerary }
 import ./lists { Lists }
 import ./planner
@@ -10,6 +11,9 @@ import ./travelers { Group }
 
 pub type History {
   pub readonly accounts: Map<Text, Account> = Map(),  // by hotel id
+  // These outlive the itinerary, since giving up a night that it has dropped may still cost a fee.
+  pub readonly rates: Rates = Map(),
+  pub readonly extra_costs: List<Cost> = [],
 }
 
 pub fn History.new() -> History { History {} }
@@ -44,6 +48,11 @@ pub fn History.amended(self, tour: Itinerary, group: Group, today: Date) -> Hist
     panic("the new lists break a rule, so nothing was written: {fault.message}")
   }
 
+  for stay in tour.stays {
+    for night in stay.nights() { next.rates[(stay.hotel.id, night)] = stay.terms }
+  }
+
+  next.extra_costs = costs.revised(@extra_costs, booked, planned, next.rates, group, today)
   next
 }
 

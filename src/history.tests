@@ -1,6 +1,7 @@
 // Changes a small group at random, run after run, and checks what each run does to the lists.
 import random
-import ./fixtures { april, group_of, march, tour_of }
+import ./fixtures { april, group_of, march, short_tour, tour_of }
+import ./itinerary { Yuan }
 import ./lists { Guest }
 import ./travelers { Traveler }
 
@@ -72,7 +73,7 @@ fn is_unchanged(id: Str, was: Group, now: Group) -> Bool {
 test "a run with nothing new writes nothing, however the sheet is sorted" (seed: u64) {
   for run in random_runs(seed) {
     reversed = Map.of(run.group.values().reversed(), traveler => (traveler.id, traveler))
-    expect run.after.amended(long_tour(), reversed, run.today).accounts == run.after.accounts
+    expect run.after.amended(long_tour(), reversed, run.today) == run.after
   }
 }
 
@@ -121,6 +122,40 @@ test "no room is paid for needlessly, or given up for nothing" (seed: u64) {
       }
     }
   }
+}
+
+// The hotels bill for each room and for each late cancellation. The travelers have paid for half a
+// room each, or a whole one if it's a single, and the extra beds are their own affair.
+test "the extra cost is what the hotels bill beyond what the travelers paid" (seed: u64) {
+  var fees: Yuan = 0, shortfalls = Map<Date, Yuan>()
+  for run in random_runs(seed) {
+    for stay in long_tour().stays {
+      price: Yuan = stay.terms.price
+      for night in stay.nights().filter(night => night >= run.today) {
+        (before, after) = (rooms_on(run.before, night), rooms_on(run.after, night))
+        if run.today > stay.terms.free_until and after.size < before.size {
+          fees += (price * (before.size - after.size) * stay.terms.late_fee).div(100, :down)
+        }
+
+        halves_paid = after.sum(room => min(2, room.sum(guest => {
+          role = run.group.get(guest.id)?.role
+          if role is some(:adult(wishes)) and wishes.sharing == :single { 2 } else { 1 }
+        })))
+
+        shortfalls[night] = (price * (2 * after.size - halves_paid)).div(2, :down)
+      }
+    }
+
+    expect costs.total(run.after.extra_costs) == fees + shortfalls.values().sum()
+  }
+}
+
+test "a hotel that's dropped late is owed its fee, on the terms that it had" {
+  group = group_of(["a F sharing=single"])
+  first = History().amended(short_tour(late_fee: 30), group, march(1))
+  elsewhere = tour_of(["dali,Dali,G2,2027-04-01,2027-04-03,2,300,2027-03-20,100"])
+  expect costs.total(first.amended(elsewhere, group, march(20)).extra_costs) == 0
+  expect costs.total(first.amended(elsewhere, group, march(21)).extra_costs) == 240
 }
 
 test "a hotel with no guests gets no list, and can't confirm one" {
