@@ -1,4 +1,5 @@
 // All that one hotel has been told, and how much of it the hotel has confirmed.
+import json { Json }
 import time { Date }
 import ./itinerary { Hotel }
 import ./lists { Changes, RoomNight, RoomingList }
@@ -14,6 +15,8 @@ pub type Account {
   pub readonly confirmed_count: Size = 0,  // the hotel has confirmed this many, from the first
 }
   claim @confirmed_count <= @letters.size
+
+pub Account is Json
 
 pub fn Account.new() -> Account { Account {} }
 

@@ -1,4 +1,5 @@
 // All that's remembered about one tour between runs.
+import json { Json }
 import time { Date }
 import ./account { Account }
 import ./audit
@@ -15,6 +16,8 @@ pub type History {
   pub readonly rates: Rates = Map(),
   pub readonly extra_costs: List<Cost> = [],
 }
+
+pub History is Json { is_saved = true }
 
 pub fn History.new() -> History { History {} }
 
@@ -55,6 +58,8 @@ pub fn History.amended(self, tour: Itinerary, group: Group, today: Date) -> Hist
   next.extra_costs = costs.revised(@extra_costs, booked, planned, next.rates, group, today)
   next
 }
+
+pub fn History.letter_count(self, hotel: Str) -> Size { @accounts.get(hotel)?.letters.size else 0 }
 
 pub fn History.account(self, hotel: Str) -> read Account {
   @accounts.get(hotel) else fail no_such_hotel(hotel)

@@ -57,7 +57,7 @@ fn entries_of(places: [RoomNight], before: RoomingList, after: RoomingList) -> L
   var entries = List<Entry>()
   for place in places.sorted_by(each => (each.room, each.night)) {
     check_out = place.night.plus_days(1) else panic("a booked night is before its check-out day")
-    (was, now) = (before.get(place), after.get(place))
+    (was, now) = (copy before.get(place), copy after.get(place))
     if edit entries.last() is some(last)
         and last.room == place.room
         and last.check_out == place.night
