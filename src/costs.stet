@@ -67,6 +67,6 @@ fn has_paid_for_single(guest: Guest, group: Group) -> Bool {
   traveler.role is :adult(wishes) and wishes.sharing == :single
 }
 
-fn terms_for(rates: Rates, hotel: Str, place: RoomNight) -> Terms {
+pub fn terms_for(rates: Rates, hotel: Str, place: RoomNight) -> Terms {
   rates.get((copy hotel, place.night)) else panic("the terms of a booked night are never forgotten")
 }

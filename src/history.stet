@@ -70,4 +70,18 @@ pub fn History.confirm(edit self, hotel: Str, number: Int) {
   account.confirm(number)
 }
 
+// The earliest deadline of a room that we canceled in time, in a letter that isn't confirmed. If
+// the letter went astray, the hotel will charge for that room.
+pub fn History.confirmation_deadline(self, hotel: Str) -> Date? {
+  account = try @accounts.get(hotel)
+  deadlines = account.letters[account.confirmed_count..].flat_map(letter => {
+    letter.changes.filter_map((place, change) => {
+      free_until = costs.terms_for(@rates, hotel, place).free_until
+      if change is :cancel and letter.date <= free_until { free_until } else { none }
+    })
+  })
+
+  deadlines.min()
+}
+
 fn no_such_hotel(hotel: Str) -> Refusal { Refusal("no list has been written for {hotel}") }

@@ -16,15 +16,23 @@ data Options {
 }
 
 type Command =
-  | amend(Amend)  // write a letter to each hotel whose list has changed
+  | amend(Amend)                       // write a letter to each hotel whose list has changed
+  | confirm(hotel: Text, number: Int)  // record that a hotel confirmed its letters up to this one
+  | status                             // show what each hotel has confirmed, and the extra cost
+  | list(hotel: Text, Listing)         // print a hotel's whole current list
 
 data Amend {
   today: Date?,   // the day that deadlines are judged by, if it isn't today in China
   dry_run: Bool,  // show the letters and the cost, and save nothing
 }
 
+data Listing {
+  confirmed: Bool,  // print the list that the hotel last confirmed instead
+}
+
 Options is cli.Cli { tour as "TOUR", command as "COMMAND" }
 Amend is cli.Cli { today as "--today DATE" }
+Listing is cli.Cli
 
 const china_utc_offset = 8h
 
@@ -56,6 +64,13 @@ fn amend(tour_folder: Path, today: Date, is_dry_run: Bool) -> Text {
   letters + report.extra_costs(after) + report.cost_change(before, after) + notes.join("")
 }
 
+fn confirm(tour_folder: Path, hotel: Str, number: Int) -> Text {
+  var history = folder.load(tour_folder)
+  history.confirm(hotel, number)
+  folder.save(tour_folder, history)
+  report.confirmations(history)
+}
+
 fn run(tour_folder: Path, command: Command) -> Text {
   _lock = io.lock("{tour_folder}/")
   match command {
@@ -63,6 +78,9 @@ fn run(tour_folder: Path, command: Command) -> Text {
       today = options.today else time.date(Clock.now() + china_utc_offset)
       amend(tour_folder, today, options.dry_run)
     }
+    :confirm(hotel, number) => confirm(tour_folder, hotel, number)
+    :status => report.status(folder.load(tour_folder))
+    :list(hotel, options) => report.list(folder.load(tour_folder).account(hotel), options.confirmed)
   }
 }
 

@@ -1,6 +1,7 @@
 // These tests run the real main on a simulated machine.
 import server/scenarios {
-  CommandResult, move_clock, read_file, remove_file, run_command, start_command, write_file,
+  CommandResult, check_all_or_nothing, check_concurrent, move_clock, read_file, remove_file,
+  run_command, start_command, write_file,
 }
 import ./fixtures { hotels_csv, march, travelers_from }
 
@@ -125,5 +126,70 @@ test "a reader that goes away ends the tool with 141" with scenarios {
     process = start_command("t amend --today 2027-03-02")
     process.close_output()
     expect process.wait_for_exit(1m) == 141
+  })
+}
+
+test "what a hotel confirmed is remembered" with scenarios {
+  with_tour(() => {
+    expect run_command("t confirm xian 0").exit_code == 0
+    set_travelers([a, b])
+    expect run_command("t amend --today 2027-03-11").exit_code == 0
+    expect run_command("t status").stdout == """
+      Hotel  Written      Confirmed       To do
+      xian   amendment 1  the first list  get it confirmed
+      dali   amendment 1  nothing         get it confirmed by 2027-03-12, as it cancels rooms
+
+      Hotel  Room  From        Nights  Reason                 Yuan
+      xian      2  2027-04-01       2  empty, but paid for  800.00
+      Extra cost for the operator: 800.00 yuan
+
+      """
+    expect run_command("t list xian --confirmed").stdout == """
+      Xian, as of the first list
+
+      Room 1, in 2027-04-01, out 2027-04-03: A (a, F) + B (b, F)
+      Room 2, in 2027-04-01, out 2027-04-03: C (c, F) + D (d, F)
+
+      The whole list has 4 room-nights and 8 guest-nights.
+
+      """
+    expect run_command("t list dali --confirmed").stdout
+      == "The hotel hasn't confirmed a list yet.\n"
+    expect run_command("t confirm xian 1").stdout
+      .contains("xian   amendment 1  amendment 1  nothing")
+    expect run_command("t list xian --confirmed") == run_command("t list xian")
+  })
+}
+
+test "only a letter that was written can be confirmed" with scenarios {
+  with_tour(() => {
+    expect run_command("t confirm xian 1")
+      == CommandResult { exit_code: 1, stderr: "rooming: that hotel has no letter 1\n" }
+    expect run_command("t confirm lhasa 0")
+      == CommandResult { exit_code: 1, stderr: "rooming: no list has been written for lhasa\n" }
+  })
+}
+
+table Concurrent | arguments: Str {
+  amend          | "t amend --today 2027-03-02"
+  confirm        | "t confirm xian 0"
+  status         | "t status"
+}
+
+test "two commands at once act as if one ran after the other" (
+  first: Concurrent,
+  second: Concurrent,
+) with scenarios {
+  with_tour(() => {
+    set_travelers([a, b])
+    check_concurrent(first.arguments, second.arguments)
+  })
+}
+
+test "whatever fails, the history is the old or the new, and a rerun finishes" with scenarios {
+  command = each(Concurrent.amend, Concurrent.confirm)
+  with_tour(() => {
+    set_travelers([a, b])
+    check_all_or_nothing(command.arguments, reads: ["t status", "t list xian", "t list dali"])
   })
 }

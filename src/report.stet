@@ -1,5 +1,6 @@
 // What the operator reads in the terminal.
 import unicode
+import ./account { Account }
 import ./costs { Cost, Reason }
 import ./history { History }
 import ./itinerary { Yuan }
@@ -24,6 +25,42 @@ pub fn written_letters(names: [Text]) -> Text {
 }
 
 const nothing_new = "No hotel's list has changed.\n\n"
+
+pub fn status(history: History) -> Text {
+  if history.accounts.is_empty() { return "No list has been written yet.\n" }
+  "{confirmations(history)}\n{extra_costs(history)}"
+}
+
+pub fn confirmations(history: History) -> Text {
+  var rows: List<List<Text>> = [["Hotel", "Written", "Confirmed", "To do"]]
+  for hotel, account in history.accounts {
+    rows.push([
+      hotel,
+      latest(account.letters.size),
+      latest(account.confirmed_count),
+      reminder(history, hotel, account),
+    ])
+  }
+
+  unicode.format_table(rows, [])
+}
+
+fn latest(count: Size) -> Text {
+  if count == 0 { "nothing" } else { letters.title(count - 1) }
+}
+
+fn reminder(history: History, hotel: Str, account: Account) -> Text {
+  if account.confirmed_count == account.letters.size { return "nothing" }
+  deadline = history.confirmation_deadline(hotel) else return "get it confirmed"
+  "get it confirmed by {deadline}, as it cancels rooms"
+}
+
+pub fn list(account: Account, is_confirmed: Bool) -> Text {
+  count = if is_confirmed { account.confirmed_count } else { account.letters.size }
+  if count == 0 { return "The hotel hasn't confirmed a list yet.\n" }
+  rooms = if is_confirmed { account.confirmed_list() } else { account.current_list() }
+  "{account.letters[count - 1].hotel.name}, as of {latest(count)}\n\n{letters.list_text(rooms)}"
+}
 
 pub fn extra_costs(history: History) -> Text {
   if history.extra_costs.is_empty() { return "No extra cost for the operator.\n" }
