@@ -61,6 +61,7 @@ fn amend(tour_folder: Path, today: Date, is_dry_run: Bool) -> Text {
     notes.push("Note: the nights before {today} stay as they were.\n")
   }
 
+  notes.push(report.unconfirmed(before))
   letters + report.extra_costs(after) + report.cost_change(before, after) + notes.join("")
 }
 

@@ -47,6 +47,7 @@ test "late cancellations are weighed for each hotel, and their cost is shown" wi
       Extra cost for the operator: 950.00 yuan
       That's 950.00 yuan more than before.
       Note: c asks for d, who isn't in the group.
+      Note: earlier letters aren't confirmed yet by xian, dali. Check that they were sent.
 
       """
     expect run_command("t amend --today 2027-03-16").stdout
@@ -56,6 +57,7 @@ test "late cancellations are weighed for each hotel, and their cost is shown" wi
 
 test "only a hotel whose list changed gets a letter" with scenarios {
   with_tour(() => {
+    for hotel in ["xian", "dali"] { expect run_command("t confirm {hotel} 0").exit_code == 0 }
     set_travelers([a, b, c, d, "m M sharing=single arrives=2027-04-03"])
     expect run_command("t amend --today 2027-03-02").stdout
       == "Wrote letters/dali-01-amendment.txt\n\nNo extra cost for the operator.\n"

@@ -24,6 +24,17 @@ pub fn written_letters(names: [Text]) -> Text {
   names.map(name => "Wrote letters/{name}\n").join("") + "\n"
 }
 
+// A run that was killed may have written letters without saying so, so every run names the hotels
+// that still have earlier ones to confirm.
+pub fn unconfirmed(history: History) -> Text {
+  hotels = history.accounts.filter_map((hotel, account) => {
+    if account.confirmed_count < account.letters.size { hotel } else { none }
+  })
+
+  if hotels.is_empty() { return "" }
+  "Note: earlier letters aren't confirmed yet by {hotels.join(", ")}. Check that they were sent.\n"
+}
+
 const nothing_new = "No hotel's list has changed.\n\n"
 
 pub fn status(history: History) -> Text {
