@@ -1,20 +1,34 @@
 // The files in a tour's folder. history.json is the record, and the letters are written from it.
+import codec
 import io
-import json
+import json { Json, RawJson }
+import sha256
 import ./history { History }
 import ./letters
 import ./refusal { Refusal }
+
+// A history that was altered may still be valid JSON, and amendments that were worked out from it
+// wouldn't fit the lists that the hotels have. The checksum finds that.
+data Sealed { checksum: Text, history: RawJson }
+Sealed is Json { is_saved = true }
+
+fn checksum_of(history: RawJson) -> Text { codec.hex(sha256.sha256(history.text())) }
 
 pub fn load(folder: Path) -> History {
   saved = io.read("{folder}/history.json") catch io.Error { reason: :missing, .. } {
     return History()
   }
 
-  json.decode_saved<History>(saved) catch e { fail Refusal("history.json is damaged: {e}") }
+  sealed = json.decode_saved<Sealed>(saved) catch e { fail damaged("{e}") }
+  if sealed.checksum != checksum_of(sealed.history) { fail damaged("its checksum is wrong") }
+  json.decode_saved<History>(sealed.history.text()) catch e { fail damaged("{e}") }
 }
 
+fn damaged(reason: Str) -> Refusal { Refusal("history.json is damaged: {reason}") }
+
 pub fn save(folder: Path, history: History) {
-  io.save("{folder}/history.json", json.encode(history))
+  raw = json.encode_raw(history)
+  io.save("{folder}/history.json", json.encode(Sealed { checksum: checksum_of(raw), history: raw }))
 }
 
 // A file with a new letter's name means that the history was lost, or put back from an old copy.

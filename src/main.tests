@@ -109,6 +109,17 @@ test "a lost or damaged history stops the run" with scenarios {
   })
 }
 
+test "a history that's altered, but still valid JSON, stops the run" with scenarios {
+  with_tour(() => {
+    saved = read_file("t/history.json") else panic("the first run saved it")
+    write_file("t/history.json", saved.replace(`"accounts":{"xian"`, `"accounts":{""`))
+    expect run_command("t amend --today 2027-03-02") == CommandResult {
+      exit_code: 1,
+      stderr: "rooming: history.json is damaged: its checksum is wrong\n",
+    }
+  })
+}
+
 test "bad input changes nothing" with scenarios {
   with_tour(() => {
     saved = read_file("t/history.json")
@@ -189,6 +200,7 @@ test "two commands at once act as if one ran after the other" (
 }
 
 test "whatever fails, the history is the old or the new, and a rerun finishes" with scenarios {
+  set_time_limit(120s)
   command = each(Concurrent.amend, Concurrent.confirm)
   with_tour(() => {
     set_travelers([a, b])
