@@ -25,11 +25,7 @@ pub fn replay(letters: [Letter]) -> RoomingList {
   claim every place: RoomNight { result.get(place) == told(letters, place) }
 
   var list: RoomingList = Map()
-  for at, letter in letters {
-    invariant every place: RoomNight { list.get(place) == told(letters[..at], place) }
-
-    lists.apply(edit list, letter.changes)
-  }
+  for letter in letters { lists.apply(edit list, letter.changes) }
 
   list
 }
