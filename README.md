@@ -18,11 +18,11 @@ Build it with `stet build`, which writes tmp/main. A tour is a folder with two s
 
 Without `--today`, deadlines are judged by today's date in China. The letters go in the tour's letters/ folder, for you to send that day. Keep history.json, which is the record of them all. The body of letters/dali-01-amendment.txt reads:
 
-    CHANGE Room 2, in 2027-04-03, out 2027-04-05
+    CHANGE Room 3, in 2027-04-03, out 2027-04-05
       was: 王芳 (T04, F) + 刘洋 (T05, F)
       now: 王芳 (T04, F) + 陈静 (T06, F)
 
-    CANCEL Room 3, in 2027-04-03, out 2027-04-05
+    CANCEL Room 4, in 2027-04-03, out 2027-04-05
       was: 陈静 (T06, F) + 杨丽 (T07, F)
 
 The exit code is 1 if the input is refused, in which case nothing is saved, 2 for a wrong command line or a file that can't be read or written, and 3 if the output was lost.
