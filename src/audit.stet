@@ -2,7 +2,8 @@
 // nothing of the planner's, so that one slip can't be in both.
 import time { Date }
 import ./itinerary { Itinerary }
-import ./lists { Guest, Lists }
+import ./lists { Guest, Lists, RoomingList }
+import ./rules
 import ./travelers { Group, Traveler }
 
 pub table Fault   | message: Str {
@@ -15,40 +16,105 @@ pub table Fault   | message: Str {
 
 // Nights before `today` are over, so they aren't judged by the group as it is now.
 pub fn find_fault(lists: Lists, tour: Itinerary, group: Group, today: Date) -> Fault? {
-  var bed_counts = Map<(Text, Date), Int>()
+  claim if result is none { rules.rooms_are_right(lists, tour, group, today) }
+  claim if result is none { rules.one_bed_each(lists, group, today) }
+
   for hotel, list in lists {
     for place, guests in list {
       if place.night < today { continue }
-      stay = tour.stays.first_where(each => each.check_in <= place.night < each.check_out)
-        else return :wrong_room
-      if stay.hotel.id != hotel or guests.size > stay.beds { return :wrong_room }
-
-      var room = List<Traveler>()
-      for guest in guests {
-        traveler = group.get(guest.id) else return :wrong_guest
-        if not is_expected(guest, traveler, place.night) { return :wrong_guest }
-        bed_counts.increment((guest.id, place.night))
-        room.push(traveler)
-      }
-
-      if not has_own_adults(room) { return :child_apart }
-      if not has_consent(room) { return :no_consent }
+      if room_fault(guests, hotel, place.night, tour, group) is some(fault) { return fault }
     }
   }
 
-  for id, traveler in group {
-    for night in traveler.arrives.through(traveler.departs) {
-      if today <= night < traveler.departs and bed_counts.get((id, night)) != 1 {
-        return :wrong_bed_count
-      }
+  if has_one_bed_each(lists, group, today) { none } else { :wrong_bed_count }
+}
+
+fn room_fault(guests: [Guest], hotel: Str, night: Date, tour: Itinerary, group: Group) -> Fault? {
+  claim if result is none { rules.fits_tour(guests, hotel, night, tour) }
+  claim if result is none { rules.are_on_trip(guests, night, group) }
+  claim if result is none { rules.children_are_safe(guests, group) }
+  claim if result is none { rules.all_agreed(guests, group) }
+
+  stay =
+    tour.stays.first_where(each => each.check_in <= night < each.check_out) else return :wrong_room
+  if stay.hotel.id != hotel or guests.size > stay.beds { return :wrong_room }
+
+  var room = List<Traveler>()
+  for at, guest in guests {
+    invariant room.size == at
+    invariant every i in 0..at {
+      group.get(guests[i].id) == room[i] and is_expected(guests[i], room[i], night)
     }
+
+    traveler = group.get(guest.id) else return :wrong_guest
+    if not is_expected(guest, traveler, night) { return :wrong_guest }
+    room.push(traveler)
   }
 
+  if not has_own_adults(room) { return :child_apart }
+  if not has_consent(room) { return :no_consent }
   none
 }
 
+fn has_one_bed_each(lists: Lists, group: Group, today: Date) -> Bool {
+  claim if result { rules.one_bed_each(lists, group, today) }
+
+  bed_counts = count_beds(lists)
+  group.all((id, traveler) => {
+    traveler.arrives.through(traveler.departs).all(night => {
+      night < today or night == traveler.departs or bed_counts.get((id, night)) == 1
+    })
+  })
+}
+
+// How many beds each guest has on each night.
+fn count_beds(lists: Lists) -> Map<(Text, Date), Int> {
+  claim every key: (Text, Date) {
+    (result.get(key) else 0) == rules.bed_count(lists, key.0, key.1)
+  }
+
+  var counts = Map<(Text, Date), Int>()
+  for _, list in lists {
+    invariant every key: (Text, Date) {
+      (counts.get(key) else 0)
+          + _rest.entry_list().sum(hotel => rules.beds_on_list(hotel.value, key.0, key.1))
+        == rules.bed_count(lists, key.0, key.1)
+    }
+
+    add_beds(edit counts, list)
+  }
+
+  counts
+}
+
+fn add_beds(edit counts: Map<(Text, Date), Int>, list: RoomingList) {
+  claim every key: (Text, Date) {
+    (counts.get(key) else 0)
+      == ((old counts).get(key) else 0) + rules.beds_on_list(list, key.0, key.1)
+  }
+
+  for place, guests in list {
+    invariant every key: (Text, Date) {
+      (counts.get(key) else 0)
+          + _rest.entry_list().sum(room => rules.beds_in_room(room.key, room.value, key.0, key.1))
+        == ((old counts).get(key) else 0) + rules.beds_on_list(list, key.0, key.1)
+    }
+
+    spec before = counts
+    for at, guest in guests {
+      invariant every key: (Text, Date) {
+        (counts.get(key) else 0)
+          == (before.get(key) else 0) + rules.beds_in_room(place, guests[..at], key.0, key.1)
+      }
+
+      counts.get_or_insert((guest.id, place.night), 0) += 1
+    }
+  }
+}
+
 fn is_expected(guest: Guest, traveler: Traveler, night: Date) -> Bool {
-  guest.name == traveler.name
+  guest.id == traveler.id
+    and guest.name == traveler.name
     and guest.sex == traveler.sex
     and guest.is_child == (traveler.role is :child(_))
     and traveler.arrives <= night < traveler.departs

@@ -50,3 +50,22 @@ test "sharing that wasn't agreed to is found" {
 
   expect fault_in([first, second], ["a+b"]) == :no_consent
 }
+
+test "a guest who isn't as the sheet says is found" {
+  group = group_of(["a F arrives=2027-04-02"])
+  right = Guest { id: "a", name: "A", sex: :female, is_child: false }
+  guest = each(
+    right,
+    Guest { ..right, name: "B" },
+    Guest { ..right, sex: :male },
+    Guest { ..right, is_child: true },
+  )
+
+  list: RoomingList = Map.of_pairs([(RoomNight { night: april(2), room: 1 }, [guest])])
+  expect find_fault(Map.of_pairs([("xian", list)]), short_tour(), group, march(1))
+    == if guest == right { none } else { Fault.wrong_guest }
+}
+
+test "nights that are over aren't judged" {
+  expect fault_in(["a F"], ["gone"], today: april(3)) is none
+}

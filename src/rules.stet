@@ -1,0 +1,98 @@
+// What it means for lists to keep the travelers' rules. Only claims use these, and they call none
+// of the code that they judge. Each covers the nights from `today` on, since earlier ones are over.
+import time { Date }
+import ./itinerary { Itinerary }
+import ./lists { Guest, Lists, RoomNight, RoomingList }
+import ./travelers { Group, Traveler }
+
+// Every traveler has exactly one bed for each night of their trip, counting all the hotels.
+pub spec fn one_bed_each(lists: Lists, group: Group, today: Date) -> Bool {
+  every id, traveler in group {
+    every night: Date {
+      if night >= today and traveler.arrives <= night < traveler.departs {
+        bed_count(lists, id, night) == 1
+      }
+    }
+  }
+}
+
+pub spec fn bed_count(lists: Lists, id: Str, night: Date) -> Int {
+  lists.entry_list().sum(hotel => beds_on_list(hotel.value, id, night))
+}
+
+pub spec fn beds_on_list(list: RoomingList, id: Str, night: Date) -> Int {
+  list.entry_list().sum(room => beds_in_room(room.key, room.value, id, night))
+}
+
+pub spec fn beds_in_room(place: RoomNight, guests: [Guest], id: Str, night: Date) -> Int {
+  if place.night == night { guests.count(guest => guest.id == id) } else { 0 }
+}
+
+// Each booked room is at that night's hotel, and keeps the rules below.
+pub spec fn rooms_are_right(lists: Lists, tour: Itinerary, group: Group, today: Date) -> Bool {
+  every hotel, list in lists {
+    every place, guests in list {
+      if place.night >= today {
+        fits_tour(guests, hotel, place.night, tour)
+          and are_on_trip(guests, place.night, group)
+          and children_are_safe(guests, group)
+          and all_agreed(guests, group)
+      }
+    }
+  }
+}
+
+pub spec fn fits_tour(guests: [Guest], hotel: Str, night: Date, tour: Itinerary) -> Bool {
+  any stay in tour.stays {
+    stay.hotel.id == hotel and stay.check_in <= night < stay.check_out and guests.size <= stay.beds
+  }
+}
+
+// No bed is booked for anyone who isn't there that night, and each guest is as the sheet says.
+pub spec fn are_on_trip(guests: [Guest], night: Date, group: Group) -> Bool {
+  every guest in guests {
+    group.get(guest.id) is some(traveler)
+      and traveler.arrives <= night < traveler.departs
+      and guest.id == traveler.id
+      and guest.name == traveler.name
+      and guest.sex == traveler.sex
+      and guest.is_child == (traveler.role is :child(_))
+  }
+}
+
+// A child's own adult is in the room, and nobody from outside the family is.
+pub spec fn children_are_safe(guests: [Guest], group: Group) -> Bool {
+  every guest in guests {
+    if group.get(guest.id) is some(child) and child.role is :child(own_adult) {
+      (any other in guests { other.id == own_adult and not other.is_child })
+        and every other in guests {
+          other.id == guest.id or group.get(other.id) is some(adult) and are_family(child, adult)
+        }
+    }
+  }
+}
+
+// Everyone in the room is willing to share with each of the others.
+pub spec fn all_agreed(guests: [Guest], group: Group) -> Bool {
+  every a in guests {
+    every b in guests {
+      if a.id != b.id and group.get(a.id) is some(first) and group.get(b.id) is some(second) {
+        is_willing(first, second)
+      }
+    }
+  }
+}
+
+pub spec fn is_willing(traveler: Traveler, other: Traveler) -> Bool {
+  :adult(wishes) = traveler.role else return are_family(traveler, other)
+  is_known = are_family(traveler, other) or wishes.roommate == other.id
+  match wishes.sharing {
+    :single => other.role is :child(own_adult) and own_adult == traveler.id
+    :known => is_known
+    :anyone => is_known or traveler.sex == other.sex
+  }
+}
+
+pub spec fn are_family(a: Traveler, b: Traveler) -> Bool {
+  a.family is some(label) and b.family == label
+}
