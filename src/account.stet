@@ -40,6 +40,24 @@ pub spec fn told(letters: [Letter], place: RoomNight) -> List<lists.Guest>? {
   }
 }
 
+// Letters that were written are still there, and nothing that was confirmed is taken back.
+pub spec fn Account.continues(self, earlier: Account) -> Bool {
+  earlier.letters.size <= @letters.size
+    and identical(@letters[..earlier.letters.size], earlier.letters[..])
+    and earlier.confirmed_count <= @confirmed_count
+}
+
+// At most one letter follows the first `count`. It's dated today, it isn't empty, and it mentions
+// only rooms that it changes.
+pub spec fn adds_only_news(letters: [Letter], count: Int, today: Date) -> Bool {
+  if letters.size == count { return true }
+  letters.size == count + 1
+    and letters.last() is some(letter)
+    and letter.date == today
+    and letter.changes.size > 0
+    and every place, _ in letter.changes { told(letters[..count], place) != told(letters, place) }
+}
+
 pub fn Account.current_list(self) -> RoomingList { replay(@letters) }
 pub fn Account.confirmed_list(self) -> RoomingList { replay(@letters[..@confirmed_count]) }
 
@@ -54,10 +72,7 @@ pub fn Account.amend(edit self, hotel: Hotel, wanted: RoomingList, today: Date) 
   claim @confirmed_count == old @confirmed_count
 
   // A new letter isn't empty, and mentions only rooms that changed.
-  claim every letter in @letters[old @letters.size..] {
-    letter.changes.size > 0
-      and every place, _ in letter.changes { told(old @letters, place) != wanted.get(place) }
-  }
+  claim adds_only_news(@letters, old @letters.size, today)
 
   changes = lists.changes_between(@current_list(), wanted)
   if not changes.is_empty() { @letters.push(Letter { hotel, date: today, changes }) }

@@ -1,6 +1,6 @@
 // What the operator pays beyond half a room for each traveler who was willing to share.
 import time { Date }
-import ./itinerary { Terms, Yuan }
+import ./itinerary { Itinerary, Terms, Yuan }
 import ./lists { Guest, Lists, RoomNight }
 import ./travelers { Group }
 
@@ -13,6 +13,13 @@ pub data Cost { hotel: Text, place: RoomNight, reason: Reason, amount: Yuan }
 
 // The terms for each hotel id and night.
 pub type Rates = Map<(Text, Date), Terms>
+
+// The itinerary's terms replace any that its nights had before.
+pub fn note_terms(edit rates: Rates, tour: Itinerary) {
+  for stay in tour.stays {
+    for night in stay.nights() { rates[(stay.hotel.id, night)] = stay.terms }
+  }
+}
 
 pub fn total(costs: [Cost]) -> Yuan { costs.sum(cost => cost.amount) }
 

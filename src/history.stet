@@ -5,9 +5,10 @@ import ./account { Account }
 import ./audit
 import ./costs { Cost, Rates }
 import ./itinerary { Itinerary }
-import ./lists { Lists }
+import ./lists { Guest, Lists, RoomNight, RoomingList, guests_at }
 import ./planner
 import ./refusal { Refusal }
+import ./rules
 import ./travelers { Group }
 
 pub type History {
@@ -16,12 +17,29 @@ pub type History {
   pub readonly rates: Rates = Map(),
   pub readonly extra_costs: List<Cost> = [],
 }
+  claim every _, its in @accounts { its.letters.size > 0 }
 
 pub History is Json { is_saved = true }
 
 pub fn History.new() -> History { History {} }
 
+// What a hotel has in a room once it has applied its letters in order, or none if it isn't booked.
+pub spec fn History.told(self, hotel: Str, place: RoomNight) -> List<Guest>? {
+  its = @accounts.get(hotel) else return none
+  account.told(its.letters, place)
+}
+
+// No hotel's letters or confirmations have been changed or lost since `earlier`.
+pub spec fn History.continues(self, earlier: History) -> Bool {
+  every hotel, was in earlier.accounts { @accounts.get(hotel) is some(now) and now.continues(was) }
+}
+
 pub fn History.current_lists(self) -> Lists {
+  claim every hotel: Text { result.has(hotel) == @accounts.has(hotel) }
+  claim every hotel: Text, place: RoomNight {
+    guests_at(result, hotel, place) == @told(hotel, place)
+  }
+
   var current: Lists = Map()
   for id, account in @accounts { current[id] = account.current_list() }
   current
@@ -29,34 +47,86 @@ pub fn History.current_lists(self) -> Lists {
 
 // Returns the history with a new letter for each hotel whose list has to change.
 pub fn History.amended(self, tour: Itinerary, group: Group, today: Date) -> History {
+  // The lists that the hotels get by applying their letters keep the travelers' rules.
+  claim if succeeds { rules.one_bed_each(result.current_lists(), group, today) }
+  claim if succeeds {
+    rules.rooms_are_right(result.current_lists(), tour, group, today)
+  }
+
   claim if succeeds {
     audit.find_fault(result.current_lists(), tour, group, today) is none
+  }
+
+  // Each hotel's amendments, applied in order to its first list, give exactly the planned list.
+  claim if succeeds {
+    planner.plan(@current_lists(), tour, group, today) returns planned
+      and every hotel: Text, place: RoomNight {
+        result.told(hotel, place) == guests_at(planned, hotel, place)
+      }
+  }
+
+  // Earlier letters stay as they were, and a hotel hears only about rooms that changed.
+  claim if succeeds { result.continues(self) }
+  claim if succeeds {
+    every hotel, now in result.accounts {
+      account.adds_only_news(now.letters, @letter_count(hotel), today)
+        and now.confirmed_count == (@accounts.get(hotel)?.confirmed_count else 0)
+    }
+  }
+
+  claim if succeeds {
+    rules.same_past(@current_lists(), result.current_lists(), today)
   }
 
   booked = @current_lists()
   planned = planner.plan(booked, tour, group, today)
   var next = copy self
   for id, list in planned {
-    edit account = next.accounts.get_or_insert(id, Account())
-    hotel = tour.stays.first_where(stay => stay.hotel.id == id)?.hotel
-      else account.letters.last()?.hotel
-      else panic("a hotel that has left the tour is only kept if it has a letter")
-    account.amend(hotel, list, today)
-  }
+    invariant every hotel: Text {
+      if _rest.has(hotel) or not planned.has(hotel) {
+        identical(next.accounts.get(hotel), @accounts.get(hotel))
+      } else {
+        (every place: RoomNight { next.told(hotel, place) == guests_at(planned, hotel, place) })
+          and is_next(next.accounts.get(hotel), @accounts.get(hotel), today)
+      }
+    }
 
-  next.accounts.retain((_, account) => not account.letters.is_empty())
+    next.tell(id, list, tour, today)
+  }
 
   // This audits what the hotels will get by applying their letters, and not just the plan.
   if audit.find_fault(next.current_lists(), tour, group, today) is some(fault) {
     panic("the new lists break a rule, so nothing was written: {fault.message}")
   }
 
-  for stay in tour.stays {
-    for night in stay.nights() { next.rates[(stay.hotel.id, night)] = stay.terms }
-  }
-
+  costs.note_terms(edit next.rates, tour)
   next.extra_costs = costs.revised(@extra_costs, booked, planned, next.rates, group, today)
   next
+}
+
+// What one `amend` may do to a hotel's account, which is none until the hotel has a letter.
+spec fn is_next(now: Account?, was: Account?, today: Date) -> Bool {
+  some(later) = now else return was is none
+  (if was is some(earlier) { later.continues(earlier) } else { true })
+    and account.adds_only_news(later.letters, was?.letters.size else 0, today)
+    and later.confirmed_count == (was?.confirmed_count else 0)
+}
+
+// Gives a hotel a letter that brings its list to `wanted`, unless it's that already.
+fn History.tell(edit self, id: Str, wanted: RoomingList, tour: Itinerary, today: Date) {
+  claim every place: RoomNight { @told(id, place) == wanted.get(place) }
+  claim every other: Text {
+    other == id or identical(@accounts.get(other), (old @accounts).get(other))
+  }
+
+  claim is_next(@accounts.get(id), (old @accounts).get(id), today)
+
+  var its = copy @accounts.get(id) else Account()
+  hotel = tour.stays.first_where(stay => stay.hotel.id == id)?.hotel
+    else its.letters.last()?.hotel
+    else panic("a hotel that has left the tour is only kept if it has a letter")
+  its.amend(hotel, wanted, today)
+  if not its.letters.is_empty() { @accounts[id] = its }
 }
 
 pub fn History.letter_count(self, hotel: Str) -> Size { @accounts.get(hotel)?.letters.size else 0 }

@@ -18,6 +18,12 @@ pub type RoomingList = Map<RoomNight, List<Guest>>
 // The lists of several hotels, by hotel id.
 pub type Lists = Map<Text, RoomingList>
 
+// Who is in a hotel's room, or none if it isn't booked.
+pub spec fn guests_at(lists: Lists, hotel: Str, place: RoomNight) -> List<Guest>? {
+  list = lists.get(hotel) else return none
+  list.get(place)
+}
+
 // `lodge` gives a room these guests, and books it if need be.
 pub type Change = lodge(List<Guest>) | cancel
 pub type Changes = Map<RoomNight, Change>

@@ -4,6 +4,7 @@ import ./itinerary { Itinerary, Stay }
 import ./lists { Guest, Lists, RoomNight, RoomingList }
 import ./pairing { Lodger }
 import ./refusal { Refusal }
+import ./rules
 import ./sharing { Party }
 import ./travelers { Group }
 
@@ -17,38 +18,89 @@ type Numbering {
 
 // Nights before `today` stay as they were. A later night that the tour no longer has is given up.
 pub fn plan(booked: Lists, tour: Itinerary, group: Group, today: Date) -> Lists {
+  // No hotel is forgotten, so one that the tour has dropped is told to cancel.
+  claim if succeeds {
+    every hotel, _ in booked { result.has(hotel) }
+  }
+
+  claim if succeeds { rules.same_past(booked, result, today) }
+
   var planned: Lists = Map(), booked_rooms = Map<(Text, Date), Rooms>()
   var numberings = Map<Text, Numbering>(), usual_roommates = Map<Text, Text>()
   for hotel, list in booked {
-    planned[hotel] = Map()
+    invariant every id, _ in booked { _rest.has(id) or planned.has(id) }
+    invariant every id: Text, place: RoomNight {
+      lists.guests_at(planned, id, place)
+        == if place.night < today and not _rest.has(id) {
+          lists.guests_at(booked, id, place)
+        } else {
+          none
+        }
+    }
+
+    planned[hotel] = past_of(list, today)
     numberings[hotel] = Numbering.of(list)
     for place, guests in list {
       note_roommates(edit usual_roommates, guests)
-      if place.night < today {
-        planned.get_or_insert(hotel, Map())[place] = guests
-      } else {
+      if place.night >= today {
         booked_rooms.get_or_insert((hotel, place.night), Map())[place.room] = guests
       }
     }
   }
 
   for stay in tour.stays {
+    invariant every id, _ in booked { planned.has(id) }
+    invariant rules.same_past(booked, planned, today)
+
+    spec earlier = planned
     edit list = planned.get_or_insert(stay.hotel.id, Map())
     edit numbering = numberings.get_or_insert(stay.hotel.id, Numbering.of(Map()))
+    spec kept = list
+    prove every place: RoomNight {
+      kept.get(place) == lists.guests_at(earlier, stay.hotel.id, place)
+    }
+
     for night in stay.nights() {
+      invariant every place: RoomNight {
+        place.night >= today or list.get(place) == kept.get(place)
+      }
+
       if night < today { continue }
       parties = sharing.parties_on(group, night)
       check_beds(parties, stay)
       before = booked_rooms.get_or_insert((stay.hotel.id, night), Map())
       lodgers = lodgers_of(parties, before, usual_roommates)
       for room, guests in plan_night(lodgers, before.keys(), stay, today, edit numbering) {
+        invariant every place: RoomNight {
+          place.night >= today or list.get(place) == kept.get(place)
+        }
+
         note_roommates(edit usual_roommates, guests)
         list[RoomNight { night, room }] = guests
       }
     }
+
+    prove every id: Text {
+      id == stay.hotel.id or identical(planned.get(id), earlier.get(id))
+    }
+
+    prove rules.same_past(earlier, planned, today)
   }
 
   planned
+}
+
+fn past_of(list: RoomingList, today: Date) -> RoomingList {
+  claim every place: RoomNight {
+    result.get(place) == if place.night < today { list.get(place) } else { none }
+  }
+
+  var past: RoomingList = Map()
+  for place, guests in list {
+    if place.night < today { past[place] = guests }
+  }
+
+  past
 }
 
 fn note_roommates(edit usual_roommates: Map<Text, Text>, guests: [Guest]) {

@@ -2,7 +2,7 @@
 // of the code that they judge. Each covers the nights from `today` on, since earlier ones are over.
 import time { Date }
 import ./itinerary { Itinerary }
-import ./lists { Guest, Lists, RoomNight, RoomingList }
+import ./lists { Guest, Lists, RoomNight, RoomingList, guests_at }
 import ./travelers { Group, Traveler }
 
 // Every traveler has exactly one bed for each night of their trip, counting all the hotels.
@@ -95,4 +95,11 @@ pub spec fn is_willing(traveler: Traveler, other: Traveler) -> Bool {
 
 pub spec fn are_family(a: Traveler, b: Traveler) -> Bool {
   a.family is some(label) and b.family == label
+}
+
+// Nights before `today` are as they were.
+pub spec fn same_past(before: Lists, after: Lists, today: Date) -> Bool {
+  every hotel: Text, place: RoomNight {
+    place.night >= today or guests_at(before, hotel, place) == guests_at(after, hotel, place)
+  }
 }
