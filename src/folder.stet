@@ -47,6 +47,9 @@ pub fn check_numbers_unused(folder: Path, before: History, after: History) {
 // Writes each letter that has no file, including any that a crash kept from being written, and
 // returns their names.
 pub fn write_letters(folder: Path, history: History) -> List<Text> {
+  // A file that's there is never replaced or removed.
+  claim never uses files except [files.read, io.make_folders, io.save_new]
+
   io.make_folders("{folder}/letters")
   var written = List<Text>()
   for hotel, account in history.accounts {

@@ -136,6 +136,19 @@ pub fn History.account(self, hotel: Str) -> read Account {
 }
 
 pub fn History.confirm(edit self, hotel: Str, number: Int) {
+  claim succeeds == (0 <= number < (old self).letter_count(hotel))
+  claim if succeeds {
+    @accounts.get(hotel) is some(now) and now.confirmed_count > number
+  }
+
+  // No letter changes, and nor does another hotel's account or any cost.
+  claim @continues(old self) and @letter_count(hotel) == (old self).letter_count(hotel)
+  claim every other: Text {
+    other == hotel or identical(@accounts.get(other), (old @accounts).get(other))
+  }
+
+  claim identical(@rates, old @rates) and identical(@extra_costs, old @extra_costs)
+
   edit account = @accounts.get(hotel) else fail no_such_hotel(hotel)
   account.confirm(number)
 }

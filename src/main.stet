@@ -7,6 +7,7 @@ import ./folder
 import ./itinerary
 import ./refusal { Refusal }
 import ./report
+import ./rules
 import ./travelers
 
 // Keeps a tour's rooming lists, and tells each hotel what has changed.
@@ -36,6 +37,10 @@ Listing is cli.Cli
 
 const china_utc_offset = 8h
 
+// No command saves a history in which a letter or a confirmation has been changed or lost.
+claim before folder.save(_, now) { last folder.load returned was and now.continues(was) }
+claim never uses files except [files.read, io.lock, folder.save, folder.write_letters]
+
 fn amend(tour_folder: Path, today: Date, is_dry_run: Bool) -> Text {
   claim if is_dry_run {
     folder.save never called and folder.write_letters never called
@@ -43,6 +48,17 @@ fn amend(tour_folder: Path, today: Date, is_dry_run: Bool) -> Text {
 
   // No hotel can be sent a letter that the history doesn't have.
   claim before folder.write_letters(_, written) { folder.save(history: written) returned _ }
+
+  // What's saved keeps the travelers' rules, for the sheets that this run read.
+  claim before folder.save(_, saved) {
+    last itinerary.parse returned read_tour
+      and last travelers.parse returned read_group
+      and rules.one_bed_each(saved.current_lists(), read_group, today)
+      and rules.rooms_are_right(saved.current_lists(), read_tour, read_group, today)
+  }
+
+  // A real run that succeeds has saved the history and written the letters.
+  claim if succeeds and not is_dry_run { folder.write_letters returned _ }
 
   tour = itinerary.parse(io.read("{tour_folder}/hotels.csv"))
   group = travelers.parse(io.read("{tour_folder}/travelers.csv"), tour)
