@@ -31,6 +31,6 @@ SPEC.md leaves these open. Each says what the program does until the owner decid
 - A night or a hotel that's removed from hotels.csv has its rooms canceled, on the terms that it last had.
 - Room numbers are the list's own, and not the hotel's door numbers.
 - The first list is letter 0. Confirming a letter confirms all before it, and can't be undone.
-- A letter whose file is missing is written again, word for word. If a new letter's file already exists, the run is refused, since history.json must have been lost or put back from an old copy.
+- A letter whose file is missing is written again, word for word. If letters/ has a letter that the history doesn't, every command is refused, since history.json must have been lost or put back from an old copy.
 - A change to a hotel's name, reference or terms doesn't cause a letter by itself.
 - A history.json that has been edited or damaged is refused.

@@ -15,6 +15,12 @@ Sealed is Json { is_saved = true }
 fn checksum_of(history: RawJson) -> Text { codec.hex(sha256.sha256(history.text())) }
 
 pub fn load(folder: Path) -> History {
+  history = read_history(folder)
+  check_letters_known(folder, history)
+  history
+}
+
+fn read_history(folder: Path) -> History {
   saved = io.read("{folder}/history.json") catch io.Error { reason: :missing, .. } {
     return History()
   }
@@ -31,15 +37,14 @@ pub fn save(folder: Path, history: History) {
   io.save("{folder}/history.json", json.encode(Sealed { checksum: checksum_of(raw), history: raw }))
 }
 
-// A file with a new letter's name means that the history was lost, or put back from an old copy.
-// Going on would give a hotel two different letters with one number.
-pub fn check_numbers_unused(folder: Path, before: History, after: History) {
-  for hotel, account in after.accounts {
-    for number in before.letter_count(hotel)..account.letters.size {
-      name = letters.file_name(hotel, number)
-      if io.exists("{folder}/letters/{name}") {
-        fail Refusal("letters/{name} exists, but history.json doesn't have it. Restore the history")
-      }
+// A letter that the history doesn't have means that the history was lost, or put back from an old
+// copy. Its lists then aren't the ones that the hotels have, even if no new letter is due.
+fn check_letters_known(folder: Path, history: History) {
+  names = io.list_names("{folder}/letters") catch io.Error { reason: :missing, .. } { return }
+  for name in names {
+    if letters.parse_file_name(name) is some((hotel, number))
+        and number >= history.letter_count(hotel) {
+      fail Refusal("letters/{name} exists, but history.json doesn't have it. Restore the history")
     }
   }
 }

@@ -74,11 +74,14 @@ pub fn parse(contents: [u8]) -> Itinerary {
   Itinerary { stays }
 }
 
+// The id goes in file names, and some disks don't tell upper case from lower.
+pub fn is_hotel_id(id: Str) -> Bool {
+  1 <= id.size <= 64 and id.bytes.all(c => c is 'a'..='z' | '0'..='9' | '_')
+}
+
 fn parse_stay(row: Row) -> Stay {
   id = row.text("id")
-
-  // The id goes in file names, and some disks don't tell upper case from lower.
-  if id.size > 64 or not id.bytes.all(c => c is 'a'..='z' | '0'..='9' | '_') {
+  if not is_hotel_id(id) {
     fail row.problem("id must be at most 64 lower-case letters, digits and underscores")
   }
 

@@ -1,6 +1,7 @@
 // The words of the letters to a hotel.
 import time { Date }
 import ./account { Letter }
+import ./itinerary
 import ./lists { Guest, RoomNight, RoomingList }
 
 // One room over a run of nights on which the same thing happens to it. A side is none if the room
@@ -9,6 +10,17 @@ data Entry { room: Int, check_in: Date, check_out: Date, was: List<Guest>?, now:
 
 pub fn file_name(hotel: Str, number: Int) -> Text {
   "{hotel}-{number.zero_pad(2)}-{if number == 0 { "list" } else { "amendment" }}.txt"
+}
+
+// Returns the hotel and the number, or none if the file isn't named as a letter is.
+pub fn parse_file_name(name: Str) -> (Text, Int)? {
+  [hotel, digits, _] = name.split('-').list() else return none
+  number = try digits.to_int()
+  if itinerary.is_hotel_id(hotel) and name == file_name(hotel, number) {
+    (copy hotel, number)
+  } else {
+    none
+  }
 }
 
 pub fn title(number: Int) -> Text {

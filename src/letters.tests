@@ -59,3 +59,8 @@ test "an amendment has only the rooms and nights that changed" {
 test "a room that's paid for is emptied, and not canceled" {
   expect last_letter(["a F"], [], day: 21).contains("now: no guests, but please keep the room\n")
 }
+
+test "a letter's file name gives back its hotel and number" {
+  (hotel, number) = (each("xian", "7_days"), each(0, 1, 10, 100))
+  expect parse_file_name(file_name(hotel, number)) == (hotel, number)
+}

@@ -64,7 +64,6 @@ fn amend(tour_folder: Path, today: Date, is_dry_run: Bool) -> Text {
   group = travelers.parse(io.read("{tour_folder}/travelers.csv"), tour)
   before = folder.load(tour_folder)
   after = before.amended(tour, group, today)
-  folder.check_numbers_unused(tour_folder, before, after)
   letters = if is_dry_run {
     report.new_letters(before, after)
   } else {

@@ -103,9 +103,42 @@ test "a lost or damaged history stops the run" with scenarios {
     remove_file("t/history.json")
     expect run_command("t amend --today 2027-03-02") == CommandResult {
       exit_code: 1,
-      stderr: "rooming: letters/xian-00-list.txt exists, but history.json doesn't have it. "
+      stderr: "rooming: letters/dali-00-list.txt exists, but history.json doesn't have it. "
         + "Restore the history\n",
     }
+  })
+}
+
+// The hotels have applied amendment 1, so their lists are no longer the ones in the old copy.
+test "an old copy of the history stops every command, even if no new letter is due" with scenarios {
+  with_tour(() => {
+    old_copy = read_file("t/history.json") else panic("the first run saved it")
+    set_travelers([a, b])
+    expect run_command("t amend --today 2027-03-02").exit_code == 0
+    write_file("t/history.json", old_copy)
+    set_travelers([a, b, c, d])
+    command = each("amend --today 2027-03-03", "confirm xian 0", "status", "list xian")
+    expect run_command("t {command}") == CommandResult {
+      exit_code: 1,
+      stderr: "rooming: letters/dali-01-amendment.txt exists, but history.json doesn't have it. "
+        + "Restore the history\n",
+    }
+  })
+}
+
+test "the operator's own files among the letters are left alone" with scenarios {
+  with_tour(() => {
+    names = [
+      "notes.txt",
+      "xian-01-reply.txt",
+      "xian-01-amendment.txt.pdf",
+      "xian-00-list (2).txt",
+      "Copy of xian-00-list.txt",
+    ]
+    for name in names { write_file("t/letters/{name}", "mine") }
+    set_travelers([a, b])
+    expect run_command("t amend --today 2027-03-02").exit_code == 0
+    expect names.all(name => read_file("t/letters/{name}") == "mine")
   })
 }
 
