@@ -1,6 +1,6 @@
 // What the operator pays beyond half a room for each traveler who was willing to share.
 import time { Date }
-import ./itinerary { Itinerary, Terms, Yuan }
+import ./itinerary { Itinerary, Stay, Terms, Yuan }
 import ./lists { Guest, Lists, RoomNight }
 import ./travelers { Group }
 
@@ -14,10 +14,53 @@ pub data Cost { hotel: Text, place: RoomNight, reason: Reason, amount: Yuan }
 // The terms for each hotel id and night.
 pub type Rates = Map<(Text, Date), Terms>
 
-// The itinerary's terms replace any that its nights had before.
+// Each night of the itinerary has the terms that it gives now, and any other keeps its last ones.
+pub spec fn are_latest(rates: Rates, earlier: Rates, tour: Itinerary) -> Bool {
+  every key: (Text, Date) {
+    (every stay in tour.stays { not covers(stay, key) or rates.get(key) == stay.terms })
+      and (rates.get(key) == earlier.get(key) or any stay in tour.stays { covers(stay, key) })
+  }
+}
+
+pub spec fn covers(stay: Stay, key: (Text, Date)) -> Bool {
+  key.0 == stay.hotel.id and stay.check_in <= key.1 < stay.check_out
+}
+
 pub fn note_terms(edit rates: Rates, tour: Itinerary) {
-  for stay in tour.stays {
-    for night in stay.nights() { rates[(stay.hotel.id, night)] = stay.terms }
+  claim are_latest(rates, old rates, tour)
+
+  for at, stay in tour.stays {
+    invariant every key: (Text, Date) {
+      (every i in 0..at {
+        not covers(tour.stays[i], key) or rates.get(key) == tour.stays[i].terms
+      })
+        and (rates.get(key) == (old rates).get(key) or any each in tour.stays { covers(each, key) })
+    }
+
+    note_stay(edit rates, stay)
+  }
+}
+
+fn note_stay(edit rates: Rates, stay: Stay) {
+  claim every key: (Text, Date) {
+    if covers(stay, key) {
+      rates.get(key) == stay.terms
+    } else {
+      rates.get(key) == (old rates).get(key)
+    }
+  }
+
+  nights = stay.nights()
+  for at, night in nights {
+    invariant every key: (Text, Date) {
+      if key.0 == stay.hotel.id and nights[..at].has(key.1) {
+        rates.get(key) == stay.terms
+      } else {
+        rates.get(key) == (old rates).get(key)
+      }
+    }
+
+    rates[(stay.hotel.id, night)] = stay.terms
   }
 }
 

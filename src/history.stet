@@ -78,6 +78,9 @@ pub fn History.amended(self, tour: Itinerary, group: Group, today: Date) -> Hist
     rules.same_past(@current_lists(), result.current_lists(), today)
   }
 
+  // A price, a deadline or a fee that's changed in hotels.csv counts from this run on.
+  claim if succeeds { costs.are_latest(result.rates, @rates, tour) }
+
   booked = @current_lists()
   planned = planner.plan(booked, tour, group, today)
   var next = copy self

@@ -41,13 +41,19 @@ pub data Hotel { id: Text, name: Text, reference: Text }
 // `beds` is the most that one room can have, counting extra beds for children.
 pub data Stay { hotel: Hotel, check_in: Date, check_out: Date, beds: Int, terms: Terms }
 
-// The stays are in order, and each begins on the day that the one before it ends.
 pub type Itinerary { pub readonly stays: List<Stay> } where stays.size > 0
+  // Each stay begins on the day that the one before it ends, and no night is in two of them.
+  claim every at in 1..@stays.size { @stays[at - 1].check_out == @stays[at].check_in }
+  claim every later, stay in @stays {
+    every at in 0..later { @stays[at].check_out <= stay.check_in }
+  }
 
 pub fn Itinerary.start(self) -> Date { @stays[0].check_in }
 pub fn Itinerary.end(self) -> Date { @stays[@stays.size - 1].check_out }
 
 pub fn Stay.nights(self) -> List<Date> {
+  claim every night: Date { result.has(night) == (@check_in <= night < @check_out) }
+
   @check_in.through(@check_out).filter(night => night < @check_out)
 }
 
@@ -58,6 +64,12 @@ pub fn parse(contents: [u8]) -> Itinerary {
 
   var stays = List<Stay>()
   for row in rows {
+    invariant every at in 1..stays.size { stays[at - 1].check_out == stays[at].check_in }
+    invariant every later, each in stays {
+      each.check_in < each.check_out
+        and every at in 0..later { stays[at].check_out <= each.check_in }
+    }
+
     stay = parse_stay(row)
     if stays.last() is some(previous) and previous.check_out != stay.check_in {
       fail row.problem("check_in must be {previous.check_out}, when the stay above it ends")
@@ -80,6 +92,8 @@ pub fn is_hotel_id(id: Str) -> Bool {
 }
 
 fn parse_stay(row: Row) -> Stay {
+  claim if succeeds { result.check_in < result.check_out }
+
   id = row.text("id")
   if not is_hotel_id(id) {
     fail row.problem("id must be at most 64 lower-case letters, digits and underscores")

@@ -1,0 +1,42 @@
+import ./fixtures { group_of, march, tour_of }
+import ./history { History }
+
+// One night in Xian, on these terms.
+fn night_at(price: Str, free_until: Int = 20, late_fee: Int = 50) -> Itinerary {
+  tour_of(["xian,Xian,G1,2027-04-01,2027-04-02,2,{price},{march(free_until)},{late_fee}"])
+}
+
+// The extra cost after each run, given the itinerary, the travelers and the day in March.
+fn totals(runs: [(Itinerary, List<Str>, Int)]) -> List<Yuan> {
+  var history = History(), amounts = List<Yuan>()
+  for (tour, people, day) in runs {
+    history = history.amended(tour, group_of(people, tour), march(day))
+    amounts.push(total(history.extra_costs))
+  }
+
+  amounts
+}
+
+test "a new price counts for someone who is alone" {
+  expect totals([(night_at("400"), ["a F"], 1), (night_at("500"), ["a F"], 2)]) == [200, 250]
+}
+
+test "a room is given up on the terms of that day's sheet" {
+  (tour, fee) = each(
+    (night_at("400"), 200),
+    (night_at("600"), 300),
+    (night_at("400", free_until: 21), 0),
+    (night_at("400", late_fee: 10), 40),
+  )
+
+  expect totals([(night_at("400"), ["a F sharing=single"], 1), (tour, [], 21)]) == [0, Yuan(fee)]
+}
+
+test "a fee that's owed stays as it was, whatever the terms become" {
+  single = "a F sharing=single"
+  expect totals([
+    (night_at("400"), [single], 1),
+    (night_at("400"), [], 21),
+    (night_at("900", free_until: 30), [single], 22),
+  ]) == [0, 200, 200]
+}
