@@ -1,7 +1,7 @@
 // What the operator pays beyond half a room for each traveler who was willing to share.
 import time { Date }
 import ./itinerary { Itinerary, Stay, Terms, Yuan }
-import ./lists { Guest, Lists, RoomNight }
+import ./lists { Guest, Lists, RoomNight, guests_at }
 import ./travelers { Group }
 
 pub type Reason =
@@ -66,6 +66,61 @@ fn note_stay(edit rates: Rates, stay: Stay) {
 
 pub fn total(costs: [Cost]) -> Yuan { costs.sum(cost => cost.amount) }
 
+// The costs are the settled ones from earlier, and once each, those that the new lists give rise
+// to.
+pub spec fn are_exact(
+  costs: [Cost],
+  earlier: [Cost],
+  before: Lists,
+  after: Lists,
+  rates: Rates,
+  group: Group,
+  today: Date,
+) -> Bool {
+  every cost: Cost {
+    costs.count_of(cost)
+      == (if cost.reason is :late_cancellation or cost.place.night < today {
+        earlier.count_of(cost)
+      } else {
+        0
+      })
+        + Int(cost.amount > 0 and is_fee(cost, before, after, rates, today))
+        + Int(cost.amount > 0 and is_unused_bed(cost, after, rates, group, today))
+  }
+}
+
+// The room has been given up, and this is what the hotel charges for that today.
+pub spec fn is_fee(cost: Cost, before: Lists, after: Lists, rates: Rates, today: Date) -> Bool {
+  cost.reason is :late_cancellation
+    and guests_at(before, cost.hotel, cost.place) is not none
+    and guests_at(after, cost.hotel, cost.place) is none
+    and rates.get((cost.hotel, cost.place.night)) is some(terms)
+    and cost.amount == terms.cancellation_fee(today)
+}
+
+// An empty room costs its price. A guest who is alone without having paid for a single costs half
+// of it, and half a fen is rounded up.
+pub spec fn is_unused_bed(
+  cost: Cost,
+  current: Lists,
+  rates: Rates,
+  group: Group,
+  today: Date,
+) -> Bool {
+  guests = guests_at(current, cost.hotel, cost.place) else return false
+  terms = rates.get((cost.hotel, cost.place.night)) else return false
+  cost.place.night >= today and match cost.reason {
+    :late_cancellation => false
+    :empty_room => guests.size == 0 and cost.amount == terms.price
+    :alone(id) => guests.size == 1
+      and guests[0].id == id
+      and not (group.get(id) is some(traveler)
+        and traveler.role is :adult(wishes)
+        and wishes.sharing == :single)
+      and 0 <= 2 * cost.amount.units - terms.price.units <= 1
+  }
+}
+
 // Returns all the extra costs once the lists have gone from `before` to `after`. A fee is owed for
 // good, but an empty bed stops costing if it's filled before its night.
 pub fn revised(
@@ -76,6 +131,8 @@ pub fn revised(
   group: Group,
   today: Date,
 ) -> List<Cost> {
+  claim are_exact(result, earlier, before, after, rates, group, today)
+
   settled = earlier.filter(cost => cost.reason is :late_cancellation or cost.place.night < today)
   new = fees(before, after, rates, today) + unused_beds(after, rates, group, today)
   costs = settled + new.filter(cost => cost.amount > 0)
@@ -83,9 +140,28 @@ pub fn revised(
 }
 
 fn fees(before: Lists, after: Lists, rates: Rates, today: Date) -> List<Cost> {
+  claim every cost: Cost {
+    result.count_of(cost) == Int(is_fee(cost, before, after, rates, today))
+  }
+
   var costs = List<Cost>()
   for hotel, list in before {
+    invariant every cost: Cost {
+      costs.count_of(cost)
+        == Int(not _rest.has(cost.hotel) and is_fee(cost, before, after, rates, today))
+    }
+
+    spec done = costs
     for place, _ in list {
+      invariant every cost: Cost {
+        costs.count_of(cost)
+          == done.count_of(cost) + Int(
+            cost.hotel == hotel
+              and not _rest.has(cost.place)
+              and is_fee(cost, before, after, rates, today)
+          )
+      }
+
       if after.get(hotel) is some(kept) and kept.has(place) { continue }
       amount = terms_for(rates, hotel, place).cancellation_fee(today)
       costs.push(Cost { hotel, place, reason: :late_cancellation, amount })
@@ -96,9 +172,28 @@ fn fees(before: Lists, after: Lists, rates: Rates, today: Date) -> List<Cost> {
 }
 
 fn unused_beds(current: Lists, rates: Rates, group: Group, today: Date) -> List<Cost> {
+  claim every cost: Cost {
+    result.count_of(cost) == Int(is_unused_bed(cost, current, rates, group, today))
+  }
+
   var costs = List<Cost>()
   for hotel, list in current {
+    invariant every cost: Cost {
+      costs.count_of(cost)
+        == Int(not _rest.has(cost.hotel) and is_unused_bed(cost, current, rates, group, today))
+    }
+
+    spec done = costs
     for place, guests in list {
+      invariant every cost: Cost {
+        costs.count_of(cost)
+          == done.count_of(cost) + Int(
+            cost.hotel == hotel
+              and not _rest.has(cost.place)
+              and is_unused_bed(cost, current, rates, group, today)
+          )
+      }
+
       if place.night < today { continue }
       price: Yuan = terms_for(rates, hotel, place).price
       if guests.is_empty() {

@@ -40,3 +40,8 @@ test "a fee that's owed stays as it was, whatever the terms become" {
     (night_at("900", free_until: 30), [single], 22),
   ]) == [0, 200, 200]
 }
+
+test "half a fen is rounded up" {
+  (price, half) = each(("333.33", "166.67"), ("333.34", "166.67"), ("0.01", "0.01"))
+  expect totals([(night_at(price), ["a F"], 1)])[0].text() == half
+}

@@ -81,6 +81,19 @@ pub fn History.amended(self, tour: Itinerary, group: Group, today: Date) -> Hist
   // A price, a deadline or a fee that's changed in hotels.csv counts from this run on.
   claim if succeeds { costs.are_latest(result.rates, @rates, tour) }
 
+  // The operator sees every extra cost, and none twice.
+  claim if succeeds {
+    costs.are_exact(
+      result.extra_costs,
+      @extra_costs,
+      @current_lists(),
+      result.current_lists(),
+      result.rates,
+      group,
+      today,
+    )
+  }
+
   booked = @current_lists()
   planned = planner.plan(booked, tour, group, today)
   var next = copy self
@@ -98,12 +111,13 @@ pub fn History.amended(self, tour: Itinerary, group: Group, today: Date) -> Hist
   }
 
   // This audits what the hotels will get by applying their letters, and not just the plan.
-  if audit.find_fault(next.current_lists(), tour, group, today) is some(fault) {
+  current = next.current_lists()
+  if audit.find_fault(current, tour, group, today) is some(fault) {
     panic("the new lists break a rule, so nothing was written: {fault.message}")
   }
 
   costs.note_terms(edit next.rates, tour)
-  next.extra_costs = costs.revised(@extra_costs, booked, planned, next.rates, group, today)
+  next.extra_costs = costs.revised(@extra_costs, booked, current, next.rates, group, today)
   next
 }
 
