@@ -1,7 +1,7 @@
 // All that's remembered about one tour between runs.
 import json { Json }
 import time { Date }
-import ./account { Account }
+import ./account { Account, Letter }
 import ./audit
 import ./costs { Cost, Rates }
 import ./itinerary { Itinerary }
@@ -173,15 +173,61 @@ pub fn History.confirm(edit self, hotel: Str, number: Int) {
 // The earliest deadline of a room that we canceled in time, in a letter that isn't confirmed. If
 // the letter went astray, the hotel will charge for that room.
 pub fn History.confirmation_deadline(self, hotel: Str) -> Date? {
-  account = try @accounts.get(hotel)
-  deadlines = account.letters[account.confirmed_count..].flat_map(letter => {
-    letter.changes.filter_map((place, change) => {
-      free_until = costs.terms_for(@rates, hotel, place).free_until
-      if change is :cancel and letter.date <= free_until { free_until } else { none }
-    })
-  })
+  claim if result is some(deadline) { @is_at_risk(hotel, deadline) }
+  claim every other: Date {
+    if @is_at_risk(hotel, other) { result is some(deadline) and deadline <= other }
+  }
+
+  its = try @accounts.get(hotel)
+  unconfirmed = its.letters[its.confirmed_count..]
+  var deadlines = List<Date>()
+  for at, letter in unconfirmed {
+    invariant every day: Date {
+      deadlines.has(day) == any i in 0..at { cancels_in_time(unconfirmed[i], hotel, @rates, day) }
+    }
+
+    deadlines.append(deadlines_met(letter, hotel, @rates))
+  }
 
   deadlines.min()
+}
+
+// A letter that isn't confirmed cancels a room with this deadline in time.
+pub spec fn History.is_at_risk(self, hotel: Str, deadline: Date) -> Bool {
+  its = @accounts.get(hotel) else return false
+  any letter in its.letters[its.confirmed_count..] {
+    cancels_in_time(letter, hotel, @rates, deadline)
+  }
+}
+
+pub spec fn cancels_in_time(letter: Letter, hotel: Str, rates: Rates, deadline: Date) -> Bool {
+  letter.date <= deadline and any place, change in letter.changes {
+    change is :cancel and rates.get((hotel, place.night))?.free_until == deadline
+  }
+}
+
+fn deadlines_met(letter: Letter, hotel: Str, rates: Rates) -> List<Date> {
+  claim every day: Date {
+    result.has(day) == cancels_in_time(letter, hotel, rates, day)
+  }
+
+  var deadlines = List<Date>()
+  for place, change in letter.changes {
+    invariant every day in deadlines { cancels_in_time(letter, hotel, rates, day) }
+    invariant every other, done in letter.changes {
+      if done is :cancel
+          and not _rest.has(other)
+          and rates.get((hotel, other.night)) is some(terms)
+          and letter.date <= terms.free_until {
+        deadlines.has(terms.free_until)
+      }
+    }
+
+    free_until = costs.terms_for(rates, hotel, place).free_until
+    if change is :cancel and letter.date <= free_until { deadlines.push(free_until) }
+  }
+
+  deadlines
 }
 
 fn no_such_hotel(hotel: Str) -> Refusal { Refusal("no list has been written for {hotel}") }

@@ -163,3 +163,31 @@ test "a hotel with no guests gets no list, and can't confirm one" {
   expect history.accounts.keys() == ["xian"]
   expect history.confirm("dali", 0) fails Refusal { message: "no list has been written for dali" }
 }
+
+// Xian's first two nights are free to cancel until 8 March, and its last until the 20th.
+test "a hotel has to confirm by the earliest deadline of a room that was canceled in time" {
+  (day, deadline) =
+    each((7, some(march(8))), (8, march(8)), (9, march(20)), (20, march(20)), (21, none))
+  history = History()
+    .amended(long_tour(), group_of(["a F"], long_tour()), march(1))
+    .amended(long_tour(), group_of([]), march(day))
+  expect history.confirmation_deadline("xian") == deadline
+}
+
+test "a deadline counts until the letter that cancels its room is confirmed" {
+  var history = History()
+  for person in ["a F", "a F arrives=2027-04-03", "a F arrives=2027-04-03 departs=2027-04-04"] {
+    history = history.amended(long_tour(), group_of([person], long_tour()), march(1))
+  }
+
+  (number, deadline) = each((0, some(march(8))), (1, march(20)), (2, none))
+  history.confirm("xian", number)
+  expect history.confirmation_deadline("xian") == deadline
+}
+
+test "a room that's canceled late sets no deadline" {
+  tour = short_tour(late_fee: 50)
+  history =
+    History().amended(tour, group_of(["a F"]), march(1)).amended(tour, group_of([]), march(21))
+  expect history.confirmation_deadline("xian") is none
+}
