@@ -4,6 +4,7 @@ import ./sharing { Party, are_related, chose_each_other, may_share }
 pub data Lodger {
   party: Party,
   room: Int?,             // where the hotel now has this adult tonight, or none for a newcomer
+  last_room: Int?,        // the same, but even if tonight has since moved to another hotel
   usual_roommate: Text?,  // the adult they share with on other nights
 }
 
@@ -54,7 +55,9 @@ pub fn Pairing.rooms(self) -> List<List<Lodger>> {
   rooms
 }
 
-fn share_now(a: Lodger, b: Lodger) -> Bool { a.room is not none and a.room == b.room }
+fn share_now(a: Lodger, b: Lodger) -> Bool {
+  a.last_room is not none and a.last_room == b.last_room
+}
 
 fn usually_share(a: Lodger, b: Lodger) -> Bool {
   a.usual_roommate == b.party.adult.id and b.usual_roommate == a.party.adult.id

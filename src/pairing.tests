@@ -5,9 +5,11 @@ fn paired(people: [Str], rooms: [Str] = [], usual: [Str] = [], paid_rooms: Int =
   lodgers = sharing.parties_on(group_of(people), april(1)).map(party => {
     id = party.adult.id
     pair = usual.first_where(ids => ids.split('+').has(id))
+    room = rooms.find_where(ids => ids.split('+').has(id))
     Lodger {
       party,
-      room: rooms.find_where(ids => ids.split('+').has(id)),
+      room,
+      last_room: room,
       usual_roommate: pair.map(ids => ids.split('+').filter(other => other != id).join("")),
     }
   })

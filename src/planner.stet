@@ -27,6 +27,7 @@ pub fn plan(booked: Lists, tour: Itinerary, group: Group, today: Date) -> Lists 
 
   var planned: Lists = Map(), booked_rooms = Map<(Text, Date), Rooms>()
   var numberings = Map<Text, Numbering>(), usual_roommates = Map<Text, Text>()
+  var last_hotels = Map<Date, Text>()
   for hotel, list in booked {
     invariant every id, _ in booked { _rest.has(id) or planned.has(id) }
     invariant every id: Text, place: RoomNight {
@@ -44,6 +45,7 @@ pub fn plan(booked: Lists, tour: Itinerary, group: Group, today: Date) -> Lists 
       note_roommates(edit usual_roommates, guests)
       if place.night >= today {
         booked_rooms.get_or_insert((hotel, place.night), Map())[place.room] = guests
+        last_hotels[place.night] = hotel
       }
     }
   }
@@ -68,9 +70,12 @@ pub fn plan(booked: Lists, tour: Itinerary, group: Group, today: Date) -> Lists 
       if night < today { continue }
       parties = sharing.parties_on(group, night)
       check_beds(parties, stay)
-      before = booked_rooms.get_or_insert((stay.hotel.id, night), Map())
-      lodgers = lodgers_of(parties, before, usual_roommates)
-      for room, guests in plan_night(lodgers, before.keys(), stay, today, edit numbering) {
+      last_hotel = last_hotels.get(night) else stay.hotel.id
+      before = booked_rooms.get_or_insert((last_hotel, night), Map())
+      has_moved = last_hotel != stay.hotel.id
+      lodgers = lodgers_of(parties, before, has_moved, usual_roommates)
+      rooms_here = if has_moved { [] } else { before.keys() }
+      for room, guests in plan_night(lodgers, rooms_here, stay, today, edit numbering) {
         invariant every place: RoomNight {
           place.night >= today or list.get(place) == kept.get(place)
         }
@@ -119,7 +124,13 @@ fn check_beds(parties: [Party], stay: Stay) {
   }
 }
 
-fn lodgers_of(parties: [Party], before: Rooms, usual_roommates: Map<Text, Text>) -> List<Lodger> {
+// If the night `has_moved`, the rooms in `before` are at another hotel.
+fn lodgers_of(
+  parties: [Party],
+  before: Rooms,
+  has_moved: Bool,
+  usual_roommates: Map<Text, Text>,
+) -> List<Lodger> {
   var room_of = Map<Text, Int>()
   for room, guests in before {
     for guest in guests { room_of[guest.id] = room }
@@ -127,7 +138,8 @@ fn lodgers_of(parties: [Party], before: Rooms, usual_roommates: Map<Text, Text>)
 
   parties.map(party => Lodger {
     party,
-    room: room_of.get(party.adult.id),
+    room: if has_moved { none } else { room_of.get(party.adult.id) },
+    last_room: room_of.get(party.adult.id),
     usual_roommate: usual_roommates.get(party.adult.id),
   })
 }

@@ -80,6 +80,16 @@ test "a hotel that the tour drops loses all its rooms" {
   expect (shown(planned), shown(planned, 1, "dali")) == ("", "1:a+b")
 }
 
+test "roommates stay together when their night moves to another hotel" {
+  dali = "dali,Dali,G2,2027-04-02,2027-04-03,2,300,2027-03-20,100"
+  tour = tour_of(["xian,Xian,G1,2027-04-01,2027-04-02,2,400,2027-03-20,100", dali])
+  people: List<Str> = [a, "c F sharing=anyone departs=2027-04-02", d]
+  planned = replan([people], march(1), tour)
+  moved = tour_of(["lugu,Lugu,G3,2027-04-01,2027-04-02,2,400,2027-03-20,100", dali])
+  expect (shown(planned, 1), shown(planned, 2, "dali")) == ("1:a+c 2:d", "1:a+d")
+  expect shown(plan(planned, moved, group_of(people), march(2)), 1, "lugu") == "1:a+c 2:d"
+}
+
 test "children who don't fit in their adult's room are refused" {
   group = group_of(["ma F family=x", "k M family=x own_adult=ma", "l M family=x own_adult=ma"])
   expect plan(Map(), short_tour(beds: 2), group, march(1)) fails Refusal { .. }
