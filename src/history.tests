@@ -1,7 +1,7 @@
-// Changes a small group at random, run after run, and checks what each run does to the lists.
+// Changes a small group and its hotels at random, run after run, and checks what each run does.
 import random
 import ./fixtures { april, group_of, march, short_tour, tour_of }
-import ./itinerary { Yuan }
+import ./itinerary { Terms }
 import ./lists { Guest }
 import ./travelers { Traveler }
 
@@ -26,40 +26,107 @@ fn draw_party(edit rng: random.Rng, number: Int) -> List<Text> {
   party
 }
 
+// A row of hotels.csv. `check_out` is a day in April, and `free_until` one in March.
+data Booking { hotel: Text, check_out: Int, beds: Int, price: Text, free_until: Int, late_fee: Int }
+
 // Four nights, in which the group comes back to its first hotel.
-fn long_tour() -> Itinerary {
-  tour_of([
-    "xian,Xian,G1,2027-04-01,2027-04-03,3,400,2027-03-08,100",
-    "dali,Dali,G2,2027-04-03,2027-04-04,4,300,2027-03-12,40",
-    "xian,Xian,G1,2027-04-04,2027-04-05,3,500,2027-03-20,100",
-  ])
+fn first_bookings() -> List<Booking> {
+  xian = Booking {
+    hotel: "xian",
+    check_out: 3,
+    beds: 3,
+    price: "400",
+    free_until: 8,
+    late_fee: 100,
+  }
+
+  [
+    xian,
+    Booking { hotel: "dali", check_out: 4, beds: 4, price: "300", free_until: 12, late_fee: 40 },
+    Booking { ..xian, check_out: 5, price: "500", free_until: 20 },
+  ]
 }
 
-type Run { before: History, after: History, group: Group, today: Date }
+// A booking that's left with no night is dropped.
+fn tour_from(bookings: [Booking]) -> Itinerary {
+  var rows = List<Text>(), check_in = 1
+  for row in bookings {
+    if row.check_out <= check_in { continue }
+    dates = "{april(check_in)},{april(row.check_out)}"
+    terms = "{row.price},{march(row.free_until)},{row.late_fee}"
+    rows.push("{row.hotel},{row.hotel},G1,{dates},{row.beds},{terms}")
+    check_in = row.check_out
+  }
 
-// The last runs are made after the tour has begun.
-fn random_runs(seed: u64) -> List<Run> {
+  tour_of(rows.map(row => row[..]))
+}
+
+fn long_tour() -> Itinerary { tour_from(first_bookings()) }
+
+fn change_booking(edit rng: random.Rng, edit bookings: List<Booking>) {
+  at = rng.below(3)
+  edit booking = bookings[at]
+  match rng.below(6) {
+    0 => booking.price = ["0", "0.01", "333.33", "400", "650"][rng.below(5)]
+    1 => booking.free_until = 1 + rng.below(31)
+    2 => booking.late_fee = [0, 35, 99, 100][rng.below(4)]
+    3 => booking.beds = 2 + rng.below(3)
+    4 => booking.hotel = ["xian", "dali", "lugu"][rng.below(3)]
+    else => booking.check_out = if at == 2 { 4 + rng.below(2) } else { 2 + rng.below(3) }
+  }
+}
+
+// The one reason for which a run on valid sheets may be refused.
+fn is_crowded(tour: Itinerary, group: Group, today: Date) -> Bool {
+  tour.stays.any(stay => stay.nights().any(night => {
+    night >= today and group.any((id, _) => {
+      group.count((_, child) => child.role == :child(id) and child.stays_on(night)) >= stay.beds
+    })
+  }))
+}
+
+type Run { before: History, after: History, tour: Itinerary, group: Group, today: Date }
+
+// Returns the runs that weren't refused. The last ones are made after the tour has begun.
+fn random_runs(seed: u64, hotels_change: Bool) -> List<Run> {
   var rng = random.new(seed), history = History(), runs = List<Run>()
   var parties = List.filled_by(10, number => draw_party(edit rng, number))
+  var bookings = first_bookings()
   for today in (march(1).through(april(4))).filter(day => day.day % 3 == 1) {
-    group = group_of(parties.flat_map(party => copy party).map(person => person[..]), long_tour())
-    after = history.amended(long_tour(), group, today) catch e { panic("{e.message}") }
-    runs.push(Run { before: history, after, group, today })
-    history = after
+    tour = tour_from(bookings)
+    group = group_of(parties.flat_map(party => copy party).map(person => person[..]), tour)
+    if is_crowded(tour, group, today) {
+      expect history.amended(tour, group, today) fails Refusal { .. }
+      for edit booking in bookings { booking.beds = max(booking.beds, 3) }
+    } else {
+      after = history.amended(tour, group, today) catch e { panic("{e.message}") }
+      runs.push(Run { before: history, after, tour, group, today })
+      history = after
+    }
+
     for _ in 0..=rng.below(3) {
       number = rng.below(10)
       parties[number] = if rng.below(2) == 0 { [] } else { draw_party(edit rng, number) }
+    }
+
+    if hotels_change {
+      for _ in 0..rng.below(3) { change_booking(edit rng, edit bookings) }
     }
   }
 
   runs
 }
 
-fn rooms_on(history: History, night: Date) -> List<List<Guest>> {
-  history.current_lists().values().flat_map(list => {
-    list.filter_map((place, guests) => if place.night == night { guests } else { none })
-  })
+fn rooms_at(history: History, hotel: Str, night: Date) -> List<List<Guest>> {
+  its = history.accounts.get(hotel) else return []
+  its.current_list().filter_map((place, guests) => if place.night == night { guests } else { none })
 }
+
+fn rooms_on(history: History, night: Date) -> List<List<Guest>> {
+  history.accounts.keys().flat_map(hotel => rooms_at(history, hotel, night))
+}
+
+fn fee_in_fen(terms: Terms) -> Int { (terms.price.units * terms.late_fee + 50) / 100 }
 
 fn takes_strangers(traveler: Traveler) -> Bool {
   traveler.role is :adult(wishes) and wishes.sharing == :anyone
@@ -70,24 +137,35 @@ fn is_unchanged(id: Str, was: Group, now: Group) -> Bool {
   was.filter((key, _) => key.starts_with(id)) == now.filter((key, _) => key.starts_with(id))
 }
 
-test "a run with nothing new writes nothing, however the sheet is sorted" (seed: u64) {
-  for run in random_runs(seed) {
+test "a run with nothing new writes nothing, however the sheet is sorted" (
+  seed: u64,
+  hotels_change: Bool,
+) {
+  for run in random_runs(seed, hotels_change) {
     reversed = Map.of(run.group.values().reversed(), traveler => (traveler.id, traveler))
-    expect run.after.amended(long_tour(), reversed, run.today) == run.after
+    expect run.after.amended(run.tour, reversed, run.today) == run.after
   }
 }
 
 test "roommates part only for a change of their own, for family or for a chosen roommate" (
   seed: u64,
+  hotels_change: Bool,
 ) {
-  runs = random_runs(seed)
+  runs = random_runs(seed, hotels_change)
   for at in 1..runs.size {
     (was, run) = (runs[at - 1].group, runs[at])
-    for night in april(1).through(april(4)).filter(night => night >= run.today) {
+    for night in run.tour.stays
+        .flat_map(stay => stay.nights())
+        .filter(night => night >= run.today) {
       rooms = rooms_on(run.after, night).map(room => room.filter(guest => not guest.is_child))
       for room in rooms_on(run.before, night) {
         [a, b] = room.filter(guest => not guest.is_child) else continue
         if not is_unchanged(a.id, was, run.group) or not is_unchanged(b.id, was, run.group) {
+          continue
+        }
+
+        // Relatives who no longer fit in one room have to part.
+        if run.tour.stays.any(stay => stay.nights().has(night) and room.size > stay.beds) {
           continue
         }
 
@@ -103,12 +181,14 @@ test "roommates part only for a change of their own, for family or for a chosen 
   }
 }
 
-test "no room is paid for needlessly, or given up for nothing" (seed: u64) {
-  for run in random_runs(seed) {
-    for stay in long_tour().stays {
+test "no room is paid for needlessly, or given up for nothing" (seed: u64, hotels_change: Bool) {
+  for run in random_runs(seed, hotels_change) {
+    for stay in run.tour.stays {
       for night in stay.nights().filter(night => night >= run.today) {
-        (before, after) = (rooms_on(run.before, night), rooms_on(run.after, night))
-        is_paid = stay.terms.late_fee == 100 and run.today > stay.terms.free_until
+        before = rooms_at(run.before, stay.hotel.id, night)
+        after = rooms_at(run.after, stay.hotel.id, night)
+        is_paid =
+          run.today > stay.terms.free_until and fee_in_fen(stay.terms) == stay.terms.price.units
         if is_paid { expect after.size >= before.size }
         if is_paid and after.size == before.size { continue }
 
@@ -126,27 +206,34 @@ test "no room is paid for needlessly, or given up for nothing" (seed: u64) {
 
 // The hotels bill for each room and for each late cancellation. The travelers have paid for half a
 // room each, or a whole one if it's a single, and the extra beds are their own affair.
-test "the extra cost is what the hotels bill beyond what the travelers paid" (seed: u64) {
-  var fees: Yuan = 0, shortfalls = Map<Date, Yuan>()
-  for run in random_runs(seed) {
-    for stay in long_tour().stays {
-      price: Yuan = stay.terms.price
-      for night in stay.nights().filter(night => night >= run.today) {
-        (before, after) = (rooms_on(run.before, night), rooms_on(run.after, night))
-        if run.today > stay.terms.free_until and after.size < before.size {
-          fees += (price * (before.size - after.size) * stay.terms.late_fee).div(100, :down)
-        }
-
-        halves_paid = after.sum(room => min(2, room.sum(guest => {
-          role = run.group.get(guest.id)?.role
-          if role is some(:adult(wishes)) and wishes.sharing == :single { 2 } else { 1 }
-        })))
-
-        shortfalls[night] = (price * (2 * after.size - halves_paid)).div(2, :down)
-      }
+test "the extra cost is what the hotels bill beyond what the travelers paid" (
+  seed: u64,
+  hotels_change: Bool,
+) {
+  var fees = 0, shortfalls = Map<(Text, Date), Int>(), last_terms = Map<(Text, Date), Terms>()
+  for run in random_runs(seed, hotels_change) {
+    for stay in run.tour.stays {
+      for night in stay.nights() { last_terms[(stay.hotel.id, night)] = stay.terms }
     }
 
-    expect costs.total(run.after.extra_costs) == fees + shortfalls.values().sum()
+    for (hotel, night), terms in last_terms {
+      if night < run.today { continue }
+      (before, after) = (rooms_at(run.before, hotel, night), rooms_at(run.after, hotel, night))
+      if run.today > terms.free_until and after.size < before.size {
+        fees += (before.size - after.size) * fee_in_fen(terms)
+      }
+
+      shortfalls[(hotel, night)] = after.sum(room => {
+        halves_paid = room.sum(guest => {
+          role = run.group.get(guest.id)?.role
+          if role is some(:adult(wishes)) and wishes.sharing == :single { 2 } else { 1 }
+        })
+
+        (terms.price.units * max(2 - halves_paid, 0)).ceil_div(2)
+      })
+    }
+
+    expect costs.total(run.after.extra_costs).units == fees + shortfalls.values().sum()
   }
 }
 
