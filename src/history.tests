@@ -1,7 +1,10 @@
 // Changes a small group and its hotels at random, run after run, and checks what each run does.
+import json
 import random
+import sim
 import ./fixtures { april, group_of, march, short_tour, tour_of }
 import ./itinerary { Terms }
+import ./letters
 import ./lists { Guest }
 import ./travelers { Traveler }
 
@@ -48,13 +51,13 @@ fn first_bookings() -> List<Booking> {
 }
 
 // A booking that's left with no night is dropped.
-fn tour_from(bookings: [Booking]) -> Itinerary {
+fn tour_from(bookings: [Booking], name: Str = "Hotel") -> Itinerary {
   var rows = List<Text>(), check_in = 1
   for row in bookings {
     if row.check_out <= check_in { continue }
     dates = "{april(check_in)},{april(row.check_out)}"
     terms = "{row.price},{march(row.free_until)},{row.late_fee}"
-    rows.push("{row.hotel},{row.hotel},G1,{dates},{row.beds},{terms}")
+    rows.push("{row.hotel},{name},{name} 1,{dates},{row.beds},{terms}")
     check_in = row.check_out
   }
 
@@ -85,7 +88,14 @@ fn is_crowded(tour: Itinerary, group: Group, today: Date) -> Bool {
   }))
 }
 
-type Run { before: History, after: History, tour: Itinerary, group: Group, today: Date }
+type Run {
+  before: History,
+  after: History,
+  bookings: List<Booking>,
+  tour: Itinerary,
+  group: Group,
+  today: Date,
+}
 
 // Returns the runs that weren't refused. The last ones are made after the tour has begun.
 fn random_runs(seed: u64, hotels_change: Bool) -> List<Run> {
@@ -100,7 +110,7 @@ fn random_runs(seed: u64, hotels_change: Bool) -> List<Run> {
       for edit booking in bookings { booking.beds = max(booking.beds, 3) }
     } else {
       after = history.amended(tour, group, today) catch e { panic("{e.message}") }
-      runs.push(Run { before: history, after, tour, group, today })
+      runs.push(Run { before: history, after, bookings, tour, group, today })
       history = after
     }
 
@@ -144,6 +154,49 @@ test "a run with nothing new writes nothing, however the sheet is sorted" (
   for run in random_runs(seed, hotels_change) {
     reversed = Map.of(run.group.values().reversed(), traveler => (traveler.id, traveler))
     expect run.after.amended(run.tour, reversed, run.today) == run.after
+  }
+}
+
+test "neither a later day nor a hotel's new name causes a letter" (seed: u64, hotels_change: Bool) {
+  for run in random_runs(seed, hotels_change) {
+    renamed = tour_from(run.bookings, name: "Renamed")
+    later = run.today.plus_days(Sim.below(35)) else panic("it's 2027")
+    expect run.after.amended(renamed, run.group, later).accounts == run.after.accounts
+  }
+}
+
+test "roommates who stay together keep their room, which has at most two adults" (
+  seed: u64,
+  hotels_change: Bool,
+) {
+  for run in random_runs(seed, hotels_change) {
+    before = run.before.current_lists()
+    for hotel, list in run.after.current_lists() {
+      expect list.values().all(guests => guests.count(guest => not guest.is_child) <= 2)
+      for place, guests in before.get(hotel) else Map() {
+        if not guests.is_empty() and rooms_at(run.after, hotel, place.night).has(guests) {
+          expect list.get(place) == guests
+        }
+      }
+    }
+  }
+}
+
+test "each letter reads the same after later runs, and after the history is saved and read" (
+  seed: u64,
+  hotels_change: Bool,
+) {
+  runs = random_runs(seed, hotels_change)
+  last = runs.last() else panic("the first run isn't refused")
+  loaded = json.decode_saved<History>(json.encode(last.after))
+  expect loaded == last.after
+  for run in runs {
+    for hotel, its in run.after.accounts {
+      for number in run.before.letter_count(hotel)..its.letters.size {
+        expect letters.text(loaded.account(hotel).letters, number)
+          == letters.text(its.letters, number)
+      }
+    }
   }
 }
 
