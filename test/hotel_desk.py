@@ -1,5 +1,5 @@
 #!/usr/bin/env python3
-"""Plays eight hotels, which know only their letters, while a group keeps changing.
+"""Plays eight hotels, which know only their letters, while a group and its tour keep changing.
 
 After each run it applies the letters in order, and checks the result against the program's current
 list and against SPEC.md's rules. To try another size, pass the number of bookings and of runs.
@@ -16,8 +16,8 @@ import sys
 import tempfile
 
 START = datetime.date(2027, 4, 1)
-HOTELS = [f"hotel{number}" for number in range(8)]
-NIGHTS = 2 * len(HOTELS)
+STAYS = 8
+NIGHTS = 2 * STAYS
 COLUMNS = "id name sex type family own_adult sharing roommate arrives departs".split()
 PLACE = r"Room (\d+), in (\S+), out ([\d-]+)"
 
@@ -35,11 +35,29 @@ def run(tour, *arguments):
     return subprocess.run(command, check=True, stdout=subprocess.PIPE, encoding="utf-8").stdout
 
 
-def write_hotels(tour):
+def first_stays():
+    return [
+        {"id": f"hotel{n}", "beds": 2 + n % 2, "price": 400, "free_until": day(3 * n - 28), "late_fee": [100, 100, 50][n % 3]}
+        for n in range(STAYS)
+    ]
+
+
+def change_stay(rng, stay):
+    column, choices = rng.choice([
+        ("id", [f"hotel{n}" for n in range(STAYS + 2)]),
+        ("beds", [2, 3, 4]),
+        ("price", [0, 333.33, 650]),
+        ("free_until", dates(day(-30), day(NIGHTS))),
+        ("late_fee", [0, 35, 100]),
+    ])
+    stay[column] = rng.choice(choices)
+
+
+def write_hotels(tour, stays):
     rows = ["id,name,reference,check_in,check_out,beds,price,free_until,late_fee"]
-    for n, hotel in enumerate(HOTELS):
-        stay = f"{day(2 * n)},{day(2 * n + 2)}"
-        rows.append(f"{hotel},酒店{n},G1,{stay},{2 + n % 2},400,{day(3 * n - 28)},{[100, 100, 50][n % 3]}")
+    for n, stay in enumerate(stays):
+        row = "{id},酒店{id},G1,{0},{1},{beds},{price},{free_until},{late_fee}"
+        rows.append(row.format(day(2 * n), day(2 * n + 2), **stay))
     (tour / "hotels.csv").write_text("\n".join(rows), encoding="utf-8")
 
 
@@ -90,11 +108,23 @@ def apply_amendment(rooms, text):
                 rooms[place] = now
 
 
-def list_from_letters(tour, hotel):
-    rooms = read_list((tour / f"letters/{hotel}-00-list.txt").read_text(encoding="utf-8"))
-    for number in range(1, len(list(tour.glob(f"letters/{hotel}-*")))):
-        letter = tour / f"letters/{hotel}-{number:02}-amendment.txt"
-        apply_amendment(rooms, letter.read_text(encoding="utf-8"))
+def check_totals(rooms, text):
+    guest_nights = sum(len(ids_in(guests)) for guests in rooms.values())
+    assert re.search(rf"list has {len(rooms):,} room-nights? and {guest_nights:,} guest-nights?\.", text), text
+
+
+def ids_in(guests):
+    return re.findall(r"\((\w+),", guests)
+
+
+def list_from_letters(letters, hotel):
+    first = letters[f"{hotel}-00-list.txt"]
+    rooms = read_list(first)
+    check_totals(rooms, first)
+    for number in range(1, sum(name.startswith(f"{hotel}-") for name in letters)):
+        text = letters[f"{hotel}-{number:02}-amendment.txt"]
+        apply_amendment(rooms, text)
+        check_totals(rooms, text)
     return rooms
 
 
@@ -104,37 +134,61 @@ def agreed(one, other):
     return one["roommate"] == other["id"] or (one["sharing"] == "anyone" and one["sex"] == other["sex"])
 
 
-def check_rules(lists, travelers):
+def described(traveler):
+    child = ", child" if traveler["type"] == "child" else ""
+    return f"{traveler['name']} ({traveler['id']}, {traveler['sex']}{child})"
+
+
+def check_rules(lists, stays, travelers, today):
     by_id = {each["id"]: each for each in travelers}
+    stay_on = {day(night): stays[night // 2] for night in range(NIGHTS)}
     beds = collections.Counter()
-    for n, rooms in enumerate(lists):
+    for hotel, rooms in lists.items():
         for (night, _), guests in rooms.items():
-            ids = re.findall(r"\((\w+),", guests)
-            assert day(2 * n) <= night < day(2 * n + 2) and len(ids) <= 2 + n % 2
+            if night < today:
+                continue
+            ids = ids_in(guests)
+            assert stay_on[night]["id"] == hotel and len(ids) <= stay_on[night]["beds"]
             room = [by_id[id] for id in ids]
+            assert not room or guests == " + ".join(described(one) for one in room)
             for one in room:
                 beds[one["id"], night] += 1
                 assert one["type"] == "adult" or one["own_adult"] in ids, guests
                 assert all(one["family"] == other["family"] or agreed(one, other) for other in room), guests
-    needed = [(each["id"], night) for each in travelers for night in dates(each["arrives"], each["departs"])]
+    needed = [(each["id"], night) for each in travelers for night in dates(max(each["arrives"], today), each["departs"])]
     assert beds == collections.Counter(needed)
 
 
-def play(booking_count, run_count):
+def past_of(lists, today):
+    return {(hotel, place): rooms[place] for hotel, rooms in lists.items() for place in rooms if place[0] < today}
+
+
+def play(booking_count, run_count, day_count=30, hotels_change=False):
+    """The runs are spread over `day_count` days, from 30 days before the tour."""
     rng = random.Random(booking_count)
     bookings = [draw_booking(rng, number) for number in range(booking_count)]
+    stays, letters, lists = first_stays(), {}, {}
     with tempfile.TemporaryDirectory(dir=".") as folder:
         tour = pathlib.Path(folder)
-        write_hotels(tour)
         for number in range(run_count):
+            today = day(day_count * number // run_count - 30)
             travelers = [each for booking in bookings for each in booking]
+            write_hotels(tour, stays)
             write_travelers(tour, travelers)
-            run(tour, "amend", "--today", str(day(30 * number // run_count - 30)))
-            lists = [list_from_letters(tour, hotel) for hotel in HOTELS]
-            assert lists == [read_list(run(tour, "list", hotel)) for hotel in HOTELS]
-            check_rules(lists, travelers)
+            run(tour, "amend", "--today", str(today))
+
+            sent, past = letters, past_of(lists, today)
+            letters = {path.name: path.read_text(encoding="utf-8") for path in tour.glob("letters/*")}
+            assert sent.items() <= letters.items(), "a letter has changed"
+            lists = {hotel: list_from_letters(letters, hotel) for hotel in {name.split("-")[0] for name in letters}}
+            assert lists == {hotel: read_list(run(tour, "list", hotel)) for hotel in lists}
+            assert past_of(lists, today) == past
+            check_rules(lists, stays, travelers, today)
+
             for changed in rng.sample(range(booking_count), 1 + booking_count // 10):
                 bookings[changed] = draw_booking(rng, changed) if rng.random() < 0.5 else []
+            if hotels_change:
+                change_stay(rng, rng.choice(stays))
         assert "amendment" in run(tour, "status")
 
 
@@ -142,4 +196,5 @@ if len(sys.argv) == 3:
     play(int(sys.argv[1]), int(sys.argv[2]))
 else:
     play(25, 30)
+    play(30, 45, day_count=45, hotels_change=True)
     play(600, 3)
