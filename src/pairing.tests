@@ -51,3 +51,12 @@ test "two who are left alone move together only if that saves a room" {
   expect paired([a, b, "m M"], ["a", "b"], paid_rooms: 2) == "a+b m"
   expect paired([a, b, c, d, "m M"], ["a", "b", "c", "d"], paid_rooms: 4) == "a+b c d m"
 }
+
+test "relatives keep the roommate they have on other nights" {
+  expect paired(["a F family=x", "b F family=x", "c F family=x"], usual: ["b+c"]) == "a b+c"
+}
+
+test "newcomers share with each other before anyone is moved" {
+  people = [a, b, "m M sharing=anyone", "n M sharing=anyone"]
+  expect paired(people, ["a", "b"], paid_rooms: 3) == "a b m+n"
+}

@@ -95,3 +95,34 @@ test "children who don't fit in their adult's room are refused" {
   expect plan(Map(), short_tour(beds: 2), group, march(1)) fails Refusal { .. }
   expect shown(plan(Map(), short_tour(beds: 3), group, march(1))) == "1:ma+k+l"
 }
+
+// Plans for Xian, whose two nights are booked as in "1:a+b 2:c".
+fn plan_from(nights: [Str], people: [Str]) -> Lists {
+  var list: RoomingList = Map()
+  for at, rooms in nights {
+    for room in rooms.words() {
+      (number, some(ids)) = room.cut(':') else panic("a room has a number")
+      place = RoomNight { night: april(1 + at), room: number.to_int() else panic("it's a number") }
+      list[place] = ids.split('+').map(id => Guest { id, name: id, sex: :female, is_child: false })
+    }
+  }
+
+  plan(Map.of_pairs([("xian", list)]), short_tour(), group_of(people), march(2))
+}
+
+test "someone who loses a roommate keeps the room, and the new pair takes the other" {
+  expect shown(plan_from(["1:a+b 2:c+d"], [a, "b F", c])) == "1:b 2:a+c"
+}
+
+test "two who move together get a room that one of them has that night" {
+  expect shown(plan_from(["1:x 2:a 3:b", "1:a+b"], [a, b])) == "2:a+b"
+}
+
+test "a guest who comes a night earlier takes over their own room, if that's free" {
+  expect shown(plan_from(["1:x 2:y", "2:a"], [a])) == "2:a"
+}
+
+test "strangers keep the roommate that they have on a later or an earlier night" {
+  expect shown(plan_from(["1:a", "1:a 2:b+c"], [a, b, c])) == "1:a 2:b+c"
+  expect shown(replan([["{a} arrives=2027-04-02", b, c]], march(1)), 2) == "1:b+c 2:a"
+}
