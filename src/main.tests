@@ -55,6 +55,51 @@ test "late cancellations are weighed for each hotel, and their cost is shown" wi
   })
 }
 
+test "a fee has its own line, and stays when an empty bed is filled" with scenarios {
+  with_tour(() => {
+    set_travelers([a, b])
+    expect run_command("t amend --today 2027-03-15").exit_code == 0
+    set_travelers([a, b, "m M sharing=single"])
+    expect run_command("t amend --today 2027-03-16").stdout.contains("800.00 yuan less than before")
+    set_travelers([a, b, "m M"])
+    expect run_command("t amend --today 2027-03-17").stdout.contains("""
+      Hotel  Room  From        Nights  Reason                         Yuan
+      xian      2  2027-04-01       2  m has no roommate            400.00
+      dali      2  2027-04-03       1  canceled after the deadline  150.00
+      dali      2  2027-04-03       1  m has no roommate            150.00
+      Extra cost for the operator: 700.00 yuan
+      """)
+  })
+}
+
+test "a letter has the hotel's latest name and reference, even if it's dropped" with scenarios {
+  with_tour(() => {
+    xian = "xian,Xian,G1,2027-04-01,2027-04-03,2,400,2027-03-10,100"
+    write_file("t/hotels.csv", hotels_csv([
+      xian,
+      "dali,Erhai,G9,2027-04-03,2027-04-04,2,300,2027-03-12,50",
+    ]))
+    set_travelers([a, b])
+    expect run_command("t amend --today 2027-03-02").exit_code == 0
+    write_file("t/hotels.csv", hotels_csv([xian]))
+    expect run_command("t amend --today 2027-03-03").exit_code == 0
+    for name in ["dali-01-amendment.txt", "dali-02-amendment.txt"] {
+      expect read_file("t/letters/{name}") is some(text)
+        and text.contains("Hotel: Erhai\nBooking: G9\n")
+    }
+
+    expect run_command("t list dali").stdout.starts_with("Erhai, as of amendment 2\n")
+  })
+}
+
+test "a run says so when some nights are over" with scenarios {
+  with_tour(() => {
+    expect not run_command("t amend --today 2027-04-01").stdout.contains("stay as they were")
+    expect run_command("t amend --today 2027-04-02").stdout
+      .contains("Note: the nights before 2027-04-02 stay as they were.\n")
+  })
+}
+
 test "only a hotel whose list changed gets a letter" with scenarios {
   with_tour(() => {
     for hotel in ["xian", "dali"] { expect run_command("t confirm {hotel} 0").exit_code == 0 }

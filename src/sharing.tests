@@ -44,3 +44,7 @@ test "only family joins a child's room, and only if there's a bed" {
     beds: 4,
   )
 }
+
+test "naming someone who has named another isn't agreement" {
+  expect not first_two_may_share(["a F roommate=b", "b F roommate=c", "c F roommate=b"])
+}

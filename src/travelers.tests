@@ -56,3 +56,15 @@ test "a request for a roommate that isn't returned is reported" {
   expect unmatched_requests(group)
     == ["c asks for a, who doesn't ask for c", "d asks for gone, who isn't in the group"]
 }
+
+test "a child is refused who has no family, or who arrives before their adult" {
+  expect refusal(travelers_from(["ma F", "bo M own_adult=ma"]))
+    == "travelers.csv, line 3: bo and own_adult ma must name the same family"
+  expect refusal(travelers_from(["ma F family=x arrives=2027-04-02", "bo M family=x own_adult=ma"]))
+    == "travelers.csv, line 3: own_adult ma isn't there for every night of bo's trip"
+}
+
+test "sex is read in English or in Chinese" {
+  group = group_of(["a M", "b m", "c 男", "d F", "e f", "f 女"])
+  expect group.values().map(traveler => traveler.sex.letter).join("") == "MMMFFF"
+}
