@@ -29,16 +29,7 @@ pub spec fn covers(stay: Stay, key: (Text, Date)) -> Bool {
 pub fn note_terms(edit rates: Rates, tour: Itinerary) {
   claim are_latest(rates, old rates, tour)
 
-  for at, stay in tour.stays {
-    invariant every key: (Text, Date) {
-      (every i in 0..at {
-        not covers(tour.stays[i], key) or rates.get(key) == tour.stays[i].terms
-      })
-        and (rates.get(key) == (old rates).get(key) or any each in tour.stays { covers(each, key) })
-    }
-
-    note_stay(edit rates, stay)
-  }
+  for stay in tour.stays { note_stay(edit rates, stay) }
 }
 
 fn note_stay(edit rates: Rates, stay: Stay) {

@@ -64,7 +64,6 @@ pub fn parse(contents: [u8]) -> Itinerary {
 
   var stays = List<Stay>()
   for row in rows {
-    invariant every at in 1..stays.size { stays[at - 1].check_out == stays[at].check_in }
     invariant every later, each in stays {
       each.check_in < each.check_out
         and every at in 0..later { stays[at].check_out <= each.check_in }

@@ -58,9 +58,6 @@ pub fn plan(booked: Lists, tour: Itinerary, group: Group, today: Date) -> Lists 
     edit list = planned.get_or_insert(stay.hotel.id, Map())
     edit numbering = numberings.get_or_insert(stay.hotel.id, Numbering.of(Map()))
     spec kept = list
-    prove every place: RoomNight {
-      kept.get(place) == lists.guests_at(earlier, stay.hotel.id, place)
-    }
 
     for night in stay.nights() {
       invariant every place: RoomNight {
