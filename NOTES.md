@@ -19,18 +19,20 @@ SPEC.md leaves these open. Each says what the program does until the owner decid
 7. The operator never gives up a room late without saving money by it, unless the itinerary drops that night, and sees every extra cost.
 
 ## Other rules
-- Roommates are chosen in this order: those who name each other, relatives who already share, other relatives in the order of the sheet, strangers who already share, and then other strangers.
+- Roommates are chosen in this order: those who name each other, relatives who already share, other relatives (first those who share on other nights, then in the order of the sheet), strangers who already share, and then other strangers.
 - Among other strangers, people keep the roommate they have on other nights if they can, and a newcomer fills a free bed before anyone is moved.
 - A room has at most two adults. Two adults who each have a child get a room each. Relatives also part if a child joins, or `beds` is lowered, and they no longer fit.
 - An adult with more children than a room can sleep is refused.
 - Two strangers who are each left alone move together if that saves money, even partway through a stay. So hotels with different deadlines may have different pairs.
 - Once the whole price is owed, an empty room is kept for whoever joins, and two strangers are moved together only to free a room that someone else needs.
-- The extra cost is the late fees, the whole price of each empty room, and half the price for each night that someone sleeps alone without having asked for a single. A child's extra bed isn't counted. Amounts are rounded to the nearest fen.
+- The extra cost is the late fees, the whole price of each empty room, and half the price for each night that someone sleeps alone without having asked for a single. A child's extra bed isn't counted. Amounts are rounded to the nearest fen, and half a fen goes up.
+- A price, a deadline or a fee that's changed in hotels.csv counts from the next run on, even for rooms that are already booked. It doesn't change a late fee that's already owed.
 - A late fee stays owed even if the room is booked again. The other costs go away if the bed is filled before its night.
 - Nights before today never change, and nor do their costs. `--today` is trusted, even if it's earlier than the last run's.
-- A night or a hotel that's removed from hotels.csv has its rooms canceled, on the terms that it last had.
+- A night or a hotel that's removed from hotels.csv has its rooms canceled, on the terms that it last had. If the night moves to another hotel, roommates move together.
 - Room numbers are the list's own, and not the hotel's door numbers.
 - The first list is letter 0. Confirming a letter confirms all before it, and can't be undone.
+- `status` asks for a confirmation by the earliest deadline of any room that an unconfirmed letter cancels in time, which includes the deadline's own day.
 - A letter whose file is missing is written again, word for word. If letters/ has a letter that the history doesn't, every command is refused, since history.json must have been lost or put back from an old copy.
-- A change to a hotel's name, reference or terms doesn't cause a letter by itself.
+- A change to a hotel's name or reference doesn't cause a letter by itself. A change to its terms does only if a room has become worth giving up.
 - A history.json that has been edited or damaged is refused.

@@ -60,12 +60,29 @@ NOTES.md has the rules for choosing roommates and counting costs.
 
 ## What's proved, checked and tested
 
+The proofs start from the two sheets as they were read, and end at the history that's saved. They're about runs that finish, so that a valid run isn't refused is only tested.
+
+**Checked on every `amend`, by a check that's proved.** The new lists are audited before anything is saved, and a fault stops the run. It's proved that `amend` can't skip the audit, and that lists which pass it keep these rules (src/rules.stet), for the nights from today on:
+- Every traveler has exactly one bed for each night of their trip, at that night's hotel. No bed is booked for anyone else, and no room has more guests than beds.
+- A child is in the same room as their own adult, and with nobody from outside the family.
+- Strangers share only if both agreed, and only their own children join someone who paid for a single.
+- Each guest's name and sex, and whether they're a child, are as the sheet says.
+
+That the planner's lists always pass the audit is only tested.
+
 **Proved**
-- A hotel's recorded amendments, applied in order to its first list, give exactly the list that was planned. A new amendment mentions only rooms that changed, and adding it leaves the earlier ones alone. Putting them into words is only tested.
-- When roommates are chosen for a night, no adult is left out or placed twice. Two adults who aren't family are paired only if both agreed and neither has a child with them. Reading the spreadsheets, finding who is there that night and putting the pairs on the lists are only tested.
-- The fee for one room is nothing up to the deadline, and after it is the agreed share of the price. A room counts as worth keeping empty only after the deadline, and then exactly when giving it up would save nothing. Acting on that, and adding up the costs, are only tested.
+- After `amend`, each hotel's recorded amendments, applied in order to its first list, give exactly the list that was planned. A hotel gets at most one new letter, which is dated that day and mentions only rooms that changed. Nights before today don't change. Putting the letters into words is only tested.
+- No command saves a history in which a letter or a confirmation that it loaded has been changed or lost, and none replaces or removes a letter's file.
+- `confirm` accepts exactly the letters that were written, and changes no other hotel's account and no cost.
 - A dry run neither saves the history nor writes letters, and a real run writes them only after it has saved the history.
+- When roommates are chosen for a night, no adult is left out or placed twice. Two adults who aren't family are paired only if both agreed and neither has a child with them.
+- Each night has the terms that hotels.csv last gave it. The fee for one room is nothing up to the deadline, and after it is the agreed share of the price.
+- The recorded extra costs are exactly these, once each: earlier late fees, the costs of nights that are over, the fee for each room that the run gives up, the price of each empty room, and half the price for someone who's alone without having paid for a single. Adding them up and printing them are only tested.
+- A room counts as worth keeping empty only after the deadline, and then exactly when giving it up would save nothing. Acting on that is only tested.
+- The day by which a hotel has to confirm is the earliest deadline of a room that an unconfirmed letter cancels in time. Printing it is only tested.
 
-**Checked on every `amend`,** before anything is saved, for the nights from today on: every traveler has exactly one bed for each night of their trip, children are with their own adult, and strangers share only if both agreed.
-
-**Only tested:** that roommates stay together, that no room is paid for needlessly, that a run with nothing new writes no letter, and that a crash or two runs at once lose nothing. A script also plays eight hotels that apply the letters as written, for groups of up to about 1,000.
+**Only tested**
+- Reading the spreadsheets, writing and reading history.json, and refusing a history that's damaged, lost or older than the letters.
+- That roommates stay together and keep their room, that no room is paid for needlessly or given up for nothing, and that a run with nothing new writes no letter. Random runs try these while travelers, prices, deadlines, fees, beds, dates and hotels change.
+- That a crash or two runs at once lose nothing.
+- The wording of the letters. A script plays the hotels, which apply them as written, for groups of up to about 1,000.
