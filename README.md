@@ -60,7 +60,7 @@ NOTES.md has the rules for choosing roommates and counting costs.
 
 ## What's proved, checked and tested
 
-The proofs start from the two sheets as they were read, and end at the history that's saved. They're about runs that finish, so that a valid run isn't refused is only tested.
+The proofs start from the two sheets as they were read, and end at the history that's saved. They don't say that a run succeeds. That valid sheets are accepted is only tested.
 
 **Checked on every `amend`, by a check that's proved.** The new lists are audited before anything is saved, and a fault stops the run. It's proved that `amend` can't skip the audit, and that lists which pass it keep these rules (src/rules.stet), for the nights from today on:
 - Every traveler has exactly one bed for each night of their trip, at that night's hotel. No bed is booked for anyone else, and no room has more guests than beds.
@@ -72,8 +72,8 @@ That the planner's lists always pass the audit is only tested.
 
 **Proved**
 - After `amend`, each hotel's recorded amendments, applied in order to its first list, give exactly the list that was planned. A hotel gets at most one new letter, which is dated that day and mentions only rooms that changed. Nights before today don't change. Putting the letters into words is only tested.
-- No command saves a history in which a letter or a confirmation that it loaded has been changed or lost, and none replaces or removes a letter's file.
-- `confirm` accepts exactly the letters that were written, and changes no other hotel's account and no cost.
+- No command saves a history in which a letter or a confirmation that it loaded has been changed or lost. Writing the letters never replaces or removes a file.
+- A confirmation is accepted exactly when the history has that letter, and it changes no other hotel's account and no cost. Passing it on from the command line is only tested.
 - A dry run neither saves the history nor writes letters, and a real run writes them only after it has saved the history.
 - When roommates are chosen for a night, no adult is left out or placed twice. Two adults who aren't family are paired only if both agreed and neither has a child with them.
 - Each night has the terms that hotels.csv last gave it. The fee for one room is nothing up to the deadline, and after it is the agreed share of the price.

@@ -57,6 +57,15 @@ fn amend(tour_folder: Path, today: Date, is_dry_run: Bool) -> Text {
       and rules.rooms_are_right(saved.current_lists(), read_tour, read_group, today)
   }
 
+  // All that `History.amended` claims is true of what's saved.
+  claim before folder.save(_, saved) {
+    last itinerary.parse returned read_tour
+      and last travelers.parse returned read_group
+      and last folder.load returned loaded
+      and loaded.amended(read_tour, read_group, today) returns next
+      and identical(saved, next)
+  }
+
   // A real run that succeeds has saved the history and written the letters.
   claim if succeeds and not is_dry_run { folder.write_letters returned _ }
 
