@@ -68,3 +68,16 @@ test "sex is read in English or in Chinese" {
   group = group_of(["a M", "b m", "c 男", "d F", "e f", "f 女"])
   expect group.values().map(traveler => traveler.sex.letter).join("") == "MMMFFF"
 }
+
+// The bookings were 202704010001 and 202704010002 until Excel saved the sheet.
+test "two bookings that Excel has shortened to one number aren't taken for a family" {
+  people: List<Str> = [
+    "ma F family=2.02704E+11",
+    "kid F family=2.02704E+11 own_adult=ma",
+    "stranger M family=2.02704E+11",
+  ]
+
+  expect refusal(travelers_from(people))
+    == "travelers.csv, line 2: family has been shortened to 2.02704E+11. "
+      + "Format the column as text, and type the whole number again"
+}
