@@ -1,0 +1,48 @@
+// Reads both sheets as a spreadsheet program would have saved them.
+import random
+import ./fixtures { hotels_csv, short_tour, travelers_csv }
+import ./itinerary
+import ./travelers
+
+// Excel keeps the first six digits of a number that has more than eleven.
+fn as_excel_saves(digits: Str) -> Text {
+  if digits.size <= 11 { return digits }
+  var kept = "{digits[..1]}.{digits[1..6]}"
+  while kept.ends_with("0") { _ = kept.pop() }
+  "{kept.trim_suffix(".")}E+{digits.size - 1}"
+}
+
+type Label = id | family | roommate | reference
+
+// Returns what's read from a sheet that has this cell, or none if the sheet is refused.
+fn read_label(label: Label, cell: Str) -> Text? {
+  traveler = match label {
+    :id => "{cell},A,F,adult,,,,,,"
+    :family => "a,A,F,adult,{cell},,,,,"
+    :roommate => "a,A,F,adult,,,,{cell},,"
+    :reference => {
+      hotels = hotels_csv(["xian,Xian,{cell},2027-04-01,2027-04-03,3,400,2027-03-20,50"])
+      tour = itinerary.parse(hotels) catch _ { return none }
+      return tour.stays[0].hotel.reference
+    }
+  }
+
+  group = travelers.parse(travelers_csv([traveler]), short_tour()) catch _ { return none }
+  first = group.values()[0]
+  if label == :id { first.id } else if label == :family { first.family } else { first.roommate() }
+}
+
+test "a number is read as it was typed, or is refused if digits were lost" (
+  seed: u64,
+  label: Label,
+) {
+  var rng = random.new(seed), typed = "{1 + rng.below(9)}"
+  for _ in 0..rng.below(20) { typed.add_int([0, rng.below(10)][rng.below(2)]) }
+  saved = as_excel_saves(typed)
+  expect read_label(label, saved) == if saved == typed { some(typed) } else { none }
+
+  // A column of text keeps every digit.
+  for whole in [typed, "E{typed}", "{typed}E5", "YN.{typed}E+1"] {
+    expect read_label(label, whole) == whole
+  }
+}
