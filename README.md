@@ -29,7 +29,7 @@ The exit code is 1 if the input is refused, in which case nothing is saved, 2 fo
 
 ## The spreadsheets
 
-Save them as "CSV UTF-8". Every column below has to be there, and others are ignored. A date is 2027-04-01 or 2027/4/1.
+Save them as "CSV UTF-8". Every column below has to be there, and others are ignored. A date is 2027-04-01 or 2027/4/1. Format a column of long numbers as text, or Excel saves them as 2.02704E+11, which is refused.
 
 **hotels.csv** has a row for each stay, in order, with no night left out. List a night train as a hotel.
 

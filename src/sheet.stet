@@ -39,8 +39,18 @@ pub fn Row.optional(self, column: Str) -> Text? {
     fail @problem("{column} has a line break or another control character")
   }
 
+  if is_shortened_number(cell) {
+    fail @problem(
+      "{column} has been shortened to {cell}. "
+        + "Format the column as text, and type the whole number again"
+    )
+  }
+
   if cell.is_empty() { none } else { cell }
 }
+
+// Excel saves 202704010001 as 2.02704E+11, and so different bookings come to look the same.
+fn is_shortened_number(cell: Str) -> Bool { cell.contains("E+") and cell.to_float() is not none }
 
 pub fn Row.text(self, column: Str) -> Text {
   @optional(column) else fail @problem("{column} is blank")
