@@ -81,3 +81,8 @@ test "two bookings that Excel has shortened to one number aren't taken for a fam
     == "travelers.csv, line 2: family has been shortened to 2.02704E+11. "
       + "Format the column as text, and type the whole number again"
 }
+
+test "two who have no family aren't taken for one" {
+  expect refusal(travelers_from(["a F family=无", "b M family=无"]))
+    == "travelers.csv, line 2: 无 isn't a family's label. Leave family blank if there's none"
+}
