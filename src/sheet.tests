@@ -46,3 +46,45 @@ test "a number is read as it was typed, or is refused if digits were lost" (
     expect read_label(label, whole) == whole
   }
 }
+
+// What people type, and what formulas leave, in a cell that has nothing to say.
+const fillers: List<Text> = [
+  "-",
+  "—",
+  "/",
+  "\\",
+  "?",
+  "×",
+  "0",
+  "00",
+  "无",
+  "無",
+  "暂无",
+  "没有",
+  "否",
+  "N/A",
+  "n.a.",
+  "Ｎ\u{ff0f}Ａ",
+  "No",
+  "None",
+  "nil",
+  "NULL",
+  "#N/A",
+  "#REF!",
+  "#VALUE!",
+  "#NAME?",
+]
+
+test "a filler is never a family's label, however it's written" (seed: u64) {
+  var rng = random.new(seed)
+  for filler in fillers {
+    (before, after) = [("", ""), ("(", ")"), ("（", "）"), ("-- ", " --"), ("", "。")][rng.below(5)]
+    word = [filler, filler.upper_ascii(), filler.lower_ascii()][rng.below(3)]
+    expect read_label(:family, "{before}{word}{after}") is none
+
+    // A label that only has a filler in it is still a label.
+    for label in ["{word}{1 + rng.below(999)}", "{word}锡张家", "B{word}"] {
+      expect read_label(:family, label) == label
+    }
+  }
+}
