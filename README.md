@@ -50,7 +50,7 @@ Save them as "CSV UTF-8". Every column below has to be there, and others are ign
 | id, name | The id has to stay the same from run to run |
 | sex | M or F (or 男 or 女) |
 | type | adult or child |
-| family | The same label for relatives who may share a room. Use a booking number, and not a surname |
+| family | The same label for relatives who may share a room. Use a booking number, and not a surname. Leave it blank for someone with no family on the tour: a filler such as 无, - or N/A is refused |
 | own_adult | For a child: the id of the adult in the family whose room they sleep in |
 | sharing | For an adult: `single` has paid for their own room, `known` (or blank) shares only with family or a chosen roommate, and `anyone` also with a stranger of the same sex |
 | roommate | The id of a chosen roommate. It counts only if each names the other. Name them in a family with more than two adults |

@@ -1,5 +1,6 @@
 // The current travelers and their wishes, as travelers.csv gives them.
 import time { Date }
+import unicode
 import ./itinerary { Itinerary }
 import ./lists { Guest, Sex }
 import ./sheet { Row }
@@ -78,7 +79,7 @@ fn parse_traveler(row: Row, tour: Itinerary) -> Traveler {
     id: row.text("id"),
     name: row.text("name"),
     sex: parse_sex(row),
-    family: row.optional("family"),
+    family: parse_family(row),
     role: parse_role(row),
     arrives,
     departs,
@@ -91,6 +92,31 @@ fn parse_sex(row: Row) -> Sex {
     "F" | "女" => :female
     else => fail row.problem("sex must be M or F")
   }
+}
+
+// Everyone who wrote "none" would be one family, and would share without having agreed to.
+fn parse_family(row: Row) -> Text? {
+  label = try row.optional("family")
+  if is_filler(label) {
+    fail row.problem("{label} isn't a family's label. Leave family blank if there's none")
+  }
+
+  label
+}
+
+const words_for_none = "无 無 暂无 没有 否 na no none nil null"
+const formula_errors = "ref value name"  // as in #REF!
+
+// Case and punctuation don't count, so N/A and #N/A are both "na", and a dash is empty.
+fn is_filler(label: Str) -> Bool {
+  var word = ""
+  for c in unicode.nfkc(label).lower_ascii().char_list() {
+    if unicode.is_letter(c) or unicode.is_digit(c) { word.push_char(c) }
+  }
+
+  word.trim_chars("0").is_empty()
+    or words_for_none.words().has(word)
+    or formula_errors.words().has(word)
 }
 
 fn parse_role(row: Row) -> Role {
