@@ -171,6 +171,30 @@ test "an old copy of the history stops every command, even if no new letter is d
   })
 }
 
+// The hotels were told to cancel room 2, and the other copy believes that they still have it.
+test "a history that has another amendment 1 stops every command" with scenarios {
+  with_tour(() => {
+    first = read_file("t/history.json") else panic("the first run saved it")
+    set_travelers([a, b, c, "e F sharing=anyone"])
+    expect run_command("t amend --today 2027-03-02").exit_code == 0
+    other_copy = read_file("t/history.json") else panic("the second run saved it")
+
+    write_file("t/history.json", first)
+    for hotel in ["xian", "dali"] { remove_file("t/letters/{hotel}-01-amendment.txt") }
+    set_travelers([a, b])
+    expect run_command("t amend --today 2027-03-02").exit_code == 0
+
+    write_file("t/history.json", other_copy)
+    set_travelers([a, b, c, "e F sharing=anyone"])
+    command = each("amend --today 2027-03-03", "confirm xian 1", "status", "list xian")
+    expect run_command("t {command}") == CommandResult {
+      exit_code: 1,
+      stderr: "rooming: letters/xian-01-amendment.txt isn't the letter that history.json has. "
+        + "Restore the history that wrote it, or if you edited the letter, rename your copy\n",
+    }
+  })
+}
+
 test "the operator's own files among the letters are left alone" with scenarios {
   with_tour(() => {
     names = [
