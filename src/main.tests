@@ -195,6 +195,40 @@ test "a history that has another amendment 1 stops every command" with scenarios
   })
 }
 
+// Each bit says whether one of the four women is still coming.
+type Coming = Int where 0 <= it < 16
+type Runs = List<Coming> where it.size <= 2
+
+fn amend_for_each(tour: Str, runs: [Coming]) {
+  for coming in runs {
+    people = [a, b, c, d].filter(person => (coming >> Int(person[0] - 'a')) & 1 == 1)
+    write_file("{tour}/travelers.csv", travelers_from(people))
+    expect run_command("{tour} amend --today 2027-03-02").exit_code == 0
+  }
+}
+
+fn copy_file(name: Str, from: Str, to: Str) {
+  write_file("{to}/{name}", read_file("{from}/{name}") else panic("the tour has that file"))
+}
+
+test "another copy's history is accepted exactly when it wrote all of our letters" (
+  ours: Runs,
+  theirs: Runs,
+) with scenarios {
+  with_tour(() => {
+    for name in ["hotels.csv", "history.json"] { copy_file(name, from: "t", to: "u") }
+    amend_for_each("t", ours)
+    amend_for_each("u", theirs)
+    copy_file("history.json", from: "u", to: "t")
+    names = ["xian-01", "xian-02", "dali-01", "dali-02"].map(it => "letters/{it}-amendment.txt")
+    is_ours = names.all(name => {
+      read_file("t/{name}") is none or read_file("t/{name}") == read_file("u/{name}")
+    })
+
+    expect run_command("t status").exit_code == if is_ours { 0 } else { 1 }
+  })
+}
+
 test "the operator's own files among the letters are left alone" with scenarios {
   with_tour(() => {
     names = [
