@@ -33,6 +33,6 @@ SPEC.md leaves these open. Each says what the program does until the owner decid
 - Room numbers are the list's own, and not the hotel's door numbers.
 - The first list is letter 0. Confirming a letter confirms all before it, and can't be undone.
 - `status` asks for a confirmation by the earliest deadline of any room that an unconfirmed letter cancels in time, which includes the deadline's own day.
-- A letter whose file is missing is written again, word for word. If letters/ has a letter that the history doesn't, every command is refused, since history.json must have been lost or put back from an old copy.
+- A letter whose file is missing is written again, word for word. If letters/ has a letter that the history doesn't, every command is refused, since history.json must have been lost or taken from another copy. That includes a letter with the right name and other words, so the wording of a letter that's been written can't change in a later release. A greeting before or after it is fine.
 - A change to a hotel's name or reference doesn't cause a letter by itself. A change to its terms does only if a room has become worth giving up.
 - A history.json that has been edited or damaged is refused.

@@ -16,7 +16,7 @@ Build it with `stet build`, which writes tmp/main. A tour is a folder with two s
     tmp/main tmp/tour list dali                           # the current list
     tmp/main tmp/tour list dali --confirmed               # the list that Dali last confirmed
 
-Without `--today`, deadlines are judged by today's date in China. The letters go in the tour's letters/ folder, for you to send that day. Keep history.json, which is the record of them all. The body of letters/dali-01-amendment.txt reads:
+Without `--today`, deadlines are judged by today's date in China. The letters go in the tour's letters/ folder, for you to send that day. You may add a greeting, but translate or reword only a copy under another name. Keep history.json, which is the record of them all. The body of letters/dali-01-amendment.txt reads:
 
     CHANGE Room 3, in 2027-04-03, out 2027-04-05
       was: 王芳 (T04, F) + 刘洋 (T05, F)
@@ -82,7 +82,7 @@ That the planner's lists always pass the audit is only tested.
 - The day by which a hotel has to confirm is the earliest deadline of a room that an unconfirmed letter cancels in time. Printing it is only tested.
 
 **Only tested**
-- Reading the spreadsheets, writing and reading history.json, and refusing a history that's damaged, lost or older than the letters.
+- Reading the spreadsheets, writing and reading history.json, and refusing a history that's damaged, lost or not the one that wrote the letters.
 - That roommates stay together and keep their room, that no room is paid for needlessly or given up for nothing, and that a run with nothing new writes no letter. Random runs try these while travelers, prices, deadlines, fees, beds, dates and hotels change.
 - That a crash or two runs at once lose nothing.
 - The wording of the letters. A script plays the hotels, which apply them as written, for groups of up to about 1,000.

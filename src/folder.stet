@@ -17,6 +17,7 @@ fn checksum_of(history: RawJson) -> Text { codec.hex(sha256.sha256(history.text(
 pub fn load(folder: Path) -> History {
   history = read_history(folder)
   check_letters_known(folder, history)
+  check_letters_match(folder, history)
   history
 }
 
@@ -45,6 +46,23 @@ fn check_letters_known(folder: Path, history: History) {
     if letters.parse_file_name(name) is some((hotel, number))
         and number >= history.letter_count(hotel) {
       fail Refusal("letters/{name} exists, but history.json doesn't have it. Restore the history")
+    }
+  }
+}
+
+// A history from another copy of the tour may have as many letters as ours, but other ones. The
+// operator may add a greeting around a letter, and an editor may change its line endings.
+fn check_letters_match(folder: Path, history: History) {
+  for hotel, account in history.accounts {
+    for number in 0..account.letters.size {
+      name = letters.file_name(hotel, number)
+      file = io.read("{folder}/letters/{name}") catch io.Error { reason: :missing, .. } { continue }
+      if not file.replace("\r\n", "\n").contains(letters.text(account.letters, number).trim()) {
+        fail Refusal(
+          "letters/{name} isn't the letter that history.json has. "
+            + "Restore the history that wrote it, or if you edited the letter, rename your copy"
+        )
+      }
     }
   }
 }

@@ -229,6 +229,17 @@ test "another copy's history is accepted exactly when it wrote all of our letter
   })
 }
 
+test "a letter may be given a greeting, but one that's cut short is refused" with scenarios {
+  with_tour(() => {
+    name = "t/letters/xian-00-list.txt"
+    letter = read_file(name) else panic("the first run wrote it")
+    write_file(name, "\u{feff}Dear Ms Li,\n\n{letter}\nThanks".replace("\n", "\r\n"))
+    expect run_command("t status").exit_code == 0
+    write_file(name, letter.first_bytes(each(0, letter.size / 2, letter.size - 2)))
+    expect run_command("t status").stderr.contains("xian-00-list.txt isn't the letter")
+  })
+}
+
 test "the operator's own files among the letters are left alone" with scenarios {
   with_tour(() => {
     names = [
