@@ -126,3 +126,10 @@ test "strangers keep the roommate that they have on a later or an earlier night"
   expect shown(plan_from(["1:a", "1:a 2:b+c"], [a, b, c])) == "1:a 2:b+c"
   expect shown(replan([["{a} arrives=2027-04-02", b, c]], march(1)), 2) == "1:b+c 2:a"
 }
+
+test "strangers are together again after one of them has spent a night with a relative" {
+  tour = tour_of(["xian,Xian,G1,2027-04-01,2027-04-04,2,400,2027-03-20,100"])
+  son = "son M family=x arrives=2027-04-02 departs=2027-04-03"
+  planned = replan([["{c} arrives=2027-04-03", "{a} family=x", b, son]], march(1), tour)
+  expect [1, 2, 3].map(day => shown(planned, day)) == ["1:a+b", "1:a+son 2:b", "1:a+b 3:c"]
+}
