@@ -1,3 +1,4 @@
+import random
 import ./fixtures { april, group_of, march, short_tour, tour_of }
 
 const a = "a F sharing=anyone"
@@ -132,4 +133,53 @@ test "strangers are together again after one of them has spent a night with a re
   son = "son M family=x arrives=2027-04-02 departs=2027-04-03"
   planned = replan([["{c} arrives=2027-04-03", "{a} family=x", b, son]], march(1), tour)
   expect [1, 2, 3].map(day => shown(planned, day)) == ["1:a+b", "1:a+son 2:b", "1:a+b 3:c"]
+}
+
+// A woman who would share with anyone, and at times a relative of hers, each on their own dates.
+fn draw_people(edit rng: random.Rng, number: Int) -> List<Text> {
+  var people: List<Text> = ["w{number} F sharing=anyone"]
+  if rng.below(3) == 0 { people.push("m{number} M") }
+  people.map(person => {
+    arrives = 1 + rng.below(4)
+    departs = arrives + 1 + rng.below(6 - arrives)
+    "{person} family=f{number} arrives={april(arrives)} departs={april(departs)}"
+  })
+}
+
+// Each two who share on a night before `end`, in both orders.
+fn pairs_before(list: RoomingList, end: Date) -> List<(Text, Text)> {
+  var pairs = List<(Text, Text)>()
+  for place, guests in list {
+    if place.night < end and guests is [x, y] { pairs.append([(x.id, y.id), (y.id, x.id)]) }
+  }
+
+  pairs
+}
+
+test "two who have shared are apart only for a relative or another roommate of theirs" (seed: u64) {
+  tour = tour_of(["xian,Xian,G1,2027-04-01,2027-04-06,2,400,2027-03-20,100"])
+  var rng = random.new(seed), planned: Lists = Map()
+  var people = List.filled_by(6, number => draw_people(edit rng, number))
+  for _ in 0..4 {
+    booked = copy planned.get("xian") else Map()
+    group = group_of(people.flat_map(some_people => copy some_people).map(row => row[..]), tour)
+    planned = plan(planned, tour, group, march(1))
+    list = planned.get("xian") else panic("the tour has this hotel")
+    for night in tour.stays[0].nights() {
+      known = pairs_before(booked, tour.end()) + pairs_before(list, night)
+
+      // The women who are alone tonight, or with a stranger who is new to them.
+      var unattached = List<Text>()
+      for place, guests in list {
+        ids = guests.map(guest => guest.id)
+        if place.night != night or ids.any(id => id.starts_with("m")) { continue }
+        if not (ids is [x, y] and known.has((x, y))) { unattached.append(ids) }
+      }
+
+      expect not known.any(((x, y)) => unattached.has(x) and unattached.has(y))
+    }
+
+    number = rng.below(6)
+    people[number] = draw_people(edit rng, number)
+  }
 }
