@@ -20,7 +20,7 @@ SPEC.md leaves these open. Each says what the program does until the owner decid
 
 ## Other rules
 - Roommates are chosen in this order: those who name each other, relatives who already share, other relatives (first those who share on other nights, then in the order of the sheet), strangers who already share, and then other strangers.
-- Among other strangers, people keep the roommate they have on other nights if they can, and a newcomer fills a free bed before anyone is moved.
+- Among other strangers, people keep a roommate they have on other nights if they can, the latest first, and a newcomer fills a free bed before anyone is moved.
 - A room has at most two adults. Two adults who each have a child get a room each. Relatives also part if a child joins, or `beds` is lowered, and they no longer fit.
 - An adult with more children than a room can sleep is refused.
 - Two strangers who are each left alone move together if that saves money, even partway through a stay. So hotels with different deadlines may have different pairs.

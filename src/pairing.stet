@@ -5,7 +5,7 @@ pub data Lodger {
   party: Party,
   room: Int?,             // where the hotel now has this adult tonight, or none for a newcomer
   last_room: Int?,        // the same, but even if tonight has since moved to another hotel
-  usual_roommate: Text?,  // the adult they share with on other nights
+  roommates: List<Text>,  // the adults they share with on other nights, with the latest last
 }
 
 pub type Pairing {
@@ -32,7 +32,7 @@ pub fn pair_up(take lodgers: List<Lodger>, beds: Int, paid_rooms: Int) -> Pairin
   pairing.join((a, b) => share_now(a, b))
 
   // While rooms can be given up, it costs nothing to have the same roommate as on other nights.
-  if paid_rooms == 0 { pairing.join((a, b) => usually_share(a, b)) }
+  if paid_rooms == 0 { pairing.join_usual((_, _) => true) }
 
   // Newcomers fill the free beds first, since that moves nobody and needs no new room.
   pairing.join_usual_first((a, b) => (a.room is none) != (b.room is none))
@@ -59,8 +59,14 @@ fn share_now(a: Lodger, b: Lodger) -> Bool {
   a.last_room is not none and a.last_room == b.last_room
 }
 
-fn usually_share(a: Lodger, b: Lodger) -> Bool {
-  a.usual_roommate == b.party.adult.id and b.usual_roommate == a.party.adult.id
+fn shared_last(a: Lodger, b: Lodger) -> Bool {
+  a.roommates.last() == b.party.adult.id and b.roommates.last() == a.party.adult.id
+}
+
+// Pairs those who share on other nights. The latest roommate comes before an earlier one.
+fn Pairing.join_usual(edit self, is_wanted: fn(Lodger, Lodger) -> Bool, enough_rooms: Int = 0) {
+  @join((a, b) => shared_last(a, b) and is_wanted(a, b), enough_rooms)
+  @join((a, b) => a.roommates.has(b.party.adult.id) and is_wanted(a, b), enough_rooms)
 }
 
 fn Pairing.join_usual_first(
@@ -68,7 +74,7 @@ fn Pairing.join_usual_first(
   is_wanted: fn(Lodger, Lodger) -> Bool,
   enough_rooms: Int = 0,
 ) {
-  @join((a, b) => usually_share(a, b) and is_wanted(a, b), enough_rooms)
+  @join_usual(is_wanted, enough_rooms)
   @join(is_wanted, enough_rooms)
 }
 

@@ -4,13 +4,13 @@ import ./fixtures { april, group_of }
 fn paired(people: [Str], rooms: [Str] = [], usual: [Str] = [], paid_rooms: Int = 0) -> Text {
   lodgers = sharing.parties_on(group_of(people), april(1)).map(party => {
     id = party.adult.id
-    pair = usual.first_where(ids => ids.split('+').has(id))
+    pairs = usual.filter(ids => ids.split('+').has(id))
     room = rooms.find_where(ids => ids.split('+').has(id))
     Lodger {
       party,
       room,
       last_room: room,
-      usual_roommate: pair.map(ids => ids.split('+').filter(other => other != id).join("")),
+      roommates: pairs.map(ids => ids.split('+').filter(other => other != id).join("")),
     }
   })
 
@@ -43,6 +43,11 @@ test "newcomers fill free beds, so that nobody moves" {
 test "people keep the roommate they have on other nights" {
   expect paired([a, b, c], usual: ["b+c"]) == "a b+c"
   expect paired([a, b, c], ["a"], usual: ["b+c"]) == "a b+c"
+}
+
+test "the latest roommate comes before an earlier one" {
+  expect paired([a, b, c], usual: ["a+b", "a+c"]) == "a+c b"
+  expect paired([a, b, c], usual: ["a+c", "a+b"]) == "a+b c"
 }
 
 test "two who are left alone move together only if that saves a room" {

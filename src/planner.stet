@@ -11,6 +11,9 @@ import ./travelers { Group }
 // The guests of each room on one night.
 type Rooms = Map<Int, List<Guest>>
 
+// The adults that each adult shares with on any night, with the latest last.
+type Roommates = Map<Text, List<Text>>
+
 type Numbering {
   usual_room: Map<Text, Int>,  // each guest's room on other nights at this hotel
   highest: Int,
@@ -26,7 +29,7 @@ pub fn plan(booked: Lists, tour: Itinerary, group: Group, today: Date) -> Lists 
   claim if succeeds { rules.same_past(booked, result, today) }
 
   var planned: Lists = Map(), booked_rooms = Map<(Text, Date), Rooms>()
-  var numberings = Map<Text, Numbering>(), usual_roommates = Map<Text, Text>()
+  var numberings = Map<Text, Numbering>(), roommates: Roommates = Map()
   var last_hotels = Map<Date, Text>()
   for hotel, list in booked {
     invariant every id, _ in booked { _rest.has(id) or planned.has(id) }
@@ -42,7 +45,7 @@ pub fn plan(booked: Lists, tour: Itinerary, group: Group, today: Date) -> Lists 
     planned[hotel] = past_of(list, today)
     numberings[hotel] = Numbering.of(list)
     for place, guests in list {
-      note_roommates(edit usual_roommates, guests)
+      note_roommates(edit roommates, guests)
       if place.night >= today {
         booked_rooms.get_or_insert((hotel, place.night), Map())[place.room] = guests
         last_hotels[place.night] = hotel
@@ -70,14 +73,14 @@ pub fn plan(booked: Lists, tour: Itinerary, group: Group, today: Date) -> Lists 
       last_hotel = last_hotels.get(night) else stay.hotel.id
       before = booked_rooms.get_or_insert((last_hotel, night), Map())
       has_moved = last_hotel != stay.hotel.id
-      lodgers = lodgers_of(parties, before, has_moved, usual_roommates)
+      lodgers = lodgers_of(parties, before, has_moved, roommates)
       rooms_here = if has_moved { [] } else { before.keys() }
       for room, guests in plan_night(lodgers, rooms_here, stay, today, edit numbering) {
         invariant every place: RoomNight {
           place.night >= today or list.get(place) == kept.get(place)
         }
 
-        note_roommates(edit usual_roommates, guests)
+        note_roommates(edit roommates, guests)
         list[RoomNight { night, room }] = guests
       }
     }
@@ -105,11 +108,16 @@ fn past_of(list: RoomingList, today: Date) -> RoomingList {
   past
 }
 
-fn note_roommates(edit usual_roommates: Map<Text, Text>, guests: [Guest]) {
+fn note_roommates(edit roommates: Roommates, guests: [Guest]) {
   if guests.filter(guest => not guest.is_child) is [first, second] {
-    usual_roommates[first.id] = second.id
-    usual_roommates[second.id] = first.id
+    note_latest(edit roommates.get_or_insert(first.id, []), second.id)
+    note_latest(edit roommates.get_or_insert(second.id, []), first.id)
   }
+}
+
+fn note_latest(edit ids: List<Text>, id: Str) {
+  ids.retain(other => other != id)
+  ids.push(id)
 }
 
 fn check_beds(parties: [Party], stay: Stay) {
@@ -126,7 +134,7 @@ fn lodgers_of(
   parties: [Party],
   before: Rooms,
   has_moved: Bool,
-  usual_roommates: Map<Text, Text>,
+  roommates: Roommates,
 ) -> List<Lodger> {
   var room_of = Map<Text, Int>()
   for room, guests in before {
@@ -137,7 +145,7 @@ fn lodgers_of(
     party,
     room: if has_moved { none } else { room_of.get(party.adult.id) },
     last_room: room_of.get(party.adult.id),
-    usual_roommate: usual_roommates.get(party.adult.id),
+    roommates: roommates.get(party.adult.id) else [],
   })
 }
 

@@ -97,8 +97,8 @@ test "children who don't fit in their adult's room are refused" {
   expect shown(plan(Map(), short_tour(beds: 3), group, march(1))) == "1:ma+k+l"
 }
 
-// Plans for Xian, whose two nights are booked as in "1:a+b 2:c".
-fn plan_from(nights: [Str], people: [Str]) -> Lists {
+// Plans for Xian, whose first nights are booked as in "1:a+b 2:c".
+fn plan_from(nights: [Str], people: [Str], tour: Itinerary = short_tour()) -> Lists {
   var list: RoomingList = Map()
   for at, rooms in nights {
     for room in rooms.words() {
@@ -108,7 +108,7 @@ fn plan_from(nights: [Str], people: [Str]) -> Lists {
     }
   }
 
-  plan(Map.of_pairs([("xian", list)]), short_tour(), group_of(people), march(2))
+  plan(Map.of_pairs([("xian", list)]), tour, group_of(people, tour), march(2))
 }
 
 test "someone who loses a roommate keeps the room, and the new pair takes the other" {
@@ -133,6 +133,12 @@ test "strangers are together again after one of them has spent a night with a re
   son = "son M family=x arrives=2027-04-02 departs=2027-04-03"
   planned = replan([["{c} arrives=2027-04-03", "{a} family=x", b, son]], march(1), tour)
   expect [1, 2, 3].map(day => shown(planned, day)) == ["1:a+b", "1:a+son 2:b", "1:a+b 3:c"]
+}
+
+test "strangers who are together again don't go back to those they had in between" {
+  tour = tour_of(["xian,Xian,G1,2027-04-01,2027-04-05,2,400,2027-03-20,100"])
+  planned = plan_from(["1:a+b 2:c", "1:a+c 2:b", "1:a+b 2:c"], [a, c, b], tour)
+  expect shown(planned, 4) == "1:a+b 2:c"
 }
 
 // A woman who would share with anyone, and at times a relative of hers, each on their own dates.
