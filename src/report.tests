@@ -1,4 +1,6 @@
-import ./fixtures { group_of, march, tour_of }
+import random
+import time { Date }
+import ./fixtures { april, group_of, march, tour_of }
 
 test "the cost of two stays at one hotel is shown under the dates of each" {
   tour = tour_of([
@@ -14,4 +16,39 @@ test "the cost of two stays at one hotel is shown under the dates of each" {
     Extra cost for the operator: 450.00 yuan
 
     """
+}
+
+// Each row's hotel, room and reason, once for each of the nights that it names.
+fn nights_named(text: Str) -> List<Text> {
+  var named = List<Text>()
+  for line in text.lines().filter(line => line.starts_with("xian")) {
+    words = line.words().list()
+    from = Date.parse(words[2]) else panic("the third column is a date")
+    for offset in 0..(words[3].to_int() else panic("the fourth column is a count")) {
+      night = from.plus_days(offset) else panic("it's 2027")
+      named.push("{words[0]} {words[1]} {night} {words[4..words.size - 1].join(" ")}")
+    }
+  }
+
+  named
+}
+
+test "the table names each night that's charged, as often as it's charged" (seed: u64) {
+  var rng = random.new(seed), history = History()
+  for _ in 0..5 {
+    tour =
+      tour_of(["xian,Xian,G1,2027-04-01,2027-04-07,2,400,2027-03-10,{[50, 100][rng.below(2)]}"])
+    people = ["a", "b", "c"].map(id => {
+      arrives = 1 + rng.below(5)
+      departs = arrives + 1 + rng.below(7 - arrives)
+      "{id} F sharing=anyone arrives={april(arrives)} departs={april(departs)}"
+    })
+
+    history = history.amended(tour, group_of(people.map(person => person[..]), tour), march(15))
+    charged = history.extra_costs.map(cost => {
+      "{cost.hotel} {cost.place.room} {cost.place.night} {reason_text(cost.reason)}"
+    })
+
+    expect nights_named(extra_costs(history)).sorted() == charged.sorted()
+  }
 }
