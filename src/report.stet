@@ -77,7 +77,7 @@ pub fn extra_costs(history: History) -> Text {
   if history.extra_costs.is_empty() { return "No extra cost for the operator.\n" }
   var rows: List<List<Text>> = [["Hotel", "Room", "From", "Nights", "Reason", "Yuan"]]
   for _, alike in history.extra_costs.group_by(cost => (cost.hotel, cost.place.room, cost.reason)) {
-    rows.push(cost_row(alike))
+    for run in runs_of_nights(alike) { rows.push(cost_row(run)) }
   }
 
   unicode.format_table(rows, [:left, :right, :left, :right, :left, :right])
@@ -88,6 +88,22 @@ pub fn cost_change(before: History, after: History) -> Text {
   change = costs.total(after.extra_costs) - costs.total(before.extra_costs)
   if change == 0 { return "" }
   "That's {amount_text(change.abs())} yuan {if change > 0 { "more" } else { "less" }} than before.\n"
+}
+
+// Splits costs that are in order of night, so that each part's nights are in a row. A night that's
+// charged twice is in two parts.
+fn runs_of_nights(costs: [Cost]) -> List<List<Cost>> {
+  var runs = List<List<Cost>>()
+  for cost in costs {
+    night_before = cost.place.night.plus_days(-1)
+    if edit runs.first_where(run => run.last()?.place.night == night_before) is some(run) {
+      run.push(cost)
+    } else {
+      runs.push([cost])
+    }
+  }
+
+  runs
 }
 
 fn cost_row(alike: [Cost]) -> List<Text> {
