@@ -86,3 +86,8 @@ test "two who have no family aren't taken for one" {
   expect refusal(travelers_from(["a F family=无", "b M family=无"]))
     == "travelers.csv, line 2: 无 isn't a family's label. Leave family blank if there's none"
 }
+
+test "two columns of remarks may have the same heading" {
+  sheet = travelers_csv(["a,A,F,adult,,,,,,,素食,靠窗"]).replace("departs", "departs,备注,备注")
+  expect refusal(sheet) == "accepted"
+}
