@@ -88,3 +88,21 @@ test "a filler is never a family's label, however it's written" (seed: u64) {
     }
   }
 }
+
+test "other columns change nothing, and a second one that's needed is refused" (seed: u64) {
+  var rng = random.new(seed)
+  var columns: List<(Text, Text)> = [("id", "T1"), ("name", "王芳")]
+  for _ in 0..rng.below(6) {
+    heading = ["", " ", "备注", "note", " Note", "id2", "\"a,\nb\""][rng.below(7)]
+    cell = ["", "T2", "1.38E+12", "\"two\nlines\""][rng.below(4)]
+    columns.insert(rng.below(columns.size + 1), (heading, cell))
+  }
+
+  headings = columns.map(column => column.0).join(",")
+  cells = columns.map(column => column.1).join(",")
+  rows = read("t.csv", "{headings}\n{cells}", ["id", "name"])
+  expect rows.map(row => "{row.text("id")} {row.text("name")}") == ["T1 王芳"]
+
+  second = ["id", "ID", " name "][rng.below(3)]
+  expect read("t.csv", "{headings},{second}\n{cells},T2", ["id", "name"]) fails Refusal { .. }
+}
