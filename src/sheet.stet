@@ -14,16 +14,27 @@ pub fn read(file: Str, contents: [u8], columns: [Str]) -> List<Row> {
 }
 
 fn read_rows(file: Str, text: Str, columns: [Str]) -> List<Row> {
-  var reader = csv.named_reader(text, ','), rows = List<Row>()
-  reader.rename_columns(name => unicode.trim(name).lower_ascii())
+  // A named reader would refuse two ignored columns with the same heading.
+  var reader = csv.reader(text, ','), rows = List<Row>()
+  _ = reader.next()
+  headings = reader.row.map(heading => unicode.trim(heading).lower_ascii())
+  var positions = Map<Text, Int>()
   for column in columns {
-    if not reader.names.has(column) { fail Refusal("{file} has no column named {column}") }
+    positions[column] =
+      headings.find(column) else fail Refusal("{file} has no column named {column}")
+    if headings.count(heading => heading == column) > 1 {
+      fail Refusal("{file} has two columns named {column}")
+    }
   }
 
   while reader.next() {
+    if reader.row.size != headings.size {
+      fail csv.ParseError { line: reader.line, kind: :wrong_cell_count }
+    }
+
     if reader.row.all(cell => unicode.trim(cell).is_empty()) { continue }
     var cells = Map<Text, Text>()
-    for at, name in reader.names { cells[name] = unicode.trim(reader.row[at]) }
+    for column, at in positions { cells[column] = unicode.trim(reader.row[at]) }
     rows.push(Row { file, line: reader.line, cells })
   }
 

@@ -106,3 +106,8 @@ test "other columns change nothing, and a second one that's needed is refused" (
   second = ["id", "ID", " name "][rng.below(3)]
   expect read("t.csv", "{headings},{second}\n{cells},T2", ["id", "name"]) fails Refusal { .. }
 }
+
+test "a row with too few or too many cells is refused, and so is an empty file" {
+  expect read("t.csv", "id,name\n{each("T1", "T1,Wang,Fang")}", ["id"]) fails Refusal { .. }
+  expect read("t.csv", "", ["id"]) fails Refusal { message: "t.csv has no column named id" }
+}
