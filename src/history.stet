@@ -154,8 +154,12 @@ pub fn History.account(self, hotel: Str) -> read Account {
 
 pub fn History.confirm(edit self, hotel: Str, number: Int) {
   claim succeeds == (0 <= number < (old self).letter_count(hotel))
+
+  // No later letter is taken to be confirmed, since the operator would stop chasing it.
   claim if succeeds {
-    @accounts.get(hotel) is some(now) and now.confirmed_count > number
+    @accounts.get(hotel) is some(now)
+      and (old @accounts).get(hotel) is some(was)
+      and now.confirmed_count == max(was.confirmed_count, number + 1)
   }
 
   // No letter changes, and nor does another hotel's account or any cost.
