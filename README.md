@@ -35,7 +35,7 @@ Save them as "CSV UTF-8". Every column below has to be there, and others are ign
 
 | Column | Meaning |
 |-|-|
-| id | A short name in lower-case letters, digits and `_`. Use it again for a second stay, and never change it |
+| id | A short name in lower-case letters, digits and `_`. Use it again for a second stay, and keep it if the hotel is renamed. A different hotel needs a new id, or neither hotel is told of the change |
 | name, reference | The hotel's name, and what it calls this booking |
 | check_in, check_out | The days that the stay begins and ends |
 | beds | The most that a room can sleep. Beds beyond two are only for children |
@@ -50,7 +50,7 @@ Save them as "CSV UTF-8". Every column below has to be there, and others are ign
 | id, name | The id has to stay the same from run to run |
 | sex | M or F (or 男 or 女) |
 | type | adult or child |
-| family | The same label for relatives who may share a room. Use a booking number, and not a surname. Leave it blank for someone with no family on the tour: a filler such as 无, - or N/A is refused |
+| family | The same label for relatives, any two of whom may be put in one room. Use a booking number, and not a surname. Leave it blank for someone with no family on the tour: a filler such as 无, - or N/A is refused |
 | own_adult | For a child: the id of the adult in the family whose room they sleep in |
 | sharing | For an adult: `single` has paid for their own room, `known` (or blank) shares only with family or a chosen roommate, and `anyone` also with a stranger of the same sex |
 | roommate | The id of a chosen roommate. It counts only if each names the other. Name them in a family with more than two adults |
@@ -60,7 +60,7 @@ NOTES.md has the rules for choosing roommates and counting costs.
 
 ## What's proved, checked and tested
 
-The proofs start from the two sheets as they were read, and end at the history that's saved. They don't say that a run succeeds. That valid sheets are accepted is only tested.
+The proofs start from the two sheets as they were read, and end at the history that's saved. They take the day and the options as given, and any two travelers with the same `family` label as relatives. They don't say that a run succeeds. That valid sheets are accepted is only tested.
 
 **Checked on every `amend`, by a check that's proved.** The new lists are audited before anything is saved, and a fault stops the run. It's proved that `amend` can't skip the audit, and that lists which pass it keep these rules (src/rules.stet), for the nights from today on:
 - Every traveler has exactly one bed for each night of their trip, at that night's hotel. No bed is booked for anyone else, and no room has more guests than beds.
@@ -73,7 +73,7 @@ That the planner's lists always pass the audit is only tested.
 **Proved**
 - After `amend`, each hotel's recorded amendments, applied in order to its first list, give exactly the list that was planned. A hotel gets at most one new letter, which is dated that day and mentions only rooms that changed. Nights before today don't change. Putting the letters into words is only tested.
 - No command saves a history in which a letter or a confirmation that it loaded has been changed or lost. Writing the letters never replaces or removes a file.
-- A confirmation is accepted exactly when the history has that letter, and it changes no other hotel's account and no cost. Passing it on from the command line is only tested.
+- A confirmation is accepted exactly when the history has that letter. It confirms no later letter, and changes no other hotel's account and no cost. Passing it on from the command line and saving it are only tested.
 - A dry run neither saves the history nor writes letters, and a real run writes them only after it has saved the history.
 - When roommates are chosen for a night, no adult is left out or placed twice. Two adults who aren't family are paired only if both agreed and neither has a child with them.
 - Each night has the terms that hotels.csv last gave it. The fee for one room is nothing up to the deadline, and after it is the agreed share of the price.
@@ -82,7 +82,7 @@ That the planner's lists always pass the audit is only tested.
 - The day by which a hotel has to confirm is the earliest deadline of a room that an unconfirmed letter cancels in time. Printing it is only tested.
 
 **Only tested**
-- Reading the spreadsheets, writing and reading history.json, and refusing a history that's damaged, lost or not the one that wrote the letters.
-- That roommates stay together and keep their room, that no room is paid for needlessly or given up for nothing, and that a run with nothing new writes no letter. Random runs try these while travelers, prices, deadlines, fees, beds, dates and hotels change.
+- Reading the command line, the date in China and the spreadsheets, writing and reading history.json, and refusing a history that's damaged, lost or not the one that wrote the letters.
+- That a room has at most two adults, that relatives and chosen roommates are put together, that roommates stay together and keep their room, that no room is paid for needlessly or given up for nothing, and that a run with nothing new writes no letter. Random runs try these while travelers, prices, deadlines, fees, beds, dates and hotels change.
 - That a crash or two runs at once lose nothing.
 - The wording of the letters. A script plays the hotels, which apply them as written, for groups of up to about 1,000.
