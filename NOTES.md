@@ -7,14 +7,6 @@ SPEC.md leaves these open. Each says what the program does until the owner decid
 - **May any two adults of one family share?** Yes, of either sex, in the order of the sheet. If two couples have one label and one of each goes home early, the other two are put together, even if each named their own partner. The alternative is to require the same sex or a request. A filler that the program doesn't know, such as 散客, also makes a family.
 - **Should a run that cancels most of the group ask first?** It doesn't. A sheet that has lost its rows cancels their rooms, and the late fees stay on record even if the letters are never sent. Only `--dry-run` shows that beforehand.
 - **May `--today` be earlier than the last run's?** Yes, it's trusted. An old date rewrites nights that are over, and shows a late cancellation as free. Refusing it would lock the tour after one run with a date that's too late.
-- **Is a cancellation in time if its letter goes out late?** Yes, the day of the run counts. That holds even if that run failed to write the file, and a run after the deadline writes it. The alternative is to show the fee as at risk until the hotel confirms.
-- **Is a room booked when we ask for it, or when the hotel confirms it?** When we ask. Giving it up late is charged even if no confirmation was recorded, so a forgotten `confirm` can't hide a fee. For the same reason, each amendment follows the last letter written, confirmed or not.
-- **Who pays when a traveler who won't share with strangers is left alone?** The operator. Only someone who asked for a single room is taken to have paid for it.
-- **Who is a child's "own adult"?** The one adult named on the child's row. If that adult cancels, the run is refused until another is named. The program never picks one, and a child can't pass from one adult to another during the trip.
-- **May strangers of different sexes share?** Only if each names the other as roommate.
-- **What does a late cancellation cost?** One percentage of the room's price for each night given up. There is no sliding scale.
-- **May guests have to change rooms during a stay?** Yes, since each night's rooms are chosen by themselves. Two who arrive a night earlier take any booked room that's free that night, even while it could be swapped for their own at no charge.
-- **Should pairs be chosen to need the fewest rooms?** They aren't. Of three relatives, the one who'd share with a stranger may be paired first, which can leave both a relative and a stranger alone.
 
 ## Rules that must always hold
 1. I have exactly one bed for each night of my trip, and none is booked for me on any other night.
@@ -28,12 +20,20 @@ SPEC.md leaves these open. Each says what the program does until the owner decid
 ## Other rules
 - Roommates are chosen in this order: those who name each other, relatives who already share, other relatives (first those who share on other nights, then in the order of the sheet), strangers who already share, and then other strangers.
 - Among other strangers, people keep a roommate they have on other nights if they can, the latest first, and a newcomer fills a free bed before anyone is moved.
+- Pairs aren't chosen to need the fewest rooms. Of three relatives, the one who'd share with a stranger may be paired first, which can leave both a relative and a stranger alone.
+- Strangers of different sexes share only if each names the other as roommate.
 - A room has at most two adults. Two adults who each have a child get a room each. Relatives also part if a child joins, or `beds` is lowered, and they no longer fit.
 - Two who name each other aren't put together if they aren't family and one has a child with them. No note says so.
+- A child's own adult is the one named on the child's row. If that adult cancels, the run is refused until another is named. The program never picks one, and a child can't pass from one adult to another during the trip.
 - An adult with more children than a room can sleep is refused.
 - Two strangers who are each left alone move together if that saves money, even partway through a stay. So hotels with different deadlines may have different pairs.
+- Each night's rooms are chosen by themselves, so guests may have to change rooms during a stay. Two who arrive a night earlier take any booked room that's free that night, even while it could be swapped for their own at no charge.
 - Once the whole price is owed, an empty room is kept for whoever joins, and two strangers are moved together only to free a room that someone else needs. Newcomers to such a night fill its free beds first, even if that parts two who share on other nights.
 - The extra cost is the late fees, the whole price of each empty room, and half the price for each night that someone sleeps alone without having asked for a single. A child's extra bed isn't counted. Amounts are rounded to the nearest fen, and half a fen goes up.
+- The operator pays when a traveler who won't share with strangers is left alone. Only someone who asked for a single room is taken to have paid for it.
+- A late cancellation costs one percentage of the room's price for each night given up. There is no sliding scale.
+- The day of the run decides whether a cancellation is in time, even if its letter goes out late. That holds even if that run failed to write the file, and a run after the deadline writes it.
+- A room is booked when we ask for it. Giving it up late is charged even if no confirmation was recorded, so a forgotten `confirm` can't hide a fee. For the same reason, each amendment follows the last letter written, confirmed or not.
 - A price, a deadline or a fee that's changed in hotels.csv counts from the next run on, even for rooms that are already booked. It doesn't change a late fee that's already owed.
 - A late fee stays owed even if the room is booked again. The other costs go away if the bed is filled before its night.
 - Nights before today never change, and nor do their costs.
