@@ -354,3 +354,22 @@ test "whatever fails, the history is the old or the new, and a rerun finishes" w
     check_all_or_nothing(command.arguments, reads: ["t status", "t list xian", "t list dali"])
   })
 }
+
+const xian_row = "xian,Xian,G1,2027-04-01,2027-04-03,2,400,2027-03-10,100"
+
+// Gives the id dali this name and reference, as in "Dali,G2".
+fn set_dali(details: Str) {
+  dali = "dali,{details},2027-04-03,2027-04-04,2,300,2027-03-12,50"
+  write_file("t/hotels.csv", hotels_csv([xian_row, dali]))
+}
+
+test "another hotel under an id that has a letter is refused" with scenarios {
+  with_tour(() => {
+    set_dali("洱海 Inn,G9")
+    expect run_command("t amend --today 2027-03-02") == CommandResult {
+      exit_code: 1,
+      stderr: `rooming: dali was "Dali", and hotels.csv now calls it "洱海 Inn". `
+        + "Give a different hotel a new id, or add --renamed dali if it's the same one\n",
+    }
+  })
+}
