@@ -23,8 +23,9 @@ type Command =
   | list(hotel: Text, Listing)         // print a hotel's whole current list
 
 data Amend {
-  today: Date?,   // the day that deadlines are judged by, if it isn't today in China
-  dry_run: Bool,  // show the letters and the cost, and save nothing
+  today: Date?,         // the day that deadlines are judged by, if it isn't today in China
+  dry_run: Bool,        // show the letters and the cost, and save nothing
+  renamed: List<Text>,  // accept this hotel's new name, as it's the same hotel
 }
 
 data Listing {
@@ -32,7 +33,7 @@ data Listing {
 }
 
 Options is cli.Cli { tour as "TOUR", command as "COMMAND" }
-Amend is cli.Cli { today as "--today DATE" }
+Amend is cli.Cli { today as "--today DATE", renamed as "--renamed ID" }
 Listing is cli.Cli
 
 const china_utc_offset = 8h

@@ -1,9 +1,11 @@
 // These tests run the real main on a simulated machine.
+import random
 import server/scenarios {
   CommandResult, check_all_or_nothing, check_concurrent, move_clock, read_file, remove_file,
   run_command, start_command, write_file,
 }
 import ./fixtures { hotels_csv, march, travelers_from }
+import ./letters
 
 const a = "a F sharing=anyone"
 const b = "b F sharing=anyone"
@@ -370,6 +372,103 @@ test "another hotel under an id that has a letter is refused" with scenarios {
       exit_code: 1,
       stderr: `rooming: dali was "Dali", and hotels.csv now calls it "洱海 Inn". `
         + "Give a different hotel a new id, or add --renamed dali if it's the same one\n",
+    }
+  })
+}
+
+// One `amend`, with what the sheets then hold.
+data Attempt {
+  names: Map<Text, Text>,  // the hotels' names, by id
+  people: List<Text>,
+  renamed: List<Text>,
+  is_dry_run: Bool,
+}
+
+// What the operator has settled so far, by the runs that were saved.
+data Settled { names: Map<Text, Text> }
+
+// Dali is at times left out of the tour, and may come back.
+fn draw_attempt(edit rng: random.Rng, settled: Settled) -> Attempt {
+  var names = copy settled.names
+  for id in ["xian", "dali"] {
+    if rng.below(4) == 0 { names[id] = ["Xian", "Dali", "Erhai"][rng.below(3)] }
+  }
+
+  if rng.below(3) == 0 { _ = names.swap_remove("dali") }
+  Attempt {
+    names,
+    people: [a, b, c, d].filter(_ => rng.below(4) > 0).map(person => copy person),
+    renamed: ["xian", "dali", "lugu"].filter(_ => rng.below(2) == 0).map(id => copy id),
+    is_dry_run: rng.below(4) == 0,
+  }
+}
+
+fn Attempt.run(self) -> CommandResult {
+  rows = @names.map((id, name) => {
+    dates = if id == "xian" { "2027-04-01,2027-04-03" } else { "2027-04-03,2027-04-04" }
+    "{id},{name},G{@people.size},{dates},2,400,2027-03-10,50"
+  })
+
+  write_file("t/hotels.csv", hotels_csv(rows.map(row => row[..])))
+  set_travelers(@people.map(person => person[..]))
+  var command = "t amend --today 2027-03-02"
+  for id in @renamed { command.add(" --renamed {id}") }
+  if @is_dry_run { command.add(" --dry-run") }
+  run_command(command)
+}
+
+// The options that this attempt needs and lacks.
+fn Settled.options_lacking(self, attempt: Attempt) -> List<Text> {
+  attempt.names.filter_map((id, name) => {
+    if @names.get(id) == name or attempt.renamed.has(id) { none } else { "--renamed {id}" }
+  })
+}
+
+fn Settled.record(edit self, attempt: Attempt) {
+  for id, name in attempt.names { @names[id] = name }
+}
+
+const attempt_count = 6
+
+// The history and every letter, by name.
+fn saved_files() -> Map<Text, Text> {
+  var names: List<Text> = ["history.json"]
+  for hotel in ["xian", "dali"] {
+    for number in 0..=attempt_count { names.push("letters/{letters.file_name(hotel, number)}") }
+  }
+
+  Map.of_pairs(names.filter_map(name => (copy name, try read_file("t/{name}"))))
+}
+
+test "a run is refused exactly when it lacks an option, and then changes nothing" (seed: u64)
+    with scenarios {
+  with_tour(() => {
+    var rng = random.new(seed)
+    var settled = Settled { names: Map.of_pairs([("xian", "Xian"), ("dali", "Dali")]) }
+    for _ in 0..attempt_count {
+      attempt = draw_attempt(edit rng, settled)
+      lacking = settled.options_lacking(attempt)
+      before = saved_files()
+      outcome = attempt.run()
+      expect outcome.exit_code == if lacking.is_empty() { 0 } else { 1 }
+      for option in ["--renamed xian", "--renamed dali"] {
+        expect outcome.stderr.contains(option) == lacking.has(option)
+      }
+
+      if attempt.is_dry_run or not lacking.is_empty() {
+        expect saved_files() == before
+        continue
+      }
+
+      // Each new letter goes to the name that's settled, even if the tour has dropped the hotel.
+      settled.record(attempt)
+      for file, text in saved_files() {
+        for id, name in settled.names {
+          if file.starts_with("letters/{id}") and not before.has(file) {
+            expect text.contains("\nHotel: {name}\n")
+          }
+        }
+      }
     }
   })
 }
