@@ -3,7 +3,6 @@
 ## Open questions
 SPEC.md leaves these open. Each says what the program does until the owner decides. Those that could do the most harm come first.
 
-- **Is a new name under the same hotel id another hotel?** No, it's a corrected name, and causes no letter. So if the operator changes hotels and keeps the id, the new hotel gets no list and the old one no cancellation, with no warning. The alternative is to refuse a new name until the operator says which it is.
 - **May any two adults of one family share?** Yes, of either sex, in the order of the sheet. If two couples have one label and one of each goes home early, the other two are put together, even if each named their own partner. The alternative is to require the same sex or a request. A filler that the program doesn't know, such as 散客, also makes a family.
 - **Should a run that cancels most of the group ask first?** It doesn't. A sheet that has lost its rows cancels their rooms, and the late fees stay on record even if the letters are never sent. Only `--dry-run` shows that beforehand.
 - **May `--today` be earlier than the last run's?** Yes, it's trusted. An old date rewrites nights that are over, and shows a late cancellation as free. Refusing it would lock the tour after one run with a date that's too late.
@@ -16,6 +15,8 @@ SPEC.md leaves these open. Each says what the program does until the owner decid
 5. A hotel hears only about rooms that changed, and a letter never changes once it's written.
 6. I keep my roommate, unless one of us leaves, changes their wishes or can share with family or a chosen roommate.
 7. The operator never gives up a room late without saving money by it, unless the itinerary drops that night, and sees every extra cost.
+8. A hotel's letters never go to another name unless I've said that it's the same hotel.
+9. A refused run changes nothing.
 
 ## Other rules
 - Roommates are chosen in this order: those who name each other, relatives who already share, other relatives (first those who share on other nights, then in the order of the sheet), strangers who already share, and then other strangers.
@@ -42,5 +43,8 @@ SPEC.md leaves these open. Each says what the program does until the owner decid
 - The first list is letter 0. Confirming a letter confirms all before it, and can't be undone.
 - `status` asks for a confirmation by the earliest deadline of any room that an unconfirmed letter cancels in time, which includes the deadline's own day.
 - A letter whose file is missing is written again, word for word. If letters/ has a letter that the history doesn't, every command is refused, since history.json must have been lost or taken from another copy. That includes a letter with the right name and other words, so the wording of a letter that's been written can't change in a later release. A greeting before or after it is fine.
-- A change to a hotel's name or reference doesn't cause a letter by itself. A change to its terms does only if a room has become worth giving up.
+- A change to a hotel's reference, or a name that `--renamed` accepts, doesn't cause a letter by itself. A change to its terms does only if a room has become worth giving up.
+- An id that has a letter keeps its name even while hotels.csv leaves it out. Its cancellation goes to the name that was last accepted, with the reference of its last letter. An id with no letter may be given any name.
+- Names are compared exactly. `--renamed` does nothing for an id whose name is the same, or that has no letter.
+- A history that remembers no name for a hotel takes it from the hotel's last letter.
 - A history.json that has been edited or damaged is refused.

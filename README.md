@@ -27,6 +27,14 @@ Without `--today`, deadlines are judged by today's date in China. The letters go
 
 The exit code is 1 if the input is refused, in which case nothing is saved, 2 for a wrong command line or a file that can't be read or written, and 3 if the output was lost.
 
+## Slips that are refused
+
+`amend` refuses a run that looks like a slip, even with `--dry-run`. If you mean it, add the option, which lifts only its own refusal.
+
+| Refused | If you mean it |
+|-|-|
+| An id that has a letter has another name than before. A new reference alone is fine | For a different hotel, use a new id. For the same one, add `--renamed ID`, once for each hotel. The name is remembered, unless it's a dry run |
+
 ## The spreadsheets
 
 Save them as "CSV UTF-8". Every column below has to be there, and others are ignored. A date is 2027-04-01 or 2027/4/1. Format a column of long numbers as text, or Excel saves them as 2.02704E+11, which is refused.
@@ -35,7 +43,7 @@ Save them as "CSV UTF-8". Every column below has to be there, and others are ign
 
 | Column | Meaning |
 |-|-|
-| id | A short name in lower-case letters, digits and `_`. Use it again for a second stay, and keep it if the hotel is renamed. A different hotel needs a new id, or neither hotel is told of the change |
+| id | A short name in lower-case letters, digits and `_`. Use it again for a second stay, and keep it if the hotel is renamed. A different hotel needs a new id |
 | name, reference | The hotel's name, and what it calls this booking |
 | check_in, check_out | The days that the stay begins and ends |
 | beds | The most that a room can sleep. Beds beyond two are only for children |

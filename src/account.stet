@@ -13,6 +13,8 @@ pub data Letter { hotel: Hotel, date: Date, changes: Changes }
 pub type Account {
   pub readonly letters: List<Letter> = [],
   pub readonly confirmed_count: Size = 0,  // the hotel has confirmed this many, from the first
+  // What the last `amend` called the hotel, even if it wrote no letter. Older histories have none.
+  pub readonly name: Text? = none,
 }
   claim @confirmed_count <= @letters.size
 
@@ -58,6 +60,17 @@ pub spec fn adds_only_news(letters: [Letter], count: Int, today: Date) -> Bool {
     and every place, _ in letter.changes { told(letters[..count], place) != told(letters, place) }
 }
 
+// The letters that follow the first `count` go to this name.
+pub spec fn are_addressed(letters: [Letter], count: Int, name: Str) -> Bool {
+  every at, letter in letters { at < count or letter.hotel.name == name }
+}
+
+// Where a letter goes if the tour no longer lists the hotel, or none if it has had no letter.
+pub fn Account.addressee(self) -> Hotel? {
+  hotel = try @letters.last()?.hotel
+  Hotel { ..hotel, name: @name else hotel.name }
+}
+
 pub fn Account.current_list(self) -> RoomingList { replay(@letters) }
 pub fn Account.confirmed_list(self) -> RoomingList { replay(@letters[..@confirmed_count]) }
 
@@ -74,6 +87,10 @@ pub fn Account.amend(edit self, hotel: Hotel, wanted: RoomingList, today: Date) 
   // A new letter isn't empty, and mentions only rooms that changed.
   claim adds_only_news(@letters, old @letters.size, today)
 
+  // A new letter goes to this hotel, whose name is remembered either way.
+  claim @name == hotel.name and are_addressed(@letters, old @letters.size, hotel.name)
+
+  @name = hotel.name
   changes = lists.changes_between(@current_list(), wanted)
   if not changes.is_empty() { @letters.push(Letter { hotel, date: today, changes }) }
 }
@@ -83,7 +100,7 @@ pub fn Account.confirm(edit self, number: Int) {
   claim succeeds == (0 <= number < @letters.size)
   claim @confirmed_count
     == if succeeds { max(old @confirmed_count, number + 1) } else { old @confirmed_count }
-  claim identical(@letters, old @letters)
+  claim identical(@letters, old @letters) and @name == old @name
 
   if not (0 <= number < @letters.size) { fail Refusal("that hotel has no letter {number}") }
   @confirmed_count = max(@confirmed_count, number + 1)

@@ -4,7 +4,7 @@ import time { Date }
 import ./account { Account, Letter }
 import ./audit
 import ./costs { Cost, Rates }
-import ./itinerary { Itinerary }
+import ./itinerary { Hotel, Itinerary }
 import ./lists { Guest, Lists, RoomNight, RoomingList, guests_at }
 import ./planner
 import ./refusal { Refusal }
@@ -32,6 +32,18 @@ pub spec fn History.told(self, hotel: Str, place: RoomNight) -> List<Guest>? {
 // No hotel's letters or confirmations have been changed or lost since `earlier`.
 pub spec fn History.continues(self, earlier: History) -> Bool {
   every hotel, was in earlier.accounts { @accounts.get(hotel) is some(now) and now.continues(was) }
+}
+
+// Each letter since `earlier` goes to the name that its hotel now has. That's the name that it had
+// then, unless it had no letter or is one of `renamed`.
+pub spec fn History.keeps_names(self, earlier: History, renamed: [Text]) -> Bool {
+  every hotel, now in @accounts {
+    @hotel_name(hotel) is some(name)
+      and account.are_addressed(now.letters, earlier.letter_count(hotel), name)
+      and (earlier.hotel_name(hotel) is none
+        or earlier.hotel_name(hotel) == name
+        or renamed.has(hotel))
+  }
 }
 
 pub fn History.current_lists(self) -> Lists {
@@ -74,6 +86,13 @@ pub fn History.amended(self, tour: Itinerary, group: Group, today: Date) -> Hist
     }
   }
 
+  // A hotel's new letter goes to the name in hotels.csv, or else to its last one, and that's kept.
+  claim if succeeds {
+    every hotel: Text {
+      is_named(result.accounts.get(hotel), @accounts.get(hotel), tour.hotel(hotel))
+    }
+  }
+
   claim if succeeds {
     rules.same_past(@current_lists(), result.current_lists(), today)
   }
@@ -104,6 +123,7 @@ pub fn History.amended(self, tour: Itinerary, group: Group, today: Date) -> Hist
       } else {
         (every place: RoomNight { next.told(hotel, place) == guests_at(planned, hotel, place) })
           and is_next(next.accounts.get(hotel), @accounts.get(hotel), today)
+          and is_named(next.accounts.get(hotel), @accounts.get(hotel), tour.hotel(hotel))
       }
     }
 
@@ -129,6 +149,14 @@ spec fn is_next(now: Account?, was: Account?, today: Date) -> Bool {
     and later.confirmed_count == (was?.confirmed_count else 0)
 }
 
+// Whom one `amend` takes a hotel to be. `listed` is none if the tour has dropped it.
+pub spec fn is_named(now: Account?, was: Account?, listed: Hotel?) -> Bool {
+  some(later) = now else return true
+  later.name is some(name)
+    and name == (if listed is some(hotel) { hotel.name } else { was?.addressee()?.name })
+    and account.are_addressed(later.letters, was?.letters.size else 0, name)
+}
+
 // Gives a hotel a letter that brings its list to `wanted`, unless it's that already.
 fn History.tell(edit self, id: Str, wanted: RoomingList, tour: Itinerary, today: Date) {
   claim every place: RoomNight { @told(id, place) == wanted.get(place) }
@@ -137,16 +165,22 @@ fn History.tell(edit self, id: Str, wanted: RoomingList, tour: Itinerary, today:
   }
 
   claim is_next(@accounts.get(id), (old @accounts).get(id), today)
+  claim is_named(@accounts.get(id), (old @accounts).get(id), tour.hotel(id))
 
   var its = copy @accounts.get(id) else Account()
-  hotel = tour.stays.first_where(stay => stay.hotel.id == id)?.hotel
-    else its.letters.last()?.hotel
+  hotel = tour.hotel(id)
+    else its.addressee()
     else panic("a hotel that has left the tour is only kept if it has a letter")
   its.amend(hotel, wanted, today)
   if not its.letters.is_empty() { @accounts[id] = its }
 }
 
 pub fn History.letter_count(self, hotel: Str) -> Size { @accounts.get(hotel)?.letters.size else 0 }
+
+// The name that a hotel last had, or none if it has no letter.
+pub fn History.hotel_name(self, hotel: Str) -> Text? {
+  (try @accounts.get(hotel)).addressee()?.name
+}
 
 pub fn History.account(self, hotel: Str) -> read Account {
   @accounts.get(hotel) else fail no_such_hotel(hotel)
@@ -168,6 +202,7 @@ pub fn History.confirm(edit self, hotel: Str, number: Int) {
     other == hotel or identical(@accounts.get(other), (old @accounts).get(other))
   }
 
+  claim @hotel_name(hotel) == (old self).hotel_name(hotel)
   claim identical(@rates, old @rates) and identical(@extra_costs, old @extra_costs)
 
   edit account = @accounts.get(hotel) else fail no_such_hotel(hotel)

@@ -157,11 +157,15 @@ test "a run with nothing new writes nothing, however the sheet is sorted" (
   }
 }
 
+fn letters_of(history: History) -> List<(Text, List<Letter>, Size)> {
+  history.accounts.map((hotel, its) => (copy hotel, copy its.letters, its.confirmed_count))
+}
+
 test "neither a later day nor a hotel's new name causes a letter" (seed: u64, hotels_change: Bool) {
   for run in random_runs(seed, hotels_change) {
     renamed = tour_from(run.bookings, name: "Renamed")
     later = run.today.plus_days(Sim.below(35)) else panic("it's 2027")
-    expect run.after.amended(renamed, run.group, later).accounts == run.after.accounts
+    expect letters_of(run.after.amended(renamed, run.group, later)) == letters_of(run.after)
   }
 }
 

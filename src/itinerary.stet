@@ -51,6 +51,10 @@ pub type Itinerary { pub readonly stays: List<Stay> } where stays.size > 0
 pub fn Itinerary.start(self) -> Date { @stays[0].check_in }
 pub fn Itinerary.end(self) -> Date { @stays[@stays.size - 1].check_out }
 
+pub fn Itinerary.hotel(self, id: Str) -> Hotel? {
+  @stays.first_where(stay => stay.hotel.id == id)?.hotel
+}
+
 pub fn Stay.nights(self) -> List<Date> {
   claim every night: Date { result.has(night) == (@check_in <= night < @check_out) }
 

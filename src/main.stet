@@ -8,6 +8,7 @@ import ./itinerary
 import ./refusal { Refusal }
 import ./report
 import ./rules
+import ./slips { Overrides }
 import ./travelers
 
 // Keeps a tour's rooming lists, and tells each hotel what has changed.
@@ -42,8 +43,21 @@ const china_utc_offset = 8h
 claim before folder.save(_, now) { last folder.load returned was and now.continues(was) }
 claim never uses files except [files.read, io.lock, folder.save, folder.write_letters]
 
-fn amend(tour_folder: Path, today: Date, is_dry_run: Bool) -> Text {
+// A hotel's letters never go to another name, unless the command line says that it's the same
+// hotel.
+claim before folder.save(_, now) {
+  last folder.load returned was and any cli.read<Options>(_, _, _, _, _) returned options {
+    now.keeps_names(was, if options.command is :amend(given) { given.renamed } else { [] })
+  }
+}
+
+fn amend(tour_folder: Path, today: Date, is_dry_run: Bool, overrides: Overrides) -> Text {
   claim if is_dry_run {
+    folder.save never called and folder.write_letters never called
+  }
+
+  // A refused run changes nothing.
+  claim if fails Refusal(_) {
     folder.save never called and folder.write_letters never called
   }
 
@@ -73,6 +87,7 @@ fn amend(tour_folder: Path, today: Date, is_dry_run: Bool) -> Text {
   tour = itinerary.parse(io.read("{tour_folder}/hotels.csv"))
   group = travelers.parse(io.read("{tour_folder}/travelers.csv"), tour)
   before = folder.load(tour_folder)
+  slips.check(before, tour, overrides)
   after = before.amended(tour, group, today)
   letters = if is_dry_run {
     report.new_letters(before, after)
@@ -102,7 +117,7 @@ fn run(tour_folder: Path, command: Command) -> Text {
   match command {
     :amend(options) => {
       today = options.today else time.date(Clock.now() + china_utc_offset)
-      amend(tour_folder, today, options.dry_run)
+      amend(tour_folder, today, options.dry_run, Overrides { renamed: options.renamed })
     }
     :confirm(hotel, number) => confirm(tour_folder, hotel, number)
     :status => report.status(folder.load(tour_folder))

@@ -82,7 +82,7 @@ test "a letter has the hotel's latest name and reference, even if it's dropped" 
       "dali,Erhai,G9,2027-04-03,2027-04-04,2,300,2027-03-12,50",
     ]))
     set_travelers([a, b])
-    expect run_command("t amend --today 2027-03-02").exit_code == 0
+    expect run_command("t amend --today 2027-03-02 --renamed dali").exit_code == 0
     write_file("t/hotels.csv", hotels_csv([xian]))
     expect run_command("t amend --today 2027-03-03").exit_code == 0
     for name in ["dali-01-amendment.txt", "dali-02-amendment.txt"] {
@@ -372,6 +372,29 @@ test "another hotel under an id that has a letter is refused" with scenarios {
       exit_code: 1,
       stderr: `rooming: dali was "Dali", and hotels.csv now calls it "洱海 Inn". `
         + "Give a different hotel a new id, or add --renamed dali if it's the same one\n",
+    }
+  })
+}
+
+test "a new name causes no letter, and is used even after the hotel is dropped" with scenarios {
+  with_tour(() => {
+    set_dali("Erhai,G2")
+    expect run_command("t amend --today 2027-03-02 --renamed dali").stdout
+      .starts_with("No hotel's list has changed")
+    write_file("t/hotels.csv", hotels_csv([xian_row]))
+    expect run_command("t amend --today 2027-03-02").exit_code == 0
+    expect read_file("t/letters/dali-01-amendment.txt") is some(text)
+      and text.contains("Hotel: Erhai\n")
+  })
+}
+
+test "a hotel that has no letter may be given any name" with scenarios {
+  with_tour(() => {
+    set_travelers([a, b, c, d].map(person => "{person} departs=2027-04-03").map(row => row[..]))
+    for name in ["Lugu", "Lake Inn"] {
+      lugu = "lugu,{name},G3,2027-04-03,2027-04-04,2,300,2027-03-12,50"
+      write_file("t/hotels.csv", hotels_csv([xian_row, lugu]))
+      expect run_command("t amend --today 2027-03-02").exit_code == 0
     }
   })
 }
