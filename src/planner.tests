@@ -189,3 +189,18 @@ test "two who have shared are apart only for a relative or another roommate of t
     people[number] = draw_people(edit rng, number)
   }
 }
+
+test "a man isn't put with his brother's wife when their partners go home early" {
+  planned = replan(
+    [
+      [
+        "a1 M family=x roommate=a2",
+        "a2 F family=x roommate=a1 departs=2027-04-02",
+        "a3 M family=x roommate=a4 departs=2027-04-02",
+        "a4 F family=x roommate=a3",
+      ],
+    ],
+    march(1),
+  )
+  expect (shown(planned, 1), shown(planned, 2)) == ("1:a1+a2 2:a3+a4", "1:a1 2:a4")
+}
