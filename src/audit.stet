@@ -34,6 +34,7 @@ fn room_fault(guests: [Guest], hotel: Str, night: Date, tour: Itinerary, group: 
   claim if result is none { rules.are_on_trip(guests, night, group) }
   claim if result is none { rules.children_are_safe(guests, group) }
   claim if result is none { rules.all_agreed(guests, group) }
+  claim if result is none { rules.relatives_are_kept_apart(guests, group) }
 
   stay =
     tour.stays.first_where(each => each.check_in <= night < each.check_out) else return :wrong_room

@@ -37,6 +37,7 @@ pub spec fn rooms_are_right(lists: Lists, tour: Itinerary, group: Group, today: 
           and are_on_trip(guests, place.night, group)
           and children_are_safe(guests, group)
           and all_agreed(guests, group)
+          and relatives_are_kept_apart(guests, group)
       }
     }
   }
@@ -91,6 +92,26 @@ pub spec fn is_willing(traveler: Traveler, other: Traveler) -> Bool {
     :known => is_known
     :anyone => is_known or traveler.sex == other.sex
   }
+}
+
+// No man and woman of one family share while either names someone else, wherever that person is.
+pub spec fn relatives_are_kept_apart(guests: [Guest], group: Group) -> Bool {
+  every a in guests {
+    every b in guests {
+      if group.get(a.id) is some(first) and group.get(b.id) is some(second) {
+        not is_with_wrong_relative(first, second)
+      }
+    }
+  }
+}
+
+pub spec fn is_with_wrong_relative(traveler: Traveler, other: Traveler) -> Bool {
+  traveler.role is :adult(wishes)
+    and other.role is :adult(_)
+    and are_family(traveler, other)
+    and traveler.sex != other.sex
+    and wishes.roommate is some(named)
+    and named != other.id
 }
 
 pub spec fn are_family(a: Traveler, b: Traveler) -> Bool {

@@ -1,6 +1,7 @@
 // Who may share a room with whom.
 import time { Date }
 import ./lists { Guest }
+import ./rules
 import ./travelers { Group, Traveler }
 
 // An adult and the children who sleep in their room on one night. A party is never split.
@@ -44,6 +45,12 @@ pub fn may_share(a: Party, b: Party, beds: Int) -> Bool {
     agreed_to(a.adult, b.adult)
       and agreed_to(b.adult, a.adult)
       and a.children.size + b.children.size == 0
+  }
+
+  // Nobody shares with a relative of the other sex while either of them names someone else.
+  claim if result {
+    not rules.is_with_wrong_relative(a.adult, b.adult)
+      and not rules.is_with_wrong_relative(b.adult, a.adult)
   }
 
   // Nobody is put in a room that someone has paid to have alone.
