@@ -3,9 +3,9 @@
 ## Open questions
 SPEC.md leaves these open. Each says what the program does until the owner decides. Those that could do the most harm come first.
 
-- **May any two adults of one family share?** Yes, of either sex, in the order of the sheet. If two couples have one label and one of each goes home early, the other two are put together, even if each named their own partner. The alternative is to require the same sex or a request. A filler that the program doesn't know, such as 散客, also makes a family.
 - **Should a run that cancels most of the group ask first?** It doesn't. A sheet that has lost its rows cancels their rooms, and the late fees stay on record even if the letters are never sent. Only `--dry-run` shows that beforehand.
 - **May `--today` be earlier than the last run's?** Yes, it's trusted. An old date rewrites nights that are over, and shows a late cancellation as free. Refusing it would lock the tour after one run with a date that's too late.
+- **Does naming a roommate keep someone from a child of the other sex?** No, rule 10 is taken to be about adults, since a child has to be with their own adult. So a father who names his wife still shares with his daughter, and his brother may join them on a night when she's away.
 
 ## Rules that must always hold
 1. I have exactly one bed for each night of my trip, and none is booked for me on any other night.
@@ -13,13 +13,16 @@ SPEC.md leaves these open. Each says what the program does until the owner decid
 3. I share with a stranger only if we both agreed.
 4. A hotel that applies its amendments in order to its first list has exactly the current list.
 5. A hotel hears only about rooms that changed, and a letter never changes once it's written.
-6. I keep my roommate, unless one of us leaves, changes their wishes or can share with family or a chosen roommate.
+6. I keep my roommate, unless one of us leaves, changes their wishes or can share with family or a chosen roommate, or rule 10 parts us.
 7. The operator never gives up a room late without saving money by it, unless the itinerary drops that night, and sees every extra cost.
 8. A hotel's letters never go to another name unless I've said that it's the same hotel.
 9. A refused run changes nothing.
+10. I never share with an adult relative of the other sex while either of us names someone else.
 
 ## Other rules
 - Roommates are chosen in this order: those who name each other, relatives who already share, other relatives (first those who share on other nights, then in the order of the sheet), strangers who already share, and then other strangers.
+- Rule 10 holds even if the one who's named is away that night, has left the group or is a child. It parts two who already share, from the run's day on, and each may then share with others. A man and a woman of one family may share if one names the other and the other names nobody.
+- A filler that the program doesn't know, such as 散客, makes a family as any other label does.
 - Among other strangers, people keep a roommate they have on other nights if they can, the latest first, and a newcomer fills a free bed before anyone is moved.
 - Pairs aren't chosen to need the fewest rooms. Of three relatives, the one who'd share with a stranger may be paired first, which can leave both a relative and a stranger alone.
 - Strangers of different sexes share only if each names the other as roommate.

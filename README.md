@@ -58,10 +58,10 @@ Save them as "CSV UTF-8". Every column below has to be there, and others are ign
 | id, name | The id has to stay the same from run to run |
 | sex | M or F (or 男 or 女) |
 | type | adult or child |
-| family | The same label for relatives, any two of whom may be put in one room. Use a booking number, and not a surname. Leave it blank for someone with no family on the tour: a filler such as 无, - or N/A is refused |
+| family | The same label for relatives, any two of whom may be put in one room, except a man and a woman if either names someone else as roommate. Use a booking number, and not a surname. Leave it blank for someone with no family on the tour: a filler such as 无, - or N/A is refused |
 | own_adult | For a child: the id of the adult in the family whose room they sleep in |
 | sharing | For an adult: `single` has paid for their own room, `known` (or blank) shares only with family or a chosen roommate, and `anyone` also with a stranger of the same sex |
-| roommate | The id of a chosen roommate. It counts only if each names the other. Name them in a family with more than two adults |
+| roommate | The id of a chosen roommate. They're put together for it only if each names the other. Name them in a family with more than two adults, since relatives who name nobody are paired by the sheet's order |
 | arrives, departs | Blank for the whole tour |
 
 NOTES.md has the rules for choosing roommates and counting costs.
@@ -74,6 +74,7 @@ The proofs start from the two sheets as they were read, and end at the history t
 - Every traveler has exactly one bed for each night of their trip, at that night's hotel. No bed is booked for anyone else, and no room has more guests than beds.
 - A child is in the same room as their own adult, and with nobody from outside the family.
 - Strangers share only if both agreed, and only their own children join someone who paid for a single.
+- A man and a woman of one family don't share if either names someone else as roommate.
 - Each guest's name and sex, and whether they're a child, are as the sheet says.
 
 That the planner's lists always pass the audit is only tested.

@@ -12,6 +12,7 @@ pub table Fault   | message: Str {
   wrong_bed_count | "a traveler hasn't exactly one bed"
   child_apart     | "a child isn't with their own adult"
   no_consent      | "two people share who didn't agree to"
+  wrong_relative  | "a man and a woman of one family share, though one names someone else"
 }
 
 // Nights before `today` are over, so they aren't judged by the group as it is now.
@@ -54,6 +55,7 @@ fn room_fault(guests: [Guest], hotel: Str, night: Date, tour: Itinerary, group: 
 
   if not has_own_adults(room) { return :child_apart }
   if not has_consent(room) { return :no_consent }
+  if has_wrong_relatives(room) { return :wrong_relative }
   none
 }
 
@@ -139,4 +141,15 @@ fn accepts(traveler: Traveler, other: Traveler) -> Bool {
   is_family
     or wishes.roommate == other.id
     or (wishes.sharing == :anyone and traveler.sex == other.sex)
+}
+
+fn has_wrong_relatives(room: [Traveler]) -> Bool {
+  room.any(traveler => {
+    traveler.family is not none and traveler.roommate() is some(named) and room.any(other => {
+      other.role is :adult(_)
+        and other.family == traveler.family
+        and other.sex != traveler.sex
+        and other.id != named
+    })
+  })
 }

@@ -51,6 +51,15 @@ test "sharing that wasn't agreed to is found" {
   expect fault_in([first, second], ["a+b"]) == :no_consent
 }
 
+test "a man and a woman of one family are found together if either names someone else" {
+  expect fault_in(["m M family=x roommate=gone", "w F family=x"], [each("m+w", "w+m")])
+    == :wrong_relative
+  expect fault_in(["m M family=x", "w F family=x roommate=gone"], ["m+w"]) == :wrong_relative
+  expect fault_in(["m M family=x roommate=w", "w F family=x"], ["m+w"]) is none
+  expect fault_in(["m M family=x roommate=gone", "n M family=x"], ["m+n"]) is none
+  expect fault_in(["m M family=x roommate=gone", "kid F family=x own_adult=m"], ["m+kid"]) is none
+}
+
 test "a guest who isn't as the sheet says is found" {
   group = group_of(["a F arrives=2027-04-02"])
   right = Guest { id: "a", name: "A", sex: :female, is_child: false }

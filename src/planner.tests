@@ -204,3 +204,12 @@ test "a man isn't put with his brother's wife when their partners go home early"
   )
   expect (shown(planned, 1), shown(planned, 2)) == ("1:a1+a2 2:a3+a4", "1:a1 2:a4")
 }
+
+test "a man and a woman who share are parted from the day that one names someone else" {
+  before: List<Str> = ["m M family=x", "w F family=x sharing=anyone"]
+  after: List<Str> = ["m M family=x roommate=gone", "w F family=x sharing=anyone"]
+  planned = replan([before, after], april(2))
+  expect (shown(planned, 1), shown(planned, 2)) == ("1:m+w", "1:m 2:w")
+  expect shown(replan([before, after + [a]], march(2))) == "1:a+w 2:m"
+  expect shown(replan([before, after + ["son M family=x"]], march(2))) == "1:m+son 2:w"
+}

@@ -39,6 +39,10 @@ pub fn chose_each_other(a: Party, b: Party) -> Bool {
     and second.roommate == a.adult.id
 }
 
+fn names_another(party: Party, other: Party) -> Bool {
+  party.adult.roommate() is some(named) and named != other.adult.id
+}
+
 pub fn may_share(a: Party, b: Party, beds: Int) -> Bool {
   // Strangers share only if both agreed, and never with a child in the room.
   claim if result and (a.adult.family is none or a.adult.family != b.adult.family) {
@@ -67,8 +71,13 @@ pub fn may_share(a: Party, b: Party, beds: Int) -> Bool {
   children = a.children.size + b.children.size
   if 2 + children > beds { return false }
 
-  // Two adults who each have a child fill two rooms, so they aren't crowded into one.
-  if are_related(a, b) { return a.children.is_empty() or b.children.is_empty() }
+  if are_related(a, b) {
+    if a.adult.sex != b.adult.sex and (names_another(a, b) or names_another(b, a)) { return false }
+
+    // Two adults who each have a child fill two rooms, so they aren't crowded into one.
+    return a.children.is_empty() or b.children.is_empty()
+  }
+
   if children > 0 { return false }
   if chose_each_other(a, b) { return true }
   first.sharing == :anyone and second.sharing == :anyone and a.adult.sex == b.adult.sex

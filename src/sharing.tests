@@ -33,6 +33,16 @@ test "a family shares, unless one has a single room" {
   expect not first_two_may_share(["a F family=x sharing=single", "b M family=x"])
 }
 
+test "relatives share unless they're a man and a woman, and either names someone else" {
+  (sex, sharing) = (each("M", "F"), each("known", "anyone"))
+  (first, second) = (each("", "b", "c", "gone"), each("", "a", "c", "gone"))
+  expect first_two_may_share([
+    "a F family=x sharing={sharing} roommate={first}",
+    "b {sex} family=x sharing={sharing} roommate={second}",
+    "c M family=x arrives=2027-04-02",
+  ]) == (sex == "F" or (first is "" | "b" and second is "" | "a"))
+}
+
 test "only family joins a child's room, and only if there's a bed" {
   kid = "kid M family=x own_adult=a"
   expect first_two_may_share(["a F family=x", "b M family=x", kid])

@@ -134,6 +134,12 @@ def agreed(one, other):
     return one["roommate"] == other["id"] or (one["sharing"] == "anyone" and one["sex"] == other["sex"])
 
 
+def is_wrong_relative(one, other):
+    are_adults = one["type"] == other["type"] == "adult"
+    is_mixed = one["family"] == other["family"] and one["sex"] != other["sex"]
+    return are_adults and is_mixed and one["roommate"] not in ("", other["id"])
+
+
 def described(traveler):
     child = ", child" if traveler["type"] == "child" else ""
     return f"{traveler['name']} ({traveler['id']}, {traveler['sex']}{child})"
@@ -155,6 +161,7 @@ def check_rules(lists, stays, travelers, today):
                 beds[one["id"], night] += 1
                 assert one["type"] == "adult" or one["own_adult"] in ids, guests
                 assert all(one["family"] == other["family"] or agreed(one, other) for other in room), guests
+                assert not any(is_wrong_relative(one, other) for other in room), guests
     needed = [(each["id"], night) for each in travelers for night in dates(max(each["arrives"], today), each["departs"])]
     assert beds == collections.Counter(needed)
 
