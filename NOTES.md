@@ -22,6 +22,7 @@ SPEC.md leaves these open. Each says what the program does until the owner decid
 ## Other rules
 - Roommates are chosen in this order: those who name each other, relatives who already share, other relatives (first those who share on other nights, then in the order of the sheet), strangers who already share, and then other strangers.
 - Rule 10 holds even if the one who's named is away that night, has left the group or is a child. It parts two who already share, from the run's day on, and each may then share with others. A man and a woman of one family may share if one names the other and the other names nobody.
+- The note on relatives who haven't named each other has one line for each pair, with the man's id first. The lines are sorted as text, and come before the other notes. Every adult in travelers.csv counts toward a family's size, whatever their nights or wishes.
 - A filler that the program doesn't know, such as 散客, makes a family as any other label does.
 - Among other strangers, people keep a roommate they have on other nights if they can, the latest first, and a newcomer fills a free bed before anyone is moved.
 - Pairs aren't chosen to need the fewest rooms. Of three relatives, the one who'd share with a stranger may be paired first, which can leave both a relative and a stranger alone.

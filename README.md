@@ -64,6 +64,8 @@ Save them as "CSV UTF-8". Every column below has to be there, and others are ign
 | roommate | The id of a chosen roommate. They're put together for it only if each names the other. Name them in a family with more than two adults, since relatives who name nobody are paired by the sheet's order |
 | arrives, departs | Blank for the whole tour |
 
+If a man and a woman from a family with more than two adults share on any night from the run's day on, without each naming the other, `amend` prints a note for you to check.
+
 NOTES.md has the rules for choosing roommates and counting costs.
 
 ## What's proved, checked and tested

@@ -96,7 +96,8 @@ fn amend(tour_folder: Path, today: Date, is_dry_run: Bool, overrides: Overrides)
     report.written_letters(folder.write_letters(tour_folder, after))
   }
 
-  var notes = travelers.unmatched_requests(group).map(request => "Note: {request}.\n")
+  var notes: List<Text> = [report.unnamed_relatives(after, group, today)]
+  notes.append(travelers.unmatched_requests(group).map(request => "Note: {request}.\n"))
   if today > tour.start() {
     notes.push("Note: the nights before {today} stay as they were.\n")
   }

@@ -102,6 +102,19 @@ test "a run says so when some nights are over" with scenarios {
   })
 }
 
+test "the note on relatives comes before the other notes, in a dry run too" with scenarios {
+  with_tour(() => {
+    set_travelers(["{a} family=x", "m M family=x", "n M family=x", "{b} roommate=gone", c, d])
+    expect run_command("t amend --today 2027-04-02{each("", " --dry-run")}").stdout.ends_with("""
+      Note: m and a share as relatives, but haven't named each other.
+      Note: b asks for gone, who isn't in the group.
+      Note: the nights before 2027-04-02 stay as they were.
+      Note: earlier letters aren't confirmed yet by xian, dali. Check that they were sent.
+
+      """)
+  })
+}
+
 test "only a hotel whose list changed gets a letter" with scenarios {
   with_tour(() => {
     for hotel in ["xian", "dali"] { expect run_command("t confirm {hotel} 0").exit_code == 0 }

@@ -1,10 +1,12 @@
 // What the operator reads in the terminal.
+import time { Date }
 import unicode
 import ./account { Account }
 import ./costs { Cost, Reason }
 import ./history { History }
 import ./itinerary { Yuan }
 import ./letters
+import ./travelers { Group }
 
 // The whole text of each letter that `after` has and `before` doesn't.
 pub fn new_letters(before: History, after: History) -> Text {
@@ -33,6 +35,40 @@ pub fn unconfirmed(history: History) -> Text {
 
   if hotels.is_empty() { return "" }
   "Note: earlier letters aren't confirmed yet by {hotels.join(", ")}. Check that they were sent.\n"
+}
+
+// In a family with more than two adults, the sheet's order may have chosen who shares with whom.
+pub fn unnamed_relatives(history: History, group: Group, today: Date) -> Text {
+  var adult_counts = Map<Text, Int>(), pairs = Set<(Text, Text)>()
+  for _, traveler in group {
+    if traveler.role is :adult(_) and traveler.family is some(label) {
+      adult_counts.increment(label)
+    }
+  }
+
+  for _, rooms in history.current_lists() {
+    for place, guests in rooms {
+      if place.night < today { continue }
+      adults = guests.filter(guest => not guest.is_child).sorted_by(guest => guest.sex == :female)
+      [first, second] = adults else continue
+      man = group.get(first.id) else panic("the audit found every guest in the group")
+      woman = group.get(second.id) else panic("the audit found every guest in the group")
+      if man.sex != woman.sex
+          and man.family is some(label)
+          and woman.family == label
+          and adult_counts.get(label) is some(count)
+          and count > 2
+          and not (man.roommate() == woman.id and woman.roommate() == man.id) {
+        pairs.add((man.id, woman.id))
+      }
+    }
+  }
+
+  notes = pairs.map(((man, woman)) => {
+    "Note: {man} and {woman} share as relatives, but haven't named each other.\n"
+  })
+
+  notes.sorted().join("")
 }
 
 const nothing_new = "No hotel's list has changed.\n\n"

@@ -1,6 +1,5 @@
 import random
-import time { Date }
-import ./fixtures { april, group_of, march, tour_of }
+import ./fixtures { april, group_of, march, short_tour, tour_of }
 
 test "the cost of two stays at one hotel is shown under the dates of each" {
   tour = tour_of([
@@ -51,4 +50,44 @@ test "the table names each night that's charged, as often as it's charged" (seed
 
     expect nights_named(extra_costs(history)).sorted() == charged.sorted()
   }
+}
+
+// Whom the notes name on `today`, as in "m and w", after a first run on 1 March.
+fn noted(people: [Str], today: Date = march(1)) -> List<Text> {
+  group = group_of(people)
+  history = History().amended(short_tour(), group, march(1))
+  unnamed_relatives(history, group, today).lines().map(line => {
+    line.trim_prefix("Note: ").trim_suffix(" share as relatives, but haven't named each other.")
+  })
+}
+
+test "a man and a woman are noted only if their family has more than two adults" {
+  couple: List<Str> = ["a F family=x", "b M family=x"]
+  expect noted(couple).is_empty()
+  expect noted(couple + ["kid F family=x own_adult=a", "c F family=y"]).is_empty()
+  expect noted(couple + ["c F family=x sharing=single arrives=2027-04-02"]) == ["b and a"]
+  expect noted(couple + ["c F family=x", "kid F family=x own_adult=a"]) == ["b and a"]
+}
+
+test "no note is given for one sex, for two who name each other, or for a child" {
+  expect noted(["a F family=x", "b F family=x", "c M family=x"]).is_empty()
+  expect noted(["a F family=x roommate=b", "b M family=x roommate=a", "c M family=x"]).is_empty()
+  expect noted(["a F family=x roommate=b", "b M family=x", "c M family=x"]) == ["b and a"]
+  expect noted(["a F family=x", "b M family=x roommate=a", "c M family=x"]) == ["b and a"]
+  expect noted(["a F family=x", "b F family=x", "c M family=x", "kid F family=x own_adult=c"])
+    .is_empty()
+}
+
+test "each pair is noted once, in the order of text, until its last night is over" {
+  people: List<Str> = [
+    "m9 M family=x",
+    "a F family=x departs=2027-04-02",
+    "m10 M family=x",
+    "z F family=x",
+    "b F family=x arrives=2027-04-02",
+  ]
+
+  expect noted(people, april(1)) == ["m10 and z", "m9 and a", "m9 and b"]
+  expect noted(people, april(2)) == ["m10 and z", "m9 and b"]
+  expect noted(people, april(3)).is_empty()
 }
