@@ -412,6 +412,21 @@ test "a hotel that has no letter may be given any name" with scenarios {
   })
 }
 
+test "a sheet that has lost its rows is refused, and leaves no fee behind" with scenarios {
+  with_tour(() => {
+    set_travelers([])
+    expect run_command("t amend --today 2027-03-29") == CommandResult {
+      exit_code: 1,
+      stderr: "rooming: travelers.csv has no row for 4 of 4 travelers who have a bed booked. "
+        + "Restore the rows, or add --cancel-most if they have canceled\n",
+    }
+
+    set_travelers([a, b, c, d])
+    expect run_command("t amend --today 2027-03-29").stdout
+      .starts_with("No hotel's list has changed.\n\nNo extra cost for the operator.\n")
+  })
+}
+
 // One `amend`, with what the sheets then hold.
 data Attempt {
   names: Map<Text, Text>,  // the hotels' names, by id
