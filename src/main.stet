@@ -27,6 +27,7 @@ data Amend {
   today: Date?,         // the day that deadlines are judged by, if it isn't today in China
   dry_run: Bool,        // show the letters and the cost, and save nothing
   renamed: List<Text>,  // accept this hotel's new name, as it's the same hotel
+  cancel_most: Bool,    // go ahead even if more than half of the booked travelers have no row
 }
 
 data Listing {

@@ -4,7 +4,7 @@ import server/scenarios {
   CommandResult, check_all_or_nothing, check_concurrent, move_clock, read_file, remove_file,
   run_command, start_command, write_file,
 }
-import ./fixtures { hotels_csv, march, travelers_from }
+import ./fixtures { april, hotels_csv, march, travelers_from }
 import ./letters
 
 const a = "a F sharing=anyone"
@@ -431,12 +431,17 @@ test "a sheet that has lost its rows is refused, and leaves no fee behind" with 
 data Attempt {
   names: Map<Text, Text>,  // the hotels' names, by id
   people: List<Text>,
+  today: Date,
   renamed: List<Text>,
+  cancel_most: Bool,
   is_dry_run: Bool,
 }
 
 // What the operator has settled so far, by the runs that were saved.
-data Settled { names: Map<Text, Text> }
+data Settled {
+  names: Map<Text, Text>,
+  sleepers: Map<Date, List<Text>>,  // who has a bed on each night
+}
 
 // Dali is at times left out of the tour, and may come back.
 fn draw_attempt(edit rng: random.Rng, settled: Settled) -> Attempt {
@@ -446,10 +451,17 @@ fn draw_attempt(edit rng: random.Rng, settled: Settled) -> Attempt {
   }
 
   if rng.below(3) == 0 { _ = names.swap_remove("dali") }
+  share = 1 + rng.below(4)
+  people = [a, b, c, d, "e M"].filter(_ => rng.below(4) < share).map(person => {
+    if rng.below(4) == 0 { "{person} departs={april(2)}" } else { copy person }
+  })
+
   Attempt {
     names,
-    people: [a, b, c, d].filter(_ => rng.below(4) > 0).map(person => copy person),
+    people,
+    today: [march(2), march(15), april(1), april(2), april(3)][rng.below(5)],
     renamed: ["xian", "dali", "lugu"].filter(_ => rng.below(2) == 0).map(id => copy id),
+    cancel_most: rng.below(2) == 0,
     is_dry_run: rng.below(4) == 0,
   }
 }
@@ -462,7 +474,8 @@ fn Attempt.run(self) -> CommandResult {
 
   write_file("t/hotels.csv", hotels_csv(rows.map(row => row[..])))
   set_travelers(@people.map(person => person[..]))
-  var command = "t amend --today 2027-03-02"
+  var command = "t amend --today {@today}"
+  if @cancel_most { command.add(" --cancel-most") }
   for id in @renamed { command.add(" --renamed {id}") }
   if @is_dry_run { command.add(" --dry-run") }
   run_command(command)
@@ -470,13 +483,26 @@ fn Attempt.run(self) -> CommandResult {
 
 // The options that this attempt needs and lacks.
 fn Settled.options_lacking(self, attempt: Attempt) -> List<Text> {
-  attempt.names.filter_map((id, name) => {
+  var lacking = attempt.names.filter_map((id, name) => {
     if @names.get(id) == name or attempt.renamed.has(id) { none } else { "--renamed {id}" }
   })
+
+  booked = ["a", "b", "c", "d", "e"].filter(id => {
+    @sleepers.any((night, ids) => night >= attempt.today and ids.has(id))
+  })
+
+  kept = booked.count(id => attempt.people.any(person => person.starts_with(id)))
+  if booked.size - kept > kept and not attempt.cancel_most { lacking.push("--cancel-most") }
+  lacking
 }
 
 fn Settled.record(edit self, attempt: Attempt) {
   for id, name in attempt.names { @names[id] = name }
+  for night in april(1).through(april(3)).filter(night => night >= attempt.today) {
+    there = attempt.people.filter(person => night == april(1) or not person.contains("departs"))
+    has_hotel = night < april(3) or attempt.names.has("dali")
+    @sleepers[night] = if has_hotel { there.map(person => copy person[..1]) } else { [] }
+  }
 }
 
 const attempt_count = 6
@@ -495,14 +521,21 @@ test "a run is refused exactly when it lacks an option, and then changes nothing
     with scenarios {
   with_tour(() => {
     var rng = random.new(seed)
-    var settled = Settled { names: Map.of_pairs([("xian", "Xian"), ("dali", "Dali")]) }
+    var settled = Settled {
+      names: Map.of_pairs([("xian", "Xian"), ("dali", "Dali")]),
+      sleepers: Map.of(
+        april(1).through(april(3)),
+        night => (night, ["a", "b", "c", "d"].map(id => copy id)),
+      ),
+    }
+
     for _ in 0..attempt_count {
       attempt = draw_attempt(edit rng, settled)
       lacking = settled.options_lacking(attempt)
       before = saved_files()
       outcome = attempt.run()
       expect outcome.exit_code == if lacking.is_empty() { 0 } else { 1 }
-      for option in ["--renamed xian", "--renamed dali"] {
+      for option in ["--renamed xian", "--renamed dali", "--cancel-most"] {
         expect outcome.stderr.contains(option) == lacking.has(option)
       }
 
