@@ -3,7 +3,6 @@
 ## Open questions
 SPEC.md leaves these open. Each says what the program does until the owner decides. Those that could do the most harm come first.
 
-- **Should a run that cancels most of the group ask first?** It doesn't. A sheet that has lost its rows cancels their rooms, and the late fees stay on record even if the letters are never sent. Only `--dry-run` shows that beforehand.
 - **May `--today` be earlier than the last run's?** Yes, it's trusted. An old date rewrites nights that are over, and shows a late cancellation as free. Refusing it would lock the tour after one run with a date that's too late.
 - **Does naming a roommate keep someone from a child of the other sex?** No, rule 10 is taken to be about adults, since a child has to be with their own adult. So a father who names his wife still shares with his daughter, and his brother may join them on a night when she's away.
 
@@ -40,7 +39,7 @@ SPEC.md leaves these open. Each says what the program does until the owner decid
 - The day of the run decides whether a cancellation is in time, even if its letter goes out late. That holds even if that run failed to write the file, and a run after the deadline writes it.
 - A room is booked when we ask for it. Giving it up late is charged even if no confirmation was recorded, so a forgotten `confirm` can't hide a fee. For the same reason, each amendment follows the last letter written, confirmed or not.
 - A price, a deadline or a fee that's changed in hotels.csv counts from the next run on, even for rooms that are already booked. It doesn't change a late fee that's already owed.
-- A late fee stays owed even if the room is booked again. The other costs go away if the bed is filled before its night.
+- A late fee stays owed even if the room is booked again, or the letter is never sent. The other costs go away if the bed is filled before its night.
 - Nights before today never change, and nor do their costs.
 - A night or a hotel that's removed from hotels.csv has its rooms canceled, on the terms that it last had. If the night moves to another hotel, roommates move together.
 - Room numbers are the list's own, and not the hotel's door numbers.
@@ -50,5 +49,7 @@ SPEC.md leaves these open. Each says what the program does until the owner decid
 - A change to a hotel's reference, or a name that `--renamed` accepts, doesn't cause a letter by itself. A change to its terms does only if a room has become worth giving up.
 - An id that has a letter keeps its name even while hotels.csv leaves it out. Its cancellation goes to the name that was last accepted, with the reference of its last letter. An id with no letter may be given any name.
 - Names are compared exactly. `--renamed` does nothing for an id whose name is the same, or that has no letter.
+- Those who count toward `--cancel-most` are the travelers, children included, who have a bed booked at any hotel on any night from the run's day on. Each counts once, and new rows don't make up for missing ones. Exactly half missing is accepted.
+- A run with several slips is refused once, with all of them named.
 - A history that remembers no name for a hotel takes it from the hotel's last letter.
 - A history.json that has been edited or damaged is refused.

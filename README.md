@@ -34,6 +34,7 @@ The exit code is 1 if the input is refused, in which case nothing is saved, 2 fo
 | Refused | If you mean it |
 |-|-|
 | An id that has a letter has another name than before. A new reference alone is fine | For a different hotel, use a new id. For the same one, add `--renamed ID`, once for each hotel. The name is remembered, unless it's a dry run |
+| More than half of the travelers who have a bed from the run's day on have no row. Losing half the rows or fewer isn't caught, and cancels those travelers | Add `--cancel-most` |
 
 ## The spreadsheets
 

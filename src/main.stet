@@ -82,13 +82,22 @@ fn amend(tour_folder: Path, today: Date, is_dry_run: Bool, overrides: Overrides)
       and identical(saved, next)
   }
 
+  // No run gets past the check for slips, not even a dry one.
+  claim if succeeds { slips.check returned _ }
+  claim before folder.save(_, _) {
+    last itinerary.parse returned read_tour
+      and last travelers.parse returned read_group
+      and last folder.load returned loaded
+      and slips.check(loaded, read_tour, read_group, today, overrides) returned _
+  }
+
   // A real run that succeeds has saved the history and written the letters.
   claim if succeeds and not is_dry_run { folder.write_letters returned _ }
 
   tour = itinerary.parse(io.read("{tour_folder}/hotels.csv"))
   group = travelers.parse(io.read("{tour_folder}/travelers.csv"), tour)
   before = folder.load(tour_folder)
-  slips.check(before, tour, overrides)
+  slips.check(before, tour, group, today, overrides)
   after = before.amended(tour, group, today)
   letters = if is_dry_run {
     report.new_letters(before, after)
@@ -119,7 +128,8 @@ fn run(tour_folder: Path, command: Command) -> Text {
   match command {
     :amend(options) => {
       today = options.today else time.date(Clock.now() + china_utc_offset)
-      amend(tour_folder, today, options.dry_run, Overrides { renamed: options.renamed })
+      overrides = Overrides { renamed: options.renamed, cancel_most: options.cancel_most }
+      amend(tour_folder, today, options.dry_run, overrides)
     }
     :confirm(hotel, number) => confirm(tour_folder, hotel, number)
     :status => report.status(folder.load(tour_folder))

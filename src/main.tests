@@ -151,7 +151,7 @@ test "a letter that's lost is written again, word for word" with scenarios {
     first = read_file("t/letters/xian-00-list.txt")
     remove_file("t/letters/xian-00-list.txt")
     set_travelers([a])
-    expect run_command("t amend --today 2027-03-02").exit_code == 0
+    expect run_command("t amend --today 2027-03-02 --cancel-most").exit_code == 0
     expect read_file("t/letters/xian-00-list.txt") == first
   })
 }
@@ -218,7 +218,7 @@ fn amend_for_each(tour: Str, runs: [Coming]) {
   for coming in runs {
     people = [a, b, c, d].filter(person => (coming >> Int(person[0] - 'a')) & 1 == 1)
     write_file("{tour}/travelers.csv", travelers_from(people))
-    expect run_command("{tour} amend --today 2027-03-02").exit_code == 0
+    expect run_command("{tour} amend --today 2027-03-02 --cancel-most").exit_code == 0
   }
 }
 
@@ -424,6 +424,17 @@ test "a sheet that has lost its rows is refused, and leaves no fee behind" with 
     set_travelers([a, b, c, d])
     expect run_command("t amend --today 2027-03-29").stdout
       .starts_with("No hotel's list has changed.\n\nNo extra cost for the operator.\n")
+  })
+}
+
+test "half of the booked travelers may go, counting children, whoever joins" with scenarios {
+  with_tour(() => {
+    set_travelers([a, b, c, d, "ma F family=x", "kid M family=x own_adult=ma"])
+    expect run_command("t amend --today 2027-03-02").exit_code == 0
+    set_travelers([a, b, "e F", "f F", "g F", "h F", "i F"])
+    expect run_command("t amend --today 2027-03-02").stderr.contains("no row for 4 of 6 travelers")
+    set_travelers([a, b, c])
+    expect run_command("t amend --today 2027-03-02").exit_code == 0
   })
 }
 
