@@ -438,6 +438,21 @@ test "half of the booked travelers may go, counting children, whoever joins" wit
   })
 }
 
+test "a mistyped year is refused, and doesn't hide the fees" with scenarios {
+  with_tour(() => {
+    expect run_command("t amend --today 2027-03-20").stdout
+      .starts_with("No hotel's list has changed")
+    set_travelers([a, b])
+    expect run_command("t amend --today 2026-03-21") == CommandResult {
+      exit_code: 1,
+      stderr: "rooming: this run's day, 2026-03-21, is before the last amend's, 2027-03-20. "
+        + "Correct the day, or add --backdate if it's right\n",
+    }
+
+    expect run_command("t amend --today 2027-03-21").stdout.contains("operator: 950.00 yuan")
+  })
+}
+
 // One `amend`, with what the sheets then hold.
 data Attempt {
   names: Map<Text, Text>,  // the hotels' names, by id
