@@ -28,6 +28,7 @@ data Amend {
   dry_run: Bool,        // show the letters and the cost, and save nothing
   renamed: List<Text>,  // accept this hotel's new name, as it's the same hotel
   cancel_most: Bool,    // go ahead even if more than half of the booked travelers have no row
+  backdate: Bool,       // go ahead even if the day is before that of the last amend
 }
 
 data Listing {

@@ -460,6 +460,7 @@ data Attempt {
   today: Date,
   renamed: List<Text>,
   cancel_most: Bool,
+  backdate: Bool,
   is_dry_run: Bool,
 }
 
@@ -467,6 +468,7 @@ data Attempt {
 data Settled {
   names: Map<Text, Text>,
   sleepers: Map<Date, List<Text>>,  // who has a bed on each night
+  last_day: Date,
 }
 
 // Dali is at times left out of the tour, and may come back.
@@ -488,6 +490,7 @@ fn draw_attempt(edit rng: random.Rng, settled: Settled) -> Attempt {
     today: [march(2), march(15), april(1), april(2), april(3)][rng.below(5)],
     renamed: ["xian", "dali", "lugu"].filter(_ => rng.below(2) == 0).map(id => copy id),
     cancel_most: rng.below(2) == 0,
+    backdate: rng.below(2) == 0,
     is_dry_run: rng.below(4) == 0,
   }
 }
@@ -502,6 +505,7 @@ fn Attempt.run(self) -> CommandResult {
   set_travelers(@people.map(person => person[..]))
   var command = "t amend --today {@today}"
   if @cancel_most { command.add(" --cancel-most") }
+  if @backdate { command.add(" --backdate") }
   for id in @renamed { command.add(" --renamed {id}") }
   if @is_dry_run { command.add(" --dry-run") }
   run_command(command)
@@ -519,11 +523,13 @@ fn Settled.options_lacking(self, attempt: Attempt) -> List<Text> {
 
   kept = booked.count(id => attempt.people.any(person => person.starts_with(id)))
   if booked.size - kept > kept and not attempt.cancel_most { lacking.push("--cancel-most") }
+  if attempt.today < @last_day and not attempt.backdate { lacking.push("--backdate") }
   lacking
 }
 
 fn Settled.record(edit self, attempt: Attempt) {
   for id, name in attempt.names { @names[id] = name }
+  @last_day = attempt.today
   for night in april(1).through(april(3)).filter(night => night >= attempt.today) {
     there = attempt.people.filter(person => night == april(1) or not person.contains("departs"))
     has_hotel = night < april(3) or attempt.names.has("dali")
@@ -549,6 +555,7 @@ test "a run is refused exactly when it lacks an option, and then changes nothing
     var rng = random.new(seed)
     var settled = Settled {
       names: Map.of_pairs([("xian", "Xian"), ("dali", "Dali")]),
+      last_day: march(1),
       sleepers: Map.of(
         april(1).through(april(3)),
         night => (night, ["a", "b", "c", "d"].map(id => copy id)),
@@ -561,7 +568,7 @@ test "a run is refused exactly when it lacks an option, and then changes nothing
       before = saved_files()
       outcome = attempt.run()
       expect outcome.exit_code == if lacking.is_empty() { 0 } else { 1 }
-      for option in ["--renamed xian", "--renamed dali", "--cancel-most"] {
+      for option in ["--renamed xian", "--renamed dali", "--cancel-most", "--backdate"] {
         expect outcome.stderr.contains(option) == lacking.has(option)
       }
 
