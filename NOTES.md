@@ -3,7 +3,6 @@
 ## Open questions
 SPEC.md leaves these open. Each says what the program does until the owner decides. Those that could do the most harm come first.
 
-- **May `--today` be earlier than the last run's?** Yes, it's trusted. An old date rewrites nights that are over, and shows a late cancellation as free. Refusing it would lock the tour after one run with a date that's too late.
 - **Does naming a roommate keep someone from a child of the other sex?** No, rule 10 is taken to be about adults, since a child has to be with their own adult. So a father who names his wife still shares with his daughter, and his brother may join them on a night when she's away.
 
 ## Rules that must always hold
@@ -50,6 +49,7 @@ SPEC.md leaves these open. Each says what the program does until the owner decid
 - An id that has a letter keeps its name even while hotels.csv leaves it out. Its cancellation goes to the name that was last accepted, with the reference of its last letter. An id with no letter may be given any name.
 - Names are compared exactly. `--renamed` does nothing for an id whose name is the same, or that has no letter.
 - Those who count toward `--cancel-most` are the travelers, children included, who have a bed booked at any hotel on any night from the run's day on. Each counts once, and new rows don't make up for missing ones. Exactly half missing is accepted.
+- The last day is that of the last `amend` that was saved, even one that wrote no letter or was backdated. The same day is accepted. A backdated run takes its day as today, so it can rewrite nights that are over, and show a late cancellation as free.
 - A run with several slips is refused once, with all of them named.
-- A history that remembers no name for a hotel takes it from the hotel's last letter.
+- A history that remembers no name for a hotel takes it from the hotel's last letter, and one that remembers no last day takes the latest date on any letter.
 - A history.json that has been edited or damaged is refused.

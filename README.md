@@ -35,6 +35,7 @@ The exit code is 1 if the input is refused, in which case nothing is saved, 2 fo
 |-|-|
 | An id that has a letter has another name than before. A new reference alone is fine | For a different hotel, use a new id. For the same one, add `--renamed ID`, once for each hotel. The name is remembered, unless it's a dry run |
 | More than half of the travelers who have a bed from the run's day on have no row. Losing half the rows or fewer isn't caught, and cancels those travelers | Add `--cancel-most` |
+| The day, from `--today` or the clock, is earlier than that of the last `amend` that was saved. A day that's too late isn't caught | Add `--backdate`. That day becomes the last one, unless it's a dry run |
 
 ## The spreadsheets
 

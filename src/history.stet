@@ -16,6 +16,7 @@ pub type History {
   // These outlive the itinerary, since giving up a night that it has dropped may still cost a fee.
   pub readonly rates: Rates = Map(),
   pub readonly extra_costs: List<Cost> = [],
+  pub readonly amended_on: Date? = none,  // the day of the last `amend`. Older histories have none
 }
   claim every _, its in @accounts { its.letters.size > 0 }
 
@@ -97,6 +98,9 @@ pub fn History.amended(self, tour: Itinerary, group: Group, today: Date) -> Hist
     rules.same_past(@current_lists(), result.current_lists(), today)
   }
 
+  // This run's day is the last one, even if it's backdated or writes no letter.
+  claim if succeeds { result.last_day() == today }
+
   // A price, a deadline or a fee that's changed in hotels.csv counts from this run on.
   claim if succeeds { costs.are_latest(result.rates, @rates, tour) }
 
@@ -138,6 +142,7 @@ pub fn History.amended(self, tour: Itinerary, group: Group, today: Date) -> Hist
 
   costs.note_terms(edit next.rates, tour)
   next.extra_costs = costs.revised(@extra_costs, booked, current, next.rates, group, today)
+  next.amended_on = today
   next
 }
 
@@ -182,6 +187,12 @@ pub fn History.hotel_name(self, hotel: Str) -> Text? {
   (try @accounts.get(hotel)).addressee()?.name
 }
 
+// The day of the last `amend`, or for an older history, the latest date on any letter.
+pub fn History.last_day(self) -> Date? {
+  @amended_on
+    else @accounts.filter_map((_, its) => its.letters.map(letter => letter.date).max()).max()
+}
+
 pub fn History.account(self, hotel: Str) -> read Account {
   @accounts.get(hotel) else fail no_such_hotel(hotel)
 }
@@ -196,13 +207,13 @@ pub fn History.confirm(edit self, hotel: Str, number: Int) {
       and now.confirmed_count == max(was.confirmed_count, number + 1)
   }
 
-  // No letter changes, and nor does another hotel's account or any cost.
+  // No letter changes, and nor does another hotel's account, a name, the last day or any cost.
   claim @continues(old self) and @letter_count(hotel) == (old self).letter_count(hotel)
   claim every other: Text {
     other == hotel or identical(@accounts.get(other), (old @accounts).get(other))
   }
 
-  claim @hotel_name(hotel) == (old self).hotel_name(hotel)
+  claim @hotel_name(hotel) == (old self).hotel_name(hotel) and @amended_on == old @amended_on
   claim identical(@rates, old @rates) and identical(@extra_costs, old @extra_costs)
 
   edit account = @accounts.get(hotel) else fail no_such_hotel(hotel)

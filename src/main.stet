@@ -129,7 +129,12 @@ fn run(tour_folder: Path, command: Command) -> Text {
   match command {
     :amend(options) => {
       today = options.today else time.date(Clock.now() + china_utc_offset)
-      overrides = Overrides { renamed: options.renamed, cancel_most: options.cancel_most }
+      overrides = Overrides {
+        renamed: options.renamed,
+        cancel_most: options.cancel_most,
+        backdate: options.backdate,
+      }
+
       amend(tour_folder, today, options.dry_run, overrides)
     }
     :confirm(hotel, number) => confirm(tour_folder, hotel, number)

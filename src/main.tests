@@ -445,11 +445,43 @@ test "a mistyped year is refused, and doesn't hide the fees" with scenarios {
     set_travelers([a, b])
     expect run_command("t amend --today 2026-03-21") == CommandResult {
       exit_code: 1,
-      stderr: "rooming: this run's day, 2026-03-21, is before the last amend's, 2027-03-20. "
+      stderr: "rooming: This run's day, 2026-03-21, is before the last amend's, 2027-03-20. "
         + "Correct the day, or add --backdate if it's right\n",
     }
 
     expect run_command("t amend --today 2027-03-21").stdout.contains("operator: 950.00 yuan")
+  })
+}
+
+test "the clock's day is refused too, once a run has been given a later one" with scenarios {
+  with_tour(() => {
+    move_clock(march(10).start_of_day() - Clock.now())
+    expect run_command("t amend --today 2028-03-10").exit_code == 0
+    expect run_command("t confirm xian 0").exit_code == 0
+    expect run_command("t amend").stderr
+      .contains("2027-03-10, is before the last amend's, 2028-03-10")
+    expect run_command("t amend --backdate").exit_code == 0
+    expect run_command("t amend").exit_code == 0
+  })
+}
+
+test "a refused run names every slip, and doesn't even write a missing letter" with scenarios {
+  with_tour(() => {
+    remove_file("t/letters/xian-00-list.txt")
+    before = saved_files()
+    set_dali("Erhai,G2")
+    set_travelers([a])
+    expect run_command("t amend --today 2027-02-28") == CommandResult {
+      exit_code: 1,
+      stderr: `rooming: dali was "Dali", and hotels.csv now calls it "Erhai". `
+        + "Give a different hotel a new id, or add --renamed dali if it's the same one. "
+        + "travelers.csv has no row for 3 of 4 travelers who have a bed booked. "
+        + "Restore the rows, or add --cancel-most if they have canceled. "
+        + "This run's day, 2027-02-28, is before the last amend's, 2027-03-01. "
+        + "Correct the day, or add --backdate if it's right\n",
+    }
+
+    expect saved_files() == before
   })
 }
 

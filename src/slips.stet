@@ -9,17 +9,26 @@ import ./travelers { Group }
 pub data Overrides {
   renamed: List<Text>,  // the ids of hotels that are the same ones, whatever their names are now
   cancel_most: Bool,
+  backdate: Bool,
 }
 
 // Names every slip at once, so that the operator needn't find them a run at a time.
 pub fn check(history: History, tour: Itinerary, group: Group, today: Date, overrides: Overrides) {
   claim succeeds
     == (has_known_names(history, tour, overrides.renamed)
-      and (overrides.cancel_most or lost_rows(history.current_lists(), group, today) is none))
+      and (overrides.cancel_most or lost_rows(history.current_lists(), group, today) is none)
+      and (overrides.backdate or not (history.last_day() is some(last) and today < last)))
 
   var slips = new_names(history, tour, overrides.renamed)
   if not overrides.cancel_most and lost_rows(history.current_lists(), group, today) is some(slip) {
     slips.push(slip)
+  }
+
+  if not overrides.backdate and history.last_day() is some(last) and today < last {
+    slips.push(
+      "This run's day, {today}, is before the last amend's, {last}. "
+        + "Correct the day, or add --backdate if it's right"
+    )
   }
 
   if not slips.is_empty() { fail Refusal(slips.join(". ")) }
