@@ -621,3 +621,27 @@ test "a run is refused exactly when it lacks an option, and then changes nothing
     }
   })
 }
+
+// A release that remembered no names or days wrote this. The first list went to Dali on 10 March,
+// and amendment 1 to Erhai on 5 March.
+const older_history =
+  `{"checksum":"d301c5cfdc033ac77d92135e43effd3148163d19949f1d94ae1972041003c850","history":{`
+    + `"accounts":{"dali":{"letters":[{"hotel":{"id":"dali","name":"Dali","reference":"G2"},"date`
+    + `":"2027-03-10","changes":[[{"night":"2027-04-03","room":1},{"lodge":[{"id":"a","name":"A",`
+    + `"sex":"female","is_child":false}]}]]},{"hotel":{"id":"dali","name":"Erhai","reference":"G2`
+    + `"},"date":"2027-03-05","changes":[[{"night":"2027-04-03","room":1},{"lodge":[{"id":"b","na`
+    + `me":"B","sex":"female","is_child":false}]}]]}],"confirmed_count":0}},"rates":[[["dali","20`
+    + `27-04-03"],{"price":300.00,"free_until":"2027-03-12","late_fee":50}]],"extra_costs":[]}}`
+
+test "an older history has its last letter's name, and its latest letter's day" with scenarios {
+  scenarios.run(main, autostart: false, files: [("t/history.json", older_history.bytes)], () => {
+    if each(false, true) { expect run_command("t confirm dali 1").exit_code == 0 }
+    set_travelers(["b F sharing=single arrives=2027-04-03"])
+    set_dali("Dali,G2")
+    expect run_command("t amend --today 2027-03-10").stderr.contains(`dali was "Erhai"`)
+    set_dali("Erhai,G2")
+    expect run_command("t amend --today 2027-03-09").stderr.contains("last amend's, 2027-03-10")
+    expect run_command("t amend --today 2027-03-10").stdout
+      .starts_with("Wrote letters/dali-00-list.txt\nWrote letters/dali-01-amendment.txt\n\n")
+  })
+}
