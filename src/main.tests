@@ -4,7 +4,7 @@ import server/scenarios {
   CommandResult, check_all_or_nothing, check_concurrent, move_clock, read_file, remove_file,
   run_command, start_command, write_file,
 }
-import ./fixtures { april, hotels_csv, march, travelers_from }
+import ./fixtures { april, hotels_csv, march, travelers_csv, travelers_from }
 import ./letters
 
 const a = "a F sharing=anyone"
@@ -643,5 +643,114 @@ test "an older history has its last letter's name, and its latest letter's day" 
     expect run_command("t amend --today 2027-03-09").stderr.contains("last amend's, 2027-03-10")
     expect run_command("t amend --today 2027-03-10").stdout
       .starts_with("Wrote letters/dali-00-list.txt\nWrote letters/dali-01-amendment.txt\n\n")
+  })
+}
+
+fn set_inn(name: Str) {
+  write_file("t/hotels.csv", hotels_csv([
+    "dali,{name},R1,2027-04-01,2027-04-03,3,400,2027-03-18,50",
+  ]))
+}
+
+fn is_refused(command: Str, naming: Str) -> Bool {
+  outcome = run_command(command)
+  outcome.exit_code == 1 and outcome.stdout.is_empty() and outcome.stderr.contains(naming)
+}
+
+test "two couples in one family, through each slip and its option" with scenarios {
+  scenarios.run(main, autostart: false, () => {
+    (a1, a4) = ("A1,Zhang Wei,M,adult,B1,,known,A2,,", "A4,Wang Fang,F,adult,B1,,known,A3,,")
+    set_inn("Erhai Inn")
+    write_file("t/travelers.csv", travelers_csv([
+      a1,
+      "A2,Li Na,F,adult,B1,,known,A1,,2027-04-02",
+      "A3,Zhang Qiang,M,adult,B1,,known,A4,,2027-04-02",
+      a4,
+    ]))
+    expect run_command("t amend --today 2027-03-10") == CommandResult {
+      stdout: """
+        Wrote letters/dali-00-list.txt
+
+        Hotel  Room  From        Nights  Reason                Yuan
+        dali      1  2027-04-02       1  A1 has no roommate  200.00
+        dali      2  2027-04-02       1  A4 has no roommate  200.00
+        Extra cost for the operator: 400.00 yuan
+        That's 400.00 yuan more than before.
+
+        """,
+    }
+
+    set_inn("Erhai Lake Inn")
+    expect is_refused("t amend --today 2027-03-12", naming: "--renamed")
+    expect run_command("t amend --today 2027-03-12 --renamed dali") == CommandResult {
+      stdout: """
+        No hotel's list has changed.
+
+        Hotel  Room  From        Nights  Reason                Yuan
+        dali      1  2027-04-02       1  A1 has no roommate  200.00
+        dali      2  2027-04-02       1  A4 has no roommate  200.00
+        Extra cost for the operator: 400.00 yuan
+        Note: earlier letters aren't confirmed yet by dali. Check that they were sent.
+
+        """,
+    }
+
+    expect is_refused("t amend --today 2027-03-11 --dry-run", naming: "2027-03-12")
+    write_file("t/travelers.csv", travelers_csv([a1]))
+    expect is_refused("t amend --today 2027-03-20 --backdate", naming: "--cancel-most")
+    write_file("t/travelers.csv", travelers_csv([a1, a4]))
+    expect run_command("t amend --today 2027-03-12") == CommandResult {
+      stdout: """
+        Wrote letters/dali-01-amendment.txt
+
+        Hotel  Room  From        Nights  Reason                Yuan
+        dali      1  2027-04-01       2  A1 has no roommate  400.00
+        dali      2  2027-04-01       2  A4 has no roommate  400.00
+        Extra cost for the operator: 800.00 yuan
+        That's 400.00 yuan more than before.
+        Note: A1 asks for A2, who isn't in the group.
+        Note: A4 asks for A3, who isn't in the group.
+        Note: earlier letters aren't confirmed yet by dali. Check that they were sent.
+
+        """,
+    }
+
+    set_travelers([])
+    expect run_command("t amend --today 2027-03-11 --cancel-most --backdate") == CommandResult {
+      stdout: """
+        Wrote letters/dali-02-amendment.txt
+
+        No extra cost for the operator.
+        That's 800.00 yuan less than before.
+        Note: earlier letters aren't confirmed yet by dali. Check that they were sent.
+
+        """,
+    }
+  })
+}
+
+test "of two families, only the one with three adults gets a note" with scenarios {
+  scenarios.run(main, autostart: false, () => {
+    set_inn("Erhai Inn")
+    write_file("t/travelers.csv", travelers_csv([
+      "C1,Chen Jun,M,adult,B2,,known,,,",
+      "C2,Liu Yang,F,adult,B2,,known,,,",
+      "C3,Chen Lei,M,adult,B2,,known,,,",
+      "D1,Zhao Lei,M,adult,B3,,known,,,",
+      "D2,Zhou Min,F,adult,B3,,known,,,",
+      "D3,Zhao Yu,F,child,B3,D2,,,,",
+    ]))
+    expect run_command("t amend --today 2027-03-10") == CommandResult {
+      stdout: """
+        Wrote letters/dali-00-list.txt
+
+        Hotel  Room  From        Nights  Reason                Yuan
+        dali      3  2027-04-01       2  C3 has no roommate  400.00
+        Extra cost for the operator: 400.00 yuan
+        That's 400.00 yuan more than before.
+        Note: C1 and C2 share as relatives, but haven't named each other.
+
+        """,
+    }
   })
 }
