@@ -170,6 +170,13 @@ def past_of(lists, today):
     return {(hotel, place): rooms[place] for hotel, rooms in lists.items() for place in rooms if place[0] < today}
 
 
+def options_needed(lists, travelers, today):
+    rooms = [guests for rooms in lists.values() for (night, _), guests in rooms.items() if night >= today]
+    booked = {id for guests in rooms for id in ids_in(guests)}
+    missing = booked - {each["id"] for each in travelers}
+    return ["--cancel-most"] if 2 * len(missing) > len(booked) else []
+
+
 def play(booking_count, run_count, day_count=30, hotels_change=False):
     """The runs are spread over `day_count` days, from 30 days before the tour."""
     rng = random.Random(booking_count)
@@ -182,7 +189,7 @@ def play(booking_count, run_count, day_count=30, hotels_change=False):
             travelers = [each for booking in bookings for each in booking]
             write_hotels(tour, stays)
             write_travelers(tour, travelers)
-            run(tour, "amend", "--today", str(today))
+            run(tour, "amend", "--today", str(today), *options_needed(lists, travelers, today))
 
             sent, past = letters, past_of(lists, today)
             letters = {path.name: path.read_text(encoding="utf-8") for path in tour.glob("letters/*")}

@@ -8,6 +8,24 @@ cp "$(dirname "$0")"/../example/*.csv tour
 test "$(grep -c '^Wrote' out)" = 8
 grep -qF '张伟 (T01, M) + 李娜 (T02, F) + 张小雨 (T03, F, child)' tour/letters/kunming-00-list.txt
 
+# Runs `amend` on the example with one sheet changed by sed, and expects these words in its refusal.
+refused() {
+  rm -rf slip before
+  cp -R tour slip
+  sed "$3" "tour/$2" > "slip/$2"
+  cp -R slip before
+  code=0
+  "$PROGRAM" slip amend --today "$1" 2> err || code=$?
+  test "$code" = 1
+  grep -qF "$4" err
+  diff -r before slip
+}
+
+refused 2027-03-02 hotels.csv 's/大理洱海客栈,YN0401-DL/苍山酒店,CS1/' '"大理洱海客栈", and hotels.csv now calls it "苍山酒店"'
+refused 2027-03-29 travelers.csv '/^T/d' 'no row for 10 of 10 travelers'
+"$PROGRAM" tour amend --today 2027-03-20 > out
+refused 2026-03-21 travelers.csv '/^T0[57]/d' "2026-03-21, is before the last amend's, 2027-03-20"
+
 grep -v -e '^T05' -e '^T07' tour/travelers.csv > rest
 mv rest tour/travelers.csv
 "$PROGRAM" tour amend --today 2027-03-20 > out
