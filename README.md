@@ -87,8 +87,11 @@ That the planner's lists always pass the audit is only tested.
 - After `amend`, each hotel's recorded amendments, applied in order to its first list, give exactly the list that was planned. A hotel gets at most one new letter, which is dated that day and mentions only rooms that changed. Nights before today don't change. Putting the letters into words is only tested.
 - No command saves a history in which a letter or a confirmation that it loaded has been changed or lost. Writing the letters never replaces or removes a file.
 - A confirmation is accepted exactly when the history has that letter. It confirms no later letter, and changes no other hotel's account and no cost. Passing it on from the command line and saving it are only tested.
+- No command saves a letter to another name than its hotel last had, or changes that name, unless the command line has `--renamed` for that id. The name that's accepted is the one that's remembered.
+- Every `amend` that succeeds or saves has passed the check for slips, which refuses exactly the three above. The day that it saves becomes the last day. Passing on `--cancel-most` and `--backdate`, wording the refusals, and finding the name and the last day in an older history are only tested.
+- An `amend` that's refused neither saves the history nor writes letters.
 - A dry run neither saves the history nor writes letters, and a real run writes them only after it has saved the history.
-- When roommates are chosen for a night, no adult is left out or placed twice. Two adults who aren't family are paired only if both agreed and neither has a child with them.
+- When roommates are chosen for a night, no adult is left out or placed twice. Two adults who aren't family are paired only if both agreed and neither has a child with them. A man and a woman of one family are paired only if neither names someone else.
 - Each night has the terms that hotels.csv last gave it. The fee for one room is nothing up to the deadline, and after it is the agreed share of the price.
 - The recorded extra costs are exactly these, once each: earlier late fees, the costs of nights that are over, the fee for each room that the run gives up, the price of each empty room, and half the price for someone who's alone without having paid for a single. Adding them up and printing them are only tested.
 - A room counts as worth keeping empty only after the deadline, and then exactly when giving it up would save nothing. Acting on that is only tested.
@@ -97,5 +100,6 @@ That the planner's lists always pass the audit is only tested.
 **Only tested**
 - Reading the command line, the date in China and the spreadsheets, writing and reading history.json, and refusing a history that's damaged, lost or not the one that wrote the letters.
 - That a room has at most two adults, that relatives and chosen roommates are put together, that roommates stay together and keep their room, that no room is paid for needlessly or given up for nothing, and that a run with nothing new writes no letter. Random runs try these while travelers, prices, deadlines, fees, beds, dates and hotels change.
+- The note on relatives who haven't named each other.
 - That a crash or two runs at once lose nothing.
 - The wording of the letters. A script plays the hotels, which apply them as written, for groups of up to about 1,000.

@@ -95,6 +95,12 @@ pub fn History.amended(self, tour: Itinerary, group: Group, today: Date) -> Hist
   }
 
   claim if succeeds {
+    every hotel, _ in result.accounts {
+      if tour.hotel(hotel) is some(listed) { result.hotel_name(hotel) == listed.name }
+    }
+  }
+
+  claim if succeeds {
     rules.same_past(@current_lists(), result.current_lists(), today)
   }
 

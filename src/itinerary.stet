@@ -52,6 +52,11 @@ pub fn Itinerary.start(self) -> Date { @stays[0].check_in }
 pub fn Itinerary.end(self) -> Date { @stays[@stays.size - 1].check_out }
 
 pub fn Itinerary.hotel(self, id: Str) -> Hotel? {
+  claim (result is none) == every stay in @stays { stay.hotel.id != id }
+  claim if result is some(hotel) {
+    hotel.id == id and any stay in @stays { stay.hotel == hotel }
+  }
+
   @stays.first_where(stay => stay.hotel.id == id)?.hotel
 }
 
