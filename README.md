@@ -63,7 +63,7 @@ Save them as "CSV UTF-8". Every column below has to be there, and others are ign
 | family | The same label for relatives, any two of whom may be put in one room, except a man and a woman if either names someone else as roommate. Use a booking number, and not a surname. Leave it blank for someone with no family on the tour: a filler such as 无, - or N/A is refused |
 | own_adult | For a child: the id of the adult in the family whose room they sleep in |
 | sharing | For an adult: `single` has paid for their own room, `known` (or blank) shares only with family or a chosen roommate, and `anyone` also with a stranger of the same sex |
-| roommate | The id of a chosen roommate. They're put together for it only if each names the other. Name them in a family with more than two adults, since relatives who name nobody are paired by the sheet's order |
+| roommate | The id of a chosen roommate. A request is granted only if each names the other. Name them in a family with more than two adults, since relatives who name nobody are paired by the sheet's order |
 | arrives, departs | Blank for the whole tour |
 
 If a man and a woman from a family with more than two adults share on any night from the run's day on, without each naming the other, `amend` prints a note for you to check.
@@ -88,7 +88,7 @@ That the planner's lists always pass the audit is only tested.
 - No command saves a history in which a letter or a confirmation that it loaded has been changed or lost. Writing the letters never replaces or removes a file.
 - A confirmation is accepted exactly when the history has that letter. It confirms no later letter, and changes no other hotel's account and no cost. Passing it on from the command line and saving it are only tested.
 - No command saves a letter to another name than its hotel last had, or changes that name, unless the command line has `--renamed` for that id. The name that's accepted is the one that's remembered.
-- Every `amend` that succeeds or saves has passed the check for slips, which refuses exactly the three above. The day that it saves becomes the last day. Passing on `--cancel-most` and `--backdate`, wording the refusals, and finding the name and the last day in an older history are only tested.
+- Every `amend` that succeeds or saves has passed the check for slips, which refuses exactly what "Slips that are refused" lists. The day that it saves becomes the last day. Passing on `--cancel-most` and `--backdate`, wording the refusals, and finding the name and the last day in an older history are only tested.
 - An `amend` that's refused neither saves the history nor writes letters.
 - A dry run neither saves the history nor writes letters, and a real run writes them only after it has saved the history.
 - When roommates are chosen for a night, no adult is left out or placed twice. Two adults who aren't family are paired only if both agreed and neither has a child with them. A man and a woman of one family are paired only if neither names someone else.
