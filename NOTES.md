@@ -3,22 +3,26 @@
 ## Open questions
 SPEC.md leaves these open. Each says what the program does until the owner decides. Those that could do the most harm come first.
 
-- **Does naming a roommate keep someone from a child of the other sex?** No, rule 10 is taken to be about adults, since a child has to be with their own adult. So a father who names his wife still shares with his daughter, and his brother may join them on a night when she's away.
+- **Should a newcomer take a freed overflow room that carries a fee, though the main hotel has one to spare?** No, only a wholly paid one comes first. So the freed room is given up and one is added at the main hotel, which can cost more than using it. Rule 7 is taken to compare giving a room up with keeping it empty.
+- **Do overflow guests come back after the deadline if `late_fee` is 0?** Yes, as they do before it, since there's no fee. That holds even if the main hotel is dearer.
 
 ## Rules that must always hold
-1. I have exactly one bed for each night of my trip, and none is booked for me on any other night.
+1. I have exactly one bed for each night of my trip, counting both hotels, and none is booked for me on any other night.
 2. My child sleeps in my room, and never with anyone from outside our family.
 3. I share with a stranger only if we both agreed.
 4. A hotel that applies its amendments in order to its first list has exactly the current list.
 5. A hotel hears only about rooms that changed, and a letter never changes once it's written.
 6. I keep my roommate, unless one of us leaves, changes their wishes or can share with family or a chosen roommate, or rule 10 parts us.
-7. The operator never gives up a room late without saving money by it, unless the itinerary drops that night, and sees every extra cost.
+7. The operator never gives up a room late without saving money by it, unless the itinerary drops that night or the hotel takes the room back, and sees every extra cost.
 8. A hotel's letters never go to another name unless I've said that it's the same hotel.
 9. A refused run changes nothing.
 10. I never share with an adult relative of the other sex while either of us names someone else.
+11. From the run's day on, no hotel's list has more rooms on a night than its limit, counting empty ones.
+12. No overflow room is added while the main hotel has one to spare.
 
 ## Other rules
 - Roommates are chosen in this order: those who name each other, relatives who already share, other relatives (first those who share on other nights, then in the order of the sheet), strangers who already share, and then other strangers.
+- Naming a roommate keeps only adults apart. So a father who names his wife still shares with his daughter, and his brother may join them on a night when she's away.
 - Rule 10 holds even if the one who's named is away that night, has left the group or is a child. It parts two who already share, from the run's day on, and each may then share with others. A man and a woman of one family may share if one names the other and the other names nobody.
 - The note on relatives who haven't named each other has one line for each pair, with the man's id first. The lines are sorted as text, and come before the other notes. Every adult in travelers.csv counts toward a family's size, whatever their nights or wishes.
 - A filler that the program doesn't know, such as 散客, makes a family as any other label does.
@@ -28,11 +32,20 @@ SPEC.md leaves these open. Each says what the program does until the owner decid
 - A room has at most two adults. Two adults who each have a child get a room each. Relatives also part if a child joins, or `beds` is lowered, and they no longer fit.
 - Two who name each other aren't put together if they aren't family and one has a child with them. No note says so.
 - A child's own adult is the one named on the child's row. If that adult cancels, the run is refused until another is named. The program never picks one, and a child can't pass from one adult to another during the trip.
-- An adult with more children than a room can sleep is refused.
+- An adult with more children than a room at the main hotel can sleep is refused.
 - Two strangers who are each left alone move together if that saves money, even partway through a stay. So hotels with different deadlines may have different pairs.
 - Each night's rooms are chosen by themselves, so guests may have to change rooms during a stay. Two who arrive a night earlier take any booked room that's free that night, even while it could be swapped for their own at no charge.
 - Once the whole price is owed, an empty room is kept for whoever joins, and two strangers are moved together only to free a room that someone else needs. Newcomers to such a night fill its free beds first, even if that parts two who share on other nights.
+- Roommates are chosen across a night's two hotels, by the main hotel's `beds`. Two strangers aren't moved together just to leave a wholly paid overflow room empty, and an empty one doesn't keep two apart at the main hotel.
+- The main hotel's rooms go first to those who have a bed there that night, then to newcomers, then to overflow guests who have lost their room or no longer fit it, and last to other overflow guests. The rest go to the overflow hotel. Within each kind, those who keep their room come first, and then the sheet's order decides, by each room's first adult.
+- Roommates count as the main hotel's guests if any of them, even a child, has a bed there that night. Those whose hotel no longer has that night in hotels.csv count as newcomers.
+- A newcomer takes a free booked room at the main hotel, or else an empty, wholly paid one that they fit at the overflow hotel, before one is added.
+- Overflow guests come back while the main hotel has a room to spare, which an empty one is. If their room carries a fee or is wholly paid, they do so only if the two hotels are then paid less in all, or if they no longer fit it.
+- If `rooms` is lowered below what's booked, rooms that the hotel's own guests don't need go first, and then the highest numbers. As many as were over the limit carry no fee. If more are canceled, the highest numbers are the free ones.
+- A run is refused if a night's rooms run out, or a room that has to go doesn't fit the overflow hotel's `beds`. Nobody is parted or passed over to make it fit.
+- Where an overflow row stands in hotels.csv changes nothing. Its id may be a main hotel's on other nights, with the same name and reference.
 - The extra cost is the late fees, the whole price of each empty room, and half the price for each night that someone sleeps alone without having asked for a single. A child's extra bed isn't counted. Amounts are rounded to the nearest fen, and half a fen goes up.
+- An overflow room with guests also costs what it's dearer than the main hotel's, and a cheaper one earns nothing. That row of the table follows any other for the room that begins on the same night. Someone alone there costs half the lower of the two prices. Empty rooms and late fees go by the room's own hotel.
 - The operator pays when a traveler who won't share with strangers is left alone. Only someone who asked for a single room is taken to have paid for it.
 - A late cancellation costs one percentage of the room's price for each night given up. There is no sliding scale.
 - The day of the run decides whether a cancellation is in time, even if its letter goes out late. That holds even if that run failed to write the file, and a run after the deadline writes it.
