@@ -15,6 +15,7 @@ Build it with `stet build`, which writes tmp/main. A tour is a folder with two s
     tmp/main tmp/tour status                              # who has confirmed what, and the cost
     tmp/main tmp/tour list dali                           # the current list
     tmp/main tmp/tour list dali --confirmed               # the list that Dali last confirmed
+    tmp/main tmp/tour night 2027-04-03                    # who sleeps where, for the tour leader
 
 Without `--today`, deadlines are judged by today's date in China. The letters go in the tour's letters/ folder, for you to send that day. You may add a greeting, but translate or reword only a copy under another name. Keep history.json, which is the record of them all. The body of letters/dali-01-amendment.txt reads:
 

@@ -96,7 +96,7 @@ fn place_text(entry: Entry) -> Text {
   "Room {entry.room}, in {entry.check_in}, out {entry.check_out}"
 }
 
-fn guests_text(guests: [Guest]) -> Text {
+pub fn guests_text(guests: [Guest]) -> Text {
   if guests.is_empty() { return "no guests, but please keep the room" }
   described = guests.map(guest => {
     "{guest.name} ({guest.id}, {guest.sex.letter}{if guest.is_child { ", child" } else { "" }})"

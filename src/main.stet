@@ -22,6 +22,7 @@ type Command =
   | confirm(hotel: Text, number: Int)  // record that a hotel confirmed its letters up to this one
   | status                             // show what each hotel has confirmed, and the extra cost
   | list(hotel: Text, Listing)         // print a hotel's whole current list
+  | night(date: Date)                  // print who sleeps where on one night, for the tour leader
 
 data Amend {
   today: Date?,         // the day that deadlines are judged by, if it isn't today in China
@@ -125,6 +126,11 @@ fn confirm(tour_folder: Path, hotel: Str, number: Int) -> Text {
 }
 
 fn run(tour_folder: Path, command: Command) -> Text {
+  // The leader's list changes nothing.
+  claim if command is :night(_) {
+    folder.save never called and folder.write_letters never called
+  }
+
   _lock = io.lock("{tour_folder}/")
   match command {
     :amend(options) => {
@@ -140,6 +146,7 @@ fn run(tour_folder: Path, command: Command) -> Text {
     :confirm(hotel, number) => confirm(tour_folder, hotel, number)
     :status => report.status(folder.load(tour_folder))
     :list(hotel, options) => report.list(folder.load(tour_folder).account(hotel), options.confirmed)
+    :night(date) => report.night(folder.load(tour_folder), date)
   }
 }
 

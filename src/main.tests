@@ -177,7 +177,8 @@ test "an old copy of the history stops every command, even if no new letter is d
     expect run_command("t amend --today 2027-03-02").exit_code == 0
     write_file("t/history.json", old_copy)
     set_travelers([a, b, c, d])
-    command = each("amend --today 2027-03-03", "confirm xian 0", "status", "list xian")
+    command =
+      each("amend --today 2027-03-03", "confirm xian 0", "status", "list xian", "night 2027-04-01")
     expect run_command("t {command}") == CommandResult {
       exit_code: 1,
       stderr: "rooming: letters/dali-01-amendment.txt exists, but history.json doesn't have it. "
@@ -752,5 +753,35 @@ test "of two families, only the one with three adults gets a note" with scenario
 
         """,
     }
+  })
+}
+
+test "the leader's list has the letters' rooms and the last accepted name" with scenarios {
+  with_tour(() => {
+    set_travelers([c, d])
+    write_file("t/hotels.csv", hotels_csv([xian_row.replace("Xian", "Bell Tower")]))
+    expect run_command("t amend --today 2027-03-11 --renamed xian").exit_code == 0
+    write_file("t/hotels.csv", hotels_csv([xian_row.replace("Xian", "Wall Inn")]))
+    expect run_command("t amend --today 2027-03-11 --renamed xian").exit_code == 0
+
+    // It doesn't read the sheets, or write a missing letter.
+    for name in ["hotels.csv", "travelers.csv", "letters/xian-00-list.txt"] {
+      remove_file("t/{name}")
+    }
+
+    before = saved_files()
+    expect run_command("t night 2027-04-02") == CommandResult {
+      stdout: """
+        Wall Inn (xian)
+        Room 1: no guests, but please keep the room
+        Room 2: C (c, F) + D (d, F)
+
+        """,
+    }
+
+    expect run_command("t night {each("2027-03-31", "2027-04-03")}")
+      == CommandResult { stdout: "No room is booked for that night.\n" }
+    expect run_command("t night tomorrow").exit_code == 2
+    expect saved_files() == before
   })
 }

@@ -109,6 +109,24 @@ pub fn list(account: Account, is_confirmed: Bool) -> Text {
   "{account.letters[count - 1].hotel.name}, as of {latest(count)}\n\n{letters.list_text(rooms)}"
 }
 
+// The tour leader's list, from the letters that were written, whether or not they're confirmed.
+pub fn night(history: History, date: Date) -> Text {
+  var hotels = List<Text>()
+  for id in history.accounts.keys().sorted() {
+    account = history.accounts.get(id) else panic("that's one of its keys")
+    rooms = account.current_list().entry_list().filter(room => room.key.night == date)
+    if rooms.is_empty() { continue }
+    name = history.hotel_name(id) else panic("an account has a letter")
+    lines = rooms
+      .sorted_by(room => room.key.room)
+      .map(room => { "Room {room.key.room}: {letters.guests_text(room.value)}\n" })
+
+    hotels.push("{name} ({id})\n{lines.join("")}")
+  }
+
+  if hotels.is_empty() { "No room is booked for that night.\n" } else { hotels.join("\n") }
+}
+
 pub fn extra_costs(history: History) -> Text {
   if history.extra_costs.is_empty() { return "No extra cost for the operator.\n" }
   var rows: List<List<Text>> = [["Hotel", "Room", "From", "Nights", "Reason", "Yuan"]]

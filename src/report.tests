@@ -91,3 +91,14 @@ test "each pair is noted once, in the order of text, until its last night is ove
   expect noted(people, april(2)) == ["m10 and z", "m9 and b"]
   expect noted(people, april(3)).is_empty()
 }
+
+test "the leader's list has its rooms in the order of their numbers" {
+  people = List.filled_by(11, number => "t{number + 1} F")
+  history = History()
+    .amended(short_tour(), group_of(people[1..].map(person => person[..])), march(1))
+    .amended(short_tour(), group_of(["t1 F departs=2027-04-02"]), march(2))
+    .amended(short_tour(), group_of(people.map(person => person[..])), march(3))
+  expect night(history, april(2)).lines()[1..].map(line => line.cut(':').0)
+    == List.filled_by(11, number => "Room {number + 1}").map(room => room[..])
+  expect night(History(), april(2)) == "No room is booked for that night.\n"
+}
