@@ -5,19 +5,12 @@ import ./lists { Guest, Lists, RoomNight, RoomingList }
 import ./pairing { Lodger }
 import ./refusal { Refusal }
 import ./rules
+import ./seating { Numbering, Roomful, Rooms }
 import ./sharing { Party }
 import ./travelers { Group }
 
-// The guests of each room on one night.
-type Rooms = Map<Int, List<Guest>>
-
 // The adults that each adult shares with on any night, with the latest last.
 type Roommates = Map<Text, List<Text>>
-
-type Numbering {
-  usual_room: Map<Text, Int>,  // each guest's room on other nights at this hotel
-  highest: Int,
-}
 
 // Nights before `today` stay as they were. A later night that the tour no longer has is given up.
 pub fn plan(booked: Lists, tour: Itinerary, group: Group, today: Date) -> Lists {
@@ -157,66 +150,15 @@ fn plan_night(
   edit numbering: Numbering,
 ) -> Rooms {
   paid_rooms = if stay.terms.is_worth_keeping(today) { booked.sorted() } else { [] }
-  needed = pairing.pair_up(lodgers, stay.beds, paid_rooms.size).rooms()
-  var rooms = numbering.assign(needed, booked.sorted())
+  var needed = List<Roomful>()
+  for together in take pairing.pair_up(lodgers, stay.beds, paid_rooms.size).rooms() {
+    needed.push(Roomful { lodgers: together, turn: needed.size })
+  }
+
+  var rooms = numbering.assign(needed, Set.of(booked.sorted()))
   for room in paid_rooms {
     if not rooms.has(room) { rooms[room] = [] }
   }
 
   rooms
-}
-
-fn Numbering.of(list: RoomingList) -> Numbering {
-  var numbering = Numbering { usual_room: Map(), highest: 0 }
-  for place, guests in list { numbering.note(place.room, guests) }
-  numbering
-}
-
-fn Numbering.note(edit self, room: Int, guests: [Guest]) {
-  @highest = max(@highest, room)
-  for guest in guests { @usual_room[guest.id] = room }
-}
-
-fn Numbering.usual_rooms(self, lodgers: [Lodger]) -> List<Int> {
-  lodgers.filter_map(lodger => @usual_room.get(lodger.party.adult.id))
-}
-
-// No room is added while a booked one is free.
-fn Numbering.assign(edit self, take needed: List<List<Lodger>>, booked: [Int]) -> Rooms {
-  var seating = Seating { waiting: needed, rooms: Map() }
-
-  // Those with one room between them go first, since two who are moving together can have either.
-  seating.offer(lodgers => if own_rooms(lodgers) is [room] { [room] } else { [] })
-  seating.offer(lodgers => own_rooms(lodgers))
-  seating.offer(lodgers => @usual_rooms(lodgers).filter(room => booked.has(room)))
-  seating.offer(_ => copy booked)
-  seating.offer(lodgers => @usual_rooms(lodgers))
-  seating.offer(_ => {
-    @highest += 1
-    [@highest]
-  })
-
-  for room, guests in seating.rooms { @note(room, guests) }
-  seating.rooms
-}
-
-fn own_rooms(lodgers: [Lodger]) -> List<Int> {
-  var rooms = lodgers.filter_map(lodger => lodger.room)
-  rooms.dedup()
-  rooms
-}
-
-type Seating { waiting: List<List<Lodger>>, rooms: Rooms }
-
-// Gives each set of roommates that's waiting the first of its choices that's still free.
-fn Seating.offer(edit self, choices: fn([Lodger]) -> List<Int>) {
-  for lodgers in replace(edit @waiting, []) {
-    if choices(lodgers).first_where(room => not @rooms.has(room)) is some(room) {
-      // The order is fixed, so that sorting the spreadsheet doesn't cause an amendment.
-      guests = lodgers.flat_map(lodger => lodger.party.guests())
-      @rooms[room] = guests.sorted_by(guest => (guest.is_child, guest.id[..]))
-    } else {
-      @waiting.push(lodgers)
-    }
-  }
 }
