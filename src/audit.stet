@@ -8,6 +8,7 @@ import ./travelers { Group, Traveler }
 
 pub table Fault   | message: Str {
   wrong_room      | "a room isn't on the itinerary, or has too few beds"
+  over_limit      | "a hotel has more rooms than its limit"
   wrong_guest     | "a bed is booked for someone who isn't there that night"
   wrong_bed_count | "a traveler hasn't exactly one bed"
   child_apart     | "a child isn't with their own adult"
@@ -19,6 +20,7 @@ pub table Fault   | message: Str {
 pub fn find_fault(lists: Lists, tour: Itinerary, group: Group, today: Date) -> Fault? {
   claim if result is none { rules.rooms_are_right(lists, tour, group, today) }
   claim if result is none { rules.one_bed_each(lists, group, today) }
+  claim if result is none { rules.within_limits(lists, tour, today) }
 
   for hotel, list in lists {
     for place, guests in list {
@@ -27,6 +29,7 @@ pub fn find_fault(lists: Lists, tour: Itinerary, group: Group, today: Date) -> F
     }
   }
 
+  if not is_within_limits(lists, tour, today) { return :over_limit }
   if has_one_bed_each(lists, group, today) { none } else { :wrong_bed_count }
 }
 
@@ -57,6 +60,22 @@ fn room_fault(guests: [Guest], hotel: Str, night: Date, tour: Itinerary, group: 
   if not has_consent(room) { return :no_consent }
   if has_wrong_relatives(room) { return :wrong_relative }
   none
+}
+
+fn is_within_limits(lists: Lists, tour: Itinerary, today: Date) -> Bool {
+  claim if result { rules.within_limits(lists, tour, today) }
+
+  tour.stays.all(stay => {
+    limit = stay.room_limit else return true
+    stay.nights().all(night => night < today or count_rooms(lists, stay.hotel.id, night) <= limit)
+  })
+}
+
+fn count_rooms(lists: Lists, hotel: Str, night: Date) -> Int {
+  claim result == rules.room_count(lists, hotel, night)
+
+  list = lists.get(hotel) else return 0
+  list.count((place, _) => place.night == night)
 }
 
 fn has_one_bed_each(lists: Lists, group: Group, today: Date) -> Bool {

@@ -1,4 +1,4 @@
-import ./fixtures { april, group_of, march, short_tour }
+import ./fixtures { april, group_of, limited_tour, march, short_tour }
 import ./lists { RoomNight }
 
 // Audits these rooms, such as "a+b", for the tour's last night.
@@ -77,4 +77,13 @@ test "a guest who isn't as the sheet says is found" {
 
 test "nights that are over aren't judged" {
   expect fault_in(["a F"], ["gone"], today: april(3)) is none
+}
+
+test "a room over the limit is found, even an empty one, until its night is over" {
+  tour = limited_tour(["xian,Xian,G1,2027-04-01,2027-04-03,3,400,2027-03-20,100,1,"])
+  var list: RoomingList = Map.of([1, 2], day => (RoomNight { night: april(day), room: day }, []))
+  expect find_fault(Map.of_pairs([("xian", list)]), tour, Map(), april(1)) is none
+  list[RoomNight { night: april(1), room: 2 }] = []
+  expect find_fault(Map.of_pairs([("xian", list)]), tour, Map(), april(1)) == :over_limit
+  expect find_fault(Map.of_pairs([("xian", list)]), tour, Map(), april(2)) is none
 }

@@ -17,6 +17,15 @@ pub fn tour_of(rows: [Str]) -> Itinerary {
   itinerary.parse(hotels_csv(rows)) catch e { panic("{e.message}") }
 }
 
+// These rows end with `rooms` and `overflow_for`.
+pub fn limited_csv(rows: [Str]) -> Text {
+  hotels_csv(rows).replace("late_fee\n", "late_fee,rooms,overflow_for\n")
+}
+
+pub fn limited_tour(rows: [Str]) -> Itinerary {
+  itinerary.parse(limited_csv(rows)) catch e { panic("{e.message}") }
+}
+
 // Two nights in one hotel, from 1 April, at 400 a room. It's free to cancel until 20 March.
 pub fn short_tour(late_fee: Int = 100, beds: Int = 3) -> Itinerary {
   tour_of(["xian,Xi'an Hotel,G1,2027-04-01,2027-04-03,{beds},400,2027-03-20,{late_fee}"])

@@ -66,6 +66,8 @@ pub fn History.amended(self, tour: Itinerary, group: Group, today: Date) -> Hist
     rules.rooms_are_right(result.current_lists(), tour, group, today)
   }
 
+  claim if succeeds { rules.within_limits(result.current_lists(), tour, today) }
+
   claim if succeeds {
     audit.find_fault(result.current_lists(), tour, group, today) is none
   }

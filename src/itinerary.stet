@@ -38,8 +38,14 @@ pub fn Terms.is_worth_keeping(self, today: Date) -> Bool {
 // `reference` is what the hotel calls the group's booking.
 pub data Hotel { id: Text, name: Text, reference: Text }
 
-// `beds` is the most that one room can have, counting extra beds for children.
-pub data Stay { hotel: Hotel, check_in: Date, check_out: Date, beds: Int, terms: Terms }
+pub data Stay {
+  hotel: Hotel,
+  check_in: Date,
+  check_out: Date,
+  beds: Int,         // the most that one room can have, counting extra beds for children
+  room_limit: Int?,  // the most rooms that the hotel has for us on each night
+  terms: Terms,
+}
 
 pub type Itinerary { pub readonly stays: List<Stay> } where stays.size > 0
   // Each stay begins on the day that the one before it ends, and no night is in two of them.
@@ -67,9 +73,12 @@ pub fn Stay.nights(self) -> List<Date> {
 }
 
 pub fn parse(contents: [u8]) -> Itinerary {
-  rows = sheet.read("hotels.csv", contents, [
-    "id", "name", "reference", "check_in", "check_out", "beds", "price", "free_until", "late_fee",
-  ])
+  rows = sheet.read(
+    "hotels.csv",
+    contents,
+    ["id", "name", "reference", "check_in", "check_out", "beds", "price", "free_until", "late_fee"],
+    optional: ["rooms"],
+  )
 
   var stays = List<Stay>()
   for row in rows {
@@ -116,6 +125,7 @@ fn parse_stay(row: Row) -> Stay {
     check_in,
     check_out,
     beds: row.integer("beds", 2, 99),
+    room_limit: row.optional_count("rooms"),
     terms: parse_terms(row),
   }
 }

@@ -1,4 +1,4 @@
-import ./fixtures { april, hotels_csv }
+import ./fixtures { april, hotels_csv, limited_csv, limited_tour }
 
 const xian = "xian,西安宾馆,G1,2027-04-01,2027-04-03,3,480.5,2027-03-20,50"
 
@@ -61,4 +61,14 @@ test "the deadline's own day is still free" {
   expect terms.cancellation_fee(april(2)) == 166.67
   expect not terms.is_worth_keeping(april(2))
   expect Terms { ..terms, late_fee: 100 }.is_worth_keeping(april(2))
+}
+
+test "rooms is a whole number from 0, or blank or missing for no limit" {
+  expect parse(hotels_csv([xian])).stays[0].room_limit is none
+  (cell, limit) = each(("", none), ("0", some(0)), (" 1000000 ", 1_000_000))
+  expect limited_tour(["{xian},{cell},"]).stays[0].room_limit == limit
+  expect refusal(limited_csv(["{xian},{each("-1", "2.5", "many")},"]))
+    == "hotels.csv, line 2: rooms must be a whole number from 0, or blank"
+  expect refusal(limited_csv([]).replace("overflow_for", "Rooms"))
+    == "hotels.csv has two columns named rooms"
 }

@@ -73,6 +73,7 @@ fn amend(tour_folder: Path, today: Date, is_dry_run: Bool, overrides: Overrides)
       and last travelers.parse returned read_group
       and rules.one_bed_each(saved.current_lists(), read_group, today)
       and rules.rooms_are_right(saved.current_lists(), read_tour, read_group, today)
+      and rules.within_limits(saved.current_lists(), read_tour, today)
   }
 
   // All that `History.amended` claims is true of what's saved.

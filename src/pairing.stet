@@ -3,6 +3,7 @@ import ./sharing { Party, are_related, chose_each_other, may_share }
 
 pub data Lodger {
   party: Party,
+  rank: Int,              // the adult's place in the sheet's order
   room: Int?,             // where the hotel now has this adult tonight, or none for a newcomer
   last_room: Int?,        // the same, but even if tonight has since moved to another hotel
   roommates: List<Text>,  // the adults they share with on other nights, with the latest last

@@ -8,6 +8,7 @@ fn paired(people: [Str], rooms: [Str] = [], usual: [Str] = [], paid_rooms: Int =
     room = rooms.find_where(ids => ids.split('+').has(id))
     Lodger {
       party,
+      rank: 0,
       room,
       last_room: room,
       roommates: pairs.map(ids => ids.split('+').filter(other => other != id).join("")),

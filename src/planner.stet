@@ -1,11 +1,12 @@
 // Works out each hotel's new list from the one that it has.
 import time { Date }
+import ./allotment { Allotment }
 import ./itinerary { Itinerary, Stay }
 import ./lists { Guest, Lists, RoomNight, RoomingList }
 import ./pairing { Lodger }
 import ./refusal { Refusal }
 import ./rules
-import ./seating { Numbering, Roomful, Rooms }
+import ./seating { Numbering, Rooms }
 import ./sharing { Party }
 import ./travelers { Group }
 
@@ -67,8 +68,9 @@ pub fn plan(booked: Lists, tour: Itinerary, group: Group, today: Date) -> Lists 
       before = booked_rooms.get_or_insert((last_hotel, night), Map())
       has_moved = last_hotel != stay.hotel.id
       lodgers = lodgers_of(parties, before, has_moved, roommates)
-      rooms_here = if has_moved { [] } else { before.keys() }
-      for room, guests in plan_night(lodgers, rooms_here, stay, today, edit numbering) {
+      var main = Allotment(stay, if has_moved { Map() } else { before })
+      allotment.settle(lodgers, edit main, night, today)
+      for room, guests in main.rooms(today, edit numbering) {
         invariant every place: RoomNight {
           place.night >= today or list.get(place) == kept.get(place)
         }
@@ -134,31 +136,14 @@ fn lodgers_of(
     for guest in guests { room_of[guest.id] = room }
   }
 
-  parties.map(party => Lodger {
-    party,
-    room: if has_moved { none } else { room_of.get(party.adult.id) },
-    last_room: room_of.get(party.adult.id),
-    roommates: roommates.get(party.adult.id) else [],
+  List.filled_by(parties.size, rank => {
+    party = parties[rank]
+    Lodger {
+      party,
+      rank,
+      room: if has_moved { none } else { room_of.get(party.adult.id) },
+      last_room: room_of.get(party.adult.id),
+      roommates: roommates.get(party.adult.id) else [],
+    }
   })
-}
-
-fn plan_night(
-  take lodgers: List<Lodger>,
-  booked: [Int],
-  stay: Stay,
-  today: Date,
-  edit numbering: Numbering,
-) -> Rooms {
-  paid_rooms = if stay.terms.is_worth_keeping(today) { booked.sorted() } else { [] }
-  var needed = List<Roomful>()
-  for together in take pairing.pair_up(lodgers, stay.beds, paid_rooms.size).rooms() {
-    needed.push(Roomful { lodgers: together, turn: needed.size })
-  }
-
-  var rooms = numbering.assign(needed, Set.of(booked.sorted()))
-  for room in paid_rooms {
-    if not rooms.has(room) { rooms[room] = [] }
-  }
-
-  rooms
 }

@@ -49,6 +49,24 @@ pub spec fn fits_tour(guests: [Guest], hotel: Str, night: Date, tour: Itinerary)
   }
 }
 
+// No hotel's list has more rooms on a night than its limit, counting empty ones.
+pub spec fn within_limits(lists: Lists, tour: Itinerary, today: Date) -> Bool {
+  every stay in tour.stays {
+    every night: Date {
+      if night >= today
+          and stay.check_in <= night < stay.check_out
+          and stay.room_limit is some(limit) {
+        room_count(lists, stay.hotel.id, night) <= limit
+      }
+    }
+  }
+}
+
+pub spec fn room_count(lists: Lists, hotel: Str, night: Date) -> Int {
+  list = lists.get(hotel) else return 0
+  list.count((place, _) => place.night == night)
+}
+
 // No bed is booked for anyone who isn't there that night, and each guest is as the sheet says.
 pub spec fn are_on_trip(guests: [Guest], night: Date, group: Group) -> Bool {
   every guest in guests {

@@ -8,6 +8,11 @@ pub type Rooms = Map<Int, List<Guest>>
 // Those who share one room. `turn` is the order in which they were put together, and choose rooms.
 pub data Roomful { lodgers: List<Lodger>, turn: Int }
 
+// The place of the room's first adult in the sheet's order.
+pub fn Roomful.rank(self) -> Int {
+  @lodgers.map(lodger => lodger.rank).min() else panic("a roomful has an adult")
+}
+
 // The order is fixed, so that sorting the spreadsheet doesn't cause an amendment.
 pub fn Roomful.guests(self) -> List<Guest> {
   guests = @lodgers.flat_map(lodger => lodger.party.guests())

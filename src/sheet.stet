@@ -7,21 +7,24 @@ import ./refusal { Refusal }
 pub type Row { file: Text, line: Int, cells: Map<Text, Text> }
 
 // Every one of `columns` has to be there, so that a misspelled heading isn't read as blank cells.
-// Other columns are ignored.
-pub fn read(file: Str, contents: [u8], columns: [Str]) -> List<Row> {
+// One of `optional` that isn't there is blank in every row. Other columns are ignored.
+pub fn read(file: Str, contents: [u8], columns: [Str], optional: [Str] = []) -> List<Row> {
   text = contents.utf8() else fail Refusal("{file} isn't UTF-8. Save it as \"CSV UTF-8\"")
-  read_rows(file, text, columns) catch csv.ParseError(e) { fail Refusal("{file}: {e}") }
+  read_rows(file, text, columns, optional) catch csv.ParseError(e) { fail Refusal("{file}: {e}") }
 }
 
-fn read_rows(file: Str, text: Str, columns: [Str]) -> List<Row> {
+fn read_rows(file: Str, text: Str, columns: [Str], optional: [Str]) -> List<Row> {
   // A named reader would refuse two ignored columns with the same heading.
   var reader = csv.reader(text, ','), rows = List<Row>()
   _ = reader.next()
   headings = reader.row.map(heading => unicode.trim(heading).lower_ascii())
-  var positions = Map<Text, Int>()
-  for column in columns {
-    positions[column] =
-      headings.find(column) else fail Refusal("{file} has no column named {column}")
+  var positions = Map<Text, Int?>()
+  for column in columns + optional {
+    if columns.has(column) and not headings.has(column) {
+      fail Refusal("{file} has no column named {column}")
+    }
+
+    positions[column] = headings.find(column)
     if headings.count(heading => heading == column) > 1 {
       fail Refusal("{file} has two columns named {column}")
     }
@@ -34,7 +37,10 @@ fn read_rows(file: Str, text: Str, columns: [Str]) -> List<Row> {
 
     if reader.row.all(cell => unicode.trim(cell).is_empty()) { continue }
     var cells = Map<Text, Text>()
-    for column, at in positions { cells[column] = unicode.trim(reader.row[at]) }
+    for column, at in positions {
+      cells[column] = if at is some(index) { unicode.trim(reader.row[index]) } else { "" }
+    }
+
     rows.push(Row { file, line: reader.line, cells })
   }
 
@@ -72,6 +78,12 @@ pub fn Row.integer(self, column: Str, low: Int, high: Int) -> Int {
 
   if @text(column).to_int() is some(number) and low <= number <= high { return number }
   fail @problem("{column} must be a whole number from {low} to {high}")
+}
+
+pub fn Row.optional_count(self, column: Str) -> Int? {
+  cell = try @optional(column)
+  if cell.to_int() is some(number) and number >= 0 { return number }
+  fail @problem("{column} must be a whole number from 0, or blank")
 }
 
 pub fn Row.date(self, column: Str) -> Date {
