@@ -2,6 +2,7 @@
 import time { Date }
 import ./itinerary { Itinerary, Stay, Terms, Yuan }
 import ./lists { Guest, Lists, RoomNight, guests_at }
+import ./rules
 import ./travelers { Group }
 
 pub type Reason =
@@ -65,6 +66,7 @@ pub spec fn are_exact(
   before: Lists,
   after: Lists,
   rates: Rates,
+  tour: Itinerary,
   group: Group,
   today: Date,
 ) -> Bool {
@@ -75,18 +77,45 @@ pub spec fn are_exact(
       } else {
         0
       })
-        + Int(cost.amount > 0 and is_fee(cost, before, after, rates, today))
+        + Int(cost.amount > 0 and is_fee(cost, before, after, rates, tour, today))
         + Int(cost.amount > 0 and is_unused_bed(cost, after, rates, group, today))
   }
 }
 
 // The room has been given up, and this is what the hotel charges for that today.
-pub spec fn is_fee(cost: Cost, before: Lists, after: Lists, rates: Rates, today: Date) -> Bool {
+pub spec fn is_fee(
+  cost: Cost,
+  before: Lists,
+  after: Lists,
+  rates: Rates,
+  tour: Itinerary,
+  today: Date,
+) -> Bool {
   cost.reason is :late_cancellation
     and guests_at(before, cost.hotel, cost.place) is not none
     and guests_at(after, cost.hotel, cost.place) is none
+    and not is_taken_back(cost.hotel, cost.place, before, after, tour)
     and rates.get((cost.hotel, cost.place.night)) is some(terms)
     and cost.amount == terms.cancellation_fee(today)
+}
+
+// Of a night's canceled rooms, as many as were over the limit carry no fee, from the highest down.
+pub spec fn is_taken_back(
+  hotel: Str,
+  place: RoomNight,
+  before: Lists,
+  after: Lists,
+  tour: Itinerary,
+) -> Bool {
+  limit = tour.stay_at(hotel, place.night)?.room_limit else return false
+  list = before.get(hotel) else return false
+  canceled_above = list.count((other, _) => {
+    other.night == place.night
+      and other.room > place.room
+      and guests_at(after, hotel, other) is none
+  })
+
+  canceled_above < rules.room_count(before, hotel, place.night) - limit
 }
 
 // An empty room costs its price. A guest who is alone without having paid for a single costs half
@@ -119,47 +148,71 @@ pub fn revised(
   before: Lists,
   after: Lists,
   rates: Rates,
+  tour: Itinerary,
   group: Group,
   today: Date,
 ) -> List<Cost> {
-  claim are_exact(result, earlier, before, after, rates, group, today)
+  claim are_exact(result, earlier, before, after, rates, tour, group, today)
 
   settled = earlier.filter(cost => cost.reason is :late_cancellation or cost.place.night < today)
-  new = fees(before, after, rates, today) + unused_beds(after, rates, group, today)
+  new = fees(before, after, rates, tour, today) + unused_beds(after, rates, group, today)
   costs = settled + new.filter(cost => cost.amount > 0)
   costs.sorted_by(cost => (cost.place.night, cost.place.room))
 }
 
-fn fees(before: Lists, after: Lists, rates: Rates, today: Date) -> List<Cost> {
+fn fees(before: Lists, after: Lists, rates: Rates, tour: Itinerary, today: Date) -> List<Cost> {
   claim every cost: Cost {
-    result.count_of(cost) == Int(is_fee(cost, before, after, rates, today))
+    result.count_of(cost) == Int(is_fee(cost, before, after, rates, tour, today))
   }
 
   var costs = List<Cost>()
   for hotel, list in before {
     invariant every cost: Cost {
       costs.count_of(cost)
-        == Int(not _rest.has(cost.hotel) and is_fee(cost, before, after, rates, today))
+        == Int(not _rest.has(cost.hotel) and is_fee(cost, before, after, rates, tour, today))
     }
 
     spec done = costs
+    booked = list.keys().group_by(place => place.night)
     for place, _ in list {
       invariant every cost: Cost {
         costs.count_of(cost)
           == done.count_of(cost) + Int(
             cost.hotel == hotel
               and not _rest.has(cost.place)
-              and is_fee(cost, before, after, rates, today)
+              and is_fee(cost, before, after, rates, tour, today)
           )
       }
 
-      if after.get(hotel) is some(kept) and kept.has(place) { continue }
+      if is_booked(after, hotel, place) { continue }
+      if tour.stay_at(hotel, place.night)?.room_limit is some(limit) {
+        that_night = booked.get(place.night) else panic("this room is booked that night")
+        if is_over_limit(hotel, place, that_night, limit, after) { continue }
+      }
+
       amount = terms_for(rates, hotel, place).cancellation_fee(today)
       costs.push(Cost { hotel, place, reason: :late_cancellation, amount })
     }
   }
 
   costs
+}
+
+// Whether this canceled room is one that the hotel took back, of those that were `booked`.
+fn is_over_limit(
+  hotel: Str,
+  place: RoomNight,
+  booked: [RoomNight],
+  limit: Int,
+  after: Lists,
+) -> Bool {
+  booked.size > limit
+    and booked.count(other => other.room > place.room and not is_booked(after, hotel, other))
+      < booked.size - limit
+}
+
+fn is_booked(lists: Lists, hotel: Str, place: RoomNight) -> Bool {
+  lists.get(hotel) is some(list) and list.has(place)
 }
 
 fn unused_beds(current: Lists, rates: Rates, group: Group, today: Date) -> List<Cost> {

@@ -1,4 +1,4 @@
-import ./fixtures { group_of, march, tour_of }
+import ./fixtures { group_of, limited_tour, march, tour_of }
 import ./history { History }
 
 // One night in Xian, on these terms.
@@ -44,4 +44,23 @@ test "a fee that's owed stays as it was, whatever the terms become" {
 test "half a fen is rounded up" {
   (price, half) = each(("333.33", "166.67"), ("333.34", "166.67"), ("0.01", "0.01"))
   expect totals([(night_at(price), ["a F"], 1)])[0].text() == half
+}
+
+// The rooms that carry a fee when four singles were booked, and a late run has these people.
+fn rooms_charged(rooms: Str, people: [Str]) -> List<Int> {
+  row = "xian,Xian,G1,2027-04-01,2027-04-02,2,400,2027-03-20,50"
+  (first, tour) = (limited_tour(["{row},,"]), limited_tour(["{row},{rooms},"]))
+  history = History()
+    .amended(first, group_of(["a F", "b F", "c F", "d F"], first), march(1))
+    .amended(tour, group_of(people, tour), march(21))
+  history.extra_costs.filter(cost => cost.reason is :late_cancellation).map(cost => cost.place.room)
+}
+
+test "as many rooms as were over the limit are canceled with no fee" {
+  expect rooms_charged(each("", "4", "5"), ["d F"]) == [1, 2, 3]
+  expect rooms_charged("3", ["d F"]) == [1, 2]
+  expect rooms_charged("2", ["d F"]) == [1]
+  expect rooms_charged("1", ["d F"]).is_empty()
+  expect rooms_charged("1", []) == [1]
+  expect rooms_charged("0", []).is_empty()
 }

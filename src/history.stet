@@ -120,6 +120,7 @@ pub fn History.amended(self, tour: Itinerary, group: Group, today: Date) -> Hist
       @current_lists(),
       result.current_lists(),
       result.rates,
+      tour,
       group,
       today,
     )
@@ -149,7 +150,7 @@ pub fn History.amended(self, tour: Itinerary, group: Group, today: Date) -> Hist
   }
 
   costs.note_terms(edit next.rates, tour)
-  next.extra_costs = costs.revised(@extra_costs, booked, current, next.rates, group, today)
+  next.extra_costs = costs.revised(@extra_costs, booked, current, next.rates, tour, group, today)
   next.amended_on = today
   next
 }

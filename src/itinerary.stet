@@ -66,6 +66,23 @@ pub fn Itinerary.hotel(self, id: Str) -> Hotel? {
   @stays.first_where(stay => stay.hotel.id == id)?.hotel
 }
 
+// The row that has this hotel on this night.
+pub fn Itinerary.stay_at(self, hotel: Str, night: Date) -> read Stay? {
+  claim (result is none)
+    == every stay in @stays { not (stay.hotel.id == hotel and stay.has(night)) }
+  claim if result is some(found) {
+    found.hotel.id == hotel and found.has(night) and @stays.has(found)
+  }
+
+  @stays.first_where(stay => stay.hotel.id == hotel and stay.has(night))
+}
+
+pub fn Stay.has(self, night: Date) -> Bool {
+  claim result == (@check_in <= night < @check_out)
+
+  @check_in <= night < @check_out
+}
+
 pub fn Stay.nights(self) -> List<Date> {
   claim every night: Date { result.has(night) == (@check_in <= night < @check_out) }
 
