@@ -18,8 +18,8 @@ pub type Rates = Map<(Text, Date), Terms>
 // Each night of the itinerary has the terms that it gives now, and any other keeps its last ones.
 pub spec fn are_latest(rates: Rates, earlier: Rates, tour: Itinerary) -> Bool {
   every key: (Text, Date) {
-    (every stay in tour.stays { not covers(stay, key) or rates.get(key) == stay.terms })
-      and (rates.get(key) == earlier.get(key) or any stay in tour.stays { covers(stay, key) })
+    (every stay in tour.rows() { not covers(stay, key) or rates.get(key) == stay.terms })
+      and (rates.get(key) == earlier.get(key) or any stay in tour.rows() { covers(stay, key) })
   }
 }
 
@@ -30,7 +30,7 @@ pub spec fn covers(stay: Stay, key: (Text, Date)) -> Bool {
 pub fn note_terms(edit rates: Rates, tour: Itinerary) {
   claim are_latest(rates, old rates, tour)
 
-  for stay in tour.stays { note_stay(edit rates, stay) }
+  for stay in tour.rows() { note_stay(edit rates, stay) }
 }
 
 fn note_stay(edit rates: Rates, stay: Stay) {

@@ -47,40 +47,66 @@ pub data Stay {
   terms: Terms,
 }
 
-pub type Itinerary { pub readonly stays: List<Stay> } where stays.size > 0
+pub type Itinerary {
+  pub readonly stays: List<Stay>,  // at the main hotels, in order
+  // at those that take the guests for whom a main one has no room
+  pub readonly overflows: List<Stay>,
+} where stays.size > 0
   // Each stay begins on the day that the one before it ends, and no night is in two of them.
   claim every at in 1..@stays.size { @stays[at - 1].check_out == @stays[at].check_in }
   claim every later, stay in @stays {
     every at in 0..later { @stays[at].check_out <= stay.check_in }
   }
 
+  // A night has at most one overflow hotel, which isn't its main one.
+  claim every later, overflow in @overflows {
+    every at in 0..later { not @overflows[at].overlaps(overflow) }
+  }
+
+  claim every overflow in @overflows {
+    every stay in @stays {
+      not stay.overlaps(overflow) or stay.hotel.id != overflow.hotel.id
+    }
+  }
+
 pub fn Itinerary.start(self) -> Date { @stays[0].check_in }
 pub fn Itinerary.end(self) -> Date { @stays[@stays.size - 1].check_out }
 
+// Every row of the sheet, whether it's a main hotel's or an overflow hotel's.
+pub fn Itinerary.rows(self) -> List<Stay> { @stays + @overflows }
+
 pub fn Itinerary.hotel(self, id: Str) -> Hotel? {
-  claim (result is none) == every stay in @stays { stay.hotel.id != id }
+  claim (result is none) == every stay in @rows() { stay.hotel.id != id }
   claim if result is some(hotel) {
-    hotel.id == id and any stay in @stays { stay.hotel == hotel }
+    hotel.id == id and any stay in @rows() { stay.hotel == hotel }
   }
 
-  @stays.first_where(stay => stay.hotel.id == id)?.hotel
+  @first_row(stay => stay.hotel.id == id)?.hotel
 }
 
 // The row that has this hotel on this night.
 pub fn Itinerary.stay_at(self, hotel: Str, night: Date) -> read Stay? {
   claim (result is none)
-    == every stay in @stays { not (stay.hotel.id == hotel and stay.has(night)) }
+    == every stay in @rows() { not (stay.hotel.id == hotel and stay.has(night)) }
   claim if result is some(found) {
-    found.hotel.id == hotel and found.has(night) and @stays.has(found)
+    found.hotel.id == hotel and found.has(night) and @rows().has(found)
   }
 
-  @stays.first_where(stay => stay.hotel.id == hotel and stay.has(night))
+  @first_row(stay => stay.hotel.id == hotel and stay.has(night))
+}
+
+fn Itinerary.first_row(self, is_wanted: fn(Stay) -> Bool) -> read Stay? {
+  @stays.first_where(is_wanted) else @overflows.first_where(is_wanted)
 }
 
 pub fn Stay.has(self, night: Date) -> Bool {
   claim result == (@check_in <= night < @check_out)
 
   @check_in <= night < @check_out
+}
+
+pub fn Stay.overlaps(self, other: Stay) -> Bool {
+  @check_in < other.check_out and other.check_in < @check_out
 }
 
 pub fn Stay.nights(self) -> List<Date> {
@@ -94,10 +120,10 @@ pub fn parse(contents: [u8]) -> Itinerary {
     "hotels.csv",
     contents,
     ["id", "name", "reference", "check_in", "check_out", "beds", "price", "free_until", "late_fee"],
-    optional: ["rooms"],
+    optional: ["rooms", "overflow_for"],
   )
 
-  var stays = List<Stay>()
+  var stays = List<Stay>(), hotels = Map<Text, Hotel>()
   for row in rows {
     invariant every later, each in stays {
       each.check_in < each.check_out
@@ -105,19 +131,47 @@ pub fn parse(contents: [u8]) -> Itinerary {
     }
 
     stay = parse_stay(row)
-    if stays.last() is some(previous) and previous.check_out != stay.check_in {
+    main_id = row.optional("overflow_for")
+    if main_id == stay.hotel.id { fail row.problem("overflow_for must be another hotel's id") }
+    if main_id is none and stays.last() is some(previous) and previous.check_out != stay.check_in {
       fail row.problem("check_in must be {previous.check_out}, when the stay above it ends")
     }
 
-    if stays.any(other => other.hotel.id == stay.hotel.id and other.hotel != stay.hotel) {
+    if hotels.get_or_insert(stay.hotel.id, stay.hotel) != stay.hotel {
       fail row.problem("{stay.hotel.id} has another name or reference above")
     }
 
-    stays.push(stay)
+    if main_id is none { stays.push(stay) }
   }
 
+  overflows = parse_overflows(rows, stays)
   if stays.is_empty() { fail Refusal("hotels.csv lists no hotel") }
-  Itinerary { stays }
+  Itinerary { stays, overflows }
+}
+
+// `stays` leave no night out, from the first to the last.
+fn parse_overflows(rows: [Row], stays: [Stay]) -> List<Stay> {
+  var overflows = List<Stay>()
+  for row in rows {
+    main_id = row.optional("overflow_for") else continue
+    overflow = parse_stay(row)
+    is_at_main = stays.any(stay => stay.check_in <= overflow.check_in)
+      and stays.any(stay => overflow.check_out <= stay.check_out)
+      and stays.all(stay => not stay.overlaps(overflow) or stay.hotel.id == main_id)
+    if not is_at_main {
+      fail row.problem(
+        "overflow_for is {main_id}, but not all of this row's nights are spent there"
+      )
+    }
+
+    if overflows.any(other => other.overlaps(overflow)) {
+      fail row.problem("a row above already has overflow_for {main_id} on one of these nights")
+    }
+
+    overflows.push(overflow)
+  }
+
+  overflows
 }
 
 // The id goes in file names, and some disks don't tell upper case from lower.

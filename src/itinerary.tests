@@ -72,3 +72,50 @@ test "rooms is a whole number from 0, or blank or missing for no limit" {
   expect refusal(limited_csv([]).replace("overflow_for", "Rooms"))
     == "hotels.csv has two columns named rooms"
 }
+
+// A row from one day in April to another.
+fn row(id: Str, check_in: Int, check_out: Int, overflow_for: Str = "") -> Text {
+  "{id},{id},G1,{april(check_in)},{april(check_out)},2,400,2027-03-20,50,,{overflow_for}"
+}
+
+// Dali has the nights of 2, 3 and 5 April, and Shaxi has the one between.
+fn main_rows() -> List<Text> {
+  [row("dali", 2, 3), row("dali", 3, 4), row("shaxi", 4, 5), row("dali", 5, 6)]
+}
+
+fn sheet_of(rows: [Text]) -> Text { limited_csv(rows.map(each => each[..])) }
+
+test "an overflow row may stand anywhere, span two stays, and be a main hotel on another night" {
+  var rows = main_rows()
+  rows.insert(each(0..5), row("shaxi", 2, 4, overflow_for: "dali"))
+  tour = parse(sheet_of(rows + [row("lake", 4, 5, "shaxi"), row("lake", 5, 6, "dali")]))
+  expect tour.stays == parse(sheet_of(main_rows())).stays
+  expect tour.overflows.map(stay => stay.hotel.id) == ["shaxi", "lake", "lake"]
+  expect tour.hotel("lake")?.name == "lake"
+  expect tour.stay_at("shaxi", april(3))?.check_in == april(2)
+}
+
+test "an overflow row is refused unless each of its nights is spent at its main hotel" {
+  (check_in, check_out, main) = each(
+    (1, 3, "dali"),
+    (5, 7, "dali"),
+    (7, 8, "dali"),
+    (3, 6, "dali"),
+    (2, 3, "shaxi"),
+    (2, 3, "lugu"),
+  )
+  lake = row("lake", check_in, check_out, main)
+  expect refusal(sheet_of([lake] + each(main_rows(), [])))
+    == "hotels.csv, line 2: overflow_for is {main}, but not all of this row's nights are spent there"
+}
+
+test "an overflow row is refused for itself, for another one, or as a night's second" {
+  rows = main_rows() + [row("lake", 2, 4, "dali")]
+  expect refusal(sheet_of(rows + [row("dali", 5, 6, "dali").replace("G1", each("G1", "G2"))]))
+    == "hotels.csv, line 7: overflow_for must be another hotel's id"
+  expect refusal(sheet_of(rows + [row("hill", 2, 4, "lake")])).contains("overflow_for is lake, but")
+  expect refusal(sheet_of(rows + [row(each("hill", "lake"), 3, 4, "dali")]))
+    == "hotels.csv, line 7: a row above already has overflow_for dali on one of these nights"
+  expect refusal(sheet_of(rows + [row("shaxi", 5, 6, "dali").replace("G1", "G2")]))
+    == "hotels.csv, line 7: shaxi has another name or reference above"
+}
