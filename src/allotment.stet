@@ -1,4 +1,4 @@
-// Settles who gets a night's rooms, when the hotel has only so many.
+// Settles who sleeps at a night's main hotel, and who goes to its overflow hotel.
 import time { Date }
 import ./itinerary { Stay }
 import ./pairing { Lodger }
@@ -7,7 +7,7 @@ import ./seating { Numbering, Roomful, Rooms, Seating }
 
 // One hotel's rooms on one night.
 pub type Allotment {
-  stay: Stay,
+  pub readonly stay: Stay,
   guests: Set<Text>,             // who had a bed here before this run
   booked: List<Int>,             // the lowest number first
   roomfuls: List<Roomful> = [],  // who sleeps here
@@ -19,25 +19,71 @@ pub fn Allotment.new(take stay: Stay, before: Rooms) -> Allotment {
   Allotment { stay, guests, booked: before.keys().sorted() }
 }
 
-// Chooses the roommates, and gives each roomful to the hotel.
-pub fn settle(take lodgers: List<Lodger>, edit main: Allotment, night: Date, today: Date) {
-  var of_main = List<Roomful>(), newcomers = List<Roomful>()
-  for turn, together in take pairing.pair_up(lodgers, main.stay.beds, main.paid_count(today))
+// The hotels that the group may use on one night.
+pub data Night { date: Date, main: Allotment, overflow: Allotment? }
+
+pub fn Night.has_hotel(self, id: Str) -> Bool {
+  @main.stay.hotel.id == id or @overflow?.stay.hotel.id == id
+}
+
+// Chooses the roommates, and gives each roomful to one of the hotels.
+pub fn Night.settle(edit self, take lodgers: List<Lodger>, today: Date) {
+  var of_main = List<Roomful>(), of_overflow = List<Roomful>()
+  var newcomers = List<Roomful>(), displaced = List<Roomful>()
+  for turn, together in take pairing.pair_up(lodgers, @main.stay.beds, @main.paid_count(today))
       .rooms() {
     roomful = Roomful { lodgers: together, turn }
-    if main.had(roomful) { of_main.push(roomful) } else { newcomers.push(roomful) }
-  }
-
-  for roomful in take main.keep(of_main) + in_sheet_order(newcomers) {
-    if not main.has_spare_room() {
-      fail Refusal(
-        "{main.stay.hotel.id} has too few rooms for the night of {night}. "
-          + "Ask for more, and raise rooms in hotels.csv"
-      )
+    if @main.had(roomful) {
+      of_main.push(roomful)
+    } else if @overflow is some(overflow) and overflow.had(roomful) {
+      if overflow.fits(roomful) { of_overflow.push(roomful) } else { displaced.push(roomful) }
+    } else {
+      newcomers.push(roomful)
     }
-
-    main.roomfuls.push(roomful)
   }
+
+  if edit @overflow is some(overflow) { displaced.append(overflow.keep(of_overflow)) }
+  for roomful in take @main.keep(of_main) { @place(roomful) }
+  for roomful in take in_sheet_order(newcomers) { @place_newcomers(roomful, today) }
+  for roomful in take in_sheet_order(displaced) { @place(roomful) }
+}
+
+// Newcomers take an empty, wholly paid room at either hotel before one is added.
+fn Night.place_newcomers(edit self, take roomful: Roomful, today: Date) {
+  if not @main.has_free_room()
+      and edit @overflow is some(overflow)
+      and overflow.roomfuls.size < overflow.paid_count(today)
+      and overflow.fits(roomful) {
+    overflow.roomfuls.push(roomful)
+  } else {
+    @place(roomful)
+  }
+}
+
+fn Night.place(edit self, take roomful: Roomful) {
+  if @main.has_spare_room() {
+    @main.roomfuls.push(roomful)
+    return
+  }
+
+  full = "{@main.stay.hotel.id} has too few rooms for the night of {@date}"
+  edit overflow = @overflow else fail Refusal(
+    "{full}. Ask for more and raise rooms in hotels.csv, or add an overflow hotel"
+  )
+  id = overflow.stay.hotel.id
+  if not overflow.has_spare_room() {
+    fail Refusal("{full}, and so has {id}. Ask for more and raise rooms in hotels.csv")
+  }
+
+  if not overflow.fits(roomful) {
+    guests = roomful.guests().map(guest => guest.id).join(" + ")
+    fail Refusal(
+      "{full}, and {guests} don't fit in the {overflow.stay.beds} beds of a room at {id}. "
+        + "Ask for another room, or a larger one"
+    )
+  }
+
+  overflow.roomfuls.push(roomful)
 }
 
 fn in_sheet_order(take roomfuls: List<Roomful>) -> List<Roomful> {
@@ -52,7 +98,7 @@ fn Allotment.had(self, roomful: Roomful) -> Bool {
 // Keeps the hotel's own guests in its booked rooms, and returns those who are left without one.
 // Over the limit, the rooms that they don't need go first, and then the highest numbers.
 fn Allotment.keep(edit self, take own: List<Roomful>) -> List<Roomful> {
-  var seating = Seating(own, Set.of(@booked))
+  var seating = Seating(own, @stay.hotel.id, Set.of(@booked))
   seating.waiting = in_sheet_order(replace(edit seating.waiting, []))
   seating.offer(_ => copy @booked)
 
@@ -70,6 +116,14 @@ fn Allotment.within_limit(self, count: Int) -> Int {
   if @stay.room_limit is some(limit) { min(count, limit) } else { count }
 }
 
+fn Allotment.fits(self, roomful: Roomful) -> Bool {
+  roomful.lodgers.sum(lodger => 1 + lodger.party.children.size) <= @stay.beds
+}
+
+// A booked room has nobody in it so far.
+fn Allotment.has_free_room(self) -> Bool { @roomfuls.size < @booked.size }
+
+// There's a free room, or one can be added.
 fn Allotment.has_spare_room(self) -> Bool {
   not (@stay.room_limit is some(limit) and @roomfuls.size >= limit)
 }
@@ -81,7 +135,7 @@ fn Allotment.paid_count(self, today: Date) -> Int {
 
 // The hotel's rooms, once the night is settled. A wholly paid one is kept even if it's empty.
 pub fn Allotment.rooms(take self, today: Date, edit numbering: Numbering) -> Rooms {
-  var rooms = numbering.assign(take @roomfuls, Set.of(@booked))
+  var rooms = numbering.assign(take @roomfuls, @stay.hotel.id, Set.of(@booked))
   if @stay.terms.is_worth_keeping(today) {
     for room in @booked {
       if not rooms.has(room) { rooms[room] = [] }

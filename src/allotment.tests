@@ -4,6 +4,8 @@ import ./planner
 
 const a = "a F sharing=anyone"
 const b = "b F sharing=anyone"
+const family: List<Str> = ["ma F family=x", "pa M family=x", "kid F family=x own_adult=ma"]
+const full = "dali has too few rooms for the night of 2027-04-01"
 
 // A hotel on the night of 1 April, which is free to cancel until 20 March. Its booked rooms are
 // given as in "1:a+b 2:c 3:".
@@ -27,22 +29,35 @@ fn shown(planned: Lists, hotel: Str) -> Text {
   list.map((place, guests) => "{place.room}:{guests.map(g => g.id).join("+")}").sorted().join(" ")
 }
 
-// The rooms that a run on 21 March leaves, or its refusal.
-fn alone(dali: Inn, people: [Str]) -> Text {
-  tour = limited_tour([dali.row("dali", "")])
-  booked: Lists = Map.of_pairs([("dali", dali.list())])
-  planned = planner.plan(booked, tour, group_of(people, tour), march(21)) catch e {
+// Returns the rooms that a run on that day in March leaves at each hotel, or else its refusal.
+fn planned(rows: [Text], booked: Lists, people: [Str], day: Int) -> Text {
+  tour = limited_tour(rows.map(row => row[..]))
+  lists = planner.plan(booked, tour, group_of(people, tour), march(day)) catch e {
     return e.message
   }
 
-  shown(planned, "dali")
+  "{shown(lists, "dali")} | {shown(lists, "lake")}".trim_suffix("| ").trim()
+}
+
+fn alone(dali: Inn, people: [Str]) -> Text {
+  planned([dali.row("dali", "")], Map.of_pairs([("dali", dali.list())]), people, 21)
+}
+
+fn lists_of(dali: Inn, lake: Inn) -> Lists {
+  Map.of_pairs([("dali", dali.list()), ("lake", lake.list())])
+}
+
+fn both(dali: Inn, lake: Inn, people: [Str], day: Int = 21) -> Text {
+  planned([dali.row("dali", ""), lake.row("lake", "dali")], lists_of(dali, lake), people, day)
 }
 
 test "a night whose rooms run out is refused" {
   expect alone(Inn { rooms: "2" }, [a, b, "m M"]) == "1:a+b 2:m"
   expect alone(Inn { rooms: "0" }, []) == ""
   expect alone(Inn { rooms: each("0", "1") }, [a, b, "m M"])
-    == "dali has too few rooms for the night of 2027-04-01. Ask for more, and raise rooms in hotels.csv"
+    == "{full}. Ask for more and raise rooms in hotels.csv, or add an overflow hotel"
+  expect both(Inn { rooms: "1" }, Inn { rooms: "1" }, ["m M", "n M", "o M"])
+    == "{full}, and so has lake. Ask for more and raise rooms in hotels.csv"
 }
 
 test "a lower limit takes the rooms that nobody needs, even if they're wholly paid" {
@@ -52,4 +67,67 @@ test "a lower limit takes the rooms that nobody needs, even if they're wholly pa
   expect alone(Inn { ..paid, rooms: "3" }, [a, b, "m M"]) == "1:m 2:a 4:b"
   expect alone(Inn { ..paid, rooms: "2" }, [a, b]) == "2:a 4:b"
   expect alone(Inn { ..paid, rooms: "1" }, [a, b]) == "2:a+b"
+}
+
+test "the main hotel's guests come first, and then newcomers by each room's first adult" {
+  expect both(Inn { rooms: "2" }, Inn {}, ["m M", a, "n M", b]) == "1:a+b 2:m | 1:n"
+  expect both(Inn { booked: "1:n", rooms: "2" }, Inn {}, ["m M", a, "n M", b]) == "1:n 2:m | 1:a+b"
+  expect both(Inn { rooms: "0" }, Inn {}, ["m M", a, b]) == "| 1:a+b 2:m"
+  expect both(Inn {}, Inn {}, ["m M", a, b]) == "1:a+b 2:m"
+}
+
+test "roommates who part both come before a newcomer, and so does a child's new adult" {
+  people: List<Str> = ["m M", "a F", "b F"]
+  expect both(Inn { booked: "1:a+b", rooms: "2" }, Inn {}, people) == "1:a 2:b | 1:m"
+  expect both(Inn { booked: "1:a+b", rooms: "1" }, Inn {}, people) == "1:a | 1:m 2:b"
+  expect both(Inn { booked: "1:pa+kid", rooms: "1" }, Inn {}, ["m M", family[0], family[2]])
+    == "1:ma+kid | 1:m"
+}
+
+test "a lower limit sends away the highest numbers, once no other room is left to take" {
+  people: List<Str> = ["o M", "n M", "m M"]
+  expect both(Inn { booked: "1:m 2:x 3:n 4:o", rooms: "3" }, Inn {}, ["p M"] + people)
+    == "1:m 3:n 4:o | 1:p"
+  expect both(Inn { booked: "1:m 2:x 3:n 4:o", rooms: "2" }, Inn {}, people) == "1:m 3:n | 1:o"
+  expect both(Inn { rooms: "1" }, Inn { booked: "1:m 2:n 3:o", rooms: "2" }, people)
+    == "1:o | 1:m 2:n"
+}
+
+test "roommates are chosen across both hotels, and equal numbers aren't one room" {
+  expect both(Inn { booked: "1:a", rooms: "1" }, Inn { booked: "1:b" }, [b, a]) == "1:a+b"
+  expect both(Inn { booked: "1:m", rooms: "1" }, Inn { booked: "1:a" }, ["m M", b, a])
+    == "1:m | 1:a+b"
+  expect both(Inn { booked: "1:a", rooms: "1" }, Inn { booked: "1:b" }, [
+    a,
+    b,
+    "c F sharing=anyone",
+  ]) == "1:a+c | 1:b"
+  chosen: List<Str> = ["b F roommate=c", "c F roommate=b", a]
+  expect both(Inn { booked: "1:a+b", rooms: "1" }, Inn { booked: "1:c" }, chosen) == "1:a | 1:b+c"
+}
+
+test "newcomers take an empty, wholly paid room that they fit before one is added" {
+  paid = Inn { booked: "1:x", late_fee: 100, beds: 2 }
+  expect both(Inn {}, paid, ["m M", "n M"]) == "1:n | 1:m"
+  expect both(Inn { booked: "1:y", late_fee: each(50, 100) }, paid, ["m M"]) == "1:m | 1:"
+  expect both(Inn {}, paid, family) == "1:ma+pa+kid | 1:"
+  expect both(Inn {}, Inn { ..paid, late_fee: 99 }, ["m M"]) == "1:m"
+  expect both(Inn { booked: "1:a+b" }, paid, ["a F", "b F"]) == "1:a 2:b | 1:"
+}
+
+test "a room that has to go is refused if it doesn't fit, and isn't parted" {
+  too_small = "{full}, and ma + pa + kid don't fit in the 2 beds of a room at lake. "
+    + "Ask for another room, or a larger one"
+  expect both(Inn { rooms: "1" }, Inn { beds: 2 }, ["m M"] + family) == too_small
+  expect both(Inn { rooms: "1" }, Inn { beds: 2 }, family + ["m M"]) == "1:ma+pa+kid | 1:m"
+  lake = Inn { booked: "1:ma+pa", beds: 2, late_fee: 100 }
+  expect both(Inn { rooms: "0" }, lake, family) == too_small
+  expect both(Inn { rooms: "1" }, lake, family) == "1:ma+pa+kid | 1:"
+}
+
+test "roommates stay together when their overflow hotel is dropped" {
+  (dali, lake) = (Inn { booked: "1:a" }, Inn { booked: "1:b+d 2:c+e" })
+  people = ["a", "b", "c", "d", "e"].map(id => "{id} F sharing=anyone")
+  expect planned([dali.row("dali", "")], lists_of(dali, lake), people.map(row => row[..]), 21)
+    == "1:a 2:b+d 3:c+e"
 }

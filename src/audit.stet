@@ -40,9 +40,8 @@ fn room_fault(guests: [Guest], hotel: Str, night: Date, tour: Itinerary, group: 
   claim if result is none { rules.all_agreed(guests, group) }
   claim if result is none { rules.relatives_are_kept_apart(guests, group) }
 
-  stay =
-    tour.stays.first_where(each => each.check_in <= night < each.check_out) else return :wrong_room
-  if stay.hotel.id != hotel or guests.size > stay.beds { return :wrong_room }
+  stay = tour.stay_at(hotel, night) else return :wrong_room
+  if guests.size > stay.beds { return :wrong_room }
 
   var room = List<Traveler>()
   for at, guest in guests {
@@ -65,7 +64,7 @@ fn room_fault(guests: [Guest], hotel: Str, night: Date, tour: Itinerary, group: 
 fn is_within_limits(lists: Lists, tour: Itinerary, today: Date) -> Bool {
   claim if result { rules.within_limits(lists, tour, today) }
 
-  tour.stays.all(stay => {
+  tour.rows().all(stay => {
     limit = stay.room_limit else return true
     stay.nights().all(night => night < today or count_rooms(lists, stay.hotel.id, night) <= limit)
   })

@@ -87,3 +87,23 @@ test "a room over the limit is found, even an empty one, until its night is over
   expect find_fault(Map.of_pairs([("xian", list)]), tour, Map(), april(1)) == :over_limit
   expect find_fault(Map.of_pairs([("xian", list)]), tour, Map(), april(2)) is none
 }
+
+test "an overflow hotel has its own nights, beds and limit" {
+  tour = limited_tour([
+    "xian,Xian,G1,2027-04-01,2027-04-03,3,400,2027-03-20,100,,",
+    "lake,Lake,L1,2027-04-02,2027-04-03,2,400,2027-03-20,100,1,xian",
+  ])
+
+  guest = Guest { id: "a", name: "A", sex: :female, is_child: false }
+  (day, room_count, guest_count, fault) = each(
+    (2, 1, 0, none),
+    (1, 1, 0, some(Fault.wrong_room)),
+    (2, 1, 3, Fault.wrong_room),
+    (2, 2, 0, Fault.over_limit),
+  )
+  list: RoomingList = Map.of_pairs(List.filled_by(room_count, room => {
+    (RoomNight { night: april(day), room }, List.filled(guest_count, guest))
+  }))
+
+  expect find_fault(Map.of_pairs([("lake", list)]), tour, Map(), march(1)) == fault
+}

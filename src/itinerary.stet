@@ -95,6 +95,10 @@ pub fn Itinerary.stay_at(self, hotel: Str, night: Date) -> read Stay? {
   @first_row(stay => stay.hotel.id == hotel and stay.has(night))
 }
 
+pub fn Itinerary.overflow_on(self, night: Date) -> read Stay? {
+  @overflows.first_where(stay => stay.has(night))
+}
+
 fn Itinerary.first_row(self, is_wanted: fn(Stay) -> Bool) -> read Stay? {
   @stays.first_where(is_wanted) else @overflows.first_where(is_wanted)
 }

@@ -1,11 +1,13 @@
 // Chooses the roommates for one night, and moves as few people as it can.
 import ./sharing { Party, are_related, chose_each_other, may_share }
 
+pub data Room { hotel: Text, number: Int }
+
 pub data Lodger {
   party: Party,
-  rank: Int,              // the adult's place in the sheet's order
-  room: Int?,             // where the hotel now has this adult tonight, or none for a newcomer
-  last_room: Int?,        // the same, but even if tonight has since moved to another hotel
+  rank: Int,  // the adult's place in the sheet's order
+  room: Room?,  // where tonight's hotels now have this adult tonight, or none for a newcomer
+  last_room: Room?,  // the same, but even if tonight has since moved to another hotel
   roommates: List<Text>,  // the adults they share with on other nights, with the latest last
 }
 

@@ -5,7 +5,8 @@ fn paired(people: [Str], rooms: [Str] = [], usual: [Str] = [], paid_rooms: Int =
   lodgers = sharing.parties_on(group_of(people), april(1)).map(party => {
     id = party.adult.id
     pairs = usual.filter(ids => ids.split('+').has(id))
-    room = rooms.find_where(ids => ids.split('+').has(id))
+    room =
+      rooms.find_where(ids => ids.split('+').has(id)).map(number => Room { hotel: "xian", number })
     Lodger {
       party,
       rank: 0,

@@ -1,14 +1,17 @@
 // Works out each hotel's new list from the one that it has.
 import time { Date }
-import ./allotment { Allotment }
+import ./allotment { Allotment, Night }
 import ./itinerary { Itinerary, Stay }
 import ./lists { Guest, Lists, RoomNight, RoomingList }
-import ./pairing { Lodger }
+import ./pairing { Lodger, Room }
 import ./refusal { Refusal }
 import ./rules
 import ./seating { Numbering, Rooms }
 import ./sharing { Party }
 import ./travelers { Group }
+
+// One night's booked rooms, by hotel id.
+type Booked = Map<Text, Rooms>
 
 // The adults that each adult shares with on any night, with the latest last.
 type Roommates = Map<Text, List<Text>>
@@ -22,9 +25,8 @@ pub fn plan(booked: Lists, tour: Itinerary, group: Group, today: Date) -> Lists 
 
   claim if succeeds { rules.same_past(booked, result, today) }
 
-  var planned: Lists = Map(), booked_rooms = Map<(Text, Date), Rooms>()
+  var planned: Lists = Map(), booked_rooms = Map<Date, Booked>()
   var numberings = Map<Text, Numbering>(), roommates: Roommates = Map()
-  var last_hotels = Map<Date, Text>()
   for hotel, list in booked {
     invariant every id, _ in booked { _rest.has(id) or planned.has(id) }
     invariant every id: Text, place: RoomNight {
@@ -41,8 +43,8 @@ pub fn plan(booked: Lists, tour: Itinerary, group: Group, today: Date) -> Lists 
     for place, guests in list {
       note_roommates(edit roommates, guests)
       if place.night >= today {
-        booked_rooms.get_or_insert((hotel, place.night), Map())[place.room] = guests
-        last_hotels[place.night] = hotel
+        edit that_night = booked_rooms.get_or_insert(place.night, Map())
+        that_night.get_or_insert(hotel, Map())[place.room] = guests
       }
     }
   }
@@ -51,43 +53,65 @@ pub fn plan(booked: Lists, tour: Itinerary, group: Group, today: Date) -> Lists 
     invariant every id, _ in booked { planned.has(id) }
     invariant rules.same_past(booked, planned, today)
 
-    spec earlier = planned
-    edit list = planned.get_or_insert(stay.hotel.id, Map())
-    edit numbering = numberings.get_or_insert(stay.hotel.id, Numbering.of(Map()))
-    spec kept = list
-
+    _ = planned.get_or_insert(stay.hotel.id, Map())
     for night in stay.nights() {
-      invariant every place: RoomNight {
-        place.night >= today or list.get(place) == kept.get(place)
-      }
+      invariant every id, _ in booked { planned.has(id) }
+      invariant rules.same_past(booked, planned, today)
 
       if night < today { continue }
+      before = booked_rooms.get_or_insert(night, Map())
       parties = sharing.parties_on(group, night)
-      check_beds(parties, stay)
-      last_hotel = last_hotels.get(night) else stay.hotel.id
-      before = booked_rooms.get_or_insert((last_hotel, night), Map())
-      has_moved = last_hotel != stay.hotel.id
-      lodgers = lodgers_of(parties, before, has_moved, roommates)
-      var main = Allotment(stay, if has_moved { Map() } else { before })
-      allotment.settle(lodgers, edit main, night, today)
-      for room, guests in main.rooms(today, edit numbering) {
-        invariant every place: RoomNight {
-          place.night >= today or list.get(place) == kept.get(place)
-        }
+      for each in take settle_night(parties, before, roommates, stay, tour, night, today) {
+        invariant every id, _ in booked { planned.has(id) }
+        invariant rules.same_past(booked, planned, today)
 
-        note_roommates(edit roommates, guests)
-        list[RoomNight { night, room }] = guests
+        hotel = copy each.stay.hotel.id
+        rooms = each.rooms(today, edit numberings.get_or_insert(hotel, Numbering.of(Map())))
+        for _, guests in rooms { note_roommates(edit roommates, guests) }
+        add_rooms(edit planned, hotel, night, rooms)
       }
     }
-
-    prove every id: Text {
-      id == stay.hotel.id or identical(planned.get(id), earlier.get(id))
-    }
-
-    prove rules.same_past(earlier, planned, today)
   }
 
   planned
+}
+
+// Returns the main hotel's share of the guests, and then any overflow hotel's.
+fn settle_night(
+  parties: [Party],
+  before: Booked,
+  roommates: Roommates,
+  stay: Stay,
+  tour: Itinerary,
+  date: Date,
+  today: Date,
+) -> List<Allotment> {
+  check_beds(parties, stay)
+  overflow = tour.overflow_on(date)
+  var night = Night {
+    date,
+    main: allotment_at(stay, before),
+    overflow: overflow.map(other => allotment_at(other, before)),
+  }
+
+  night.settle(lodgers_of(parties, before, night, roommates), today)
+  if night.overflow is some(second) { [night.main, second] } else { [night.main] }
+}
+
+fn allotment_at(stay: Stay, before: Booked) -> Allotment {
+  Allotment(stay, before.get(stay.hotel.id) else Map())
+}
+
+fn add_rooms(edit planned: Lists, hotel: Str, night: Date, take rooms: Rooms) {
+  claim every id, _ in old planned { planned.has(id) }
+  claim every id: Text, place: RoomNight {
+    place.night == night
+      or lists.guests_at(planned, id, place) == lists.guests_at(old planned, id, place)
+  }
+
+  for room, guests in rooms {
+    planned.get_or_insert(hotel, Map())[RoomNight { night, room }] = guests
+  }
 }
 
 fn past_of(list: RoomingList, today: Date) -> RoomingList {
@@ -124,25 +148,28 @@ fn check_beds(parties: [Party], stay: Stay) {
   }
 }
 
-// If the night `has_moved`, the rooms in `before` are at another hotel.
+// `before` may have rooms at a hotel that no longer has this night, whose guests are newcomers.
 fn lodgers_of(
   parties: [Party],
-  before: Rooms,
-  has_moved: Bool,
+  before: Booked,
+  night: Night,
   roommates: Roommates,
 ) -> List<Lodger> {
-  var room_of = Map<Text, Int>()
-  for room, guests in before {
-    for guest in guests { room_of[guest.id] = room }
+  var room_of = Map<Text, Room>()
+  for hotel, rooms in before {
+    for number, guests in rooms {
+      for guest in guests { room_of[guest.id] = Room { hotel, number } }
+    }
   }
 
   List.filled_by(parties.size, rank => {
     party = parties[rank]
+    last_room = room_of.get(party.adult.id)
     Lodger {
       party,
       rank,
-      room: if has_moved { none } else { room_of.get(party.adult.id) },
-      last_room: room_of.get(party.adult.id),
+      room: if last_room is some(room) and night.has_hotel(room.hotel) { room } else { none },
+      last_room,
       roommates: roommates.get(party.adult.id) else [],
     }
   })

@@ -28,7 +28,7 @@ pub spec fn beds_in_room(place: RoomNight, guests: [Guest], id: Str, night: Date
   if place.night == night { guests.count(guest => guest.id == id) } else { 0 }
 }
 
-// Each booked room is at that night's hotel, and keeps the rules below.
+// Each booked room is at one of that night's hotels, and keeps the rules below.
 pub spec fn rooms_are_right(lists: Lists, tour: Itinerary, group: Group, today: Date) -> Bool {
   every hotel, list in lists {
     every place, guests in list {
@@ -44,14 +44,14 @@ pub spec fn rooms_are_right(lists: Lists, tour: Itinerary, group: Group, today: 
 }
 
 pub spec fn fits_tour(guests: [Guest], hotel: Str, night: Date, tour: Itinerary) -> Bool {
-  any stay in tour.stays {
+  any stay in tour.rows() {
     stay.hotel.id == hotel and stay.check_in <= night < stay.check_out and guests.size <= stay.beds
   }
 }
 
 // No hotel's list has more rooms on a night than its limit, counting empty ones.
 pub spec fn within_limits(lists: Lists, tour: Itinerary, today: Date) -> Bool {
-  every stay in tour.stays {
+  every stay in tour.rows() {
     every night: Date {
       if night >= today
           and stay.check_in <= night < stay.check_out

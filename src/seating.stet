@@ -1,6 +1,6 @@
 // Gives each set of roommates at one hotel a room number, and moves as few people as it can.
 import ./lists { Guest, RoomingList }
-import ./pairing { Lodger }
+import ./pairing { Lodger, Room }
 
 // The guests of each room on one night.
 pub type Rooms = Map<Int, List<Guest>>
@@ -19,7 +19,7 @@ pub fn Roomful.guests(self) -> List<Guest> {
   guests.sorted_by(guest => (guest.is_child, guest.id[..]))
 }
 
-fn Roomful.own_rooms(self) -> List<Int> {
+fn Roomful.own_rooms(self) -> List<Room> {
   var rooms = @lodgers.filter_map(lodger => lodger.room)
   rooms.dedup()
   rooms
@@ -28,7 +28,7 @@ fn Roomful.own_rooms(self) -> List<Int> {
 pub data Seating { waiting: List<Roomful>, rooms: Map<Int, Roomful> }
 
 // Begins by leaving roommates in a room that one of them has, if it's still booked.
-pub fn Seating.new(take needed: List<Roomful>, booked: Set<Int>) -> Seating {
+pub fn Seating.new(take needed: List<Roomful>, hotel: Str, booked: Set<Int>) -> Seating {
   needed.sort_by_int(roomful => roomful.turn)
   var seating = Seating { waiting: needed, rooms: Map() }
 
@@ -36,7 +36,8 @@ pub fn Seating.new(take needed: List<Roomful>, booked: Set<Int>) -> Seating {
   for room_count in [1, 2] {
     seating.offer(roomful => {
       own = roomful.own_rooms()
-      if own.size == room_count { own.filter(room => booked.has(room)) } else { [] }
+      if own.size != room_count { return [] }
+      own.filter(room => room.hotel == hotel and booked.has(room.number)).map(room => room.number)
     })
   }
 
@@ -75,8 +76,13 @@ fn Numbering.usual_rooms(self, roomful: Roomful) -> List<Int> {
 }
 
 // No room is added while a booked one is free. `booked` has the lowest number first.
-pub fn Numbering.assign(edit self, take needed: List<Roomful>, booked: Set<Int>) -> Rooms {
-  var seating = Seating(needed, booked)
+pub fn Numbering.assign(
+  edit self,
+  take needed: List<Roomful>,
+  hotel: Str,
+  booked: Set<Int>,
+) -> Rooms {
+  var seating = Seating(needed, hotel, booked)
   seating.offer(roomful => @usual_rooms(roomful).filter(room => booked.has(room)))
   seating.offer(_ => booked.keys())
   seating.offer(roomful => @usual_rooms(roomful))
