@@ -1,6 +1,6 @@
 // Settles who sleeps at a night's main hotel, and who goes to its overflow hotel.
 import time { Date }
-import ./itinerary { Stay }
+import ./itinerary { Stay, Terms, Yuan }
 import ./pairing { Lodger }
 import ./refusal { Refusal }
 import ./seating { Numbering, Roomful, Rooms, Seating }
@@ -46,6 +46,46 @@ pub fn Night.settle(edit self, take lodgers: List<Lodger>, today: Date) {
   for roomful in take @main.keep(of_main) { @place(roomful) }
   for roomful in take in_sheet_order(newcomers) { @place_newcomers(roomful, today) }
   for roomful in take in_sheet_order(displaced) { @place(roomful) }
+  @bring_back(today)
+}
+
+fn Night.bring_back(edit self, today: Date) {
+  edit overflow = @overflow else return
+  for roomful in take in_sheet_order(replace(edit overflow.roomfuls, [])) {
+    if @main.has_spare_room()
+        and is_worth_returning(
+          overflow.stay.terms,
+          @main.stay.terms,
+          @main.has_free_room(),
+          today,
+        ) {
+      @main.roomfuls.push(roomful)
+    } else {
+      overflow.roomfuls.push(roomful)
+    }
+  }
+}
+
+// Whether overflow guests give up their room for one at the main hotel, which may be `is_booked`
+// already, and would otherwise be given up or kept empty.
+fn is_worth_returning(overflow: Terms, main: Terms, is_booked: Bool, today: Date) -> Bool {
+  // They come back if that's free, and otherwise exactly when the two hotels are paid less in all.
+  spec bill_if_they_stay = overflow.price.units
+    + if is_booked { main.cancellation_fee(today).units } else { 0 }
+  spec bill_if_they_return = overflow.cancellation_fee(today).units + main.price.units
+  claim if overflow.cancellation_fee(today) == 0 and not overflow.is_worth_keeping(today) {
+    result
+  } else {
+    result == (bill_if_they_return < bill_if_they_stay)
+  }
+
+  // Nobody is moved out of a room that has to be paid for anyway.
+  claim if overflow.is_worth_keeping(today) { not result }
+
+  fee = overflow.cancellation_fee(today)
+  if fee == 0 and not overflow.is_worth_keeping(today) { return true }
+  owed_anyway: Yuan = if is_booked { main.cancellation_fee(today) } else { 0 }
+  fee + main.price - owed_anyway < overflow.price
 }
 
 // Newcomers take an empty, wholly paid room at either hotel before one is added.

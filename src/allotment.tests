@@ -131,3 +131,29 @@ test "roommates stay together when their overflow hotel is dropped" {
   expect planned([dali.row("dali", "")], lists_of(dali, lake), people.map(row => row[..]), 21)
     == "1:a 2:b+d 3:c+e"
 }
+
+test "overflow guests come back in the sheet's order, after the newcomers" {
+  lake = Inn { booked: "1:m 2:n", price: 300 }
+  expect both(Inn { rooms: "1" }, lake, ["n M", "m M"], day: 20) == "1:n | 1:m"
+  expect both(Inn { rooms: "1" }, lake, ["n M", "m M", "o M"], day: 20) == "1:o | 1:m 2:n"
+  expect both(Inn {}, Inn { ..lake, late_fee: 0 }, ["n M", "m M"]) == "1:n 2:m"
+}
+
+test "those who would owe a fee come back only if the two hotels are paid less" {
+  // Giving up the overflow room saves half its price.
+  (dali, break_even) = each((Inn {}, 800), (Inn { booked: "1:x" }, 400))
+  expect both(dali, Inn { booked: "1:m", price: break_even }, ["m M"]) == "| 1:m"
+  expect both(dali, Inn { booked: "1:m", price: break_even + 1 }, ["m M"]) == "1:m"
+}
+
+test "an empty, wholly paid room brings back one roomful, unless theirs is wholly paid too" {
+  dali = Inn { booked: "1:", late_fee: 100 }
+  expect both(dali, Inn { booked: "1:m 2:n", late_fee: 99 }, ["n M", "m M"]) == "1:n | 1:m"
+  expect both(dali, Inn { booked: "1:m", late_fee: 100 }, ["m M"]) == "1: | 1:m"
+  expect both(dali, Inn { booked: "1:m", price: 0 }, ["m M"]) == "1: | 1:m"
+}
+
+test "an overflow guest who needs another room gets the main hotel's spare one, at any price" {
+  expect both(Inn { price: 900 }, Inn { booked: "1:a+b" }, ["a F", "b F"]) == "1:b | 1:a"
+  expect both(Inn { price: 900 }, Inn { booked: "1:a+b 2:x" }, ["a F", "b F"]) == "| 1:a 2:b"
+}
