@@ -1,7 +1,7 @@
 // Settles who sleeps at a night's main hotel, and who goes to its overflow hotel.
 import time { Date }
 import ./itinerary { Stay, Terms, Yuan }
-import ./pairing { Lodger }
+import ./pairing { Lodger, Pairing }
 import ./refusal { Refusal }
 import ./seating { Numbering, Roomful, Rooms, Seating }
 
@@ -30,13 +30,16 @@ pub fn Night.has_hotel(self, id: Str) -> Bool {
 pub fn Night.settle(edit self, take lodgers: List<Lodger>, today: Date) {
   var of_main = List<Roomful>(), of_overflow = List<Roomful>()
   var newcomers = List<Roomful>(), displaced = List<Roomful>()
-  for turn, together in take pairing.pair_up(lodgers, @main.stay.beds, @main.paid_count(today))
-      .rooms() {
+  for turn, together in take @choose_roommates(lodgers, today).rooms() {
     roomful = Roomful { lodgers: together, turn }
-    if @main.had(roomful) {
+    if @main.had(roomful.lodgers) {
       of_main.push(roomful)
-    } else if @overflow is some(overflow) and overflow.had(roomful) {
-      if overflow.fits(roomful) { of_overflow.push(roomful) } else { displaced.push(roomful) }
+    } else if @overflow is some(overflow) and overflow.had(roomful.lodgers) {
+      if overflow.fits(roomful.lodgers) {
+        of_overflow.push(roomful)
+      } else {
+        displaced.push(roomful)
+      }
     } else {
       newcomers.push(roomful)
     }
@@ -88,12 +91,45 @@ fn is_worth_returning(overflow: Terms, main: Terms, is_booked: Bool, today: Date
   fee + main.price - owed_anyway < overflow.price
 }
 
+// Two strangers who each have a room move together only if that saves one, or frees one that
+// someone needs.
+fn Night.choose_roommates(self, take lodgers: List<Lodger>, today: Date) -> Pairing {
+  // Nobody is left out or placed twice.
+  claim every lodger: Lodger {
+    result.places_of(lodger) == (old lodgers).count(l => l == lodger)
+  }
+
+  (beds, paid_at_main) = (@main.stay.beds, @main.paid_count(today))
+  paid_at_overflow = @overflow?.paid_count(today) else 0
+  if paid_at_overflow == 0 { return pairing.pair_up(lodgers, beds, paid_at_main) }
+
+  // With a room for everyone, nobody is moved yet.
+  room_each = lodgers.size
+  var chosen = pairing.pair_up(lodgers, beds, paid_rooms: room_each)
+
+  // A paid overflow room is of no use to those who stay at the main hotel.
+  others = chosen.rooms().count(room => not @needs_main(room))
+  chosen.move_together((a, b) => @main.had([a]) and @main.had([b]), paid_at_main + others)
+
+  // Any more only make room at the overflow hotel, once newcomers have the main one's free rooms.
+  rooms = chosen.rooms()
+  staying = rooms.count(room => @needs_main(room))
+  newcomers = rooms.count(room => not @needs_main(room) and @overflow?.had(room) == false)
+  at_main = @main.within_limit(max(staying, min(staying + newcomers, @main.booked.size)))
+  chosen.move_together((_, _) => true, max(at_main, paid_at_main) + paid_at_overflow)
+  chosen
+}
+
+fn Night.needs_main(self, lodgers: [Lodger]) -> Bool {
+  @main.had(lodgers) or @overflow?.fits(lodgers) != true
+}
+
 // Newcomers take an empty, wholly paid room at either hotel before one is added.
 fn Night.place_newcomers(edit self, take roomful: Roomful, today: Date) {
   if not @main.has_free_room()
       and edit @overflow is some(overflow)
       and overflow.roomfuls.size < overflow.paid_count(today)
-      and overflow.fits(roomful) {
+      and overflow.fits(roomful.lodgers) {
     overflow.roomfuls.push(roomful)
   } else {
     @place(roomful)
@@ -115,7 +151,7 @@ fn Night.place(edit self, take roomful: Roomful) {
     fail Refusal("{full}, and so has {id}. Ask for more and raise rooms in hotels.csv")
   }
 
-  if not overflow.fits(roomful) {
+  if not overflow.fits(roomful.lodgers) {
     guests = roomful.guests().map(guest => guest.id).join(" + ")
     fail Refusal(
       "{full}, and {guests} don't fit in the {overflow.stay.beds} beds of a room at {id}. "
@@ -131,8 +167,8 @@ fn in_sheet_order(take roomfuls: List<Roomful>) -> List<Roomful> {
   roomfuls
 }
 
-fn Allotment.had(self, roomful: Roomful) -> Bool {
-  roomful.lodgers.any(lodger => lodger.party.members().any(member => @guests.has(member.id)))
+fn Allotment.had(self, lodgers: [Lodger]) -> Bool {
+  lodgers.any(lodger => lodger.party.members().any(member => @guests.has(member.id)))
 }
 
 // Keeps the hotel's own guests in its booked rooms, and returns those who are left without one.
@@ -156,8 +192,8 @@ fn Allotment.within_limit(self, count: Int) -> Int {
   if @stay.room_limit is some(limit) { min(count, limit) } else { count }
 }
 
-fn Allotment.fits(self, roomful: Roomful) -> Bool {
-  roomful.lodgers.sum(lodger => 1 + lodger.party.children.size) <= @stay.beds
+fn Allotment.fits(self, lodgers: [Lodger]) -> Bool {
+  lodgers.sum(lodger => 1 + lodger.party.children.size) <= @stay.beds
 }
 
 // A booked room has nobody in it so far.

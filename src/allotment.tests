@@ -157,3 +157,25 @@ test "an overflow guest who needs another room gets the main hotel's spare one, 
   expect both(Inn { price: 900 }, Inn { booked: "1:a+b" }, ["a F", "b F"]) == "1:b | 1:a"
   expect both(Inn { price: 900 }, Inn { booked: "1:a+b 2:x" }, ["a F", "b F"]) == "| 1:a 2:b"
 }
+
+test "two strangers aren't moved together just to leave a wholly paid overflow room empty" {
+  lake = Inn { booked: "1:a 2:b", late_fee: 100 }
+  expect both(Inn { booked: "1:m" }, lake, [a, b, "m M"]) == "1:m | 1:a 2:b"
+  expect both(Inn { booked: "1:x" }, lake, [a, b, "m M"]) == "1:m | 1:a 2:b"
+  expect both(Inn { booked: "1:a" }, Inn { ..lake, booked: "1:b" }, [a, b]) == "1:a | 1:b"
+}
+
+test "they are moved together to free a room that someone needs, at either hotel" {
+  lake = Inn { booked: "1:a 2:b", late_fee: 100 }
+  expect both(Inn { rooms: each("0", "") }, lake, [a, b, "m M"]) == "| 1:a+b 2:m"
+  dali = Inn { ..lake, rooms: "2" }
+  expect both(dali, Inn { booked: "1:m" }, [a, b, "m M"]) == "1:a+b 2:m"
+  empty = Inn { booked: "1:", late_fee: 100, beds: 2 }
+  expect both(dali, empty, [a, b, "m M"]) == "1:a 2:b | 1:m"
+  expect both(dali, empty, [a, b] + family) == "1:a+b 2:ma+pa+kid | 1:"
+}
+
+test "an empty overflow room doesn't keep two apart who can give up a room at the main hotel" {
+  expect both(Inn { booked: "1:a 2:b" }, Inn { booked: "1: 2:", late_fee: 100 }, [a, b])
+    == "1:a+b | 1: 2:"
+}

@@ -40,8 +40,16 @@ pub fn pair_up(take lodgers: List<Lodger>, beds: Int, paid_rooms: Int) -> Pairin
   // Newcomers fill the free beds first, since that moves nobody and needs no new room.
   pairing.join_usual_first((a, b) => (a.room is none) != (b.room is none))
   pairing.join_usual_first((a, b) => a.room is none and b.room is none)
-  pairing.join_usual_first((_, _) => true, enough_rooms: paid_rooms)
+  pairing.move_together((_, _) => true, enough_rooms: paid_rooms)
   pairing
+}
+
+// Pairs those who are still alone, until `enough_rooms` hold everyone.
+pub fn Pairing.move_together(edit self, is_wanted: fn(Lodger, Lodger) -> Bool, enough_rooms: Int) {
+  claim @beds == old @beds
+  claim every lodger: Lodger { @places_of(lodger) == (old self).places_of(lodger) }
+
+  @join_usual_first(is_wanted, enough_rooms)
 }
 
 pub spec fn Pairing.places_of(self, lodger: Lodger) -> Int {
