@@ -9,6 +9,7 @@ pub type Reason =
   | late_cancellation
   | empty_room
   | alone(traveler: Text)  // who didn't ask for a single room
+  | dearer(main: Text)     // an overflow room, than one at this main hotel
 
 pub data Cost { hotel: Text, place: RoomNight, reason: Reason, amount: Yuan }
 
@@ -78,7 +79,7 @@ pub spec fn are_exact(
         0
       })
         + Int(cost.amount > 0 and is_fee(cost, before, after, rates, tour, today))
-        + Int(cost.amount > 0 and is_unused_bed(cost, after, rates, group, today))
+        + Int(cost.amount > 0 and is_room_cost(cost, after, rates, tour, group, today))
   }
 }
 
@@ -119,16 +120,20 @@ pub spec fn is_taken_back(
 }
 
 // An empty room costs its price. A guest who is alone without having paid for a single costs half
-// of it, and half a fen is rounded up.
-pub spec fn is_unused_bed(
+// of it, or of the main hotel's if that's lower, and half a fen is rounded up. An overflow room
+// with guests also costs what it's dearer than the main hotel's.
+pub spec fn is_room_cost(
   cost: Cost,
   current: Lists,
   rates: Rates,
+  tour: Itinerary,
   group: Group,
   today: Date,
 ) -> Bool {
   guests = guests_at(current, cost.hotel, cost.place) else return false
   terms = rates.get((cost.hotel, cost.place.night)) else return false
+  main = tour.main_for(cost.hotel, cost.place.night)
+  lower_price = min(terms.price.units, main?.terms.price.units else terms.price.units)
   cost.place.night >= today and match cost.reason {
     :late_cancellation => false
     :empty_room => guests.size == 0 and cost.amount == terms.price
@@ -137,7 +142,12 @@ pub spec fn is_unused_bed(
       and not (group.get(id) is some(traveler)
         and traveler.role is :adult(wishes)
         and wishes.sharing == :single)
-      and 0 <= 2 * cost.amount.units - terms.price.units <= 1
+      and 0 <= 2 * cost.amount.units - lower_price <= 1
+    :dearer(id) => guests.size > 0
+      and main is some(stay)
+      and id == stay.hotel.id
+      and terms.price > stay.terms.price
+      and cost.amount.units == terms.price.units - stay.terms.price.units
   }
 }
 
@@ -155,7 +165,7 @@ pub fn revised(
   claim are_exact(result, earlier, before, after, rates, tour, group, today)
 
   settled = earlier.filter(cost => cost.reason is :late_cancellation or cost.place.night < today)
-  new = fees(before, after, rates, tour, today) + unused_beds(after, rates, group, today)
+  new = fees(before, after, rates, tour, today) + room_costs(after, rates, tour, group, today)
   costs = settled + new.filter(cost => cost.amount > 0)
   costs.sorted_by(cost => (cost.place.night, cost.place.room))
 }
@@ -215,16 +225,22 @@ fn is_booked(lists: Lists, hotel: Str, place: RoomNight) -> Bool {
   lists.get(hotel) is some(list) and list.has(place)
 }
 
-fn unused_beds(current: Lists, rates: Rates, group: Group, today: Date) -> List<Cost> {
+fn room_costs(
+  current: Lists,
+  rates: Rates,
+  tour: Itinerary,
+  group: Group,
+  today: Date,
+) -> List<Cost> {
   claim every cost: Cost {
-    result.count_of(cost) == Int(is_unused_bed(cost, current, rates, group, today))
+    result.count_of(cost) == Int(is_room_cost(cost, current, rates, tour, group, today))
   }
 
   var costs = List<Cost>()
   for hotel, list in current {
     invariant every cost: Cost {
       costs.count_of(cost)
-        == Int(not _rest.has(cost.hotel) and is_unused_bed(cost, current, rates, group, today))
+        == Int(not _rest.has(cost.hotel) and is_room_cost(cost, current, rates, tour, group, today))
     }
 
     spec done = costs
@@ -234,7 +250,7 @@ fn unused_beds(current: Lists, rates: Rates, group: Group, today: Date) -> List<
           == done.count_of(cost) + Int(
             cost.hotel == hotel
               and not _rest.has(cost.place)
-              and is_unused_bed(cost, current, rates, group, today)
+              and is_room_cost(cost, current, rates, tour, group, today)
           )
       }
 
@@ -242,8 +258,23 @@ fn unused_beds(current: Lists, rates: Rates, group: Group, today: Date) -> List<
       price: Yuan = terms_for(rates, hotel, place).price
       if guests.is_empty() {
         costs.push(Cost { hotel, place, reason: :empty_room, amount: price })
-      } else if guests is [guest] and not has_paid_for_single(guest, group) {
-        costs.push(Cost { hotel, place, reason: :alone(guest.id), amount: price.div(2, :half_up) })
+        continue
+      }
+
+      main = tour.main_for(hotel, place.night)
+      main_price: Yuan = main?.terms.price else price
+      if guests is [guest] and not has_paid_for_single(guest, group) {
+        amount = min(price, main_price).div(2, :half_up)
+        costs.push(Cost { hotel, place, reason: :alone(guest.id), amount })
+      }
+
+      if main is some(stay) and price > main_price {
+        costs.push(Cost {
+          hotel,
+          place,
+          reason: :dearer(stay.hotel.id),
+          amount: price - main_price,
+        })
       }
     }
   }

@@ -64,3 +64,25 @@ test "as many rooms as were over the limit are canceled with no fee" {
   expect rooms_charged("1", []) == [1]
   expect rooms_charged("0", []).is_empty()
 }
+
+// Xian, at 400, has no room, and Lake takes its guests at this price.
+fn lake_at(price: Str, late_fee: Int = 50) -> Itinerary {
+  limited_tour([
+    "xian,Xian,G1,2027-04-01,2027-04-02,2,400,2027-03-30,10,0,",
+    "lake,Lake,L1,2027-04-01,2027-04-02,2,{price},2027-03-20,{late_fee},,xian",
+  ])
+}
+
+test "a dearer overflow room costs the difference, and a lone guest half the lower price" {
+  (price, difference, half) = each(("500", 100, 200), ("400", 0, 200), ("300", 0, 150))
+  tour = lake_at(price)
+  expect totals([(tour, ["a F family=x", "b F family=x"], 1)]) == [Yuan(difference)]
+  expect totals([(tour, ["a F sharing=single"], 1)]) == [Yuan(difference)]
+  expect totals([(tour, ["a F"], 1)]) == [Yuan(difference + half)]
+}
+
+test "an empty overflow room and its late fee go by its own price alone" {
+  (late_fee, cost) = each((100, 500), (50, 250))
+  tour = lake_at("500", late_fee)
+  expect totals([(tour, ["a F"], 1), (tour, [], 21)]) == [300, Yuan(cost)]
+}

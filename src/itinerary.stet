@@ -99,6 +99,17 @@ pub fn Itinerary.overflow_on(self, night: Date) -> read Stay? {
   @overflows.first_where(stay => stay.has(night))
 }
 
+// The night's main stay, if `hotel` is its overflow hotel.
+pub fn Itinerary.main_for(self, hotel: Str, night: Date) -> read Stay? {
+  claim (result is not none)
+    == ((any stay in @overflows { stay.hotel.id == hotel and stay.has(night) })
+      and any stay in @stays { stay.has(night) })
+  claim if result is some(main) { @stays.has(main) and main.has(night) }
+
+  if @overflow_on(night)?.hotel.id != hotel { return none }
+  @stays.first_where(stay => stay.has(night))
+}
+
 fn Itinerary.first_row(self, is_wanted: fn(Stay) -> Bool) -> read Stay? {
   @stays.first_where(is_wanted) else @overflows.first_where(is_wanted)
 }

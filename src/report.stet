@@ -6,6 +6,7 @@ import ./costs { Cost, Reason }
 import ./history { History }
 import ./itinerary { Yuan }
 import ./letters
+import ./lists { RoomNight }
 import ./travelers { Group }
 
 // The whole text of each letter that `after` has and `before` doesn't.
@@ -130,9 +131,9 @@ pub fn night(history: History, date: Date) -> Text {
 pub fn extra_costs(history: History) -> Text {
   if history.extra_costs.is_empty() { return "No extra cost for the operator.\n" }
   var rows: List<List<Text>> = [["Hotel", "Room", "From", "Nights", "Reason", "Yuan"]]
-  for _, alike in history.extra_costs.group_by(cost => (cost.hotel, cost.place.room, cost.reason)) {
-    for run in runs_of_nights(alike) { rows.push(cost_row(run)) }
-  }
+  groups = history.extra_costs.group_by(cost => (cost.hotel, cost.place.room, cost.reason))
+  runs = groups.values().flat_map(alike => runs_of_nights(alike))
+  for run in dearer_last(runs) { rows.push(cost_row(run)) }
 
   unicode.format_table(rows, [:left, :right, :left, :right, :left, :right])
     + "Extra cost for the operator: {amount_text(costs.total(history.extra_costs))} yuan\n"
@@ -160,6 +161,19 @@ fn runs_of_nights(costs: [Cost]) -> List<List<Cost>> {
   runs
 }
 
+// Moves a dearer room's row behind any later one that begins with the same room and night.
+fn dearer_last(runs: [List<Cost>]) -> List<List<Cost>> {
+  var last_rows = Map<(Text, RoomNight), Int>()
+  for at, run in runs { last_rows[(run[0].hotel, run[0].place)] = at }
+  order = List.filled_by(runs.size, at => at).sorted_by(at => {
+    first = runs[at][0]
+    if first.reason is not :dearer(_) { return (at, false) }
+    (last_rows.get((first.hotel, first.place)) else panic("every row was noted"), true)
+  })
+
+  order.map(at => copy runs[at])
+}
+
 fn cost_row(alike: [Cost]) -> List<Text> {
   first = alike.first() else panic("a group isn't empty")
   [
@@ -177,6 +191,7 @@ fn reason_text(reason: Reason) -> Text {
     :late_cancellation => "canceled after the deadline"
     :empty_room => "empty, but paid for"
     :alone(traveler) => "{traveler} has no roommate"
+    :dearer(main) => "dearer than {main}"
   }
 }
 

@@ -1,5 +1,5 @@
 import random
-import ./fixtures { april, group_of, march, short_tour, tour_of }
+import ./fixtures { april, group_of, limited_tour, march, short_tour, tour_of }
 
 test "the cost of two stays at one hotel is shown under the dates of each" {
   tour = tour_of([
@@ -101,4 +101,23 @@ test "the leader's list has its rooms in the order of their numbers" {
   expect night(history, april(2)).lines()[1..].map(line => line.cut(':').0)
     == List.filled_by(11, number => "Room {number + 1}").map(room => room[..])
   expect night(History(), april(2)) == "No room is booked for that night.\n"
+}
+
+test "a dearer room's row follows any other that begins with its room and night" {
+  tour = limited_tour([
+    "xian,Xian,G1,2027-04-01,2027-04-02,2,400,2027-03-20,50,0,",
+    "xian,Xian,G1,2027-04-02,2027-04-03,2,500,2027-03-20,50,0,",
+    "xian,Xian,G1,2027-04-03,2027-04-04,2,400,2027-03-20,50,0,",
+    "lake,Lake,L1,2027-04-01,2027-04-04,2,500,2027-03-20,50,,xian",
+  ])
+
+  group = group_of(["a F family=x", "b F family=x departs=2027-04-03"], tour)
+  expect extra_costs(History().amended(tour, group, march(1))) == """
+    Hotel  Room  From        Nights  Reason               Yuan
+    lake      1  2027-04-01       1  dearer than xian   100.00
+    lake      1  2027-04-03       1  a has no roommate  200.00
+    lake      1  2027-04-03       1  dearer than xian   100.00
+    Extra cost for the operator: 400.00 yuan
+
+    """
 }
