@@ -1,7 +1,7 @@
 // Checks finished lists against the travelers' rules, before any hotel is told of them. It calls
 // nothing of the planner's, so that one slip can't be in both.
 import time { Date }
-import ./itinerary { Itinerary }
+import ./itinerary { Itinerary, Stay }
 import ./lists { Guest, Lists, RoomingList }
 import ./rules
 import ./travelers { Group, Traveler }
@@ -31,6 +31,35 @@ pub fn find_fault(lists: Lists, tour: Itinerary, group: Group, today: Date) -> F
 
   if not is_within_limits(lists, tour, today) { return :over_limit }
   if has_one_bed_each(lists, group, today) { none } else { :wrong_bed_count }
+}
+
+// False if an overflow room has been added while the main hotel has one to spare.
+pub fn overflows_only_when_full(before: Lists, after: Lists, tour: Itinerary, today: Date) -> Bool {
+  claim if result { rules.overflows_only_when_full(before, after, tour, today) }
+
+  var full = Set<(Text, Date)>()
+  for stay in tour.stays {
+    full.extend(full_nights(after, stay).map(night => (stay.hotel.id, night)))
+  }
+
+  after.all((hotel, list) => list.all((place, _) => {
+    main = tour.main_for(hotel, place.night) else return true
+    place.night < today
+      or before.get(hotel)?.has(place) == true
+      or full.has((main.hotel.id, place.night))
+  }))
+}
+
+fn full_nights(lists: Lists, stay: Stay) -> List<Date> {
+  limit = stay.room_limit else return []
+  stay.nights().filter(night => count_used(lists, stay.hotel.id, night) >= limit)
+}
+
+fn count_used(lists: Lists, hotel: Str, night: Date) -> Int {
+  claim result == rules.rooms_in_use(lists, hotel, night)
+
+  list = lists.get(hotel) else return 0
+  list.count((place, guests) => place.night == night and guests.size > 0)
 }
 
 fn room_fault(guests: [Guest], hotel: Str, night: Date, tour: Itinerary, group: Group) -> Fault? {

@@ -107,3 +107,25 @@ test "an overflow hotel has its own nights, beds and limit" {
 
   expect find_fault(Map.of_pairs([("lake", list)]), tour, Map(), march(1)) == fault
 }
+
+test "an overflow room that's added while the main hotel has one to spare is found" {
+  guests: List<Guest> = [Guest { id: "a", name: "A", sex: :female, is_child: false }]
+  (rooms, at_main, is_full) = each(
+    ("1", guests, true),
+    ("1", List<Guest>(), false),
+    ("2", guests, false),
+    ("", guests, false),
+  )
+  tour = limited_tour([
+    "xian,Xian,G1,2027-04-01,2027-04-02,3,400,2027-03-20,100,{rooms},",
+    "lake,Lake,L1,2027-04-01,2027-04-02,2,400,2027-03-20,100,,xian",
+  ])
+
+  place = RoomNight { night: april(1), room: 1 }
+  var after: Lists = Map()
+  after["xian"] = Map.of_pairs([(place, at_main)])
+  after["lake"] = Map.of_pairs([(place, guests)])
+  expect overflows_only_when_full(Map(), after, tour, april(1)) == is_full
+  expect overflows_only_when_full(after, after, tour, april(1))
+  expect overflows_only_when_full(Map(), after, tour, april(2))
+}

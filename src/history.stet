@@ -67,6 +67,9 @@ pub fn History.amended(self, tour: Itinerary, group: Group, today: Date) -> Hist
   }
 
   claim if succeeds { rules.within_limits(result.current_lists(), tour, today) }
+  claim if succeeds {
+    rules.overflows_only_when_full(@current_lists(), result.current_lists(), tour, today)
+  }
 
   claim if succeeds {
     audit.find_fault(result.current_lists(), tour, group, today) is none
@@ -147,6 +150,10 @@ pub fn History.amended(self, tour: Itinerary, group: Group, today: Date) -> Hist
   current = next.current_lists()
   if audit.find_fault(current, tour, group, today) is some(fault) {
     panic("the new lists break a rule, so nothing was written: {fault.message}")
+  }
+
+  if not audit.overflows_only_when_full(booked, current, tour, today) {
+    panic("the new lists add an overflow room needlessly, so nothing was written")
   }
 
   costs.note_terms(edit next.rates, tour)

@@ -67,6 +67,29 @@ pub spec fn room_count(lists: Lists, hotel: Str, night: Date) -> Int {
   list.count((place, _) => place.night == night)
 }
 
+// An overflow room is added only if all the rooms that the main hotel has for us have guests.
+pub spec fn overflows_only_when_full(
+  before: Lists,
+  after: Lists,
+  tour: Itinerary,
+  today: Date,
+) -> Bool {
+  every hotel, list in after {
+    every place, _ in list {
+      if place.night >= today
+          and guests_at(before, hotel, place) is none
+          and tour.main_for(hotel, place.night) is some(main) {
+        main.room_limit is some(limit) and rooms_in_use(after, main.hotel.id, place.night) >= limit
+      }
+    }
+  }
+}
+
+pub spec fn rooms_in_use(lists: Lists, hotel: Str, night: Date) -> Int {
+  list = lists.get(hotel) else return 0
+  list.count((place, guests) => place.night == night and guests.size > 0)
+}
+
 // No bed is booked for anyone who isn't there that night, and each guest is as the sheet says.
 pub spec fn are_on_trip(guests: [Guest], night: Date, group: Group) -> Bool {
   every guest in guests {
