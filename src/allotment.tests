@@ -179,3 +179,28 @@ test "an empty overflow room doesn't keep two apart who can give up a room at th
   expect both(Inn { booked: "1:a 2:b" }, Inn { booked: "1: 2:", late_fee: 100 }, [a, b])
     == "1:a+b | 1: 2:"
 }
+
+type Few = Int where 0 <= it <= 4
+
+// Everyone here needs a room of their own.
+test "a run is refused exactly when the two limits together are too few" (
+  at_main: Few,
+  at_lake: Few,
+  newcomers: Few,
+  limits: (Few, Few),
+  paid: (Bool, Bool),
+) {
+  ids = List.filled_by(at_main + at_lake + newcomers, number => "t{number}")
+  rooms = List.filled_by(ids.size, at => "{at + 1}:{ids[at]}")
+  (main_rooms, lake_rooms) =
+    (rooms[..at_main].join(" "), rooms[at_main..at_main + at_lake].join(" "))
+  (main_limit, lake_limit) = ("{limits.0}", "{limits.1}")
+  people = ids.reversed().map(id => "{id} M")
+  outcome = both(
+    Inn { booked: main_rooms, rooms: main_limit, late_fee: if paid.0 { 100 } else { 50 } },
+    Inn { booked: lake_rooms, rooms: lake_limit, late_fee: if paid.1 { 100 } else { 50 } },
+    people.map(person => person[..]),
+  )
+
+  expect outcome.starts_with(full) == (ids.size > limits.0 + limits.1)
+}

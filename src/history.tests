@@ -2,8 +2,8 @@
 import json
 import random
 import sim
-import ./fixtures { april, group_of, march, short_tour, tour_of }
-import ./itinerary { Terms }
+import ./fixtures { april, group_of, limited_tour, march, short_tour, tour_of }
+import ./itinerary { Stay, Terms }
 import ./letters
 import ./lists { Guest }
 import ./travelers { Traveler }
@@ -29,8 +29,18 @@ fn draw_party(edit rng: random.Rng, number: Int) -> List<Text> {
   party
 }
 
-// A row of hotels.csv. `check_out` is a day in April, and `free_until` one in March.
-data Booking { hotel: Text, check_out: Int, beds: Int, price: Text, free_until: Int, late_fee: Int }
+// A row of hotels.csv. `check_out` is a day in April, and `free_until` one in March. `overflow` has
+// at most one row, which is for the same nights.
+data Booking {
+  hotel: Text,
+  check_out: Int,
+  beds: Int,
+  price: Text,
+  free_until: Int,
+  late_fee: Int,
+  rooms: Text = "",
+  overflow: List<Booking> = [],
+}
 
 // Four nights, in which the group comes back to its first hotel.
 fn first_bookings() -> List<Booking> {
@@ -56,12 +66,19 @@ fn tour_from(bookings: [Booking], name: Str = "Hotel") -> Itinerary {
   for row in bookings {
     if row.check_out <= check_in { continue }
     dates = "{april(check_in)},{april(row.check_out)}"
-    terms = "{row.price},{march(row.free_until)},{row.late_fee}"
-    rows.push("{row.hotel},{name},{name} 1,{dates},{row.beds},{terms}")
+    rows.push("{row.cells(name, dates)},")
+    for other in row.overflow.filter(other => other.hotel != row.hotel) {
+      rows.insert(0, "{other.cells(name, dates)},{row.hotel}")
+    }
+
     check_in = row.check_out
   }
 
-  tour_of(rows.map(row => row[..]))
+  limited_tour(rows.map(row => row[..]))
+}
+
+fn Booking.cells(self, name: Str, dates: Str) -> Text {
+  "{@hotel},{name},{name} 1,{dates},{@beds},{@price},{march(@free_until)},{@late_fee},{@rooms}"
 }
 
 fn long_tour() -> Itinerary { tour_from(first_bookings()) }
@@ -79,7 +96,33 @@ fn change_booking(edit rng: random.Rng, edit bookings: List<Booking>) {
   }
 }
 
-// The one reason for which a run on valid sheets may be refused.
+// Changes a limit, or gives a booking another overflow hotel or none.
+fn change_limit(edit rng: random.Rng, edit booking: Booking) {
+  limit = if rng.below(6) == 0 { "" } else { "{rng.below(7)}" }
+  if rng.below(8) == 0 or booking.overflow.is_empty() {
+    booking.overflow = [
+      Booking {
+        ..booking,
+        hotel: ["lake", "lake", "dali", "xian"][rng.below(4)],
+        beds: [2, 4, 4][rng.below(3)],
+        price: ["0", "300", "400", "900"][rng.below(4)],
+        free_until: 1 + rng.below(20),
+        late_fee: [0, 35, 100, 100][rng.below(4)],
+        rooms: "",
+        overflow: [],
+      },
+    ]
+    booking.rooms = limit
+  } else if rng.below(12) == 0 {
+    booking.overflow = []
+  } else if rng.below(4) == 0 {
+    booking.overflow[0].rooms = limit
+  } else {
+    booking.rooms = limit
+  }
+}
+
+// Without limits, this is the one reason for which a run on valid sheets may be refused.
 fn is_crowded(tour: Itinerary, group: Group, today: Date) -> Bool {
   tour.stays.any(stay => stay.nights().any(night => {
     night >= today and group.any((id, _) => {
@@ -98,7 +141,7 @@ type Run {
 }
 
 // Returns the runs that weren't refused. The last ones are made after the tour has begun.
-fn random_runs(seed: u64, hotels_change: Bool) -> List<Run> {
+fn random_runs(seed: u64, hotels_change: Bool, has_limits: Bool = false) -> List<Run> {
   var rng = random.new(seed), history = History(), runs = List<Run>()
   var parties = List.filled_by(10, number => draw_party(edit rng, number))
   var bookings = first_bookings()
@@ -108,11 +151,21 @@ fn random_runs(seed: u64, hotels_change: Bool) -> List<Run> {
     if is_crowded(tour, group, today) {
       expect history.amended(tour, group, today) fails Refusal { .. }
       for edit booking in bookings { booking.beds = max(booking.beds, 3) }
-    } else {
-      after = history.amended(tour, group, today) catch e { panic("{e.message}") }
+    } else if unless_full(history, tour, group, today) is some(after) {
       runs.push(Run { before: history, after, bookings, tour, group, today })
       history = after
+    } else {
+      expect has_limits
+      for edit booking in bookings {
+        if edit booking.overflow is [other] {
+          other = Booking { ..other, beds: 4, rooms: "" }
+        } else {
+          booking.rooms = ""
+        }
+      }
     }
+
+    if has_limits { change_limit(edit rng, edit bookings[rng.below(3)]) }
 
     for _ in 0..=rng.below(3) {
       number = rng.below(10)
@@ -125,6 +178,13 @@ fn random_runs(seed: u64, hotels_change: Bool) -> List<Run> {
   }
 
   runs
+}
+
+fn unless_full(history: History, tour: Itinerary, group: Group, today: Date) -> History? {
+  history.amended(tour, group, today) catch e {
+    expect e.message.contains("has too few rooms")
+    return none
+  }
 }
 
 fn rooms_at(history: History, hotel: Str, night: Date) -> List<List<Guest>> {
@@ -150,8 +210,9 @@ fn is_unchanged(id: Str, was: Group, now: Group) -> Bool {
 test "a run with nothing new writes nothing, however the sheet is sorted" (
   seed: u64,
   hotels_change: Bool,
+  has_limits: Bool,
 ) {
-  for run in random_runs(seed, hotels_change) {
+  for run in random_runs(seed, hotels_change, has_limits) {
     reversed = Map.of(run.group.values().reversed(), traveler => (traveler.id, traveler))
     expect run.after.amended(run.tour, reversed, run.today) == run.after
   }
@@ -161,8 +222,12 @@ fn letters_of(history: History) -> List<(Text, List<Letter>, Size)> {
   history.accounts.map((hotel, its) => (copy hotel, copy its.letters, its.confirmed_count))
 }
 
-test "neither a later day nor a hotel's new name causes a letter" (seed: u64, hotels_change: Bool) {
-  for run in random_runs(seed, hotels_change) {
+test "neither a later day nor a hotel's new name causes a letter" (
+  seed: u64,
+  hotels_change: Bool,
+  has_limits: Bool,
+) {
+  for run in random_runs(seed, hotels_change, has_limits) {
     renamed = tour_from(run.bookings, name: "Renamed")
     later = run.today.plus_days(Sim.below(35)) else panic("it's 2027")
     expect letters_of(run.after.amended(renamed, run.group, later)) == letters_of(run.after)
@@ -172,8 +237,9 @@ test "neither a later day nor a hotel's new name causes a letter" (seed: u64, ho
 test "roommates who stay together keep their room, which has at most two adults" (
   seed: u64,
   hotels_change: Bool,
+  has_limits: Bool,
 ) {
-  for run in random_runs(seed, hotels_change) {
+  for run in random_runs(seed, hotels_change, has_limits) {
     before = run.before.current_lists()
     for hotel, list in run.after.current_lists() {
       expect list.values().all(guests => guests.count(guest => not guest.is_child) <= 2)
@@ -189,8 +255,9 @@ test "roommates who stay together keep their room, which has at most two adults"
 test "each letter reads the same after later runs, and after the history is saved and read" (
   seed: u64,
   hotels_change: Bool,
+  has_limits: Bool,
 ) {
-  runs = random_runs(seed, hotels_change)
+  runs = random_runs(seed, hotels_change, has_limits)
   last = runs.last() else panic("the first run isn't refused")
   loaded = json.decode_saved<History>(json.encode(last.after))
   expect loaded == last.after
@@ -207,8 +274,9 @@ test "each letter reads the same after later runs, and after the history is save
 test "roommates part only for a change of their own, for family or for a chosen roommate" (
   seed: u64,
   hotels_change: Bool,
+  has_limits: Bool,
 ) {
-  runs = random_runs(seed, hotels_change)
+  runs = random_runs(seed, hotels_change, has_limits)
   for at in 1..runs.size {
     (was, run) = (runs[at - 1].group, runs[at])
     for night in run.tour.stays
@@ -266,32 +334,140 @@ test "no room is paid for needlessly, or given up for nothing" (seed: u64, hotel
 test "the extra cost is what the hotels bill beyond what the travelers paid" (
   seed: u64,
   hotels_change: Bool,
+  has_limits: Bool,
 ) {
   var fees = 0, shortfalls = Map<(Text, Date), Int>(), last_terms = Map<(Text, Date), Terms>()
-  for run in random_runs(seed, hotels_change) {
-    for stay in run.tour.stays {
+  for run in random_runs(seed, hotels_change, has_limits) {
+    for stay in run.tour.rows() {
       for night in stay.nights() { last_terms[(stay.hotel.id, night)] = stay.terms }
     }
 
     for (hotel, night), terms in last_terms {
       if night < run.today { continue }
       (before, after) = (rooms_at(run.before, hotel, night), rooms_at(run.after, hotel, night))
-      if run.today > terms.free_until and after.size < before.size {
-        fees += (before.size - after.size) * fee_in_fen(terms)
+      row = run.tour.rows().filter(stay => stay.hotel.id == hotel and stay.nights().has(night))
+      held = min(before.size, row.first()?.room_limit else before.size)
+      if run.today > terms.free_until and after.size < held {
+        fees += (held - after.size) * fee_in_fen(terms)
       }
 
+      // The travelers paid the main hotel's price, and a cheaper room is taken at its own.
+      main = run.tour.stays.first_where(stay => stay.nights().has(night))
+      paid_price = min(terms.price.units, (main?.terms else terms).price.units)
       shortfalls[(hotel, night)] = after.sum(room => {
         halves_paid = room.sum(guest => {
           role = run.group.get(guest.id)?.role
           if role is some(:adult(wishes)) and wishes.sharing == :single { 2 } else { 1 }
         })
 
-        (terms.price.units * max(2 - halves_paid, 0)).ceil_div(2)
+        terms.price.units - paid_price * min(halves_paid, 2) / 2
       })
     }
 
     expect costs.total(run.after.extra_costs).units == fees + shortfalls.values().sum()
   }
+}
+
+// One hotel's rooms on one night, before and after a run.
+data Side {
+  stay: Stay,
+  before: List<List<Guest>>,
+  after: List<List<Guest>>,
+  fee: Int,
+  is_paid: Bool,
+}
+
+fn Run.side(self, stay: Stay, night: Date) -> Side {
+  is_late = @today > stay.terms.free_until
+  fee = if is_late { fee_in_fen(stay.terms) } else { 0 }
+  Side {
+    stay,
+    before: rooms_at(@before, stay.hotel.id, night),
+    after: rooms_at(@after, stay.hotel.id, night),
+    fee,
+    is_paid: is_late and fee == stay.terms.price.units,
+  }
+}
+
+// The booked rooms that the hotel hasn't taken back.
+fn Side.held(self) -> Int { min(@before.size, @stay.room_limit else @before.size) }
+fn Side.used(self) -> Int { @after.count(room => room.size > 0) }
+fn Side.has_spare(self) -> Bool { @stay.room_limit != @used() }
+
+fn Side.bill(self, used: Int) -> Int {
+  used * @stay.terms.price.units + max(@held() - used, 0) * @fee
+}
+
+fn Side.had(self, room: [Guest]) -> Bool {
+  @before.any(was => was.any(guest => room.any(other => other.id == guest.id)))
+}
+
+// Checks each night that has an overflow hotel, given its main hotel's side and then that one's.
+fn for_overflow_nights(seed: u64, hotels_change: Bool, check: fn(Run, Side, Side)) {
+  for run in random_runs(seed, hotels_change, has_limits: true) {
+    for overflow in run.tour.overflows {
+      for night in overflow.nights().filter(night => night >= run.today) {
+        main = run.tour.stays.first_where(stay => stay.nights().has(night)) else panic("it has one")
+        check(run, run.side(main, night), run.side(overflow, night))
+      }
+    }
+  }
+}
+
+test "a guest leaves the main hotel only if it's full of its own guests" (
+  seed: u64,
+  hotels_change: Bool,
+) {
+  for_overflow_nights(seed, hotels_change, (_, main, overflow) => {
+    if overflow.after.any(room => main.had(room)) {
+      expect not main.has_spare() and main.after.all(room => main.had(room))
+    }
+  })
+}
+
+test "guests are at the overflow hotel only for want of a room, or to save money" (
+  seed: u64,
+  hotels_change: Bool,
+) {
+  for_overflow_nights(seed, hotels_change, (_, main, overflow) => {
+    if overflow.used() > 0 and main.has_spare() {
+      expect overflow.fee > 0 or overflow.is_paid
+      expect main.bill(main.used()) + overflow.bill(overflow.used())
+        <= main.bill(main.used() + 1) + overflow.bill(overflow.used() - 1)
+    }
+
+    // Nobody has come back at a loss, from a room that they could have kept.
+    has_returned = main.after.any(room => {
+      overflow.had(room) and not main.had(room) and room.size <= overflow.stay.beds
+    })
+
+    if has_returned
+        and overflow.used() < overflow.held()
+        and (overflow.fee > 0 or overflow.is_paid) {
+      expect main.bill(main.used()) + overflow.bill(overflow.used())
+        < main.bill(main.used() - 1) + overflow.bill(overflow.used() + 1)
+    }
+  })
+}
+
+test "neither hotel has a room that's paid for needlessly, or given up for nothing" (
+  seed: u64,
+  hotels_change: Bool,
+) {
+  for_overflow_nights(seed, hotels_change, (run, main, overflow) => {
+    var alone = List<Guest>()
+    for side in [main, overflow] {
+      if side.is_paid { expect side.after.size >= side.held() }
+      if side.is_paid and side.after.size == side.held() { continue }
+
+      // Otherwise no room is empty, and no two who are alone would share.
+      expect side.used() == side.after.size
+      alone.append(side.after.filter_map(room => if room is [guest] { guest } else { none }))
+    }
+
+    willing = alone.filter_map(guest => run.group.get(guest.id)).filter(one => takes_strangers(one))
+    for sex in lists.Sex.all { expect willing.count(traveler => traveler.sex == sex) <= 1 }
+  })
 }
 
 test "a hotel that's dropped late is owed its fee, on the terms that it had" {
