@@ -53,11 +53,23 @@ def change_stay(rng, stay):
     stay[column] = rng.choice(choices)
 
 
+def change_limit(rng, stay, booking_count):
+    """The overflow hotel has no limit and large rooms, so that no run is refused."""
+    stay["rooms"] = rng.randrange(2 * booking_count)
+    stay["overflow"] = dict(rng.choice(first_stays()), id=f"spare{rng.randrange(2)}", beds=4, price=rng.choice([300, 500]))
+
+
 def write_hotels(tour, stays):
     rows = ["id,name,reference,check_in,check_out,beds,price,free_until,late_fee"]
+    has_limits = any("rooms" in stay for stay in stays)
+    if has_limits:
+        rows[0] += ",rooms,overflow_for"
     for n, stay in enumerate(stays):
         row = "{id},酒店{id},G1,{0},{1},{beds},{price},{free_until},{late_fee}"
-        rows.append(row.format(day(2 * n), day(2 * n + 2), **stay))
+        nights = day(2 * n), day(2 * n + 2)
+        if "overflow" in stay:
+            rows.append(row.format(*nights, **stay["overflow"]) + f",,{stay['id']}")
+        rows.append(row.format(*nights, **stay) + (f",{stay.get('rooms', '')}," if has_limits else ""))
     (tour / "hotels.csv").write_text("\n".join(rows), encoding="utf-8")
 
 
@@ -154,7 +166,9 @@ def check_rules(lists, stays, travelers, today):
             if night < today:
                 continue
             ids = ids_in(guests)
-            assert stay_on[night]["id"] == hotel and len(ids) <= stay_on[night]["beds"]
+            main = stay_on[night]
+            stay = main if main["id"] == hotel else main["overflow"]
+            assert stay["id"] == hotel and len(ids) <= stay["beds"]
             room = [by_id[id] for id in ids]
             assert not room or guests == " + ".join(described(one) for one in room)
             for one in room:
@@ -164,6 +178,27 @@ def check_rules(lists, stays, travelers, today):
                 assert not any(is_wrong_relative(one, other) for other in room), guests
     needed = [(each["id"], night) for each in travelers for night in dates(max(each["arrives"], today), each["departs"])]
     assert beds == collections.Counter(needed)
+
+
+def check_limits(earlier, lists, stays, today):
+    for night in dates(max(START, today), day(NIGHTS)):
+        main = stays[(night - START).days // 2]
+        if "rooms" not in main:
+            continue
+        rooms = [guests for place, guests in lists.get(main["id"], {}).items() if place[0] == night]
+        assert len(rooms) <= main["rooms"]
+        spare = main["overflow"]["id"]
+        if any(place[0] == night for place in lists.get(spare, {}).keys() - earlier.get(spare, {}).keys()):
+            assert sum(bool(ids_in(guests)) for guests in rooms) == main["rooms"]
+
+
+def leaders_list(lists, night):
+    parts = []
+    for hotel, rooms in sorted(lists.items()):
+        numbers = sorted(int(room) for date, room in rooms if date == night)
+        if numbers:
+            parts.append(f"酒店{hotel} ({hotel})\n" + "".join(f"Room {n}: {rooms[night, str(n)]}\n" for n in numbers))
+    return "\n".join(parts) or "No room is booked for that night.\n"
 
 
 def past_of(lists, today):
@@ -177,7 +212,7 @@ def options_needed(lists, travelers, today):
     return ["--cancel-most"] if 2 * len(missing) > len(booked) else []
 
 
-def play(booking_count, run_count, day_count=30, hotels_change=False):
+def play(booking_count, run_count, day_count=30, hotels_change=False, has_limits=False):
     """The runs are spread over `day_count` days, from 30 days before the tour."""
     rng = random.Random(booking_count)
     bookings = [draw_booking(rng, number) for number in range(booking_count)]
@@ -187,17 +222,23 @@ def play(booking_count, run_count, day_count=30, hotels_change=False):
         for number in range(run_count):
             today = day(day_count * number // run_count - 30)
             travelers = [each for booking in bookings for each in booking]
+            if has_limits:
+                for stay in rng.sample(stays, 3):
+                    change_limit(rng, stay, booking_count)
             write_hotels(tour, stays)
             write_travelers(tour, travelers)
             run(tour, "amend", "--today", str(today), *options_needed(lists, travelers, today))
 
-            sent, past = letters, past_of(lists, today)
+            sent, earlier, past = letters, lists, past_of(lists, today)
             letters = {path.name: path.read_text(encoding="utf-8") for path in tour.glob("letters/*")}
             assert sent.items() <= letters.items(), "a letter has changed"
             lists = {hotel: list_from_letters(letters, hotel) for hotel in {name.split("-")[0] for name in letters}}
             assert lists == {hotel: read_list(run(tour, "list", hotel)) for hotel in lists}
             assert past_of(lists, today) == past
             check_rules(lists, stays, travelers, today)
+            check_limits(earlier, lists, stays, today)
+            night = day(number % NIGHTS)
+            assert run(tour, "night", str(night)) == leaders_list(lists, night)
 
             for changed in rng.sample(range(booking_count), 1 + booking_count // 10):
                 bookings[changed] = draw_booking(rng, changed) if rng.random() < 0.5 else []
@@ -212,3 +253,5 @@ else:
     play(25, 30)
     play(30, 45, day_count=45, hotels_change=True)
     play(600, 3)
+    play(20, 45, day_count=45, hotels_change=True, has_limits=True)
+    play(500, 3, has_limits=True)
