@@ -4,6 +4,7 @@ import ./itinerary { Stay, Terms, Yuan }
 import ./pairing { Lodger, Pairing }
 import ./refusal { Refusal }
 import ./seating { Numbering, Roomful, Rooms, Seating }
+import ./sharing { Party }
 
 // One hotel's rooms on one night.
 pub type Allotment {
@@ -109,7 +110,10 @@ fn Night.choose_roommates(self, take lodgers: List<Lodger>, today: Date) -> Pair
 
   // A paid overflow room is of no use to those who stay at the main hotel.
   others = chosen.rooms().count(room => not @needs_main(room))
-  chosen.move_together((a, b) => @main.had([a]) and @main.had([b]), paid_at_main + others)
+  chosen.move_together(
+    (a, b) => @main.had_party(a.party) and @main.had_party(b.party),
+    paid_at_main + others,
+  )
 
   // Any more only make room at the overflow hotel, once newcomers have the main one's free rooms.
   rooms = chosen.rooms()
@@ -168,7 +172,11 @@ fn in_sheet_order(take roomfuls: List<Roomful>) -> List<Roomful> {
 }
 
 fn Allotment.had(self, lodgers: [Lodger]) -> Bool {
-  lodgers.any(lodger => lodger.party.members().any(member => @guests.has(member.id)))
+  lodgers.any(lodger => @had_party(lodger.party))
+}
+
+fn Allotment.had_party(self, party: Party) -> Bool {
+  @guests.has(party.adult.id) or party.children.any(child => @guests.has(child.id))
 }
 
 // Keeps the hotel's own guests in its booked rooms, and returns those who are left without one.

@@ -1,7 +1,8 @@
 // Chooses the roommates for one night, and moves as few people as it can.
 import ./sharing { Party, are_related, chose_each_other, may_share }
 
-pub data Room { hotel: Text, number: Int }
+// The number comes first since it's quicker to compare, and every two lodgers' rooms are compared.
+pub data Room { number: Int, hotel: Text }
 
 pub data Lodger {
   party: Party,
