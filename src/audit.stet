@@ -39,6 +39,12 @@ pub fn overflows_only_when_full(before: Lists, after: Lists, tour: Itinerary, to
 
   var full = Set<(Text, Date)>()
   for stay in tour.stays {
+    invariant every key in full {
+      any main in tour.stays {
+        main.hotel.id == key.0 and main.has(key.1) and is_full(after, main, key.1)
+      }
+    }
+
     full.extend(full_nights(after, stay).map(night => (stay.hotel.id, night)))
   }
 
@@ -50,7 +56,13 @@ pub fn overflows_only_when_full(before: Lists, after: Lists, tour: Itinerary, to
   }))
 }
 
+spec fn is_full(lists: Lists, stay: Stay, night: Date) -> Bool {
+  stay.room_limit is some(limit) and rules.rooms_in_use(lists, stay.hotel.id, night) >= limit
+}
+
 fn full_nights(lists: Lists, stay: Stay) -> List<Date> {
+  claim every night in result { stay.has(night) and is_full(lists, stay, night) }
+
   limit = stay.room_limit else return []
   stay.nights().filter(night => count_used(lists, stay.hotel.id, night) >= limit)
 }

@@ -2,7 +2,6 @@
 import time { Date }
 import ./itinerary { Itinerary, Stay, Terms, Yuan }
 import ./lists { Guest, Lists, RoomNight, guests_at }
-import ./rules
 import ./travelers { Group }
 
 pub type Reason =
@@ -110,13 +109,9 @@ pub spec fn is_taken_back(
 ) -> Bool {
   limit = tour.stay_at(hotel, place.night)?.room_limit else return false
   list = before.get(hotel) else return false
-  canceled_above = list.count((other, _) => {
-    other.night == place.night
-      and other.room > place.room
-      and guests_at(after, hotel, other) is none
-  })
-
-  canceled_above < rules.room_count(before, hotel, place.night) - limit
+  that_night = list.keys().filter(other => other.night == place.night)
+  that_night.count(other => other.room > place.room and guests_at(after, hotel, other) is none)
+    < that_night.size - limit
 }
 
 // An empty room costs its price. A guest who is alone without having paid for a single costs half
@@ -183,7 +178,7 @@ fn fees(before: Lists, after: Lists, rates: Rates, tour: Itinerary, today: Date)
     }
 
     spec done = costs
-    booked = list.keys().group_by(place => place.night)
+    taken = taken_back(hotel, before, after, tour)
     for place, _ in list {
       invariant every cost: Cost {
         costs.count_of(cost)
@@ -194,12 +189,7 @@ fn fees(before: Lists, after: Lists, rates: Rates, tour: Itinerary, today: Date)
           )
       }
 
-      if is_booked(after, hotel, place) { continue }
-      if tour.stay_at(hotel, place.night)?.room_limit is some(limit) {
-        that_night = booked.get(place.night) else panic("this room is booked that night")
-        if is_over_limit(hotel, place, that_night, limit, after) { continue }
-      }
-
+      if is_booked(after, hotel, place) or taken.has(place) { continue }
       amount = terms_for(rates, hotel, place).cancellation_fee(today)
       costs.push(Cost { hotel, place, reason: :late_cancellation, amount })
     }
@@ -208,17 +198,37 @@ fn fees(before: Lists, after: Lists, rates: Rates, tour: Itinerary, today: Date)
   costs
 }
 
-// Whether this canceled room is one that the hotel took back, of those that were `booked`.
-fn is_over_limit(
-  hotel: Str,
-  place: RoomNight,
-  booked: [RoomNight],
-  limit: Int,
-  after: Lists,
-) -> Bool {
-  booked.size > limit
-    and booked.count(other => other.room > place.room and not is_booked(after, hotel, other))
-      < booked.size - limit
+// The hotel's canceled rooms that carry no fee, since it lowered its limit.
+fn taken_back(hotel: Str, before: Lists, after: Lists, tour: Itinerary) -> Set<RoomNight> {
+  claim every place: RoomNight {
+    if guests_at(before, hotel, place) is not none and guests_at(after, hotel, place) is none {
+      result.has(place) == is_taken_back(hotel, place, before, after, tour)
+    }
+  }
+
+  list = before.get(hotel) else return Set()
+  booked = list.keys().group_by(place => place.night)
+  var taken = Set<RoomNight>()
+  for place, _ in list {
+    invariant every other: RoomNight {
+      taken.has(other)
+        == (list.has(other)
+          and not _rest.has(other)
+          and guests_at(after, hotel, other) is none
+          and is_taken_back(hotel, other, before, after, tour))
+    }
+
+    if is_booked(after, hotel, place) { continue }
+    limit = tour.stay_at(hotel, place.night)?.room_limit else continue
+    that_night = booked.get(place.night) else panic("this room is booked that night")
+    prove identical(that_night, list.keys().filter(other => other.night == place.night))
+    if that_night.size <= limit { continue }
+    canceled_above =
+      that_night.count(other => other.room > place.room and not is_booked(after, hotel, other))
+    if canceled_above < that_night.size - limit { taken.add(place) }
+  }
+
+  taken
 }
 
 fn is_booked(lists: Lists, hotel: Str, place: RoomNight) -> Bool {

@@ -114,11 +114,7 @@ fn Itinerary.first_row(self, is_wanted: fn(Stay) -> Bool) -> read Stay? {
   @stays.first_where(is_wanted) else @overflows.first_where(is_wanted)
 }
 
-pub fn Stay.has(self, night: Date) -> Bool {
-  claim result == (@check_in <= night < @check_out)
-
-  @check_in <= night < @check_out
-}
+pub fn Stay.has(self, night: Date) -> Bool { @check_in <= night < @check_out }
 
 pub fn Stay.overlaps(self, other: Stay) -> Bool {
   @check_in < other.check_out and other.check_in < @check_out
@@ -146,9 +142,8 @@ pub fn parse(contents: [u8]) -> Itinerary {
     }
 
     stay = parse_stay(row)
-    main_id = row.optional("overflow_for")
-    if main_id == stay.hotel.id { fail row.problem("overflow_for must be another hotel's id") }
-    if main_id is none and stays.last() is some(previous) and previous.check_out != stay.check_in {
+    is_main = main_id_of(row, stay) is none
+    if is_main and stays.last() is some(previous) and previous.check_out != stay.check_in {
       fail row.problem("check_in must be {previous.check_out}, when the stay above it ends")
     }
 
@@ -156,7 +151,7 @@ pub fn parse(contents: [u8]) -> Itinerary {
       fail row.problem("{stay.hotel.id} has another name or reference above")
     }
 
-    if main_id is none { stays.push(stay) }
+    if is_main { stays.push(stay) }
   }
 
   overflows = parse_overflows(rows, stays)
@@ -166,10 +161,23 @@ pub fn parse(contents: [u8]) -> Itinerary {
 
 // `stays` leave no night out, from the first to the last.
 fn parse_overflows(rows: [Row], stays: [Stay]) -> List<Stay> {
+  claim if succeeds {
+    every later, overflow in result {
+      (every at in 0..later { not result[at].overlaps(overflow) }) and every stay in stays {
+        not stay.overlaps(overflow) or stay.hotel.id != overflow.hotel.id
+      }
+    }
+  }
+
   var overflows = List<Stay>()
   for row in rows {
-    main_id = row.optional("overflow_for") else continue
+    invariant every later, each in overflows {
+      (every at in 0..later { not overflows[at].overlaps(each) })
+        and every stay in stays { not stay.overlaps(each) or stay.hotel.id != each.hotel.id }
+    }
+
     overflow = parse_stay(row)
+    main_id = main_id_of(row, overflow) else continue
     is_at_main = stays.any(stay => stay.check_in <= overflow.check_in)
       and stays.any(stay => overflow.check_out <= stay.check_out)
       and stays.all(stay => not stay.overlaps(overflow) or stay.hotel.id == main_id)
@@ -187,6 +195,15 @@ fn parse_overflows(rows: [Row], stays: [Stay]) -> List<Stay> {
   }
 
   overflows
+}
+
+// Returns none for a main hotel's row.
+fn main_id_of(row: Row, stay: Stay) -> Text? {
+  claim if succeeds { result != stay.hotel.id }
+
+  id = try row.optional("overflow_for")
+  if id == stay.hotel.id { fail row.problem("overflow_for must be another hotel's id") }
+  id
 }
 
 // The id goes in file names, and some disks don't tell upper case from lower.
