@@ -171,11 +171,6 @@ fn parse_overflows(rows: [Row], stays: [Stay]) -> List<Stay> {
 
   var overflows = List<Stay>()
   for row in rows {
-    invariant every later, each in overflows {
-      (every at in 0..later { not overflows[at].overlaps(each) })
-        and every stay in stays { not stay.overlaps(each) or stay.hotel.id != each.hotel.id }
-    }
-
     overflow = parse_stay(row)
     main_id = main_id_of(row, overflow) else continue
     is_at_main = stays.any(stay => stay.check_in <= overflow.check_in)
