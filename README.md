@@ -40,9 +40,9 @@ The exit code is 1 if the input is refused, in which case nothing is saved, 2 fo
 
 ## The spreadsheets
 
-Save them as "CSV UTF-8". Every column below has to be there, and others are ignored. A date is 2027-04-01 or 2027/4/1. Format a column of long numbers as text, or Excel saves them as 2.02704E+11, which is refused.
+Save them as "CSV UTF-8". Every column below has to be there, apart from `rooms` and `overflow_for`, and others are ignored. A date is 2027-04-01 or 2027/4/1. Format a column of long numbers as text, or Excel saves them as 2.02704E+11, which is refused.
 
-**hotels.csv** has a row for each stay, in order, with no night left out. List a night train as a hotel.
+**hotels.csv** has a row for each stay, in order, with no night left out. An overflow hotel's row may stand anywhere. List a night train as a hotel.
 
 | Column | Meaning |
 |-|-|
@@ -53,6 +53,16 @@ Save them as "CSV UTF-8". Every column below has to be there, and others are ign
 | price | Yuan for one room and one night |
 | free_until | The last day on which a room can be given up at no charge |
 | late_fee | The percentage of the price that's owed after that |
+| rooms | The most rooms that the hotel has for us on each night of this row: a whole number from 0, or blank for no limit |
+| overflow_for | Blank for a main hotel. For an overflow hotel, the id of another hotel, where each of this row's nights is spent. A night has at most one overflow row |
+
+When a hotel turns down a room, set its `rooms`, and add a row for the hotel that takes the rest:
+
+    id,name,reference,check_in,check_out,beds,price,free_until,late_fee,rooms,overflow_for
+    dali,Erhai Inn,R1,2027-04-01,2027-04-03,3,400,2027-03-18,50,2,
+    lake,Lake Lodge,L1,2027-04-01,2027-04-03,3,500,2027-03-25,30,,dali
+
+The overflow hotel gets a first list once it's needed, and is then treated like any other. If a night's rooms run out, `amend` is refused, and names the first such night and its main hotel. `night DATE` prints both hotels' rooms as the letters have them, confirmed or not.
 
 **travelers.csv** has a row for each current traveler. To cancel someone, delete the row.
 
@@ -69,14 +79,16 @@ Save them as "CSV UTF-8". Every column below has to be there, and others are ign
 
 If a man and a woman from a family with more than two adults share on any night from the run's day on, without each naming the other, `amend` prints a note for you to check.
 
-NOTES.md has the rules for choosing roommates and counting costs.
+NOTES.md has the rules for choosing roommates, for who goes to an overflow hotel and comes back, and for counting costs.
 
 ## What's proved, checked and tested
 
 The proofs start from the two sheets as they were read, and end at the history that's saved. They take the day and the options as given, and any two travelers with the same `family` label as relatives. They don't say that a run succeeds. That valid sheets are accepted is only tested.
 
 **Checked on every `amend`, by a check that's proved.** The new lists are audited before anything is saved, and a fault stops the run. It's proved that `amend` can't skip the audit, and that lists which pass it keep these rules (src/rules.stet), for the nights from today on:
-- Every traveler has exactly one bed for each night of their trip, at that night's hotel. No bed is booked for anyone else, and no room has more guests than beds.
+- Every traveler has exactly one bed for each night of their trip, counting that night's main and overflow hotels. No bed is booked for anyone else, and no room has more guests than beds.
+- No hotel's list has more rooms on a night than its limit, counting empty ones.
+- An overflow room is added only if the main hotel is at its limit, with guests in every room.
 - A child is in the same room as their own adult, and with nobody from outside the family.
 - Strangers share only if both agreed, and only their own children join someone who paid for a single.
 - A man and a woman of one family don't share if either names someone else as roommate.
@@ -90,17 +102,20 @@ That the planner's lists always pass the audit is only tested.
 - A confirmation is accepted exactly when the history has that letter. It confirms no later letter, and changes no other hotel's account and no cost. Passing it on from the command line and saving it are only tested.
 - No command saves a letter to another name than its hotel last had, or changes that name, unless the command line has `--renamed` for that id. The name that's accepted is the one that's remembered.
 - Every `amend` that succeeds or saves has passed the check for slips, which refuses exactly what "Slips that are refused" lists. The day that it saves becomes the last day. Passing on `--cancel-most` and `--backdate`, wording the refusals, and finding the name and the last day in an older history are only tested.
-- An `amend` that's refused neither saves the history nor writes letters.
+- An `amend` that's refused neither saves the history nor writes letters, and nor does `night`.
 - A dry run neither saves the history nor writes letters, and a real run writes them only after it has saved the history.
 - When roommates are chosen for a night, no adult is left out or placed twice. Two adults who aren't family are paired only if both agreed and neither has a child with them. A man and a woman of one family are paired only if neither names someone else.
 - Each night has the terms that hotels.csv last gave it. The fee for one room is nothing up to the deadline, and after it is the agreed share of the price.
-- The recorded extra costs are exactly these, once each: earlier late fees, the costs of nights that are over, the fee for each room that the run gives up, the price of each empty room, and half the price for someone who's alone without having paid for a single. Adding them up and printing them are only tested.
+- The recorded extra costs are exactly these, once each: earlier late fees, the costs of nights that are over, the fee for each room that the run gives up (less as many as were over the limit), the price of each empty room, what an overflow room with guests is dearer than the main hotel's, and half the price for someone who's alone without having paid for a single (at an overflow hotel, the lower of the two prices). Adding them up and printing them are only tested.
 - A room counts as worth keeping empty only after the deadline, and then exactly when giving it up would save nothing. Acting on that is only tested.
+- Coming back from an overflow room counts as worthwhile if it carries no fee and isn't wholly paid, and otherwise exactly when the two hotels would be paid less in all. Finding the spare room and moving the guests are only tested.
 - The day by which a hotel has to confirm is the earliest deadline of a room that an unconfirmed letter cancels in time. Printing it is only tested.
 
 **Only tested**
 - Reading the command line, the date in China and the spreadsheets, writing and reading history.json, and refusing a history that's damaged, lost or not the one that wrote the letters.
 - That a room has at most two adults, that relatives and chosen roommates are put together, that roommates stay together and keep their room, that no room is paid for needlessly or given up for nothing, and that a run with nothing new writes no letter. Random runs try these while travelers, prices, deadlines, fees, beds, dates and hotels change.
+- Who gets the main hotel's rooms, which rooms a lower limit takes, and that a run is refused only when rooms run out or don't fit. Random runs also change the limits and the overflow hotels.
+- What `night` prints.
 - The note on relatives who haven't named each other.
 - That a crash or two runs at once lose nothing.
 - The wording of the letters. A script plays the hotels, which apply them as written, for groups of up to about 1,000.
