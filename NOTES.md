@@ -1,10 +1,7 @@
 # Notes
 
 ## Open questions
-SPEC.md leaves these open. Each says what the program does until the owner decides. Those that could do the most harm come first.
-
-- **Should a newcomer take a freed overflow room that carries a fee, though the main hotel has one to spare?** No, only a wholly paid one comes first. So the freed room is given up and one is added at the main hotel, which can cost more than using it. Rule 7 is taken to compare giving a room up with keeping it empty.
-- **Do overflow guests come back after the deadline if `late_fee` is 0?** Yes, as they do before it, since there's no fee. That holds even if the main hotel is dearer.
+None.
 
 ## Rules that must always hold
 1. I have exactly one bed for each night of my trip, counting both hotels, and none is booked for me on any other night.
@@ -13,12 +10,13 @@ SPEC.md leaves these open. Each says what the program does until the owner decid
 4. A hotel that applies its amendments in order to its first list has exactly the current list.
 5. A hotel hears only about rooms that changed, and a letter never changes once it's written.
 6. I keep my roommate, unless one of us leaves, changes their wishes or can share with family or a chosen roommate, or rule 10 parts us.
-7. The operator never gives up a room late without saving money by it, unless the itinerary drops that night or the hotel takes the room back, and sees every extra cost.
+7. The operator never gives up a room late without saving money by it, unless the itinerary drops that night or the hotel takes the room back, and sees every extra cost. Giving a room up late is compared with keeping it empty.
 8. A hotel's letters never go to another name unless I've said that it's the same hotel.
 9. A refused run changes nothing.
 10. I never share with an adult relative of the other sex while either of us names someone else.
 11. From the run's day on, no hotel's list has more rooms on a night than its limit, counting empty ones.
 12. No overflow room is added while the main hotel has one to spare.
+13. The fee that an amendment states is exactly what its run adds to that hotel's late fees in the cost table.
 
 ## Other rules
 - Roommates are chosen in this order: those who name each other, relatives who already share, other relatives (first those who share on other nights, then in the order of the sheet), strangers who already share, and then other strangers.
@@ -40,7 +38,9 @@ SPEC.md leaves these open. Each says what the program does until the owner decid
 - The main hotel's rooms go first to those who have a bed there that night, then to newcomers, then to overflow guests who have lost their room or no longer fit it, and last to other overflow guests. The rest go to the overflow hotel. Within each kind, those who keep their room come first, and then the sheet's order decides, by each room's first adult.
 - Roommates count as the main hotel's guests if any of them, even a child, has a bed there that night. Those whose hotel no longer has that night in hotels.csv count as newcomers.
 - A newcomer takes a free booked room at the main hotel, or else an empty, wholly paid one that they fit at the overflow hotel, before one is added.
+- The owner wants the group together at the main hotel. So while it has a room to spare, a newcomer doesn't take a freed overflow room that carries only part of its price as a fee. That room is given up and one is added at the main hotel, even if using it would cost less.
 - Overflow guests come back while the main hotel has a room to spare, which an empty one is. If their room carries a fee or is wholly paid, they do so only if the two hotels are then paid less in all, or if they no longer fit it.
+- If the overflow hotel's `late_fee` is 0, its guests come back after the deadline as they do before it, even if the main hotel is dearer. That too keeps the group together.
 - If `rooms` is lowered below what's booked, rooms that the hotel's own guests don't need go first, and then the highest numbers. As many as were over the limit carry no fee. If more are canceled, the highest numbers are the free ones.
 - A run is refused if a night's rooms run out, or a room that has to go doesn't fit the overflow hotel's `beds`. Nobody is parted or passed over to make it fit.
 - Where an overflow row stands in hotels.csv changes nothing. Its id may be a main hotel's on other nights, with the same name and reference.
@@ -58,6 +58,8 @@ SPEC.md leaves these open. Each says what the program does until the owner decid
 - The first list is letter 0. Confirming a letter confirms all before it, and can't be undone.
 - `status` asks for a confirmation by the earliest deadline of any room that an unconfirmed letter cancels in time, which includes the deadline's own day.
 - A letter whose file is missing is written again, word for word. If letters/ has a letter that the history doesn't, every command is refused, since history.json must have been lost or taken from another copy. That includes a letter with the right name and other words, so the wording of a letter that's been written can't change in a later release. A greeting before or after it is fine.
+- An amendment that cancels any room states its cancellation fee, or that it has none. That's the late fees for the rooms and nights that this letter cancels, each night rounded by itself, and no other cost.
+- A letter keeps the fee that it stated, whatever the terms become. One that was recorded before letters stated fees has no such line, even if its file is written again (rule 5).
 - A change to a hotel's reference, or a name that `--renamed` accepts, doesn't cause a letter by itself. A change to its terms does only if a room has become worth giving up.
 - An id that has a letter keeps its name even while hotels.csv leaves it out. Its cancellation goes to the name that was last accepted, with the reference of its last letter. An id with no letter may be given any name.
 - Names are compared exactly. `--renamed` does nothing for an id whose name is the same, or that has no letter.
