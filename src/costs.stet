@@ -146,29 +146,46 @@ pub spec fn is_room_cost(
   }
 }
 
-// Returns all the extra costs once the lists have gone from `before` to `after`. A fee is owed for
-// good, but an empty bed stops costing if it's filled before its night.
+// Returns all the extra costs after a run that incurs `new_fees` and leaves the lists `current`. A
+// fee is owed for good, but an empty bed stops costing if it's filled before its night.
 pub fn revised(
   earlier: [Cost],
-  before: Lists,
-  after: Lists,
+  new_fees: List<Cost>,
+  current: Lists,
   rates: Rates,
   tour: Itinerary,
   group: Group,
   today: Date,
 ) -> List<Cost> {
-  claim are_exact(result, earlier, before, after, rates, tour, group, today)
+  claim every before: Lists {
+    if are_fees(new_fees, before, current, rates, tour, today) {
+      are_exact(result, earlier, before, current, rates, tour, group, today)
+    }
+  }
 
   settled = earlier.filter(cost => cost.reason is :late_cancellation or cost.place.night < today)
-  new = fees(before, after, rates, tour, today) + room_costs(after, rates, tour, group, today)
+  new = new_fees + room_costs(current, rates, tour, group, today)
   costs = settled + new.filter(cost => cost.amount > 0)
   costs.sorted_by(cost => (cost.place.night, cost.place.room))
 }
 
-fn fees(before: Lists, after: Lists, rates: Rates, tour: Itinerary, today: Date) -> List<Cost> {
-  claim every cost: Cost {
-    result.count_of(cost) == Int(is_fee(cost, before, after, rates, tour, today))
+// The costs are the fees for going from `before` to `after`, once each.
+pub spec fn are_fees(
+  costs: [Cost],
+  before: Lists,
+  after: Lists,
+  rates: Rates,
+  tour: Itinerary,
+  today: Date,
+) -> Bool {
+  every cost: Cost {
+    costs.count_of(cost) == Int(is_fee(cost, before, after, rates, tour, today))
   }
+}
+
+// What each room that's given up costs, which is nothing if it's in time.
+pub fn fees(before: Lists, after: Lists, rates: Rates, tour: Itinerary, today: Date) -> List<Cost> {
+  claim are_fees(result, before, after, rates, tour, today)
 
   var costs = List<Cost>()
   for hotel, list in before {

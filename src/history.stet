@@ -132,6 +132,8 @@ pub fn History.amended(self, tour: Itinerary, group: Group, today: Date) -> Hist
   booked = @current_lists()
   planned = planner.plan(booked, tour, group, today)
   var next = copy self
+  costs.note_terms(edit next.rates, tour)
+  fees = costs.fees(booked, planned, next.rates, tour, today)
   for id, list in planned {
     invariant every hotel: Text {
       if _rest.has(hotel) or not planned.has(hotel) {
@@ -156,8 +158,7 @@ pub fn History.amended(self, tour: Itinerary, group: Group, today: Date) -> Hist
     panic("the new lists add an overflow room needlessly, so nothing was written")
   }
 
-  costs.note_terms(edit next.rates, tour)
-  next.extra_costs = costs.revised(@extra_costs, booked, current, next.rates, tour, group, today)
+  next.extra_costs = costs.revised(@extra_costs, fees, current, next.rates, tour, group, today)
   next.amended_on = today
   next
 }
