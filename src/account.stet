@@ -1,13 +1,20 @@
 // All that one hotel has been told, and how much of it the hotel has confirmed.
 import json { Json }
 import time { Date }
-import ./itinerary { Hotel }
+import ./itinerary { Hotel, Yuan }
 import ./lists { Changes, RoomNight, RoomingList }
 import ./refusal { Refusal }
 
 // Letter 0 is the first list, as changes to an empty one, and letter n is amendment n. The hotel's
 // details are kept as they were that day, so that the letter can be written again word for word.
-pub data Letter { hotel: Hotel, date: Date, changes: Changes }
+pub data Letter {
+  hotel: Hotel,
+  date: Date,
+  changes: Changes,
+  // What it says that its cancellations cost. It says nothing if it cancels no room, or if it was
+  // recorded before letters stated fees.
+  fee: Yuan? = none,
+}
 
 // The hotel's list isn't stored, so it can't drift from the letters.
 pub type Account {
@@ -74,8 +81,9 @@ pub fn Account.addressee(self) -> Hotel? {
 pub fn Account.current_list(self) -> RoomingList { replay(@letters) }
 pub fn Account.confirmed_list(self) -> RoomingList { replay(@letters[..@confirmed_count]) }
 
-// Adds a letter that brings the hotel's list to `wanted`, unless it's that already.
-pub fn Account.amend(edit self, hotel: Hotel, wanted: RoomingList, today: Date) {
+// Adds a letter that brings the hotel's list to `wanted`, unless it's that already. `fee` is what
+// the rooms that it cancels cost, if there are any.
+pub fn Account.amend(edit self, hotel: Hotel, wanted: RoomingList, fee: Yuan, today: Date) {
   // The amendments, applied in order to the first list, give exactly the wanted list.
   claim every place: RoomNight { told(@letters, place) == wanted.get(place) }
 
@@ -92,7 +100,9 @@ pub fn Account.amend(edit self, hotel: Hotel, wanted: RoomingList, today: Date) 
 
   @name = hotel.name
   changes = lists.changes_between(@current_list(), wanted)
-  if not changes.is_empty() { @letters.push(Letter { hotel, date: today, changes }) }
+  if changes.is_empty() { return }
+  cancels = changes.any((_, change) => change is :cancel)
+  @letters.push(Letter { hotel, date: today, changes, fee: if cancels { fee } else { none } })
 }
 
 // Confirming a letter confirms those before it, so a reply that comes late takes nothing back.

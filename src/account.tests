@@ -15,7 +15,12 @@ fn list_of(ids: [Str]) -> RoomingList {
 fn account_after(wanted: [List<Str>]) -> Account {
   var account = Account()
   for ids in wanted {
-    account.amend(Hotel { id: "xian", name: "Xian", reference: "G1" }, list_of(ids), march(1))
+    account.amend(
+      Hotel { id: "xian", name: "Xian", reference: "G1" },
+      list_of(ids),
+      fee: 0,
+      today: march(1),
+    )
   }
 
   account

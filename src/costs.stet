@@ -58,6 +58,12 @@ fn note_stay(edit rates: Rates, stay: Stay) {
 
 pub fn total(costs: [Cost]) -> Yuan { costs.sum(cost => cost.amount) }
 
+pub fn total_at(costs: [Cost], hotel: Str) -> Yuan {
+  total(costs.filter(cost => cost.hotel == hotel))
+}
+
+pub fn amount_text(amount: Yuan) -> Text { amount.text().with_commas() }
+
 // The costs are the settled ones from earlier, and once each, those that the new lists give rise
 // to.
 pub spec fn are_exact(

@@ -4,7 +4,7 @@ import time { Date }
 import ./account { Account, Letter }
 import ./audit
 import ./costs { Cost, Rates }
-import ./itinerary { Hotel, Itinerary }
+import ./itinerary { Hotel, Itinerary, Yuan }
 import ./lists { Guest, Lists, RoomNight, RoomingList, guests_at }
 import ./planner
 import ./refusal { Refusal }
@@ -145,7 +145,7 @@ pub fn History.amended(self, tour: Itinerary, group: Group, today: Date) -> Hist
       }
     }
 
-    next.tell(id, list, tour, today)
+    next.tell(id, list, costs.total_at(fees, id), tour, today)
   }
 
   // This audits what the hotels will get by applying their letters, and not just the plan.
@@ -180,7 +180,7 @@ pub spec fn is_named(now: Account?, was: Account?, listed: Hotel?) -> Bool {
 }
 
 // Gives a hotel a letter that brings its list to `wanted`, unless it's that already.
-fn History.tell(edit self, id: Str, wanted: RoomingList, tour: Itinerary, today: Date) {
+fn History.tell(edit self, id: Str, wanted: RoomingList, fee: Yuan, tour: Itinerary, today: Date) {
   claim every place: RoomNight { @told(id, place) == wanted.get(place) }
   claim every other: Text {
     other == id or identical(@accounts.get(other), (old @accounts).get(other))
@@ -193,7 +193,7 @@ fn History.tell(edit self, id: Str, wanted: RoomingList, tour: Itinerary, today:
   hotel = tour.hotel(id)
     else its.addressee()
     else panic("a hotel that has left the tour is only kept if it has a letter")
-  its.amend(hotel, wanted, today)
+  its.amend(hotel, wanted, fee, today)
   if not its.letters.is_empty() { @accounts[id] = its }
 }
 

@@ -1,7 +1,8 @@
 // The words of the letters to a hotel.
 import time { Date }
 import ./account { Letter }
-import ./itinerary
+import ./costs
+import ./itinerary { Yuan }
 import ./lists { Guest, RoomNight, RoomingList }
 
 // One room over a run of nights on which the same thing happens to it. A side is none if the room
@@ -40,7 +41,7 @@ pub fn text(letters: [Letter], number: Size) -> Text {
     (
       "ROOMING LIST AMENDMENT {number}",
       "Apply this after {title(number - 1)}. All other rooms and nights stay as they are.\n\n"
-        + "{entries.join("\n")}\n{total_text(after)}",
+        + "{entries.join("\n")}\n{fee_text(letter.fee)}{total_text(after)}",
     )
   }
 
@@ -103,6 +104,12 @@ pub fn guests_text(guests: [Guest]) -> Text {
   })
 
   described.join(" + ")
+}
+
+fn fee_text(fee: Yuan?) -> Text {
+  amount = fee else return ""
+  if amount == 0 { return "This amendment carries no cancellation fee.\n" }
+  "The cancellation fee for this amendment is {costs.amount_text(amount)} yuan.\n"
 }
 
 // Lets the hotel check that its list agrees with ours.

@@ -50,6 +50,7 @@ test "an amendment has only the rooms and nights that changed" {
     ADD Room 5, in 2027-04-01, out 2027-04-02
       now: E (e, M)
 
+    This amendment carries no cancellation fee.
     The whole list has 5 room-nights and 5 guest-nights.
     Please confirm amendment 1.
 
@@ -58,6 +59,12 @@ test "an amendment has only the rooms and nights that changed" {
 
 test "a room that's paid for is emptied, and not canceled" {
   expect last_letter(["a F"], [], day: 21).contains("now: no guests, but please keep the room\n")
+}
+
+test "an amendment that only adds, changes or empties rooms says nothing of a fee" {
+  (people, day) = (each(["a F", "b F"], ["b F"]), each(2, 21))
+  expect not last_letter(["a F"], people, day).contains("fee")
+  expect not last_letter(["a F"], [], day: 21).contains("fee")
 }
 
 test "a letter's file name gives back its hotel and number" {

@@ -870,6 +870,7 @@ test "a guest goes to the overflow hotel, and comes back once that's cheaper" wi
         CANCEL Room 2, in 2027-04-01, out 2027-04-03
           was: Wang Fang (A3, F) + Liu Yang (A4, F)
 
+        The cancellation fee for this amendment is 400.00 yuan.
         The whole list has 2 room-nights and 4 guest-nights.
         Please confirm amendment 2.
 
@@ -978,5 +979,69 @@ test "an overflow hotel that has a letter is treated like any other" with scenar
     write_file("t/hotels.csv", limited_csv(["{xian},2,"]))
     expect run_command("t amend --today 2027-03-11").stdout
       .contains("lake      1  2027-04-01       1  canceled after the deadline  100.00\n")
+  })
+}
+
+test "a lost letter is written again with the fee that it stated" with scenarios {
+  with_tour(() => {
+    name = "t/letters/dali-01-amendment.txt"
+    set_travelers([a, b])
+    expect run_command("t amend --today 2027-03-15").exit_code == 0
+    letter = read_file(name) else panic("that run wrote it")
+    expect letter.contains("\nThe cancellation fee for this amendment is 150.00 yuan.\n")
+
+    // The next letter, on the same day and on other terms, has only its own fee.
+    remove_file(name)
+    dali = "dali,Dali,G2,2027-04-03,2027-04-04,2,900,2027-03-12,10"
+    write_file("t/hotels.csv", hotels_csv([xian_row, dali]))
+    set_travelers([])
+    expect run_command("t amend --today 2027-03-15 --cancel-most").exit_code == 0
+    expect read_file(name) == letter
+    expect read_file("t/letters/dali-02-amendment.txt") is some(text)
+      and text.contains("\nThe cancellation fee for this amendment is 90.00 yuan.\n")
+  })
+}
+
+// A release whose letters stated no fees wrote these two. The canceled room cost 200 yuan.
+const history_before_fees =
+  `{"checksum":"46661032b894dad35c0de94cbd3e5d002e0c7f5d4666dad3cdbdbe95913207dd","history":{`
+    + `"accounts":{"dali":{"letters":[{"hotel":{"id":"dali","name":"Erhai Inn","reference":"R1"},`
+    + `"date":"2027-03-01","changes":[[{"night":"2027-04-01","room":1},{"lodge":[{"id":"a","name"`
+    + `:"A","sex":"female","is_child":false}]}],[{"night":"2027-04-01","room":2},{"lodge":[{"id":`
+    + `"b","name":"B","sex":"female","is_child":false}]}]]},{"hotel":{"id":"dali","name":"Erhai I`
+    + `nn","reference":"R1"},"date":"2027-03-19","changes":[[{"night":"2027-04-01","room":2},"can`
+    + `cel"]]}],"confirmed_count":0,"name":"Erhai Inn"}},"rates":[[["dali","2027-04-01"],{"price"`
+    + `:400.00,"free_until":"2027-03-18","late_fee":50}]],"extra_costs":[{"hotel":"dali","place":`
+    + `{"night":"2027-04-01","room":2},"reason":"late_cancellation","amount":200.00}],"amended_on`
+    + `":"2027-03-19"}}`
+
+const letter_before_fees = """
+  ROOMING LIST AMENDMENT 1
+  Hotel: Erhai Inn
+  Booking: R1
+  Date: 2027-03-19
+
+  Apply this after the first list. All other rooms and nights stay as they are.
+
+  CANCEL Room 2, in 2027-04-01, out 2027-04-02
+    was: B (b, F)
+
+  The whole list has 1 room-night and 1 guest-night.
+  Please confirm amendment 1.
+
+  """
+
+test "a letter from before fees were stated keeps its words, even if it's lost" with scenarios {
+  files = [("t/history.json", history_before_fees.bytes)]
+  scenarios.run(main, autostart: false, files: files, () => {
+    name = "t/letters/dali-01-amendment.txt"
+    if each(false, true) { write_file(name, letter_before_fees) }
+    set_inn("Erhai Inn")
+    set_travelers([])
+    expect run_command("t amend --today 2027-03-20 --cancel-most").exit_code == 0
+    expect read_file(name) == letter_before_fees
+    expect read_file("t/letters/dali-02-amendment.txt") is some(text)
+      and text.contains("\nThe cancellation fee for this amendment is 200.00 yuan.\n")
+    expect run_command("t status").stdout.contains("operator: 400.00 yuan")
   })
 }

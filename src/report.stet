@@ -2,9 +2,8 @@
 import time { Date }
 import unicode
 import ./account { Account }
-import ./costs { Cost, Reason }
+import ./costs { Cost, Reason, amount_text }
 import ./history { History }
-import ./itinerary { Yuan }
 import ./letters
 import ./lists { RoomNight }
 import ./travelers { Group }
@@ -194,5 +193,3 @@ fn reason_text(reason: Reason) -> Text {
     :dearer(main) => "dearer than {main}"
   }
 }
-
-fn amount_text(amount: Yuan) -> Text { amount.text().with_commas() }
