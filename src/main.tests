@@ -1045,3 +1045,356 @@ test "a letter from before fees were stated keeps its words, even if it's lost" 
     expect run_command("t status").stdout.contains("operator: 400.00 yuan")
   })
 }
+
+const shaxi_row = "shaxi,Old Town Inn,S1,2027-04-04,2027-04-06,3,333.33,2027-03-10,50,,"
+
+fn set_inn_and(next_row: Str, inn_rooms: Str = "") {
+  inn = "dali,Erhai Inn,R1,2027-04-01,2027-04-04,3,800,2027-03-18,50,{inn_rooms},"
+  write_file("t/hotels.csv", limited_csv([inn, next_row]))
+}
+
+// A couple, two women who share, and two who each paid for a single.
+fn set_six(without: [Str], a6_departs: Str = "") {
+  rows: List<Text> = [
+    "A1,Zhang Wei,M,adult,B1,,known,,,",
+    "A2,Li Na,F,adult,B1,,known,,,",
+    "A3,Wang Fang,F,adult,,,anyone,,,",
+    "A4,Liu Yang,F,adult,,,anyone,,,",
+    "A5,Zhao Lei,M,adult,,,single,,,",
+    "A6,Zhou Min,F,adult,,,single,,,{a6_departs}",
+  ]
+
+  coming = rows.filter(row => not without.has(row[..2]))
+  write_file("t/travelers.csv", travelers_csv(coming.map(row => row[..])))
+}
+
+// Runs a test's commands once all six have their first lists at Dali and Shaxi.
+fn with_six(scene: fn()) {
+  scenarios.run(main, autostart: false, () => {
+    set_inn_and(shaxi_row)
+    set_six(without: [])
+    expect run_command("t amend --today 2027-03-01") == CommandResult {
+      stdout: """
+        Wrote letters/dali-00-list.txt
+        Wrote letters/shaxi-00-list.txt
+
+        No extra cost for the operator.
+
+        """,
+    }
+
+    scene()
+  })
+}
+
+test "each hotel is told its own fee, which is none on the deadline's day" with scenarios {
+  with_six(() => {
+    set_six(without: ["A5"])
+    expect run_command("t amend --today 2027-03-18 --dry-run") == CommandResult {
+      stdout: """
+        Would write letters/dali-01-amendment.txt:
+
+        ROOMING LIST AMENDMENT 1
+        Hotel: Erhai Inn
+        Booking: R1
+        Date: 2027-03-18
+
+        Apply this after the first list. All other rooms and nights stay as they are.
+
+        CANCEL Room 3, in 2027-04-01, out 2027-04-04
+          was: Zhao Lei (A5, M)
+
+        This amendment carries no cancellation fee.
+        The whole list has 9 room-nights and 15 guest-nights.
+        Please confirm amendment 1.
+
+        Would write letters/shaxi-01-amendment.txt:
+
+        ROOMING LIST AMENDMENT 1
+        Hotel: Old Town Inn
+        Booking: S1
+        Date: 2027-03-18
+
+        Apply this after the first list. All other rooms and nights stay as they are.
+
+        CANCEL Room 3, in 2027-04-04, out 2027-04-06
+          was: Zhao Lei (A5, M)
+
+        The cancellation fee for this amendment is 333.34 yuan.
+        The whole list has 6 room-nights and 10 guest-nights.
+        Please confirm amendment 1.
+
+        Hotel  Room  From        Nights  Reason                         Yuan
+        shaxi     3  2027-04-04       2  canceled after the deadline  333.34
+        Extra cost for the operator: 333.34 yuan
+        That's 333.34 yuan more than before.
+        Note: earlier letters aren't confirmed yet by dali, shaxi. Check that they were sent.
+
+        """,
+    }
+  })
+}
+
+test "a guest who is left alone costs money, but brings no line about a fee" with scenarios {
+  with_six(() => {
+    set_six(without: ["A4"])
+    expect run_command("t amend --today 2027-03-19 --dry-run") == CommandResult {
+      stdout: """
+        Would write letters/dali-01-amendment.txt:
+
+        ROOMING LIST AMENDMENT 1
+        Hotel: Erhai Inn
+        Booking: R1
+        Date: 2027-03-19
+
+        Apply this after the first list. All other rooms and nights stay as they are.
+
+        CHANGE Room 2, in 2027-04-01, out 2027-04-04
+          was: Wang Fang (A3, F) + Liu Yang (A4, F)
+          now: Wang Fang (A3, F)
+
+        The whole list has 12 room-nights and 15 guest-nights.
+        Please confirm amendment 1.
+
+        Would write letters/shaxi-01-amendment.txt:
+
+        ROOMING LIST AMENDMENT 1
+        Hotel: Old Town Inn
+        Booking: S1
+        Date: 2027-03-19
+
+        Apply this after the first list. All other rooms and nights stay as they are.
+
+        CHANGE Room 2, in 2027-04-04, out 2027-04-06
+          was: Wang Fang (A3, F) + Liu Yang (A4, F)
+          now: Wang Fang (A3, F)
+
+        The whole list has 8 room-nights and 10 guest-nights.
+        Please confirm amendment 1.
+
+        Hotel  Room  From        Nights  Reason                  Yuan
+        dali      2  2027-04-01       3  A3 has no roommate  1,200.00
+        shaxi     2  2027-04-04       2  A3 has no roommate    333.34
+        Extra cost for the operator: 1,533.34 yuan
+        That's 1,533.34 yuan more than before.
+        Note: earlier letters aren't confirmed yet by dali, shaxi. Check that they were sent.
+
+        """,
+    }
+  })
+}
+
+test "a room that the hotel took back adds nothing to the letter's fee" with scenarios {
+  with_six(() => {
+    set_inn_and(shaxi_row, inn_rooms: "3")
+    set_six(without: ["A5", "A6"])
+    expect run_command("t amend --today 2027-03-19 --dry-run") == CommandResult {
+      stdout: """
+        Would write letters/dali-01-amendment.txt:
+
+        ROOMING LIST AMENDMENT 1
+        Hotel: Erhai Inn
+        Booking: R1
+        Date: 2027-03-19
+
+        Apply this after the first list. All other rooms and nights stay as they are.
+
+        CANCEL Room 3, in 2027-04-01, out 2027-04-04
+          was: Zhao Lei (A5, M)
+
+        CANCEL Room 4, in 2027-04-01, out 2027-04-04
+          was: Zhou Min (A6, F)
+
+        The cancellation fee for this amendment is 1,200.00 yuan.
+        The whole list has 6 room-nights and 12 guest-nights.
+        Please confirm amendment 1.
+
+        Would write letters/shaxi-01-amendment.txt:
+
+        ROOMING LIST AMENDMENT 1
+        Hotel: Old Town Inn
+        Booking: S1
+        Date: 2027-03-19
+
+        Apply this after the first list. All other rooms and nights stay as they are.
+
+        CANCEL Room 3, in 2027-04-04, out 2027-04-06
+          was: Zhao Lei (A5, M)
+
+        CANCEL Room 4, in 2027-04-04, out 2027-04-06
+          was: Zhou Min (A6, F)
+
+        The cancellation fee for this amendment is 666.68 yuan.
+        The whole list has 4 room-nights and 8 guest-nights.
+        Please confirm amendment 1.
+
+        Hotel  Room  From        Nights  Reason                           Yuan
+        dali      3  2027-04-01       3  canceled after the deadline  1,200.00
+        shaxi     3  2027-04-04       2  canceled after the deadline    333.34
+        shaxi     4  2027-04-04       2  canceled after the deadline    333.34
+        Extra cost for the operator: 1,866.68 yuan
+        That's 1,866.68 yuan more than before.
+        Note: earlier letters aren't confirmed yet by dali, shaxi. Check that they were sent.
+
+        """,
+    }
+  })
+}
+
+test "a hotel that's removed is told its fee, on the terms that it last had" with scenarios {
+  with_six(() => {
+    set_inn_and("lake,Lake Lodge,L1,2027-04-04,2027-04-06,3,300,2027-03-25,30,,")
+    expect run_command("t amend --today 2027-03-19 --dry-run") == CommandResult {
+      stdout: """
+        Would write letters/shaxi-01-amendment.txt:
+
+        ROOMING LIST AMENDMENT 1
+        Hotel: Old Town Inn
+        Booking: S1
+        Date: 2027-03-19
+
+        Apply this after the first list. All other rooms and nights stay as they are.
+
+        CANCEL Room 1, in 2027-04-04, out 2027-04-06
+          was: Zhang Wei (A1, M) + Li Na (A2, F)
+
+        CANCEL Room 2, in 2027-04-04, out 2027-04-06
+          was: Wang Fang (A3, F) + Liu Yang (A4, F)
+
+        CANCEL Room 3, in 2027-04-04, out 2027-04-06
+          was: Zhao Lei (A5, M)
+
+        CANCEL Room 4, in 2027-04-04, out 2027-04-06
+          was: Zhou Min (A6, F)
+
+        The cancellation fee for this amendment is 1,333.36 yuan.
+        The whole list has 0 room-nights and 0 guest-nights.
+        Please confirm amendment 1.
+
+        Would write letters/lake-00-list.txt:
+
+        FIRST ROOMING LIST
+        Hotel: Lake Lodge
+        Booking: L1
+        Date: 2027-03-19
+
+        Room 1, in 2027-04-04, out 2027-04-06: Zhang Wei (A1, M) + Li Na (A2, F)
+        Room 2, in 2027-04-04, out 2027-04-06: Wang Fang (A3, F) + Liu Yang (A4, F)
+        Room 3, in 2027-04-04, out 2027-04-06: Zhao Lei (A5, M)
+        Room 4, in 2027-04-04, out 2027-04-06: Zhou Min (A6, F)
+
+        The whole list has 8 room-nights and 12 guest-nights.
+        Please confirm the first list.
+
+        Hotel  Room  From        Nights  Reason                         Yuan
+        shaxi     1  2027-04-04       2  canceled after the deadline  333.34
+        shaxi     2  2027-04-04       2  canceled after the deadline  333.34
+        shaxi     3  2027-04-04       2  canceled after the deadline  333.34
+        shaxi     4  2027-04-04       2  canceled after the deadline  333.34
+        Extra cost for the operator: 1,333.36 yuan
+        That's 1,333.36 yuan more than before.
+        Note: earlier letters aren't confirmed yet by dali, shaxi. Check that they were sent.
+
+        """,
+    }
+  })
+}
+
+test "the files state their fees, and a later letter counts only its own" with scenarios {
+  with_six(() => {
+    set_six(without: ["A5"])
+    preview = run_command("t amend --today 2027-03-19 --dry-run").stdout
+    expect run_command("t amend --today 2027-03-19") == CommandResult {
+      stdout: """
+        Wrote letters/dali-01-amendment.txt
+        Wrote letters/shaxi-01-amendment.txt
+
+        Hotel  Room  From        Nights  Reason                           Yuan
+        dali      3  2027-04-01       3  canceled after the deadline  1,200.00
+        shaxi     3  2027-04-04       2  canceled after the deadline    333.34
+        Extra cost for the operator: 1,533.34 yuan
+        That's 1,533.34 yuan more than before.
+        Note: earlier letters aren't confirmed yet by dali, shaxi. Check that they were sent.
+
+        """,
+    }
+
+    for (hotel, amount) in [("dali", "1,200.00"), ("shaxi", "333.34")] {
+      text = read_file("t/letters/{hotel}-01-amendment.txt") else panic("that run wrote it")
+      expect preview.contains(text)
+        and text.contains(
+          "\nThe cancellation fee for this amendment is {amount} yuan.\nThe whole list has "
+        )
+    }
+
+    set_six(without: ["A4", "A5"], a6_departs: "2027-04-03")
+    expect run_command("t amend --today 2027-03-20 --dry-run") == CommandResult {
+      stdout: """
+        Would write letters/dali-02-amendment.txt:
+
+        ROOMING LIST AMENDMENT 2
+        Hotel: Erhai Inn
+        Booking: R1
+        Date: 2027-03-20
+
+        Apply this after amendment 1. All other rooms and nights stay as they are.
+
+        CHANGE Room 2, in 2027-04-01, out 2027-04-04
+          was: Wang Fang (A3, F) + Liu Yang (A4, F)
+          now: Wang Fang (A3, F)
+
+        CANCEL Room 4, in 2027-04-03, out 2027-04-04
+          was: Zhou Min (A6, F)
+
+        The cancellation fee for this amendment is 400.00 yuan.
+        The whole list has 8 room-nights and 11 guest-nights.
+        Please confirm amendment 2.
+
+        Would write letters/shaxi-02-amendment.txt:
+
+        ROOMING LIST AMENDMENT 2
+        Hotel: Old Town Inn
+        Booking: S1
+        Date: 2027-03-20
+
+        Apply this after amendment 1. All other rooms and nights stay as they are.
+
+        CHANGE Room 2, in 2027-04-04, out 2027-04-06
+          was: Wang Fang (A3, F) + Liu Yang (A4, F)
+          now: Wang Fang (A3, F)
+
+        CANCEL Room 4, in 2027-04-04, out 2027-04-06
+          was: Zhou Min (A6, F)
+
+        The cancellation fee for this amendment is 333.34 yuan.
+        The whole list has 4 room-nights and 6 guest-nights.
+        Please confirm amendment 2.
+
+        Hotel  Room  From        Nights  Reason                           Yuan
+        dali      2  2027-04-01       3  A3 has no roommate           1,200.00
+        dali      3  2027-04-01       3  canceled after the deadline  1,200.00
+        dali      4  2027-04-03       1  canceled after the deadline    400.00
+        shaxi     2  2027-04-04       2  A3 has no roommate             333.34
+        shaxi     3  2027-04-04       2  canceled after the deadline    333.34
+        shaxi     4  2027-04-04       2  canceled after the deadline    333.34
+        Extra cost for the operator: 3,800.02 yuan
+        That's 2,266.68 yuan more than before.
+        Note: earlier letters aren't confirmed yet by dali, shaxi. Check that they were sent.
+
+        """,
+    }
+
+    expect run_command("t list dali") == CommandResult {
+      stdout: """
+        Erhai Inn, as of amendment 1
+
+        Room 1, in 2027-04-01, out 2027-04-04: Zhang Wei (A1, M) + Li Na (A2, F)
+        Room 2, in 2027-04-01, out 2027-04-04: Wang Fang (A3, F) + Liu Yang (A4, F)
+        Room 4, in 2027-04-01, out 2027-04-04: Zhou Min (A6, F)
+
+        The whole list has 9 room-nights and 15 guest-nights.
+
+        """,
+    }
+  })
+}
