@@ -368,6 +368,39 @@ test "the extra cost is what the hotels bill beyond what the travelers paid" (
   }
 }
 
+fn late_fees_in_fen(history: History, hotel: Str) -> Int {
+  history.extra_costs
+    .filter(cost => cost.hotel == hotel and cost.reason is :late_cancellation)
+    .sum(cost => cost.amount.units)
+}
+
+test "a letter that cancels rooms says what its run adds to that hotel's late fees" (
+  seed: u64,
+  hotels_change: Bool,
+  has_limits: Bool,
+) {
+  for run in random_runs(seed, hotels_change, has_limits) {
+    for hotel, its in run.after.accounts {
+      added = late_fees_in_fen(run.after, hotel) - late_fees_in_fen(run.before, hotel)
+      number = run.before.letter_count(hotel)
+      text = if number < its.letters.size { letters.text(its.letters, number) } else { "" }
+      if not text.contains("\nCANCEL ") {
+        expect added == 0 and not text.contains("fee")
+        continue
+      }
+
+      amount = "{(added / 100).with_commas()}.{(added % 100).zero_pad(2)}"
+      line = if added == 0 {
+        "This amendment carries no cancellation fee."
+      } else {
+        "The cancellation fee for this amendment is {amount} yuan."
+      }
+
+      expect text.contains("\n\n{line}\nThe whole list has ")
+    }
+  }
+}
+
 // One hotel's rooms on one night, before and after a run.
 data Side {
   stay: Stay,

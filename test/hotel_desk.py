@@ -2,7 +2,8 @@
 """Plays eight hotels, which know only their letters, while a group and its tour keep changing.
 
 After each run it applies the letters in order, and checks the result against the program's current
-list and against SPEC.md's rules. To try another size, pass the number of bookings and of runs.
+list and against SPEC.md's rules. Each hotel also works out the fee that its new letter should state.
+To try another size, pass the number of bookings and of runs.
 """
 import collections
 import csv
@@ -192,6 +193,33 @@ def check_limits(earlier, lists, stays, today):
             assert sum(bool(ids_in(guests)) for guests in rooms) == main["rooms"]
 
 
+def rows_by_night(stays):
+    rows = {}
+    for night in range(NIGHTS):
+        main = stays[night // 2]
+        for stay in filter(None, [main, main.get("overflow")]):
+            rows[stay["id"], day(night)] = dict(stay)
+    return rows
+
+
+def fee_lines(hotel, text, earlier, rows, last_rows, today):
+    """What a new letter should say of its fee, by the rooms that it cancels and the hotel's terms."""
+    entries = re.findall(rf"^CANCEL {PLACE}$", text, re.M)
+    if not entries:
+        return []
+    canceled = collections.Counter(night for where in entries for night, _ in places(*where))
+    booked = collections.Counter(night for night, _ in earlier[hotel])
+    fen = 0
+    for night, count in canceled.items():
+        terms = last_rows[hotel, night]
+        taken_back = max(booked[night] - rows.get((hotel, night), {}).get("rooms", booked[night]), 0)
+        if today > terms["free_until"]:
+            fen += (count - taken_back) * ((round(100 * terms["price"]) * terms["late_fee"] + 50) // 100)
+    if fen == 0:
+        return ["This amendment carries no cancellation fee."]
+    return [f"The cancellation fee for this amendment is {fen // 100:,}.{fen % 100:02} yuan."]
+
+
 def leaders_list(lists, night):
     parts = []
     for hotel, rooms in sorted(lists.items()):
@@ -216,7 +244,7 @@ def play(booking_count, run_count, day_count=30, hotels_change=False, has_limits
     """The runs are spread over `day_count` days, from 30 days before the tour."""
     rng = random.Random(booking_count)
     bookings = [draw_booking(rng, number) for number in range(booking_count)]
-    stays, letters, lists = first_stays(), {}, {}
+    stays, letters, lists, last_rows = first_stays(), {}, {}, {}
     with tempfile.TemporaryDirectory(dir=".") as folder:
         tour = pathlib.Path(folder)
         for number in range(run_count):
@@ -237,6 +265,11 @@ def play(booking_count, run_count, day_count=30, hotels_change=False, has_limits
             assert past_of(lists, today) == past
             check_rules(lists, stays, travelers, today)
             check_limits(earlier, lists, stays, today)
+            rows = rows_by_night(stays)
+            last_rows.update(rows)
+            for name in letters.keys() - sent.keys():
+                stated = re.findall(r"^(.*fee.*)\nThe whole list has", letters[name], re.M)
+                assert stated == fee_lines(name.split("-")[0], letters[name], earlier, rows, last_rows, today), name
             night = day(number % NIGHTS)
             assert run(tour, "night", str(night)) == leaders_list(lists, night)
 
