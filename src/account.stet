@@ -72,6 +72,18 @@ pub spec fn are_addressed(letters: [Letter], count: Int, name: Str) -> Bool {
   every at, letter in letters { at < count or letter.hotel.name == name }
 }
 
+// If a letter follows the first `count` and cancels a room, it states a fee of this many fen.
+// Otherwise none is stated, and `fen` is 0.
+pub spec fn states_fee(letters: [Letter], count: Int, fen: Int) -> Bool {
+  if letters.size <= count { return fen == 0 }
+  letter = letters.last() else return fen == 0
+  if any _, change in letter.changes { change is :cancel } {
+    letter.fee is some(fee) and fee.units == fen
+  } else {
+    letter.fee is none and fen == 0
+  }
+}
+
 // Where a letter goes if the tour no longer lists the hotel, or none if it has had no letter.
 pub fn Account.addressee(self) -> Hotel? {
   hotel = try @letters.last()?.hotel
@@ -97,6 +109,13 @@ pub fn Account.amend(edit self, hotel: Hotel, wanted: RoomingList, fee: Yuan, to
 
   // A new letter goes to this hotel, whose name is remembered either way.
   claim @name == hotel.name and are_addressed(@letters, old @letters.size, hotel.name)
+
+  // A fee for a room that's given up is never left unsaid.
+  claim if fee == 0 or any place: RoomNight {
+    told(old @letters, place) is not none and not wanted.has(place)
+  } {
+    states_fee(@letters, old @letters.size, fee.units)
+  }
 
   @name = hotel.name
   changes = lists.changes_between(@current_list(), wanted)

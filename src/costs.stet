@@ -58,7 +58,20 @@ fn note_stay(edit rates: Rates, stay: Stay) {
 
 pub fn total(costs: [Cost]) -> Yuan { costs.sum(cost => cost.amount) }
 
+// One hotel's late fees, in fen.
+pub spec fn late_fees(costs: [Cost], hotel: Str) -> Int {
+  costs.sum(cost => late_fee_in(cost, hotel))
+}
+
+pub spec fn late_fee_in(cost: Cost, hotel: Str) -> Int {
+  if cost.hotel == hotel and cost.reason is :late_cancellation { cost.amount.units } else { 0 }
+}
+
 pub fn total_at(costs: [Cost], hotel: Str) -> Yuan {
+  claim if every cost in costs { cost.reason is :late_cancellation } {
+    result.units == late_fees(costs, hotel)
+  }
+
   total(costs.filter(cost => cost.hotel == hotel))
 }
 
@@ -169,10 +182,48 @@ pub fn revised(
     }
   }
 
+  claim if every cost in new_fees { cost.amount >= 0 } {
+    every hotel: Text {
+      late_fees(result, hotel) == late_fees(earlier, hotel) + late_fees(new_fees, hotel)
+    }
+  }
+
   settled = earlier.filter(cost => cost.reason is :late_cancellation or cost.place.night < today)
-  new = new_fees + room_costs(current, rates, tour, group, today)
+  for_rooms = room_costs(current, rates, tour, group, today)
+  prove every cost in for_rooms { cost.reason is not :late_cancellation } by {
+    count_of_positive(for_rooms, cost)
+  }
+
+  prove every hotel: Text {
+    late_fees(settled, hotel) == late_fees(earlier, hotel) and late_fees(for_rooms, hotel) == 0
+  } by {
+    keeps_fees(
+      earlier,
+      cost => cost.reason is :late_cancellation or cost.place.night < today,
+      hotel,
+    )
+    sum_bounds(for_rooms, cost => late_fee_in(cost, hotel), 0, 0)
+  }
+
+  new = new_fees + for_rooms
+  prove every hotel: Text {
+    if every cost in new_fees { cost.amount >= 0 } {
+      late_fees(new.filter(cost => cost.amount > 0), hotel) == late_fees(new_fees, hotel)
+    }
+  } by {
+    keeps_fees(new, cost => cost.amount > 0, hotel)
+  }
+
   costs = settled + new.filter(cost => cost.amount > 0)
   costs.sorted_by(cost => (cost.place.night, cost.place.room))
+}
+
+proof fn keeps_fees(costs: [Cost], is_kept: fn(Cost) -> Bool, hotel: Str) {
+  claim if every cost in costs { is_kept(cost) or late_fee_in(cost, hotel) == 0 } {
+    late_fees(costs.filter(is_kept), hotel) == late_fees(costs, hotel)
+  }
+
+  filter_sum(costs, is_kept, cost => late_fee_in(cost, hotel))
 }
 
 // The costs are the fees for going from `before` to `after`, once each.
@@ -189,9 +240,36 @@ pub spec fn are_fees(
   }
 }
 
+// Fees go by which rooms are booked, and not by the order in which the lists hold them.
+pub proof fn fees_go_by_rooms(
+  before: Lists,
+  after: Lists,
+  same: Lists,
+  rates: Rates,
+  tour: Itinerary,
+  today: Date,
+) {
+  require every hotel: Text, place: RoomNight {
+    guests_at(after, hotel, place) == guests_at(same, hotel, place)
+  }
+
+  claim every cost: Cost {
+    is_fee(cost, before, after, rates, tour, today)
+      == is_fee(cost, before, same, rates, tour, today)
+  }
+}
+
 // What each room that's given up costs, which is nothing if it's in time.
 pub fn fees(before: Lists, after: Lists, rates: Rates, tour: Itinerary, today: Date) -> List<Cost> {
   claim are_fees(result, before, after, rates, tour, today)
+  claim every cost in result { cost.reason is :late_cancellation and cost.amount >= 0 }
+
+  // A hotel is owed nothing unless one of its rooms is given up.
+  claim every hotel: Text {
+    late_fees(result, hotel) == 0 or any place: RoomNight {
+      guests_at(before, hotel, place) is not none and guests_at(after, hotel, place) is none
+    }
+  }
 
   var costs = List<Cost>()
   for hotel, list in before {
@@ -216,6 +294,10 @@ pub fn fees(before: Lists, after: Lists, rates: Rates, tour: Itinerary, today: D
       amount = terms_for(rates, hotel, place).cancellation_fee(today)
       costs.push(Cost { hotel, place, reason: :late_cancellation, amount })
     }
+  }
+
+  prove every cost in costs { is_fee(cost, before, after, rates, tour, today) } by {
+    count_of_positive(costs, cost)
   }
 
   costs

@@ -129,6 +129,18 @@ pub fn History.amended(self, tour: Itinerary, group: Group, today: Date) -> Hist
     )
   }
 
+  // A letter that cancels rooms states exactly what this run adds to its hotel's late fees. Any
+  // other states no fee, and its hotel is owed no more than before, nor is one that gets no letter.
+  claim if succeeds {
+    every hotel: Text {
+      is_told_fee(
+        result.accounts.get(hotel),
+        @accounts.get(hotel),
+        costs.late_fees(result.extra_costs, hotel) - costs.late_fees(@extra_costs, hotel),
+      )
+    }
+  }
+
   booked = @current_lists()
   planned = planner.plan(booked, tour, group, today)
   var next = copy self
@@ -142,6 +154,11 @@ pub fn History.amended(self, tour: Itinerary, group: Group, today: Date) -> Hist
         (every place: RoomNight { next.told(hotel, place) == guests_at(planned, hotel, place) })
           and is_next(next.accounts.get(hotel), @accounts.get(hotel), today)
           and is_named(next.accounts.get(hotel), @accounts.get(hotel), tour.hotel(hotel))
+          and is_told_fee(
+            next.accounts.get(hotel),
+            @accounts.get(hotel),
+            costs.late_fees(fees, hotel),
+          )
       }
     }
 
@@ -158,6 +175,7 @@ pub fn History.amended(self, tour: Itinerary, group: Group, today: Date) -> Hist
     panic("the new lists add an overflow room needlessly, so nothing was written")
   }
 
+  proof costs.fees_go_by_rooms(booked, planned, current, next.rates, tour, today)
   next.extra_costs = costs.revised(@extra_costs, fees, current, next.rates, tour, group, today)
   next.amended_on = today
   next
@@ -179,6 +197,12 @@ pub spec fn is_named(now: Account?, was: Account?, listed: Hotel?) -> Bool {
     and account.are_addressed(later.letters, was?.letters.size else 0, name)
 }
 
+// What one `amend` tells a hotel that it's owed, in fen.
+pub spec fn is_told_fee(now: Account?, was: Account?, fen: Int) -> Bool {
+  some(later) = now else return fen == 0
+  account.states_fee(later.letters, was?.letters.size else 0, fen)
+}
+
 // Gives a hotel a letter that brings its list to `wanted`, unless it's that already.
 fn History.tell(edit self, id: Str, wanted: RoomingList, fee: Yuan, tour: Itinerary, today: Date) {
   claim every place: RoomNight { @told(id, place) == wanted.get(place) }
@@ -188,6 +212,11 @@ fn History.tell(edit self, id: Str, wanted: RoomingList, fee: Yuan, tour: Itiner
 
   claim is_next(@accounts.get(id), (old @accounts).get(id), today)
   claim is_named(@accounts.get(id), (old @accounts).get(id), tour.hotel(id))
+  claim if fee == 0 or any place: RoomNight {
+    (old self).told(id, place) is not none and not wanted.has(place)
+  } {
+    is_told_fee(@accounts.get(id), (old @accounts).get(id), fee.units)
+  }
 
   var its = copy @accounts.get(id) else Account()
   hotel = tour.hotel(id)
