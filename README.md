@@ -26,6 +26,11 @@ Without `--today`, deadlines are judged by today's date in China. The letters go
     CANCEL Room 4, in 2027-04-03, out 2027-04-05
       was: 陈静 (T06, F) + 杨丽 (T07, F)
 
+    The cancellation fee for this amendment is 420.00 yuan.
+    The whole list has 8 room-nights and 16 guest-nights.
+
+An amendment that cancels any room states the late fees for just those rooms and nights, or says "This amendment carries no cancellation fee." Rooms that the hotel took back count for nothing.
+
 The exit code is 1 if the input is refused, in which case nothing is saved, 2 for a wrong command line or a file that can't be read or written, and 3 if the output was lost.
 
 ## Slips that are refused
@@ -107,6 +112,7 @@ That the planner's lists always pass the audit is only tested.
 - When roommates are chosen for a night, no adult is left out or placed twice. Two adults who aren't family are paired only if both agreed and neither has a child with them. A man and a woman of one family are paired only if neither names someone else.
 - Each night has the terms that hotels.csv last gave it. The fee for one room is nothing up to the deadline, and after it is the agreed share of the price.
 - The recorded extra costs are exactly these, once each: earlier late fees, the costs of nights that are over, the fee for each room that the run gives up (less as many as were over the limit), the price of each empty room, what an overflow room with guests is dearer than the main hotel's, and half the price for someone who's alone without having paid for a single (at an overflow hotel, the lower of the two prices). Adding them up and printing them are only tested.
+- A new letter that cancels any room is recorded with a fee, which is exactly what its run adds to that hotel's late fees. Any other new letter is recorded with none, and a hotel's late fees change only with a letter that has one. Putting the fee into words is only tested.
 - A room counts as worth keeping empty only after the deadline, and then exactly when giving it up would save nothing. Acting on that is only tested.
 - Coming back from an overflow room counts as worthwhile if it carries no fee and isn't wholly paid, and otherwise exactly when the two hotels would be paid less in all. Finding the spare room and moving the guests are only tested.
 - The day by which a hotel has to confirm is the earliest deadline of a room that an unconfirmed letter cancels in time. Printing it is only tested.
@@ -118,4 +124,5 @@ That the planner's lists always pass the audit is only tested.
 - What `night` prints.
 - The note on relatives who haven't named each other.
 - That a crash or two runs at once lose nothing.
-- The wording of the letters. A script plays the hotels, which apply them as written, for groups of up to about 1,000.
+- That a letter from before fees were stated keeps its words.
+- The wording of the letters. A script plays the hotels, which apply them as written and work out each fee for themselves, for groups of up to about 1,000.
