@@ -29,7 +29,7 @@ Without `--today`, deadlines are judged by today's date in China. The letters go
     The cancellation fee for this amendment is 420.00 yuan.
     The whole list has 8 room-nights and 16 guest-nights.
 
-An amendment that cancels any room states the late fees for just those rooms and nights, or says "This amendment carries no cancellation fee." Rooms that the hotel took back count for nothing.
+An amendment that cancels any room states the late fees for just those rooms and nights, or says "This amendment carries no cancellation fee." Rooms that the hotel took back count for nothing, provided that you keep its row and lower its `rooms`. Removing the row counts as your own cancellation.
 
 The exit code is 1 if the input is refused, in which case nothing is saved, 2 for a wrong command line or a file that can't be read or written, and 3 if the output was lost.
 
@@ -76,7 +76,7 @@ The overflow hotel gets a first list once it's needed, and is then treated like 
 | id, name | The id has to stay the same from run to run |
 | sex | M or F (or 男 or 女) |
 | type | adult or child |
-| family | The same label for relatives, any two of whom may be put in one room, except a man and a woman if either names someone else as roommate. Use a booking number, and not a surname. Leave it blank for someone with no family on the tour: a filler such as 无, - or N/A is refused |
+| family | The same label for relatives, any two of whom may be put in one room, except a man and a woman if either names someone else as roommate. Use a booking number, and not a surname. Leave it blank for someone with no family on the tour: 无, - and N/A are refused, but a filler such as 散客 makes a family |
 | own_adult | For a child: the id of the adult in the family whose room they sleep in |
 | sharing | For an adult: `single` has paid for their own room, `known` (or blank) shares only with family or a chosen roommate, and `anyone` also with a stranger of the same sex |
 | roommate | The id of a chosen roommate. A request is granted only if each names the other. Name them in a family with more than two adults, since relatives who name nobody are paired by the sheet's order |
@@ -88,7 +88,9 @@ NOTES.md has the rules for choosing roommates, for who goes to an overflow hotel
 
 ## What's proved, checked and tested
 
-The proofs start from the two sheets as they were read, and end at the history that's saved. They take the day and the options as given, and any two travelers with the same `family` label as relatives. They don't say that a run succeeds. That valid sheets are accepted is only tested.
+The proofs start from the two sheets as they were read, and end at the history that's saved. The words of the letters, and all that's printed, are only tested. The proofs don't say that a run succeeds, so accepting valid sheets is only tested too.
+
+The proofs trust what you type. "Today" is the run's day, even if it's mistyped or backdated. "Family" is everyone with the same `family` label, so strangers who are given one label can be put together, children included.
 
 **Checked on every `amend`, by a check that's proved.** The new lists are audited before anything is saved, and a fault stops the run. It's proved that `amend` can't skip the audit, and that lists which pass it keep these rules (src/rules.stet), for the nights from today on:
 - Every traveler has exactly one bed for each night of their trip, counting that night's main and overflow hotels. No bed is booked for anyone else, and no room has more guests than beds.
@@ -102,27 +104,31 @@ The proofs start from the two sheets as they were read, and end at the history t
 That the planner's lists always pass the audit is only tested.
 
 **Proved**
-- After `amend`, each hotel's recorded amendments, applied in order to its first list, give exactly the list that was planned. A hotel gets at most one new letter, which is dated that day and mentions only rooms that changed. Nights before today don't change. Putting the letters into words is only tested.
+- After `amend`, each hotel's recorded amendments, applied in order to its first list, give exactly the list that was planned. A hotel gets at most one new letter, which is dated that day and mentions only rooms that changed. Nights before today don't change.
 - No command saves a history in which a letter or a confirmation that it loaded has been changed or lost. Writing the letters never replaces or removes a file.
 - A confirmation is accepted exactly when the history has that letter. It confirms no later letter, and changes no other hotel's account and no cost. Passing it on from the command line and saving it are only tested.
 - No command saves a letter to another name than its hotel last had, or changes that name, unless the command line has `--renamed` for that id. The name that's accepted is the one that's remembered.
 - Every `amend` that succeeds or saves has passed the check for slips, which refuses exactly what "Slips that are refused" lists. The day that it saves becomes the last day. Passing on `--cancel-most` and `--backdate`, wording the refusals, and finding the name and the last day in an older history are only tested.
-- An `amend` that's refused neither saves the history nor writes letters, and nor does `night`.
-- A dry run neither saves the history nor writes letters, and a real run writes them only after it has saved the history.
+- A refused `amend`, a dry run and `night` neither save the history nor write letters. A real run writes its letters only after it has saved the history.
 - When roommates are chosen for a night, no adult is left out or placed twice. Two adults who aren't family are paired only if both agreed and neither has a child with them. A man and a woman of one family are paired only if neither names someone else.
 - Each night has the terms that hotels.csv last gave it. The fee for one room is nothing up to the deadline, and after it is the agreed share of the price.
-- The recorded extra costs are exactly these, once each: earlier late fees, the costs of nights that are over, the fee for each room that the run gives up (less as many as were over the limit), the price of each empty room, what an overflow room with guests is dearer than the main hotel's, and half the price for someone who's alone without having paid for a single (at an overflow hotel, the lower of the two prices). Adding them up and printing them are only tested.
-- A new letter that cancels any room is recorded with a fee, which is exactly what its run adds to that hotel's late fees. Any other new letter is recorded with none, and a hotel's late fees change only with a letter that has one. Putting the fee into words is only tested.
+- The recorded extra costs are exactly these, once each. Adding them up is only tested.
+  - Earlier late fees, and the costs of nights that are over.
+  - The fee for each room that the run gives up. If `rooms` is lowered below what's booked, the rooms over the limit are free.
+  - The price of each empty room.
+  - For an overflow room with guests, what it costs above the main hotel's price.
+  - Half the price for someone who's alone without having paid for a single. At an overflow hotel, it's half the lower of the two prices.
+- The fee that's recorded with a new letter that cancels rooms is exactly what its run adds to that hotel's late fees, which may be zero. Other letters have no fee. `amend` changes a hotel's late fees only when such a letter is recorded.
 - A room counts as worth keeping empty only after the deadline, and then exactly when giving it up would save nothing. Acting on that is only tested.
 - Coming back from an overflow room counts as worthwhile if it carries no fee and isn't wholly paid, and otherwise exactly when the two hotels would be paid less in all. Finding the spare room and moving the guests are only tested.
-- The day by which a hotel has to confirm is the earliest deadline of a room that an unconfirmed letter cancels in time. Printing it is only tested.
+- The day by which a hotel has to confirm is the earliest deadline of a room that an unconfirmed letter cancels in time. That goes by the latest deadlines, even if they've changed since the letter.
 
 **Only tested**
 - Reading the command line, the date in China and the spreadsheets, writing and reading history.json, and refusing a history that's damaged, lost or not the one that wrote the letters.
 - That a room has at most two adults, that relatives and chosen roommates are put together, that roommates stay together and keep their room, that no room is paid for needlessly or given up for nothing, and that a run with nothing new writes no letter. Random runs try these while travelers, prices, deadlines, fees, beds, dates and hotels change.
 - Who gets the main hotel's rooms, which rooms a lower limit takes, and that a run is refused only when rooms run out or don't fit. Random runs also change the limits and the overflow hotels.
-- What `night` prints.
+- What `status`, `list` and `night` print, and that a dry run shows the letters that a real one would write.
 - The note on relatives who haven't named each other.
-- That a crash or two runs at once lose nothing.
+- That every recorded letter gets its file, and that a crash or two runs at once lose nothing.
 - That a letter from before fees were stated keeps its words.
 - The wording of the letters. A script plays the hotels, which apply them as written and work out each fee for themselves, for groups of up to about 1,000.
