@@ -4,7 +4,7 @@ import ./planner
 
 const a = "a F sharing=anyone"
 const b = "b F sharing=anyone"
-const family: List<Str> = ["ma F family=x", "pa M family=x", "kid F family=x own_adult=ma"]
+const family: List<Str> = ["ma F family=B1", "pa M family=B1", "kid F family=B1 own_adult=ma"]
 const full = "dali has too few rooms for the night of 2027-04-01"
 
 // A hotel on the night of 1 April, which is free to cancel until 20 March. Its booked rooms are

@@ -14,7 +14,7 @@ fn fault_in(people: [Str], rooms: [Str], hotel: Str = "xian", today: Date = apri
   find_fault(Map.of_pairs([(copy hotel, list)]), short_tour(), group, today)
 }
 
-const family: List<Str> = ["ma F family=x", "pa M family=x", "kid F family=x own_adult=ma"]
+const family: List<Str> = ["ma F family=B1", "pa M family=B1", "kid F family=B1 own_adult=ma"]
 
 test "fair lists pass" {
   expect fault_in(family, ["ma+pa+kid"]) is none
@@ -29,13 +29,13 @@ test "a missing, double or needless bed is found" {
   expect fault_in(["a F"], ["a", "gone"]) == :wrong_guest
   expect fault_in(["a F departs=2027-04-02"], ["a"]) == :wrong_guest
   expect fault_in(["a F"], ["a"], hotel: "dali") == :wrong_room
-  expect fault_in(family + ["gran F family=x"], ["ma+pa+kid+gran"]) == :wrong_room
+  expect fault_in(family + ["gran F family=B1"], ["ma+pa+kid+gran"]) == :wrong_room
 }
 
 test "a child in the wrong room is found" {
   expect fault_in(family, ["ma", "pa+kid"]) == :child_apart
   expect fault_in(
-    ["ma F family=x sharing=anyone", "kid F family=x own_adult=ma", "a F sharing=anyone"],
+    ["ma F family=B1 sharing=anyone", "kid F family=B1 own_adult=ma", "a F sharing=anyone"],
     ["ma+kid+a"],
   ) == :no_consent
 }
@@ -45,19 +45,19 @@ test "sharing that wasn't agreed to is found" {
     ("a F sharing=anyone", "b F"),
     ("a F sharing=anyone", "b M sharing=anyone"),
     ("a F roommate=b", "b F"),
-    ("a F family=x sharing=single", "b F family=x"),
+    ("a F family=B1 sharing=single", "b F family=B1"),
   )
 
   expect fault_in([first, second], ["a+b"]) == :no_consent
 }
 
 test "a man and a woman of one family are found together if either names someone else" {
-  expect fault_in(["m M family=x roommate=gone", "w F family=x"], [each("m+w", "w+m")])
+  expect fault_in(["m M family=B1 roommate=gone", "w F family=B1"], [each("m+w", "w+m")])
     == :wrong_relative
-  expect fault_in(["m M family=x", "w F family=x roommate=gone"], ["m+w"]) == :wrong_relative
-  expect fault_in(["m M family=x roommate=w", "w F family=x"], ["m+w"]) is none
-  expect fault_in(["m M family=x roommate=gone", "n M family=x"], ["m+n"]) is none
-  expect fault_in(["m M family=x roommate=gone", "kid F family=x own_adult=m"], ["m+kid"]) is none
+  expect fault_in(["m M family=B1", "w F family=B1 roommate=gone"], ["m+w"]) == :wrong_relative
+  expect fault_in(["m M family=B1 roommate=w", "w F family=B1"], ["m+w"]) is none
+  expect fault_in(["m M family=B1 roommate=gone", "n M family=B1"], ["m+n"]) is none
+  expect fault_in(["m M family=B1 roommate=gone", "kid F family=B1 own_adult=m"], ["m+kid"]) is none
 }
 
 test "a guest who isn't as the sheet says is found" {

@@ -76,7 +76,7 @@ fn lake_at(price: Str, late_fee: Int = 50) -> Itinerary {
 test "a dearer overflow room costs the difference, and a lone guest half the lower price" {
   (price, difference, half) = each(("500", 100, 200), ("400", 0, 200), ("300", 0, 150))
   tour = lake_at(price)
-  expect totals([(tour, ["a F family=x", "b F family=x"], 1)]) == [Yuan(difference)]
+  expect totals([(tour, ["a F family=B1", "b F family=B1"], 1)]) == [Yuan(difference)]
   expect totals([(tour, ["a F sharing=single"], 1)]) == [Yuan(difference)]
   expect totals([(tour, ["a F"], 1)]) == [Yuan(difference + half)]
 }

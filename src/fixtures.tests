@@ -31,7 +31,8 @@ pub fn short_tour(late_fee: Int = 100, beds: Int = 3) -> Itinerary {
   tour_of(["xian,Xi'an Hotel,G1,2027-04-01,2027-04-03,{beds},400,2027-03-20,{late_fee}"])
 }
 
-// Each traveler is an id and a sex, and then words such as `family=x`, as in "bo M sharing=anyone".
+// Each traveler is an id and a sex, and then words such as `family=B1`, as in "bo M
+// sharing=anyone".
 pub fn travelers_from(people: [Str]) -> Text {
   rows = people.map(person => {
     words = person.words().list()

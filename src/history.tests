@@ -11,7 +11,7 @@ import ./travelers { Traveler }
 // One traveler as `group_of` takes them, with none, one or two children.
 fn draw_party(edit rng: random.Rng, number: Int) -> List<Text> {
   id = "t{number}"
-  family = ["f{number}", "f{number}", "x", "y"][rng.below(4)]
+  family = ["F{number + 1}", "F{number + 1}", "B1", "B2"][rng.below(4)]
   wishes = match rng.below(8) {
     0 => "sharing=single"
     1 => "sharing=known"

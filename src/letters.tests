@@ -11,7 +11,7 @@ fn last_letter(first: [Str], second: [Str], day: Int = 2) -> Text {
 }
 
 test "the first list has a line for each run of nights with the same guests" {
-  people = ["ma F family=x", "kid M family=x own_adult=ma departs=2027-04-02", "bo M"]
+  people = ["ma F family=B1", "kid M family=B1 own_adult=ma departs=2027-04-02", "bo M"]
   expect last_letter(people, people) == """
     FIRST ROOMING LIST
     Hotel: Xi'an Hotel

@@ -104,7 +104,7 @@ test "a run says so when some nights are over" with scenarios {
 
 test "the note on relatives comes before the other notes, in a dry run too" with scenarios {
   with_tour(() => {
-    set_travelers(["{a} family=x", "m M family=x", "n M family=x", "{b} roommate=gone", c, d])
+    set_travelers(["{a} family=B1", "m M family=B1", "n M family=B1", "{b} roommate=gone", c, d])
     expect run_command("t amend --today 2027-04-02{each("", " --dry-run")}").stdout.ends_with("""
       Note: m and a share as relatives, but haven't named each other.
       Note: b asks for gone, who isn't in the group.
@@ -286,7 +286,7 @@ test "a history that's altered, but still valid JSON, stops the run" with scenar
 test "bad input changes nothing" with scenarios {
   with_tour(() => {
     saved = read_file("t/history.json")
-    set_travelers([a, "kid F family=x own_adult=ma"])
+    set_travelers([a, "kid F family=B1 own_adult=ma"])
     expect run_command("t amend --today 2027-03-02") == CommandResult {
       exit_code: 1,
       stderr: "rooming: travelers.csv, line 3: own_adult ma isn't in the group\n",
@@ -430,7 +430,7 @@ test "a sheet that has lost its rows is refused, and leaves no fee behind" with 
 
 test "half of the booked travelers may go, counting children, whoever joins" with scenarios {
   with_tour(() => {
-    set_travelers([a, b, c, d, "ma F family=x", "kid M family=x own_adult=ma"])
+    set_travelers([a, b, c, d, "ma F family=B1", "kid M family=B1 own_adult=ma"])
     expect run_command("t amend --today 2027-03-02").exit_code == 0
     set_travelers([a, b, "e F", "f F", "g F", "h F", "i F"])
     expect run_command("t amend --today 2027-03-02").stderr.contains("no row for 4 of 6 travelers")

@@ -26,14 +26,14 @@ const c = "c F sharing=anyone"
 const d = "d F sharing=anyone"
 
 test "a chosen roommate comes before family, and family before strangers" {
-  expect paired([a, "b F family=x sharing=anyone", "c M family=x"]) == "a b+c"
-  expect paired(["a F family=x", "b F family=x roommate=c", "c F roommate=b"]) == "a b+c"
-  expect paired([a, "b F family=x sharing=anyone", "c M family=x"], ["a+b"]) == "a b+c"
+  expect paired([a, "b F family=B1 sharing=anyone", "c M family=B1"]) == "a b+c"
+  expect paired(["a F family=B1", "b F family=B1 roommate=c", "c F roommate=b"]) == "a b+c"
+  expect paired([a, "b F family=B1 sharing=anyone", "c M family=B1"], ["a+b"]) == "a b+c"
 }
 
 test "roommates stay together" {
   expect paired([a, b, c, d], ["a+d", "b+c"], usual: ["a+b", "c+d"]) == "a+d b+c"
-  expect paired(["a F family=x", "b F family=x", "c F family=x"], ["a", "b+c"]) == "a b+c"
+  expect paired(["a F family=B1", "b F family=B1", "c F family=B1"], ["a", "b+c"]) == "a b+c"
 }
 
 test "roommates part when one no longer agrees" { expect paired([a, "b F"], ["a+b"]) == "a b" }
@@ -60,7 +60,7 @@ test "two who are left alone move together only if that saves a room" {
 }
 
 test "relatives keep the roommate they have on other nights" {
-  expect paired(["a F family=x", "b F family=x", "c F family=x"], usual: ["b+c"]) == "a b+c"
+  expect paired(["a F family=B1", "b F family=B1", "c F family=B1"], usual: ["b+c"]) == "a b+c"
 }
 
 test "newcomers share with each other before anyone is moved" {

@@ -34,7 +34,7 @@ fn shown(planned: Lists, day: Int = 1, hotel: Str = "xian") -> Text {
 
 test "a first list has the same rooms every night" {
   planned =
-    replan([[a, "kid M family=x own_adult=ma", "pa M family=x", "ma F family=x", b]], march(1))
+    replan([[a, "kid M family=B1 own_adult=ma", "pa M family=B1", "ma F family=B1", b]], march(1))
   expect shown(planned, each(1, 2)) == "1:ma+pa+kid 2:a+b"
 }
 
@@ -92,7 +92,7 @@ test "roommates stay together when their night moves to another hotel" {
 }
 
 test "children who don't fit in their adult's room are refused" {
-  group = group_of(["ma F family=x", "k M family=x own_adult=ma", "l M family=x own_adult=ma"])
+  group = group_of(["ma F family=B1", "k M family=B1 own_adult=ma", "l M family=B1 own_adult=ma"])
   expect plan(Map(), short_tour(beds: 2), group, march(1)) fails Refusal { .. }
   expect shown(plan(Map(), short_tour(beds: 3), group, march(1))) == "1:ma+k+l"
 }
@@ -130,8 +130,8 @@ test "strangers keep the roommate that they have on a later or an earlier night"
 
 test "strangers are together again after one of them has spent a night with a relative" {
   tour = tour_of(["xian,Xian,G1,2027-04-01,2027-04-04,2,400,2027-03-20,100"])
-  son = "son M family=x arrives=2027-04-02 departs=2027-04-03"
-  planned = replan([["{c} arrives=2027-04-03", "{a} family=x", b, son]], march(1), tour)
+  son = "son M family=B1 arrives=2027-04-02 departs=2027-04-03"
+  planned = replan([["{c} arrives=2027-04-03", "{a} family=B1", b, son]], march(1), tour)
   expect [1, 2, 3].map(day => shown(planned, day)) == ["1:a+b", "1:a+son 2:b", "1:a+b 3:c"]
 }
 
@@ -148,7 +148,7 @@ fn draw_people(edit rng: random.Rng, number: Int) -> List<Text> {
   people.map(person => {
     arrives = 1 + rng.below(4)
     departs = arrives + 1 + rng.below(6 - arrives)
-    "{person} family=f{number} arrives={april(arrives)} departs={april(departs)}"
+    "{person} family=F{number + 1} arrives={april(arrives)} departs={april(departs)}"
   })
 }
 
@@ -194,10 +194,10 @@ test "a man isn't put with his brother's wife when their partners go home early"
   planned = replan(
     [
       [
-        "a1 M family=x roommate=a2",
-        "a2 F family=x roommate=a1 departs=2027-04-02",
-        "a3 M family=x roommate=a4 departs=2027-04-02",
-        "a4 F family=x roommate=a3",
+        "a1 M family=B1 roommate=a2",
+        "a2 F family=B1 roommate=a1 departs=2027-04-02",
+        "a3 M family=B1 roommate=a4 departs=2027-04-02",
+        "a4 F family=B1 roommate=a3",
       ],
     ],
     march(1),
@@ -206,10 +206,10 @@ test "a man isn't put with his brother's wife when their partners go home early"
 }
 
 test "a man and a woman who share are parted from the day that one names someone else" {
-  before: List<Str> = ["m M family=x", "w F family=x sharing=anyone"]
-  after: List<Str> = ["m M family=x roommate=gone", "w F family=x sharing=anyone"]
+  before: List<Str> = ["m M family=B1", "w F family=B1 sharing=anyone"]
+  after: List<Str> = ["m M family=B1 roommate=gone", "w F family=B1 sharing=anyone"]
   planned = replan([before, after], april(2))
   expect (shown(planned, 1), shown(planned, 2)) == ("1:m+w", "1:m 2:w")
   expect shown(replan([before, after + [a]], march(2))) == "1:a+w 2:m"
-  expect shown(replan([before, after + ["son M family=x"]], march(2))) == "1:m+son 2:w"
+  expect shown(replan([before, after + ["son M family=B1"]], march(2))) == "1:m+son 2:w"
 }

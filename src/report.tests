@@ -62,29 +62,29 @@ fn noted(people: [Str], today: Date = march(1)) -> List<Text> {
 }
 
 test "a man and a woman are noted only if their family has more than two adults" {
-  couple: List<Str> = ["a F family=x", "b M family=x"]
+  couple: List<Str> = ["a F family=B1", "b M family=B1"]
   expect noted(couple).is_empty()
-  expect noted(couple + ["kid F family=x own_adult=a", "c F family=y"]).is_empty()
-  expect noted(couple + ["c F family=x sharing=single arrives=2027-04-02"]) == ["b and a"]
-  expect noted(couple + ["c F family=x", "kid F family=x own_adult=a"]) == ["b and a"]
+  expect noted(couple + ["kid F family=B1 own_adult=a", "c F family=B2"]).is_empty()
+  expect noted(couple + ["c F family=B1 sharing=single arrives=2027-04-02"]) == ["b and a"]
+  expect noted(couple + ["c F family=B1", "kid F family=B1 own_adult=a"]) == ["b and a"]
 }
 
 test "no note is given for one sex, for two who name each other, or for a child" {
-  expect noted(["a F family=x", "b F family=x", "c M family=x"]).is_empty()
-  expect noted(["a F family=x roommate=b", "b M family=x roommate=a", "c M family=x"]).is_empty()
-  expect noted(["a F family=x roommate=b", "b M family=x", "c M family=x"]) == ["b and a"]
-  expect noted(["a F family=x", "b M family=x roommate=a", "c M family=x"]) == ["b and a"]
-  expect noted(["a F family=x", "b F family=x", "c M family=x", "kid F family=x own_adult=c"])
+  expect noted(["a F family=B1", "b F family=B1", "c M family=B1"]).is_empty()
+  expect noted(["a F family=B1 roommate=b", "b M family=B1 roommate=a", "c M family=B1"]).is_empty()
+  expect noted(["a F family=B1 roommate=b", "b M family=B1", "c M family=B1"]) == ["b and a"]
+  expect noted(["a F family=B1", "b M family=B1 roommate=a", "c M family=B1"]) == ["b and a"]
+  expect noted(["a F family=B1", "b F family=B1", "c M family=B1", "kid F family=B1 own_adult=c"])
     .is_empty()
 }
 
 test "each pair is noted once, in the order of text, until its last night is over" {
   people: List<Str> = [
-    "m9 M family=x",
-    "a F family=x departs=2027-04-02",
-    "m10 M family=x",
-    "z F family=x",
-    "b F family=x arrives=2027-04-02",
+    "m9 M family=B1",
+    "a F family=B1 departs=2027-04-02",
+    "m10 M family=B1",
+    "z F family=B1",
+    "b F family=B1 arrives=2027-04-02",
   ]
 
   expect noted(people, april(1)) == ["m10 and z", "m9 and a", "m9 and b"]
@@ -111,7 +111,7 @@ test "a dearer room's row follows any other that begins with its room and night"
     "lake,Lake,L1,2027-04-01,2027-04-04,2,500,2027-03-20,50,,xian",
   ])
 
-  group = group_of(["a F family=x", "b F family=x departs=2027-04-03"], tour)
+  group = group_of(["a F family=B1", "b F family=B1 departs=2027-04-03"], tour)
   expect extra_costs(History().amended(tour, group, march(1))) == """
     Hotel  Room  From        Nights  Reason               Yuan
     lake      1  2027-04-01       1  dearer than xian   100.00

@@ -30,18 +30,18 @@ test "a traveler who can't be roomed as described is refused" {
     ("bo M arrives=2027-03-31", "the hotels only cover 2027-04-01 to 2027-04-03"),
     ("bo M departs=2027-04-04", "the hotels only cover 2027-04-01 to 2027-04-03"),
     ("bo M arrives=2027-04-03", "the trip must last at least one night"),
-    ("bo M family=x own_adult=", "own_adult is blank"),
-    ("bo M family=x own_adult=pa", "own_adult pa isn't in the group"),
-    ("bo M family=x own_adult=bo", "own_adult bo is a child"),
-    ("bo M family=y own_adult=ma", "bo and own_adult ma must name the same family"),
-    ("bo M family=x own_adult=ma", "own_adult ma isn't there for every night of bo's trip"),
+    ("bo M family=B1 own_adult=", "own_adult is blank"),
+    ("bo M family=B1 own_adult=pa", "own_adult pa isn't in the group"),
+    ("bo M family=B1 own_adult=bo", "own_adult bo is a child"),
+    ("bo M family=B2 own_adult=ma", "bo and own_adult ma must name the same family"),
+    ("bo M family=B1 own_adult=ma", "own_adult ma isn't there for every night of bo's trip"),
     (
-      "bo M family=x own_adult=ma sharing=anyone",
+      "bo M family=B1 own_adult=ma sharing=anyone",
       "a child shares with own_adult, so leave sharing and roommate blank",
     ),
   )
 
-  expect refusal(travelers_from(["ma F family=x departs=2027-04-02", person]))
+  expect refusal(travelers_from(["ma F family=B1 departs=2027-04-02", person]))
     == "travelers.csv, line 3: {message}"
 }
 
@@ -60,8 +60,10 @@ test "a request for a roommate that isn't returned is reported" {
 test "a child is refused who has no family, or who arrives before their adult" {
   expect refusal(travelers_from(["ma F", "bo M own_adult=ma"]))
     == "travelers.csv, line 3: bo and own_adult ma must name the same family"
-  expect refusal(travelers_from(["ma F family=x arrives=2027-04-02", "bo M family=x own_adult=ma"]))
-    == "travelers.csv, line 3: own_adult ma isn't there for every night of bo's trip"
+  expect refusal(travelers_from([
+    "ma F family=B1 arrives=2027-04-02",
+    "bo M family=B1 own_adult=ma",
+  ])) == "travelers.csv, line 3: own_adult ma isn't there for every night of bo's trip"
 }
 
 test "sex is read in English or in Chinese" {

@@ -84,7 +84,7 @@ def write_travelers(tour, travelers):
 def draw_booking(rng, number):
     """One to three adults who travel together, each of whom may bring a child."""
     trip = {
-        "family": f"B{number}",
+        "family": f"B{number + 1}",
         "arrives": day(rng.choice([0, 0, 0, 1, 5])),
         "departs": day(NIGHTS - rng.choice([0, 0, 0, 1, 4])),
     }
