@@ -1398,3 +1398,21 @@ test "the files state their fees, and a later letter counts only its own" with s
     }
   })
 }
+
+test "a girl isn't put with a strange man who has the same filler for a family" with scenarios {
+  scenarios.run(main, autostart: false, () => {
+    set_inn("Erhai Inn")
+    write_file("t/travelers.csv", travelers_csv([
+      "A,Li Na,F,adult,散客,,known,,,",
+      "K,Li Yu,F,child,散客,A,,,,",
+      "M,Zhao Lei,M,adult,散客,,known,,,",
+    ]))
+    expect run_command("t amend --today 2027-03-01{each("", " --dry-run")}") == CommandResult {
+      exit_code: 1,
+      stderr: "rooming: travelers.csv, line 2: the family 散客 has no digit from 1 to 9. "
+        + "Use a booking number, or leave it blank\n",
+    }
+
+    expect saved_files().is_empty()
+  })
+}
