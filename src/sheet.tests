@@ -89,6 +89,24 @@ test "a filler is never a family's label, however it's written" (seed: u64) {
   }
 }
 
+// Letters, signs, zeros, and numerals that aren't the digits from 1 to 9.
+const other_characters = "散客家庭单人空一二〇WangDIV#/!-.:（）：0０①²Ⅳ٣"
+const nonzero_digits = "123456789１２３４５６７８９"
+
+test "a label makes a family exactly when it has a digit from 1 to 9" (seed: u64) {
+  var rng = random.new(seed)
+  others = other_characters.char_list()
+  var label = List.filled_by(1 + rng.below(6), _ => others[rng.below(others.size)])
+  expect read_label(:family, label.map(c => "{c}").join("")) is none
+
+  at = rng.below(label.size)
+  for digit in nonzero_digits.chars {
+    label[at] = digit
+    typed = label.map(c => "{c}").join("")
+    expect read_label(:family, typed) == typed
+  }
+}
+
 test "other columns change nothing, and a second one that's needed is refused" (seed: u64) {
   var rng = random.new(seed)
   var columns: List<(Text, Text)> = [("id", "T1"), ("name", "王芳")]
