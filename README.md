@@ -76,7 +76,7 @@ The overflow hotel gets a first list once it's needed, and is then treated like 
 | id, name | The id has to stay the same from run to run |
 | sex | M or F (or 男 or 女) |
 | type | adult or child |
-| family | The same label for relatives, any two of whom may be put in one room, except a man and a woman if either names someone else as roommate. Use a booking number, and not a surname. Leave it blank for someone with no family on the tour: 无, - and N/A are refused, but a filler such as 散客 makes a family |
+| family | The same label for relatives, any two of whom may be put in one room, except a man and a woman if either names someone else as roommate. Use a booking number, or leave it blank for someone with no family on the tour. A label is refused unless it has a digit from 1 to 9, which may be full-width: B1 and 家庭1 are accepted, and 散客, Wang and 0 aren't. Strangers who are given the same numbered label are still a family |
 | own_adult | For a child: the id of the adult in the family whose room they sleep in |
 | sharing | For an adult: `single` has paid for their own room, `known` (or blank) shares only with family or a chosen roommate, and `anyone` also with a stranger of the same sex |
 | roommate | The id of a chosen roommate. A request is granted only if each names the other. Name them in a family with more than two adults, since relatives who name nobody are paired by the sheet's order |

@@ -82,10 +82,10 @@ test "a filler is never a family's label, however it's written" (seed: u64) {
     word = [filler, filler.upper_ascii(), filler.lower_ascii()][rng.below(3)]
     expect read_label(:family, "{before}{word}{after}") is none
 
-    // A label that only has a filler in it is still a label.
-    for label in ["{word}{1 + rng.below(999)}", "{word}锡张家", "B{word}"] {
-      expect read_label(:family, label) == label
-    }
+    // More words don't make it a label, but a number does.
+    for label in ["{word}锡张家", "B{word}"] { expect read_label(:family, label) is none }
+    numbered = "{word}{1 + rng.below(999)}"
+    expect read_label(:family, numbered) == numbered
   }
 }
 

@@ -1,6 +1,5 @@
 // The current travelers and their wishes, as travelers.csv gives them.
 import time { Date }
-import unicode
 import ./itinerary { Itinerary }
 import ./lists { Guest, Sex }
 import ./sheet { Row }
@@ -94,29 +93,17 @@ fn parse_sex(row: Row) -> Sex {
   }
 }
 
-// Everyone who wrote "none" would be one family, and would share without having agreed to.
+// Strangers who were given the same filler or surname would be one family, and would share without
+// having agreed to.
 fn parse_family(row: Row) -> Text? {
   label = try row.optional("family")
-  if is_filler(label) {
-    fail row.problem("{label} isn't a family's label. Leave family blank if there's none")
+  if not label.chars.any(c => c is '1'..='9' | '１'..='９') {
+    fail row.problem(
+      "the family {label} has no digit from 1 to 9. Use a booking number, or leave it blank"
+    )
   }
 
   label
-}
-
-const words_for_none = "无 無 暂无 没有 否 na no none nil null"
-const formula_errors = "ref value name"  // as in #REF!
-
-// Case and punctuation don't count, so N/A and #N/A are both "na", and a dash is empty.
-fn is_filler(label: Str) -> Bool {
-  var word = ""
-  for c in unicode.nfkc(label).lower_ascii().char_list() {
-    if unicode.is_letter(c) or unicode.is_digit(c) { word.push_char(c) }
-  }
-
-  word.trim_chars("0").is_empty()
-    or words_for_none.words().has(word)
-    or formula_errors.words().has(word)
 }
 
 fn parse_role(row: Row) -> Role {

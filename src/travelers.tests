@@ -86,7 +86,14 @@ test "two bookings that Excel has shortened to one number aren't taken for a fam
 
 test "two who have no family aren't taken for one" {
   expect refusal(travelers_from(["a F family=无", "b M family=无"]))
-    == "travelers.csv, line 2: 无 isn't a family's label. Leave family blank if there's none"
+    == "travelers.csv, line 2: the family 无 has no digit from 1 to 9. "
+      + "Use a booking number, or leave it blank"
+}
+
+test "a family is a booking number, and not a surname, a zero or a formula's error" {
+  expect refusal(travelers_from(["a F family={each("B1", "家庭1", "家庭１", "10")}"])) == "accepted"
+  label = each("Wang", "0", "B0", "#DIV/0!")
+  expect refusal(travelers_from(["a F family={label}"])).contains("family {label} has no digit")
 }
 
 test "two columns of remarks may have the same heading" {
