@@ -439,6 +439,28 @@ test "half of the booked travelers may go, counting children, whoever joins" wit
   })
 }
 
+test "a hotel whose row is lost or given another id isn't canceled" with scenarios {
+  with_tour(() => {
+    before = saved_files()
+    erhai = "erhai,Dali,G2,2027-04-03,2027-04-04,2,300,2027-03-12,50"
+    write_file(
+      "t/hotels.csv",
+      hotels_csv(if each(false, true) { [xian_row, erhai] } else { [xian_row] }),
+    )
+    expect run_command("t amend --today 2027-04-02{each("", " --dry-run")}") == CommandResult {
+      exit_code: 1,
+      stderr: "rooming: dali has a room booked for the night of 2027-04-03, "
+        + "which no row of hotels.csv gives it. Restore the row, or add --drop dali if you're "
+        + "canceling. If the hotel took the rooms back, keep the row with rooms 0\n",
+    }
+
+    expect saved_files() == before
+    set_dali("Dali,G2")
+    expect run_command("t amend --today 2027-04-02").stdout
+      .starts_with("No hotel's list has changed.\n\nNo extra cost for the operator.\n")
+  })
+}
+
 test "a mistyped year is refused, and doesn't hide the fees" with scenarios {
   with_tour(() => {
     expect run_command("t amend --today 2027-03-20").stdout
