@@ -28,6 +28,7 @@ data Amend {
   today: Date?,         // the day that deadlines are judged by, if it isn't today in China
   dry_run: Bool,        // show the letters and the cost, and save nothing
   renamed: List<Text>,  // accept this hotel's new name, as it's the same hotel
+  drop: List<Text>,     // cancel this hotel's rooms on the nights that it no longer has a row for
   cancel_most: Bool,    // go ahead even if more than half of the booked travelers have no row
   backdate: Bool,       // go ahead even if the day is before that of the last amend
 }
@@ -37,7 +38,11 @@ data Listing {
 }
 
 Options is cli.Cli { tour as "TOUR", command as "COMMAND" }
-Amend is cli.Cli { today as "--today DATE", renamed as "--renamed ID" }
+
+Amend is cli.Cli {
+  today as "--today DATE", renamed as "--renamed ID", drop as "--drop ID"
+}
+
 Listing is cli.Cli
 
 const china_utc_offset = 8h
@@ -51,6 +56,19 @@ claim never uses files except [files.read, io.lock, folder.save, folder.write_le
 claim before folder.save(_, now) {
   last folder.load returned was and any cli.read<Options>(_, _, _, _, _) returned options {
     now.keeps_names(was, if options.command is :amend(given) { given.renamed } else { [] })
+  }
+}
+
+// A night that hotels.csv no longer gives to a hotel is canceled only if the command line names
+// that hotel with --drop.
+claim before folder.save(_, now) {
+  last folder.load returned was and any cli.read<Options>(_, _, _, _, _) returned options {
+    if options.command is :amend(given) {
+      last itinerary.parse returned tour
+        and rules.drops_only(given.drop, was.current_lists(), now.current_lists(), tour)
+    } else {
+      every hotel: Text { now.letter_count(hotel) == was.letter_count(hotel) }
+    }
   }
 }
 

@@ -511,9 +511,11 @@ test "a refused run names every slip, and doesn't even write a missing letter" w
 // One `amend`, with what the sheets then hold.
 data Attempt {
   names: Map<Text, Text>,  // the hotels' names, by id
+  dali_from: Date,         // when Xian's stay ends, and Dali's begins
   people: List<Text>,
   today: Date,
   renamed: List<Text>,
+  dropped: List<Text>,
   cancel_most: Bool,
   backdate: Bool,
   is_dry_run: Bool,
@@ -523,10 +525,11 @@ data Attempt {
 data Settled {
   names: Map<Text, Text>,
   sleepers: Map<Date, List<Text>>,  // who has a bed on each night
+  hotels: Map<Date, Text>,          // and where
   last_day: Date,
 }
 
-// Dali is at times left out of the tour, and may come back.
+// Dali is at times left out of the tour, and may come back. It may also take a night from Xian.
 fn draw_attempt(edit rng: random.Rng, settled: Settled) -> Attempt {
   var names = copy settled.names
   for id in ["xian", "dali"] {
@@ -541,9 +544,11 @@ fn draw_attempt(edit rng: random.Rng, settled: Settled) -> Attempt {
 
   Attempt {
     names,
+    dali_from: if rng.below(4) == 0 { april(2) } else { april(3) },
     people,
     today: [march(2), march(15), april(1), april(2), april(3)][rng.below(5)],
     renamed: ["xian", "dali", "lugu"].filter(_ => rng.below(2) == 0).map(id => copy id),
+    dropped: ["xian", "dali", "lugu"].filter(_ => rng.below(2) == 0).map(id => copy id),
     cancel_most: rng.below(2) == 0,
     backdate: rng.below(2) == 0,
     is_dry_run: rng.below(4) == 0,
@@ -552,7 +557,7 @@ fn draw_attempt(edit rng: random.Rng, settled: Settled) -> Attempt {
 
 fn Attempt.run(self) -> CommandResult {
   rows = @names.map((id, name) => {
-    dates = if id == "xian" { "2027-04-01,2027-04-03" } else { "2027-04-03,2027-04-04" }
+    dates = if id == "xian" { "2027-04-01,{@dali_from}" } else { "{@dali_from},2027-04-04" }
     "{id},{name},G{@people.size},{dates},2,400,2027-03-10,50"
   })
 
@@ -562,8 +567,13 @@ fn Attempt.run(self) -> CommandResult {
   if @cancel_most { command.add(" --cancel-most") }
   if @backdate { command.add(" --backdate") }
   for id in @renamed { command.add(" --renamed {id}") }
+  for id in @dropped { command.add(" --drop {id}") }
   if @is_dry_run { command.add(" --dry-run") }
   run_command(command)
+}
+
+fn Attempt.hotel_on(self, night: Date) -> Text? {
+  if night < @dali_from { "xian" } else if @names.has("dali") { "dali" } else { none }
 }
 
 // The options that this attempt needs and lacks.
@@ -571,6 +581,12 @@ fn Settled.options_lacking(self, attempt: Attempt) -> List<Text> {
   var lacking = attempt.names.filter_map((id, name) => {
     if @names.get(id) == name or attempt.renamed.has(id) { none } else { "--renamed {id}" }
   })
+
+  for night, id in @hotels {
+    if night >= attempt.today and attempt.hotel_on(night) != id and not attempt.dropped.has(id) {
+      lacking.push("--drop {id}")
+    }
+  }
 
   booked = ["a", "b", "c", "d", "e"].filter(id => {
     @sleepers.any((night, ids) => night >= attempt.today and ids.has(id))
@@ -587,8 +603,13 @@ fn Settled.record(edit self, attempt: Attempt) {
   @last_day = attempt.today
   for night in april(1).through(april(3)).filter(night => night >= attempt.today) {
     there = attempt.people.filter(person => night == april(1) or not person.contains("departs"))
-    has_hotel = night < april(3) or attempt.names.has("dali")
-    @sleepers[night] = if has_hotel { there.map(person => copy person[..1]) } else { [] }
+    if attempt.hotel_on(night) is some(id) and not there.is_empty() {
+      @sleepers[night] = there.map(person => copy person[..1])
+      @hotels[night] = id
+    } else {
+      @sleepers[night] = []
+      _ = @hotels.swap_remove(night)
+    }
   }
 }
 
@@ -610,6 +631,7 @@ test "a run is refused exactly when it lacks an option, and then changes nothing
     var rng = random.new(seed)
     var settled = Settled {
       names: Map.of_pairs([("xian", "Xian"), ("dali", "Dali")]),
+      hotels: Map.of_pairs([(april(1), "xian"), (april(2), "xian"), (april(3), "dali")]),
       last_day: march(1),
       sleepers: Map.of(
         april(1).through(april(3)),
@@ -623,7 +645,10 @@ test "a run is refused exactly when it lacks an option, and then changes nothing
       before = saved_files()
       outcome = attempt.run()
       expect outcome.exit_code == if lacking.is_empty() { 0 } else { 1 }
-      for option in ["--renamed xian", "--renamed dali", "--cancel-most", "--backdate"] {
+      for option in [
+        "--renamed xian", "--renamed dali", "--drop xian", "--drop dali", "--cancel-most",
+        "--backdate",
+      ] {
         expect outcome.stderr.contains(option) == lacking.has(option)
       }
 

@@ -159,6 +159,17 @@ pub spec fn are_family(a: Traveler, b: Traveler) -> Bool {
   a.family is some(label) and b.family == label
 }
 
+// No room is canceled on a night that its hotel has no row for, unless the hotel is in `dropped`.
+pub spec fn drops_only(dropped: [Text], before: Lists, after: Lists, tour: Itinerary) -> Bool {
+  every hotel: Text, place: RoomNight {
+    if guests_at(before, hotel, place) is not none and guests_at(after, hotel, place) is none {
+      dropped.has(hotel) or any stay in tour.rows() {
+        stay.hotel.id == hotel and stay.check_in <= place.night < stay.check_out
+      }
+    }
+  }
+}
+
 // Nights before `today` are as they were.
 pub spec fn same_past(before: Lists, after: Lists, today: Date) -> Bool {
   every hotel: Text, place: RoomNight {
