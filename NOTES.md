@@ -17,6 +17,7 @@ None.
 11. From the run's day on, no hotel's list has more rooms on a night than its limit, counting empty ones.
 12. No overflow room is added while the main hotel has one to spare.
 13. The fee that an amendment states is exactly what its run adds to that hotel's late fees in the cost table.
+14. A night that hotels.csv no longer gives to a hotel is canceled only if I've named that hotel with `--drop`.
 
 ## Other rules
 - Roommates are chosen in this order: those who name each other, relatives who already share, other relatives (first those who share on other nights, then in the order of the sheet), strangers who already share, and then other strangers.
@@ -53,7 +54,7 @@ None.
 - A price, a deadline or a fee that's changed in hotels.csv counts from the next run on, even for rooms that are already booked. It doesn't change a late fee that's already owed.
 - A late fee stays owed even if the room is booked again, or the letter is never sent. The other costs go away if the bed is filled before its night.
 - Nights before today never change, and nor do their costs.
-- A night or a hotel that's removed from hotels.csv has its rooms canceled, on the terms that it last had. If the night moves to another hotel, roommates move together.
+- With `--drop`, a night or a hotel that's removed from hotels.csv has its rooms canceled, on the terms that it last had. If the night moves to another hotel, roommates move together.
 - Room numbers are the list's own, and not the hotel's door numbers.
 - The first list is letter 0. Confirming a letter confirms all before it, and can't be undone.
 - `status` asks for a confirmation by the earliest deadline of any room that an unconfirmed letter cancels in time, which includes the deadline's own day.

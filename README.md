@@ -29,7 +29,7 @@ Without `--today`, deadlines are judged by today's date in China. The letters go
     The cancellation fee for this amendment is 420.00 yuan.
     The whole list has 8 room-nights and 16 guest-nights.
 
-An amendment that cancels any room states the late fees for just those rooms and nights, or says "This amendment carries no cancellation fee." Rooms that the hotel took back count for nothing, provided that you keep its row and lower its `rooms`. Removing the row counts as your own cancellation.
+An amendment that cancels any room states the late fees for just those rooms and nights, or says "This amendment carries no cancellation fee." Rooms that the hotel took back count for nothing, provided that you keep its row and lower its `rooms`. Removing the row counts as your own cancellation, and needs `--drop`.
 
 The exit code is 1 if the input is refused, in which case nothing is saved, 2 for a wrong command line or a file that can't be read or written, and 3 if the output was lost.
 
@@ -40,6 +40,7 @@ The exit code is 1 if the input is refused, in which case nothing is saved, 2 fo
 | Refused | If you mean it |
 |-|-|
 | An id that has a letter has another name than before. A new reference alone is fine | For a different hotel, use a new id. For the same one, add `--renamed ID`, once for each hotel. The name is remembered, unless it's a dry run |
+| A hotel, main or overflow, has a room booked on a night from the run's day on that no row with its id now covers. An empty room counts | If you're canceling, add `--drop ID`, once for each hotel. It counts for that run alone, and does nothing for any other id. If the hotel took the rooms back, keep its row with `rooms` 0 |
 | More than half of the travelers who have a bed from the run's day on have no row. Losing half the rows or fewer isn't caught, and cancels those travelers | Add `--cancel-most` |
 | The day, from `--today` or the clock, is earlier than that of the last `amend` that was saved. A day that's too late isn't caught | Add `--backdate`. That day becomes the last one, unless it's a dry run |
 
@@ -108,6 +109,7 @@ That the planner's lists always pass the audit is only tested.
 - No command saves a history in which a letter or a confirmation that it loaded has been changed or lost. Writing the letters never replaces or removes a file.
 - A confirmation is accepted exactly when the history has that letter. It confirms no later letter, and changes no other hotel's account and no cost. Passing it on from the command line and saving it are only tested.
 - No command saves a letter to another name than its hotel last had, or changes that name, unless the command line has `--renamed` for that id. The name that's accepted is the one that's remembered.
+- No command saves a history that cancels a room on a night for which its hotel has no row, unless the command line has `--drop` for that id.
 - Every `amend` that succeeds or saves has passed the check for slips, which refuses exactly what "Slips that are refused" lists. The day that it saves becomes the last day. Passing on `--cancel-most` and `--backdate`, wording the refusals, and finding the name and the last day in an older history are only tested.
 - A refused `amend`, a dry run and `night` neither save the history nor write letters. A real run writes its letters only after it has saved the history.
 - When roommates are chosen for a night, no adult is left out or placed twice. Two adults who aren't family are paired only if both agreed and neither has a child with them. A man and a woman of one family are paired only if neither names someone else.

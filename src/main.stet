@@ -120,6 +120,13 @@ fn amend(tour_folder: Path, today: Date, is_dry_run: Bool, overrides: Overrides)
   before = folder.load(tour_folder)
   slips.check(before, tour, group, today, overrides)
   after = before.amended(tour, group, today)
+  proof slips.drops_only_as_told(
+    tour,
+    before.current_lists(),
+    after.current_lists(),
+    today,
+    overrides.dropped,
+  )
   letters = if is_dry_run {
     report.new_letters(before, after)
   } else {
@@ -156,6 +163,7 @@ fn run(tour_folder: Path, command: Command) -> Text {
       today = options.today else time.date(Clock.now() + china_utc_offset)
       overrides = Overrides {
         renamed: options.renamed,
+        dropped: options.drop,
         cancel_most: options.cancel_most,
         backdate: options.backdate,
       }

@@ -84,7 +84,7 @@ test "a letter has the hotel's latest name and reference, even if it's dropped" 
     set_travelers([a, b])
     expect run_command("t amend --today 2027-03-02 --renamed dali").exit_code == 0
     write_file("t/hotels.csv", hotels_csv([xian]))
-    expect run_command("t amend --today 2027-03-03").exit_code == 0
+    expect run_command("t amend --today 2027-03-03 --drop dali").exit_code == 0
     for name in ["dali-01-amendment.txt", "dali-02-amendment.txt"] {
       expect read_file("t/letters/{name}") is some(text)
         and text.contains("Hotel: Erhai\nBooking: G9\n")
@@ -396,7 +396,7 @@ test "a new name causes no letter, and is used even after the hotel is dropped" 
     expect run_command("t amend --today 2027-03-02 --renamed dali").stdout
       .starts_with("No hotel's list has changed")
     write_file("t/hotels.csv", hotels_csv([xian_row]))
-    expect run_command("t amend --today 2027-03-02").exit_code == 0
+    expect run_command("t amend --today 2027-03-02 --drop dali").exit_code == 0
     expect read_file("t/letters/dali-01-amendment.txt") is some(text)
       and text.contains("Hotel: Erhai\n")
   })
@@ -408,7 +408,7 @@ test "a hotel that has no letter may be given any name" with scenarios {
     for name in ["Lugu", "Lake Inn"] {
       lugu = "lugu,{name},G3,2027-04-03,2027-04-04,2,300,2027-03-12,50"
       write_file("t/hotels.csv", hotels_csv([xian_row, lugu]))
-      expect run_command("t amend --today 2027-03-02").exit_code == 0
+      expect run_command("t amend --today 2027-03-02 --drop dali").exit_code == 0
     }
   })
 }
@@ -461,6 +461,45 @@ test "a hotel whose row is lost or given another id isn't canceled" with scenari
   })
 }
 
+test "an empty room needs --drop too, until its night is over" with scenarios {
+  with_tour(() => {
+    set_travelers([])
+    expect run_command("t amend --today 2027-03-11 --cancel-most").stdout
+      .contains("empty, but paid")
+    write_file("t/hotels.csv", hotels_csv([
+      "lugu,Lugu,G3,2027-04-01,2027-04-04,2,300,2027-03-12,50",
+    ]))
+    expect run_command("t amend --today 2027-03-11 --drop xian --dry-run").exit_code == 0
+    for day in [1, 2] {
+      expect is_refused(
+        "t amend --today {april(day)}",
+        naming: "xian has a room booked for the night of {april(day)}",
+      )
+    }
+
+    expect run_command("t amend --today 2027-04-03").stdout
+      .starts_with("No hotel's list has changed")
+  })
+}
+
+test "a hotel that keeps its row with no rooms needs no --drop, and is owed nothing"
+    with scenarios {
+  with_tour(() => {
+    write_file("t/hotels.csv", limited_csv([
+      "{xian_row},,",
+      "dali,Dali,G2,2027-04-03,2027-04-04,2,300,2027-03-12,50,0,",
+      "lake,Lake,L1,2027-04-03,2027-04-04,2,300,2027-03-12,50,,dali",
+    ]))
+    expect run_command("t amend --today 2027-04-02{each("", " --drop dali --drop xian")}").stdout
+      .starts_with("""
+        Wrote letters/dali-01-amendment.txt
+        Wrote letters/lake-00-list.txt
+
+        No extra cost for the operator.
+        """)
+  })
+}
+
 test "a mistyped year is refused, and doesn't hide the fees" with scenarios {
   with_tour(() => {
     expect run_command("t amend --today 2027-03-20").stdout
@@ -492,12 +531,17 @@ test "a refused run names every slip, and doesn't even write a missing letter" w
   with_tour(() => {
     remove_file("t/letters/xian-00-list.txt")
     before = saved_files()
-    set_dali("Erhai,G2")
+    write_file("t/hotels.csv", hotels_csv([
+      "dali,Erhai,G2,2027-04-03,2027-04-04,2,300,2027-03-12,50",
+    ]))
     set_travelers([a])
     expect run_command("t amend --today 2027-02-28") == CommandResult {
       exit_code: 1,
       stderr: `rooming: dali was "Dali", and hotels.csv now calls it "Erhai". `
         + "Give a different hotel a new id, or add --renamed dali if it's the same one. "
+        + "xian has a room booked for the night of 2027-04-01, which no row of hotels.csv gives "
+        + "it. Restore the row, or add --drop xian if you're canceling. "
+        + "If the hotel took the rooms back, keep the row with rooms 0. "
         + "travelers.csv has no row for 3 of 4 travelers who have a bed booked. "
         + "Restore the rows, or add --cancel-most if they have canceled. "
         + "This run's day, 2027-02-28, is before the last amend's, 2027-03-01. "
@@ -807,7 +851,7 @@ test "the leader's list has the letters' rooms and the last accepted name" with 
   with_tour(() => {
     set_travelers([c, d])
     write_file("t/hotels.csv", hotels_csv([xian_row.replace("Xian", "Bell Tower")]))
-    expect run_command("t amend --today 2027-03-11 --renamed xian").exit_code == 0
+    expect run_command("t amend --today 2027-03-11 --renamed xian --drop dali").exit_code == 0
     write_file("t/hotels.csv", hotels_csv([xian_row.replace("Xian", "Wall Inn")]))
     expect run_command("t amend --today 2027-03-11 --renamed xian").exit_code == 0
 
@@ -1024,7 +1068,8 @@ test "an overflow hotel that has a letter is treated like any other" with scenar
       == "Lodge (lake)\nRoom 1: C (c, F) + D (d, F)\n\nXian (xian)\nRoom 1: A (a, F) + B (b, F)\n"
 
     write_file("t/hotels.csv", limited_csv(["{xian},2,"]))
-    expect run_command("t amend --today 2027-03-11").stdout
+    expect is_refused("t amend --today 2027-03-11 --drop xian", naming: "--drop lake")
+    expect run_command("t amend --today 2027-03-11 --drop lake").stdout
       .contains("lake      1  2027-04-01       1  canceled after the deadline  100.00\n")
   })
 }
@@ -1291,7 +1336,8 @@ test "a room that the hotel took back adds nothing to the letter's fee" with sce
 test "a hotel that's removed is told its fee, on the terms that it last had" with scenarios {
   with_six(() => {
     set_inn_and("lake,Lake Lodge,L1,2027-04-04,2027-04-06,3,300,2027-03-25,30,,")
-    expect run_command("t amend --today 2027-03-19 --dry-run") == CommandResult {
+    expect is_refused("t amend --today 2027-03-19 --dry-run", naming: "--drop shaxi")
+    expect run_command("t amend --today 2027-03-19 --dry-run --drop shaxi") == CommandResult {
       stdout: """
         Would write letters/shaxi-01-amendment.txt:
 

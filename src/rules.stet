@@ -163,7 +163,7 @@ pub spec fn are_family(a: Traveler, b: Traveler) -> Bool {
 pub spec fn drops_only(dropped: [Text], before: Lists, after: Lists, tour: Itinerary) -> Bool {
   every hotel: Text, place: RoomNight {
     if guests_at(before, hotel, place) is not none and guests_at(after, hotel, place) is none {
-      dropped.has(hotel) or any stay in tour.rows() {
+      dropped.has(hotel) or any stay in tour.stays + tour.overflows {
         stay.hotel.id == hotel and stay.check_in <= place.night < stay.check_out
       }
     }

@@ -4,10 +4,12 @@ import ./history { History }
 import ./itinerary { Itinerary }
 import ./lists { Lists, RoomingList }
 import ./refusal { Refusal }
+import ./rules
 import ./travelers { Group }
 
 pub data Overrides {
   renamed: List<Text>,  // the ids of hotels that are the same ones, whatever their names are now
+  dropped: List<Text>,  // the ids of hotels whose nights with no row are to be canceled
   cancel_most: Bool,
   backdate: Bool,
 }
@@ -16,11 +18,14 @@ pub data Overrides {
 pub fn check(history: History, tour: Itinerary, group: Group, today: Date, overrides: Overrides) {
   claim succeeds
     == (has_known_names(history, tour, overrides.renamed)
+      and covers_bookings(tour, history.current_lists(), today, overrides.dropped)
       and (overrides.cancel_most or lost_rows(history.current_lists(), group, today) is none)
       and (overrides.backdate or not (history.last_day() is some(last) and today < last)))
 
+  booked = history.current_lists()
   var slips = new_names(history, tour, overrides.renamed)
-  if not overrides.cancel_most and lost_rows(history.current_lists(), group, today) is some(slip) {
+  slips.append(lost_nights(booked, tour, today, overrides.dropped))
+  if not overrides.cancel_most and lost_rows(booked, group, today) is some(slip) {
     slips.push(slip)
   }
 
@@ -56,6 +61,49 @@ fn new_names(history: History, tour: Itinerary, renamed: [Text]) -> List<Text> {
   }
 
   slips
+}
+
+// Each room that's booked from `today` on has a row for its night, or its hotel is in `dropped`.
+pub spec fn covers_bookings(tour: Itinerary, lists: Lists, today: Date, dropped: [Text]) -> Bool {
+  every id, list in lists {
+    dropped.has(id) or every place, _ in list {
+      place.night < today or tour.stay_at(id, place.night) is not none
+    }
+  }
+}
+
+// A run that passes, and leaves the past alone, drops no hotel that it wasn't told to.
+pub proof fn drops_only_as_told(
+  tour: Itinerary,
+  before: Lists,
+  after: Lists,
+  today: Date,
+  dropped: [Text],
+) {
+  require covers_bookings(tour, before, today, dropped), rules.same_past(before, after, today)
+  claim rules.drops_only(dropped, before, after, tour)
+}
+
+fn lost_nights(lists: Lists, tour: Itinerary, today: Date, dropped: [Text]) -> List<Text> {
+  claim result.is_empty() == covers_bookings(tour, lists, today, dropped)
+
+  var slips = List<Text>()
+  for id, list in lists {
+    if not dropped.has(id) and first_lost_night(id, list, tour, today) is some(night) {
+      slips.push(
+        "{id} has a room booked for the night of {night}, which no row of hotels.csv gives it. "
+          + "Restore the row, or add --drop {id} if you're canceling. "
+          + "If the hotel took the rooms back, keep the row with rooms 0"
+      )
+    }
+  }
+
+  slips
+}
+
+fn first_lost_night(id: Str, list: RoomingList, tour: Itinerary, today: Date) -> Date? {
+  nights = list.keys().map(place => place.night)
+  nights.filter(night => night >= today and tour.stay_at(id, night) is none).min()
 }
 
 fn lost_rows(lists: Lists, group: Group, today: Date) -> Text? {

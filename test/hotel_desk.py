@@ -233,11 +233,16 @@ def past_of(lists, today):
     return {(hotel, place): rooms[place] for hotel, rooms in lists.items() for place in rooms if place[0] < today}
 
 
-def options_needed(lists, travelers, today):
+def options_needed(lists, stays, travelers, today):
     rooms = [guests for rooms in lists.values() for (night, _), guests in rooms.items() if night >= today]
     booked = {id for guests in rooms for id in ids_in(guests)}
     missing = booked - {each["id"] for each in travelers}
-    return ["--cancel-most"] if 2 * len(missing) > len(booked) else []
+    options = ["--cancel-most"] if 2 * len(missing) > len(booked) else []
+    rows = rows_by_night(stays)
+    for hotel, its_rooms in lists.items():
+        if any(night >= today and (hotel, night) not in rows for night, _ in its_rooms):
+            options += ["--drop", hotel]
+    return options
 
 
 def play(booking_count, run_count, day_count=30, hotels_change=False, has_limits=False):
@@ -255,7 +260,7 @@ def play(booking_count, run_count, day_count=30, hotels_change=False, has_limits
                     change_limit(rng, stay, booking_count)
             write_hotels(tour, stays)
             write_travelers(tour, travelers)
-            run(tour, "amend", "--today", str(today), *options_needed(lists, travelers, today))
+            run(tour, "amend", "--today", str(today), *options_needed(lists, stays, travelers, today))
 
             sent, earlier, past = letters, lists, past_of(lists, today)
             letters = {path.name: path.read_text(encoding="utf-8") for path in tour.glob("letters/*")}
