@@ -1509,3 +1509,103 @@ test "a girl isn't put with a strange man who has the same filler for a family" 
     expect saved_files().is_empty()
   })
 }
+
+// The last stay ends on this day in April, or is left out.
+fn set_round_trip(check_out: Int?) {
+  var rows: List<Text> = [
+    "kunming,Kunming,R1,2027-04-01,2027-04-02,2,400,2027-03-25,50",
+    "dali,Dali,R2,2027-04-02,2027-04-03,2,400,2027-03-25,50",
+  ]
+
+  if check_out is some(day) {
+    rows.push("kunming,Kunming,R1,2027-04-03,{april(day)},2,400,2027-03-25,50")
+  }
+
+  write_file("t/hotels.csv", hotels_csv(rows.map(row => row[..])))
+}
+
+fn set_three(bea_departs: Str) {
+  bea = "B,Bea,F,adult,,,anyone,,,{bea_departs}"
+  write_file("t/travelers.csv", travelers_csv([
+    "A,Ann,F,adult,,,anyone,,,",
+    bea,
+    "C,Cat,F,adult,,,anyone,,,",
+  ]))
+}
+
+// Runs a test's commands once Ann shares with Bea on two nights, and then with Cat on three.
+fn with_round_trip(scene: fn()) {
+  scenarios.run(main, autostart: false, () => {
+    set_round_trip(check_out: 6)
+    set_three(bea_departs: "2027-04-03")
+    expect run_command("t amend --today 2027-03-01") == CommandResult {
+      stdout: """
+        Wrote letters/kunming-00-list.txt
+        Wrote letters/dali-00-list.txt
+
+        Hotel    Room  From        Nights  Reason               Yuan
+        kunming     2  2027-04-01       1  C has no roommate  200.00
+        dali        2  2027-04-02       1  C has no roommate  200.00
+        Extra cost for the operator: 400.00 yuan
+        That's 400.00 yuan more than before.
+
+        """,
+    }
+
+    set_three(bea_departs: "")
+    expect run_command("t amend --today 2027-03-10") == CommandResult {
+      stdout: """
+        Wrote letters/kunming-01-amendment.txt
+
+        Hotel    Room  From        Nights  Reason               Yuan
+        kunming     2  2027-04-01       1  C has no roommate  200.00
+        dali        2  2027-04-02       1  C has no roommate  200.00
+        kunming     3  2027-04-03       3  B has no roommate  600.00
+        Extra cost for the operator: 1,000.00 yuan
+        That's 600.00 yuan more than before.
+        Note: earlier letters aren't confirmed yet by kunming, dali. Check that they were sent.
+
+        """,
+    }
+
+    scene()
+  })
+}
+
+test "a night that's added on the day keeps the last night's roommates and rooms" with scenarios {
+  with_round_trip(() => {
+    set_round_trip(check_out: 7)
+    today = april(each(5, 6))
+    expect run_command("t amend --today {today} --dry-run") == CommandResult {
+      stdout: """
+        Would write letters/kunming-02-amendment.txt:
+
+        ROOMING LIST AMENDMENT 2
+        Hotel: Kunming
+        Booking: R1
+        Date: {today}
+
+        Apply this after amendment 1. All other rooms and nights stay as they are.
+
+        ADD Room 1, in 2027-04-06, out 2027-04-07
+          now: Ann (A, F) + Cat (C, F)
+
+        ADD Room 3, in 2027-04-06, out 2027-04-07
+          now: Bea (B, F)
+
+        The whole list has 10 room-nights and 15 guest-nights.
+        Please confirm amendment 2.
+
+        Hotel    Room  From        Nights  Reason               Yuan
+        kunming     2  2027-04-01       1  C has no roommate  200.00
+        dali        2  2027-04-02       1  C has no roommate  200.00
+        kunming     3  2027-04-03       4  B has no roommate  800.00
+        Extra cost for the operator: 1,200.00 yuan
+        That's 200.00 yuan more than before.
+        Note: the nights before {today} stay as they were.
+        Note: earlier letters aren't confirmed yet by kunming, dali. Check that they were sent.
+
+        """,
+    }
+  })
+}

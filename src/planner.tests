@@ -98,7 +98,12 @@ test "children who don't fit in their adult's room are refused" {
 }
 
 // Plans for Xian, whose first nights are booked as in "1:a+b 2:c".
-fn plan_from(nights: [Str], people: [Str], tour: Itinerary = short_tour()) -> Lists {
+fn plan_from(
+  nights: [Str],
+  people: [Str],
+  tour: Itinerary = short_tour(),
+  today: Date = march(2),
+) -> Lists {
   var list: RoomingList = Map()
   for at, rooms in nights {
     for room in rooms.words() {
@@ -108,7 +113,7 @@ fn plan_from(nights: [Str], people: [Str], tour: Itinerary = short_tour()) -> Li
     }
   }
 
-  plan(Map.of_pairs([("xian", list)]), tour, group_of(people, tour), march(2))
+  plan(Map.of_pairs([("xian", list)]), tour, group_of(people, tour), today)
 }
 
 test "someone who loses a roommate keeps the room, and the new pair takes the other" {
@@ -139,6 +144,13 @@ test "strangers who are together again don't go back to those they had in betwee
   tour = tour_of(["xian,Xian,G1,2027-04-01,2027-04-05,2,400,2027-03-20,100"])
   planned = plan_from(["1:a+b 2:c", "1:a+c 2:b", "1:a+b 2:c"], [a, c, b], tour)
   expect shown(planned, 4) == "1:a+b 2:c"
+}
+
+test "a guest keeps her latest roommate, even if that one has since had another who's gone" {
+  tour = tour_of(["xian,Xian,G1,2027-04-01,2027-04-05,2,400,2027-03-20,100"])
+  people: List<Str> = [a, b, c, "{d} arrives=2027-04-03 departs=2027-04-04"]
+  planned = plan_from(["1:a+b 2:c", "1:a+c 2:b", "1:c+d 2:b 3:a"], people, tour, today: april(4))
+  expect shown(planned, 4) == "2:b 3:a+c"
 }
 
 // A woman who would share with anyone, and at times a relative of hers, each on their own dates.
