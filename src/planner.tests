@@ -202,6 +202,96 @@ test "two who have shared are apart only for a relative or another roommate of t
   }
 }
 
+// One night at each of these hotels, from 1 April. Giving up a room always saves money.
+fn tour_through(hotels: [Str]) -> Itinerary {
+  rows = List.filled_by(hotels.size, at => {
+    "{hotels[at]},Hotel,G1,{april(at + 1)},{april(at + 2)},2,400,2027-03-20,50"
+  })
+
+  tour_of(rows.map(row => row[..]))
+}
+
+// A group's lists, and the sheets that then give some of the group one more night.
+data AddedNight { booked: Lists, tour: Itinerary, group: Group, night: Date }
+
+// The lists have been through several amendments. The night is within the tour, or after its last.
+fn draw_added_night(seed: u64) -> AddedNight {
+  var rng = random.new(seed), booked: Lists = Map(), group: Group = Map()
+  hotels = List.filled_by(6, _ => ["xian", "dali", "lugu"][rng.below(3)])
+  tour = tour_through(hotels[..5])
+  var people = List.filled_by(14, number => draw_people(edit rng, number))
+  for _ in 0..4 {
+    number = rng.below(people.size)
+    people[number] = draw_people(edit rng, number)
+    group = group_of(people.flat_map(some_people => copy some_people).map(row => row[..]), tour)
+    booked = plan(booked, tour, group, march(1))
+  }
+
+  day = [3, 4, 5, 6, 6][rng.below(5)]
+  for _, edit traveler in group {
+    if traveler.departs == april(day) and rng.below(6) > 0 { traveler.departs = april(day + 1) }
+  }
+
+  AddedNight { booked, tour: tour_through(hotels), group, night: april(day) }
+}
+
+fn AddedNight.planned_on(self, today: Date) -> Lists { plan(@booked, @tour, @group, today) }
+
+test "an added night has the same roommates and rooms, whichever day it's added" (seed: u64) {
+  added = draw_added_night(seed)
+  in_advance = added.planned_on(march(2))
+  for today in april(1).through(added.night) { expect added.planned_on(today) == in_advance }
+}
+
+// The last night before `end` on which each two shared, in both orders.
+fn last_shared(planned: Lists, end: Date) -> Map<(Text, Text), Date> {
+  var nights = Map<(Text, Text), Date>()
+  for night in april(1).through(end) {
+    for _, list in planned {
+      for place, guests in list {
+        if place.night == night and night < end and guests is [x, y] {
+          nights[(x.id, y.id)] = night
+          nights[(y.id, x.id)] = night
+        }
+      }
+    }
+  }
+
+  nights
+}
+
+test "on an added night, two who shared are apart only for a relative or a later roommate" (
+  seed: u64,
+) {
+  added = draw_added_night(seed)
+  shared = last_shared(added.booked, added.night)
+  for today in [march(2), added.night] {
+    var rooms = Map<Text, List<Text>>()
+    for _, list in added.planned_on(today) {
+      for place, guests in list {
+        if place.night != added.night { continue }
+        for guest in guests { rooms[guest.id] = guests.map(other => copy other.id) }
+      }
+    }
+
+    // The night is an added one only for those who had no bed on it.
+    for _, list in added.booked {
+      for place, guests in list {
+        if place.night == added.night { rooms.retain((id, _) => guests.all(g => g.id != id)) }
+      }
+    }
+
+    for (x, y), night in shared {
+      (some(first), some(second)) = (rooms.get(x), rooms.get(y)) else continue
+      expect first == second or [first, second].any(room => {
+        [one, other] = room else return false
+        room.any(id => id.starts_with("m"))
+          or (shared.get((one, other)) is some(later) and later > night)
+      })
+    }
+  }
+}
+
 test "a man isn't put with his brother's wife when their partners go home early" {
   planned = replan(
     [
