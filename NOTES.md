@@ -18,6 +18,7 @@ None.
 12. No overflow room is added while the main hotel has one to spare.
 13. The fee that an amendment states is exactly what its run adds to that hotel's late fees in the cost table.
 14. A night that hotels.csv no longer gives to a hotel is canceled only if I've named that hotel with `--drop`.
+15. On an added night I keep my latest roommate if I can, whichever day it's added.
 
 ## Other rules
 - Roommates are chosen in this order: those who name each other, relatives who already share, other relatives (first those who share on other nights, then in the order of the sheet), strangers who already share, and then other strangers.

@@ -26,7 +26,7 @@ pub fn plan(booked: Lists, tour: Itinerary, group: Group, today: Date) -> Lists 
   claim if succeeds { rules.same_past(booked, result, today) }
 
   var planned: Lists = Map(), booked_rooms = Map<Date, Booked>()
-  var numberings = Map<Text, Numbering>(), roommates: Roommates = Map()
+  var numberings = Map<Text, Numbering>(), roommates = roommates_in(booked, today)
   for hotel, list in booked {
     invariant every id, _ in booked { _rest.has(id) or planned.has(id) }
     invariant every id: Text, place: RoomNight {
@@ -39,9 +39,8 @@ pub fn plan(booked: Lists, tour: Itinerary, group: Group, today: Date) -> Lists 
     }
 
     planned[hotel] = past_of(list, today)
-    numberings[hotel] = Numbering.of(list)
+    numberings[hotel] = Numbering.of(list, today)
     for place, guests in list {
-      note_roommates(edit roommates, guests)
       if place.night >= today {
         edit that_night = booked_rooms.get_or_insert(place.night, Map())
         that_night.get_or_insert(hotel, Map())[place.room] = guests
@@ -66,7 +65,7 @@ pub fn plan(booked: Lists, tour: Itinerary, group: Group, today: Date) -> Lists 
         invariant rules.same_past(booked, planned, today)
 
         hotel = copy each.stay.hotel.id
-        rooms = each.rooms(today, edit numberings.get_or_insert(hotel, Numbering.of(Map())))
+        rooms = each.rooms(today, edit numberings.get_or_insert(hotel, Numbering.of(Map(), today)))
         for _, guests in rooms { note_roommates(edit roommates, guests) }
         add_rooms(edit planned, hotel, night, rooms)
       }
@@ -125,6 +124,19 @@ fn past_of(list: RoomingList, today: Date) -> RoomingList {
   }
 
   past
+}
+
+// The nights that are over are noted last, in order, as they would be if this run planned them
+// again. So a night gets the same roommates whichever day it's planned.
+fn roommates_in(booked: Lists, today: Date) -> Roommates {
+  var rooms = List<(Date, [Guest])>(), roommates: Roommates = Map()
+  for _, list in booked {
+    for place, guests in list { rooms.push((place.night, guests[..])) }
+  }
+
+  rooms.sort_by(((night, _)) => (night < today, night))
+  for (_, guests) in rooms { note_roommates(edit roommates, guests) }
+  roommates
 }
 
 fn note_roommates(edit roommates: Roommates, guests: [Guest]) {

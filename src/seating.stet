@@ -1,5 +1,6 @@
 // Gives each set of roommates at one hotel a room number, and moves as few people as it can.
-import ./lists { Guest, RoomingList }
+import time { Date }
+import ./lists { Guest, RoomNight, RoomingList }
 import ./pairing { Lodger, Room }
 
 // The guests of each room on one night.
@@ -60,9 +61,21 @@ pub type Numbering {
   highest: Int,
 }
 
-pub fn Numbering.of(list: RoomingList) -> Numbering {
+// The nights that are over are noted last, in order, as they would be if this run planned them
+// again. So a guest's usual room is the one that they last slept in.
+pub fn Numbering.of(list: RoomingList, today: Date) -> Numbering {
   var numbering = Numbering { usual_room: Map(), highest: 0 }
-  for place, guests in list { numbering.note(place.room, guests) }
+  var past = List<(RoomNight, [Guest])>()
+  for place, guests in list {
+    if place.night < today {
+      past.push((place, guests[..]))
+    } else {
+      numbering.note(place.room, guests)
+    }
+  }
+
+  past.sort_by(((place, _)) => place.night)
+  for (place, guests) in past { numbering.note(place.room, guests) }
   numbering
 }
 
