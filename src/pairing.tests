@@ -1,3 +1,4 @@
+import random
 import ./fixtures { april, group_of }
 
 // `rooms` says who is in each booked room, as in "a+b", and `usual` who shares on other nights.
@@ -50,6 +51,27 @@ test "people keep the roommate they have on other nights" {
 test "the latest roommate comes before an earlier one" {
   expect paired([a, b, c], usual: ["a+b", "a+c"]) == "a+c b"
   expect paired([a, b, c], usual: ["a+c", "a+b"]) == "a+b c"
+}
+
+test "two who shared are apart only for a later roommate, whoever has gone" (seed: u64) {
+  var rng = random.new(seed), usual = List<Text>()
+  ids = ["a", "b", "c", "d", "e", "f"]
+  for at, first in ids {
+    for second in ids[at + 1..] {
+      if rng.below(2) == 0 { usual.push("{first}+{second}") }
+    }
+  }
+
+  rng.shuffle(edit usual)
+  here = ids.filter(_ => rng.below(3) > 0)
+  people = here.map(id => "{id} F sharing=anyone")
+  outcome = paired(people.map(person => person[..]), usual: usual.map(pair => pair[..]))
+  rooms = outcome.words().list()
+  for at, pair in usual {
+    two = pair.split('+').list()
+    if not two.all(id => here.has(id)) { continue }
+    expect usual[at..].any(kept => rooms.has(kept) and two.any(id => kept.contains(id)))
+  }
 }
 
 test "two who are left alone move together only if that saves a room" {
