@@ -27,6 +27,7 @@ None.
 - The note on relatives who haven't named each other has one line for each pair, with the man's id first. The lines are sorted as text, and come before the other notes. Every adult in travelers.csv counts toward a family's size, whatever their nights or wishes.
 - Only 1 to 9 and １ to ９ count as a family label's digit, so 一 and ① don't. Labels are compared exactly, so B1 and B１ are two families.
 - Among other strangers, people keep a roommate they have on other nights if they can, the latest first, and a newcomer fills a free bed before anyone is moved.
+- A roommate or a room on an earlier night, even one that's over, counts before one on a night that's still to come. If two want the same roommate back, the one who shared with them later wins.
 - Pairs aren't chosen to need the fewest rooms. Of three relatives, the one who'd share with a stranger may be paired first, which can leave both a relative and a stranger alone.
 - Strangers of different sexes share only if each names the other as roommate.
 - A room has at most two adults. Two adults who each have a child get a room each. Relatives also part if a child joins, or `beds` is lowered, and they no longer fit.

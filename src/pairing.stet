@@ -77,8 +77,38 @@ fn shared_last(a: Lodger, b: Lodger) -> Bool {
 
 // Pairs those who share on other nights. The latest roommate comes before an earlier one.
 fn Pairing.join_usual(edit self, is_wanted: fn(Lodger, Lodger) -> Bool, enough_rooms: Int = 0) {
+  claim @beds == old @beds
+  claim every lodger: Lodger { @places_of(lodger) == (old self).places_of(lodger) }
+
   @join((a, b) => shared_last(a, b) and is_wanted(a, b), enough_rooms)
-  @join((a, b) => a.roommates.has(b.party.adult.id) and is_wanted(a, b), enough_rooms)
+
+  // Those whose latest roommate can't join them fall back on earlier ones, a step at a time.
+  loop {
+    (choices, pair_count) = (@latest_choices(is_wanted), @pairs.size)
+    if choices.is_empty() { return }
+    @join((a, b) => {
+      (first, second) = (a.party.adult.id, b.party.adult.id)
+      choices.get(first) == second and choices.get(second) == first
+    }, enough_rooms)
+
+    if @pairs.size == pair_count { return }
+  }
+}
+
+// For each adult who's alone, the latest roommate who could still join them.
+fn Pairing.latest_choices(self, is_wanted: fn(Lodger, Lodger) -> Bool) -> Map<Text, Text> {
+  var positions = Map<Text, Int>(), choices = Map<Text, Text>()
+  for at, lodger in @alone { positions[lodger.party.adult.id] = at }
+  for lodger in @alone {
+    for id in lodger.roommates {
+      at = positions.get(id) else continue
+      if is_wanted(lodger, @alone[at]) and may_share(lodger.party, @alone[at].party, @beds) {
+        choices[lodger.party.adult.id] = id
+      }
+    }
+  }
+
+  choices
 }
 
 fn Pairing.join_usual_first(
