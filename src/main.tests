@@ -1609,3 +1609,19 @@ test "a night that's added on the day keeps the last night's roommates and rooms
     }
   })
 }
+
+test "a wrong year in the last check_out doesn't book a year of rooms" with scenarios {
+  with_tour(() => {
+    before = saved_files()
+    (year, nights) = each((2028, 367), (2207, 65744))
+    dali = "dali,Dali,G2,2027-04-03,{year}-04-04,2,300,2027-03-12,50"
+    write_file("t/hotels.csv", hotels_csv([xian_row, dali]))
+    expect run_command("t amend --today 2027-03-02{each("", " --dry-run")}") == CommandResult {
+      exit_code: 1,
+      stderr: "rooming: hotels.csv, line 3: this row has {nights} nights, and the limit is 30. "
+        + "Check its dates. A longer stay can be written as several rows\n",
+    }
+
+    expect saved_files() == before
+  })
+}
