@@ -58,6 +58,11 @@ pub type Itinerary {
     every at in 0..later { @stays[at].check_out <= stay.check_in }
   }
 
+  // No row books more than 30 nights.
+  claim every stay in @stays + @overflows {
+    stay.check_out.day_number() - stay.check_in.day_number() <= 30
+  }
+
   // A night has at most one overflow hotel, which isn't its main one.
   claim every later, overflow in @overflows {
     every at in 0..later { not @overflows[at].overlaps(overflow) }

@@ -119,3 +119,31 @@ test "an overflow row is refused for itself, for another one, or as a night's se
   expect refusal(sheet_of(rows + [row("shaxi", 5, 6, "dali").replace("G1", "G2")]))
     == "hotels.csv, line 7: shaxi has another name or reference above"
 }
+
+type NightCount = Int where 1 <= it <= 70
+
+// A row that begins and ends this many days after 1 April.
+fn long_row(id: Str, from: Int, to: Int, overflow_for: Str = "") -> Text {
+  [check_in, check_out] =
+    [from, to].filter_map(days => april(1).plus_days(days)) else panic("it's 2027")
+  "{id},{id},G1,{check_in},{check_out},2,400,2027-03-20,50,,{overflow_for}"
+}
+
+test "a main or an overflow row has up to 30 nights, but a stay may have more" (
+  nights: NightCount,
+) {
+  for count in [30, 31, nights] {
+    expected = if count <= 30 {
+      "accepted"
+    } else {
+      "hotels.csv, line 2: this row has {count} nights"
+    }
+
+    night_by_night = List.filled_by(count, at => long_row("dali", at, at + 1))
+    expect refusal(sheet_of(night_by_night)) == "accepted"
+    expect refusal(sheet_of([long_row("dali", 0, count), long_row("lugu", count, count + 1)]))
+      .starts_with(expected)
+    expect refusal(sheet_of([long_row("lake", 0, count, "dali")] + night_by_night))
+      .starts_with(expected)
+  }
+}
