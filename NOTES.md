@@ -46,6 +46,7 @@ None.
 - If the overflow hotel's `late_fee` is 0, its guests come back after the deadline as they do before it, even if the main hotel is dearer. That too keeps the group together.
 - If `rooms` is lowered below what's booked, rooms that the hotel's own guests don't need go first, and then the highest numbers. As many as were over the limit carry no fee. If more are canceled, the highest numbers are the free ones.
 - A run is refused if a night's rooms run out, or a room that has to go doesn't fit the overflow hotel's `beds`. Nobody is parted or passed over to make it fit.
+- A stay of more than 30 nights that's already booked stays booked. `amend` is refused until its row is split, which causes no letter, and the other commands work as ever.
 - Where an overflow row stands in hotels.csv changes nothing. Its id may be a main hotel's on other nights, with the same name and reference.
 - The extra cost is the late fees, the whole price of each empty room, and half the price for each night that someone sleeps alone without having asked for a single. A child's extra bed isn't counted. Amounts are rounded to the nearest fen, and half a fen goes up.
 - An overflow room with guests also costs what it's dearer than the main hotel's, and a cheaper one earns nothing. That row of the table follows any other for the room that begins on the same night. Someone alone there costs half the lower of the two prices. Empty rooms and late fees go by the room's own hotel.

@@ -54,7 +54,7 @@ Save them as "CSV UTF-8". Every column below has to be there, apart from `rooms`
 |-|-|
 | id | A short name in lower-case letters, digits and `_`. Use it again for a second stay, and keep it if the hotel is renamed. A different hotel needs a new id |
 | name, reference | The hotel's name, and what it calls this booking |
-| check_in, check_out | The days that the stay begins and ends |
+| check_in, check_out | The days that the stay begins and ends. A row with more than 30 nights is refused, so write a longer stay as several rows. A wrong date that leaves a row within 30 nights may pass |
 | beds | The most that a room can sleep. Beds beyond two are only for children |
 | price | Yuan for one room and one night |
 | free_until | The last day on which a room can be given up at no charge |
@@ -113,6 +113,7 @@ That the planner's lists always pass the audit is only tested.
 - Every `amend` that succeeds or saves has passed the check for slips, which refuses exactly what "Slips that are refused" lists. The day that it saves becomes the last day. Passing on `--cancel-most` and `--backdate`, wording the refusals, and finding the name and the last day in an older history are only tested.
 - A refused `amend`, a dry run and `night` neither save the history nor write letters. A real run writes its letters only after it has saved the history.
 - When roommates are chosen for a night, no adult is left out or placed twice. Two adults who aren't family are paired only if both agreed and neither has a child with them. A man and a woman of one family are paired only if neither names someone else.
+- No row of hotels.csv that's accepted has more than 30 nights.
 - Each night has the terms that hotels.csv last gave it. The fee for one room is nothing up to the deadline, and after it is the agreed share of the price.
 - The recorded extra costs are exactly these, once each. Adding them up is only tested.
   - Earlier late fees, and the costs of nights that are over.

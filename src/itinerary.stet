@@ -211,6 +211,9 @@ pub fn is_hotel_id(id: Str) -> Bool {
   1 <= id.size <= 64 and id.bytes.all(c => c is 'a'..='z' | '0'..='9' | '_')
 }
 
+// A row with more is likely to have a wrong year.
+const max_nights = 30
+
 fn parse_stay(row: Row) -> Stay {
   claim if succeeds { result.check_in < result.check_out }
 
@@ -222,6 +225,13 @@ fn parse_stay(row: Row) -> Stay {
   check_in = row.date("check_in")
   check_out = row.date("check_out")
   if check_out <= check_in { fail row.problem("check_out must be after check_in") }
+  nights = check_out.day_number() - check_in.day_number()
+  if nights > max_nights {
+    fail row.problem(
+      "this row has {nights} nights, and the limit is {max_nights}. "
+        + "Check its dates. A longer stay can be written as several rows"
+    )
+  }
 
   Stay {
     hotel: Hotel { id, name: row.text("name"), reference: row.text("reference") },

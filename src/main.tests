@@ -1625,3 +1625,29 @@ test "a wrong year in the last check_out doesn't book a year of rooms" with scen
     expect saved_files() == before
   })
 }
+
+// The history keeps nights and not rows, so it's the same as if one long row had booked them.
+test "a folder whose row is now too long still opens, and splitting it changes nothing"
+    with scenarios {
+  with_tour(() => {
+    rows = [
+      ("04-03", "04-20"),
+      ("04-20", "05-10"),
+      ("04-03", "05-10"),
+      ("04-03", "05-03"),
+      ("05-03", "05-10"),
+    ].map(((from, to)) => "dali,Dali,G2,2027-{from},2027-{to},2,300,2027-03-12,50")
+    write_file("t/hotels.csv", hotels_csv([xian_row, rows[0], rows[1]]))
+    expect run_command("t amend --today 2027-03-02").exit_code == 0
+
+    write_file("t/hotels.csv", hotels_csv([xian_row, rows[2]]))
+    expect is_refused("t amend --today 2027-03-20", naming: "37 nights")
+    for command in ["status", "list dali", "night 2027-05-09", "confirm dali 1"] {
+      expect run_command("t {command}").exit_code == 0
+    }
+
+    write_file("t/hotels.csv", hotels_csv([xian_row, rows[3], rows[4]]))
+    expect run_command("t amend --today 2027-03-20").stdout
+      .starts_with("No hotel's list has changed")
+  })
+}

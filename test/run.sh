@@ -24,6 +24,7 @@ refused() {
 refused 2027-03-02 hotels.csv 's/大理洱海客栈,YN0401-DL/苍山酒店,CS1/' '"大理洱海客栈", and hotels.csv now calls it "苍山酒店"'
 refused 2027-04-02 hotels.csv '/^zhongdian/,$d' 'zhongdian has a room booked for the night of 2027-04-09'
 refused 2027-03-20 hotels.csv 's/^dali/erhai/' 'add --drop dali if'
+refused 2027-03-02 hotels.csv 's/2027-04-12/2207-04-12/' 'line 9: this row has 65744 nights'
 refused 2027-03-29 travelers.csv '/^T/d' 'no row for 10 of 10 travelers'
 "$PROGRAM" tour amend --today 2027-03-20 > out
 refused 2026-03-21 travelers.csv '/^T0[57]/d' "2026-03-21, is before the last amend's, 2027-03-20"
