@@ -1651,3 +1651,39 @@ test "a folder whose row is now too long still opens, and splitting it changes n
       .starts_with("No hotel's list has changed")
   })
 }
+
+test "a girl who shares with her uncle is noted, after the relatives" with scenarios {
+  scenarios.run(main, autostart: false, () => {
+    write_file("t/hotels.csv", hotels_csv([
+      "dali,Erhai Inn,R1,2027-04-01,2027-05-01,3,400,2027-03-18,50",
+    ]))
+    write_file("t/travelers.csv", travelers_csv([
+      "H,Zhang Wei,M,adult,家庭1,,known,W,,",
+      "W,Li Na,F,adult,家庭1,,known,H,,",
+      "G,Zhang Yu,F,child,家庭1,H,,,,",
+      "S,Zhang Le,M,child,家庭1,W,,,,",
+      "U,Zhang Qiang,M,adult,家庭1,,known,,,",
+      "C1,Chen Jun,M,adult,B2,,known,,,",
+      "C2,Liu Yang,F,adult,B2,,known,,,",
+      "C3,Chen Lei,M,adult,B2,,known,Z9,,",
+      "C4,Chen Yu,F,child,B2,C2,,,,",
+      "D1,Zhao Lei,M,adult,B3,,known,,,",
+      "D2,Zhou Min,F,adult,B3,,known,,,",
+      "D3,Zhao Yu,F,child,B3,D2,,,,",
+    ]))
+    outcome = """
+      Hotel  Room  From        Nights  Reason                  Yuan
+      dali      5  2027-04-01      30  C3 has no roommate  6,000.00
+      Extra cost for the operator: 6,000.00 yuan
+      That's 6,000.00 yuan more than before.
+      Note: C1 and C2 share as relatives, but haven't named each other.
+      Note: the child C4 shares with C2 and C1, who haven't named each other.
+      Note: the child G shares with H and U, who haven't named each other.
+      Note: C3 asks for Z9, who isn't in the group.
+
+      """
+    expect run_command("t amend --today 2027-03-01 --dry-run").stdout.ends_with(outcome)
+    expect run_command("t amend --today 2027-03-01")
+      == CommandResult { stdout: "Wrote letters/dali-00-list.txt\n\n{outcome}" }
+  })
+}
