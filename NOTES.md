@@ -25,6 +25,7 @@ None.
 - Naming a roommate keeps only adults apart. So a father who names his wife still shares with his daughter, and his brother may join them on a night when she's away.
 - Rule 10 holds even if the one who's named is away that night, has left the group or is a child. It parts two who already share, from the run's day on, and each may then share with others. A man and a woman of one family may share if one names the other and the other names nobody.
 - The note on relatives who haven't named each other has one line for each pair, with the man's id first. The lines are sorted as text, and come before the other notes. Every adult in travelers.csv counts toward a family's size, whatever their nights or wishes.
+- The notes on children follow directly, with one line for each child and other adult, sorted as text. The child's own adult is named first. They change no room, and a man and a woman who share with a child get both kinds of note.
 - Only 1 to 9 and １ to ９ count as a family label's digit, so 一 and ① don't. Labels are compared exactly, so B1 and B１ are two families.
 - Among other strangers, people keep a roommate they have on other nights if they can, the latest first, and a newcomer fills a free bed before anyone is moved.
 - A roommate or a room on an earlier night, even one that's over, counts before one on a night that's still to come. If two want the same roommate back, the one who shared with them later wins.

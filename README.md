@@ -83,7 +83,7 @@ The overflow hotel gets a first list once it's needed, and is then treated like 
 | roommate | The id of a chosen roommate. A request is granted only if each names the other. Name them in a family with more than two adults, since relatives who name nobody are paired by the sheet's order |
 | arrives, departs | Blank for the whole tour |
 
-If a man and a woman from a family with more than two adults share on any night from the run's day on, without each naming the other, `amend` prints a note for you to check.
+If a man and a woman from a family with more than two adults share on any night from the run's day on, without each naming the other, `amend` prints a note for you to check. It prints another for each child from such a family who shares with two adults, of either sex, who don't each name the other.
 
 NOTES.md has the rules for choosing roommates, for who goes to an overflow hotel and comes back, and for counting costs.
 
@@ -91,7 +91,7 @@ NOTES.md has the rules for choosing roommates, for who goes to an overflow hotel
 
 The proofs start from the two sheets as they were read, and end at the history that's saved. The words of the letters, and all that's printed, are only tested. The proofs don't say that a run succeeds, so accepting valid sheets is only tested too.
 
-The proofs trust what you type. "Today" is the run's day, even if it's mistyped or backdated. "Family" is everyone with the same `family` label, so strangers who are given one label can be put together, children included.
+The proofs trust what you type. "Today" is the run's day, even if it's mistyped or backdated. "Family" is everyone with the same `family` label, so strangers who are given the same numbered label can be put together, children included. Refusing a label with no number is only tested.
 
 **Checked on every `amend`, by a check that's proved.** The new lists are audited before anything is saved, and a fault stops the run. It's proved that `amend` can't skip the audit, and that lists which pass it keep these rules (src/rules.stet), for the nights from today on:
 - Every traveler has exactly one bed for each night of their trip, counting that night's main and overflow hotels. No bed is booked for anyone else, and no room has more guests than beds.
@@ -128,10 +128,10 @@ That the planner's lists always pass the audit is only tested.
 
 **Only tested**
 - Reading the command line, the date in China and the spreadsheets, writing and reading history.json, and refusing a history that's damaged, lost or not the one that wrote the letters.
-- That a room has at most two adults, that relatives and chosen roommates are put together, that roommates stay together and keep their room, that no room is paid for needlessly or given up for nothing, and that a run with nothing new writes no letter. Random runs try these while travelers, prices, deadlines, fees, beds, dates and hotels change.
+- That a room has at most two adults, that relatives and chosen roommates are put together, that roommates stay together and keep their room, that an added night keeps the latest roommates whichever day it's added, that no room is paid for needlessly or given up for nothing, and that a run with nothing new writes no letter. Random runs try these while travelers, prices, deadlines, fees, beds, dates and hotels change.
 - Who gets the main hotel's rooms, which rooms a lower limit takes, and that a run is refused only when rooms run out or don't fit. Random runs also change the limits and the overflow hotels.
 - What `status`, `list` and `night` print, and that a dry run shows the letters that a real one would write.
-- The note on relatives who haven't named each other.
+- The notes on relatives who haven't named each other, and on the children who share with them.
 - That every recorded letter gets its file, and that a crash or two runs at once lose nothing.
 - That a letter from before fees were stated keeps its words.
 - The wording of the letters. A script plays the hotels, which apply them as written and work out each fee for themselves, for groups of up to about 1,000.

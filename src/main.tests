@@ -1687,3 +1687,37 @@ test "a girl who shares with her uncle is noted, after the relatives" with scena
       == CommandResult { stdout: "Wrote letters/dali-00-list.txt\n\n{outcome}" }
   })
 }
+
+test "each hotel that has lost a night from today on needs its own --drop" with scenarios {
+  with_round_trip(() => {
+    set_round_trip(check_out: none)
+    expect is_refused("t amend --today 2027-04-04 --drop dali", naming: "2027-04-04")
+    expect run_command("t amend --today 2027-04-04 --drop dali --drop kunming") == CommandResult {
+      stdout: """
+        Wrote letters/kunming-02-amendment.txt
+
+        Hotel    Room  From        Nights  Reason                         Yuan
+        kunming     2  2027-04-01       1  C has no roommate            200.00
+        dali        2  2027-04-02       1  C has no roommate            200.00
+        kunming     3  2027-04-03       1  B has no roommate            200.00
+        kunming     1  2027-04-04       2  canceled after the deadline  400.00
+        kunming     3  2027-04-04       2  canceled after the deadline  400.00
+        Extra cost for the operator: 1,400.00 yuan
+        That's 400.00 yuan more than before.
+        Note: the nights before 2027-04-04 stay as they were.
+        Note: earlier letters aren't confirmed yet by kunming, dali. Check that they were sent.
+
+        """,
+    }
+  })
+}
+
+test "a row of 31 nights is refused, even in a dry run" with scenarios {
+  scenarios.run(main, autostart: false, () => {
+    write_file("t/hotels.csv", hotels_csv([
+      "dali,Erhai Inn,R1,2027-04-01,2027-05-02,3,400,2027-03-18,50",
+    ]))
+    write_file("t/travelers.csv", travelers_csv(["A,Ann,F,adult,,,single,,,"]))
+    expect is_refused("t amend --today 2027-03-01 --dry-run", naming: "31 nights")
+  })
+}

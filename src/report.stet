@@ -5,8 +5,8 @@ import ./account { Account }
 import ./costs { Cost, Reason, amount_text }
 import ./history { History }
 import ./letters
-import ./lists { RoomNight }
-import ./travelers { Group }
+import ./lists { Guest, RoomNight }
+import ./travelers { Group, Traveler }
 
 // The whole text of each letter that `after` has and `before` doesn't.
 pub fn new_letters(before: History, after: History) -> Text {
@@ -38,8 +38,9 @@ pub fn unconfirmed(history: History) -> Text {
 }
 
 // In a family with more than two adults, the sheet's order may have chosen who shares with whom.
+// The notes on a man and a woman come first, and then those on children.
 pub fn unnamed_relatives(history: History, group: Group, today: Date) -> Text {
-  var adult_counts = Map<Text, Int>(), pairs = Set<(Text, Text)>()
+  var adult_counts = Map<Text, Int>(), on_adults = Set<Text>(), on_children = Set<Text>()
   for _, traveler in group {
     if traveler.role is :adult(_) and traveler.family is some(label) {
       adult_counts.increment(label)
@@ -50,25 +51,36 @@ pub fn unnamed_relatives(history: History, group: Group, today: Date) -> Text {
     for place, guests in rooms {
       if place.night < today { continue }
       adults = guests.filter(guest => not guest.is_child).sorted_by(guest => guest.sex == :female)
-      [first, second] = adults else continue
-      man = group.get(first.id) else panic("the audit found every guest in the group")
-      woman = group.get(second.id) else panic("the audit found every guest in the group")
-      if man.sex != woman.sex
-          and man.family is some(label)
-          and woman.family == label
-          and adult_counts.get(label) is some(count)
-          and count > 2
-          and not (man.roommate() == woman.id and woman.roommate() == man.id) {
-        pairs.add((man.id, woman.id))
+      [a, b] = adults else continue
+      (first, second) = (traveler_of(a, group), traveler_of(b, group))
+      is_large_family = first.family is some(label)
+        and second.family == label
+        and adult_counts.get(label) is some(count)
+        and count > 2
+      are_named = first.roommate() == second.id and second.roommate() == first.id
+      if not is_large_family or are_named { continue }
+
+      if first.sex != second.sex {
+        on_adults.add(
+          "Note: {first.id} and {second.id} share as relatives, but haven't named each other.\n"
+        )
+      }
+
+      for guest in guests {
+        :child(own) = traveler_of(guest, group).role else continue
+        other = if own == first.id { second.id } else { first.id }
+        on_children.add(
+          "Note: the child {guest.id} shares with {own} and {other}, who haven't named each other.\n"
+        )
       }
     }
   }
 
-  notes = pairs.map(((man, woman)) => {
-    "Note: {man} and {woman} share as relatives, but haven't named each other.\n"
-  })
+  on_adults.keys().sorted().join("") + on_children.keys().sorted().join("")
+}
 
-  notes.sorted().join("")
+fn traveler_of(guest: Guest, group: Group) -> read Traveler {
+  group.get(guest.id) else panic("the audit found every guest in the group")
 }
 
 const nothing_new = "No hotel's list has changed.\n\n"

@@ -66,10 +66,11 @@ test "a man and a woman are noted only if their family has more than two adults"
   expect noted(couple).is_empty()
   expect noted(couple + ["kid F family=B1 own_adult=a", "c F family=B2"]).is_empty()
   expect noted(couple + ["c F family=B1 sharing=single arrives=2027-04-02"]) == ["b and a"]
-  expect noted(couple + ["c F family=B1", "kid F family=B1 own_adult=a"]) == ["b and a"]
+  expect noted(couple + ["c F family=B1", "kid F family=B1 own_adult=a"])
+    == ["b and a", "the child kid shares with a and b, who haven't named each other."]
 }
 
-test "no note is given for one sex, for two who name each other, or for a child" {
+test "no note is given for one sex, for two who name each other, or for a child with one adult" {
   expect noted(["a F family=B1", "b F family=B1", "c M family=B1"]).is_empty()
   expect noted(["a F family=B1 roommate=b", "b M family=B1 roommate=a", "c M family=B1"]).is_empty()
   expect noted(["a F family=B1 roommate=b", "b M family=B1", "c M family=B1"]) == ["b and a"]
