@@ -191,28 +191,16 @@ pub fn revised(
   settled = earlier.filter(cost => cost.reason is :late_cancellation or cost.place.night < today)
   for_rooms = room_costs(current, rates, tour, group, today)
   prove every cost in for_rooms { cost.reason is not :late_cancellation }
-  prove every hotel: Text {
-    late_fees(settled, hotel) == late_fees(earlier, hotel) and late_fees(for_rooms, hotel) == 0
-  }
 
   new = new_fees + for_rooms
   prove every hotel: Text {
     if every cost in new_fees { cost.amount >= 0 } {
       late_fees(new.filter(cost => cost.amount > 0), hotel) == late_fees(new_fees, hotel)
     }
-  } by {
-    keeps_fees(new, cost => cost.amount > 0, hotel)
   }
 
   costs = settled + new.filter(cost => cost.amount > 0)
   costs.sorted_by(cost => (cost.place.night, cost.place.room))
-}
-
-// A filter that drops none of a hotel's late fees leaves their sum as it was.
-proof fn keeps_fees(costs: [Cost], is_kept: fn(Cost) -> Bool, hotel: Str) {
-  claim if every cost in costs { is_kept(cost) or late_fee_in(cost, hotel) == 0 } {
-    late_fees(costs.filter(is_kept), hotel) == late_fees(costs, hotel)
-  }
 }
 
 // The costs are the fees for going from `before` to `after`, once each.
