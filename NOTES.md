@@ -1,7 +1,7 @@
 # Notes
 
 ## Open questions
-None.
+- Two roommates may lengthen their own trips into a night that the tour already has, and that's wholly paid. Should rule 15 keep them together, even if that needs another room? For now they fill its free beds first, as other newcomers do.
 
 ## Rules that must always hold
 1. I have exactly one bed for each night of my trip, counting both hotels, and none is booked for me on any other night.
