@@ -1,8 +1,5 @@
 # Notes
 
-## Open questions
-- Two roommates may lengthen their own trips into a night that the tour already has, and that's wholly paid. Should rule 15 keep them together, even if that needs another room? For now they fill its free beds first, as other newcomers do.
-
 ## Rules that must always hold
 1. I have exactly one bed for each night of my trip, counting both hotels, and none is booked for me on any other night.
 2. My child sleeps in my room, and never with anyone from outside our family.
@@ -18,7 +15,7 @@
 12. No overflow room is added while the main hotel has one to spare.
 13. The fee that an amendment states is exactly what its run adds to that hotel's late fees in the cost table.
 14. A night that hotels.csv no longer gives to a hotel is canceled only if I've named that hotel with `--drop`.
-15. On an added night I keep my latest roommate if I can, whichever day it's added.
+15. On an added night I keep my latest roommate if I can, whichever day it's added. This rule allows one exception. Two roommates who lengthen their trips into a night that the tour already has, and that's wholly paid, fill its free beds first, even if that parts them.
 
 ## Other rules
 - Roommates are chosen in this order: those who name each other, relatives who already share, other relatives (first those who share on other nights, then in the order of the sheet), strangers who already share, and then other strangers.
@@ -37,7 +34,7 @@
 - An adult with more children than a room at the main hotel can sleep is refused.
 - Two strangers who are each left alone move together if that saves money, even partway through a stay. So hotels with different deadlines may have different pairs.
 - Each night's rooms are chosen by themselves, so guests may have to change rooms during a stay. Two who arrive a night earlier take any booked room that's free that night, even while it could be swapped for their own at no charge.
-- Once the whole price is owed, an empty room is kept for whoever joins, and two strangers are moved together only to free a room that someone else needs. Newcomers to such a night fill its free beds first, even if that parts two who share on other nights.
+- Once the whole price is owed, an empty room is kept for whoever joins, and two strangers are moved together only to free a room that someone else needs.
 - Roommates are chosen across a night's two hotels, by the main hotel's `beds`. Two strangers aren't moved together just to leave a wholly paid overflow room empty, and an empty one doesn't keep two apart at the main hotel.
 - The main hotel's rooms go first to those who have a bed there that night, then to newcomers, then to overflow guests who have lost their room or no longer fit it, and last to other overflow guests. The rest go to the overflow hotel. Within each kind, those who keep their room come first, and then the sheet's order decides, by each room's first adult.
 - Roommates count as the main hotel's guests if any of them, even a child, has a bed there that night. Those whose hotel no longer has that night in hotels.csv count as newcomers.
