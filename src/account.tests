@@ -12,7 +12,7 @@ fn list_of(ids: [Str]) -> RoomingList {
   list
 }
 
-fn account_after(wanted: [List<Str>]) -> Account {
+fn account_after(wanted: [List<Text>]) -> Account {
   var account = Account()
   for ids in wanted {
     account.amend(

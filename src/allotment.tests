@@ -4,7 +4,7 @@ import ./planner
 
 const a = "a F sharing=anyone"
 const b = "b F sharing=anyone"
-const family: List<Str> = ["ma F family=B1", "pa M family=B1", "kid F family=B1 own_adult=ma"]
+const family: List<Text> = ["ma F family=B1", "pa M family=B1", "kid F family=B1 own_adult=ma"]
 const full = "dali has too few rooms for the night of 2027-04-01"
 
 // A hotel on the night of 1 April, which is free to cancel until 20 March. Its booked rooms are
@@ -30,8 +30,8 @@ fn shown(planned: Lists, hotel: Str) -> Text {
 }
 
 // Returns the rooms that a run on that day in March leaves at each hotel, or else its refusal.
-fn planned(rows: [Text], booked: Lists, people: [Str], day: Int) -> Text {
-  tour = limited_tour(rows.map(row => row[..]))
+fn planned(rows: [Text], booked: Lists, people: [Text], day: Int) -> Text {
+  tour = limited_tour(rows)
   lists = planner.plan(booked, tour, group_of(people, tour), march(day)) catch e {
     return e.message
   }
@@ -39,7 +39,7 @@ fn planned(rows: [Text], booked: Lists, people: [Str], day: Int) -> Text {
   "{shown(lists, "dali")} | {shown(lists, "lake")}".trim_suffix("| ").trim()
 }
 
-fn alone(dali: Inn, people: [Str]) -> Text {
+fn alone(dali: Inn, people: [Text]) -> Text {
   planned([dali.row("dali", "")], Map.of_pairs([("dali", dali.list())]), people, 21)
 }
 
@@ -47,7 +47,7 @@ fn lists_of(dali: Inn, lake: Inn) -> Lists {
   Map.of_pairs([("dali", dali.list()), ("lake", lake.list())])
 }
 
-fn both(dali: Inn, lake: Inn, people: [Str], day: Int = 21) -> Text {
+fn both(dali: Inn, lake: Inn, people: [Text], day: Int = 21) -> Text {
   planned([dali.row("dali", ""), lake.row("lake", "dali")], lists_of(dali, lake), people, day)
 }
 
@@ -77,7 +77,7 @@ test "the main hotel's guests come first, and then newcomers by each room's firs
 }
 
 test "roommates who part both come before a newcomer, and so does a child's new adult" {
-  people: List<Str> = ["m M", "a F", "b F"]
+  people: List<Text> = ["m M", "a F", "b F"]
   expect both(Inn { booked: "1:a+b", rooms: "2" }, Inn {}, people) == "1:a 2:b | 1:m"
   expect both(Inn { booked: "1:a+b", rooms: "1" }, Inn {}, people) == "1:a | 1:m 2:b"
   expect both(Inn { booked: "1:pa+kid", rooms: "1" }, Inn {}, ["m M", family[0], family[2]])
@@ -85,7 +85,7 @@ test "roommates who part both come before a newcomer, and so does a child's new 
 }
 
 test "a lower limit sends away the highest numbers, once no other room is left to take" {
-  people: List<Str> = ["o M", "n M", "m M"]
+  people: List<Text> = ["o M", "n M", "m M"]
   expect both(Inn { booked: "1:m 2:x 3:n 4:o", rooms: "3" }, Inn {}, ["p M"] + people)
     == "1:m 3:n 4:o | 1:p"
   expect both(Inn { booked: "1:m 2:x 3:n 4:o", rooms: "2" }, Inn {}, people) == "1:m 3:n | 1:o"
@@ -102,7 +102,7 @@ test "roommates are chosen across both hotels, and equal numbers aren't one room
     b,
     "c F sharing=anyone",
   ]) == "1:a+c | 1:b"
-  chosen: List<Str> = ["b F roommate=c", "c F roommate=b", a]
+  chosen: List<Text> = ["b F roommate=c", "c F roommate=b", a]
   expect both(Inn { booked: "1:a+b", rooms: "1" }, Inn { booked: "1:c" }, chosen) == "1:a | 1:b+c"
 }
 
@@ -128,8 +128,7 @@ test "a room that has to go is refused if it doesn't fit, and isn't parted" {
 test "roommates stay together when their overflow hotel is dropped" {
   (dali, lake) = (Inn { booked: "1:a" }, Inn { booked: "1:b+d 2:c+e" })
   people = ["a", "b", "c", "d", "e"].map(id => "{id} F sharing=anyone")
-  expect planned([dali.row("dali", "")], lists_of(dali, lake), people.map(row => row[..]), 21)
-    == "1:a 2:b+d 3:c+e"
+  expect planned([dali.row("dali", "")], lists_of(dali, lake), people, 21) == "1:a 2:b+d 3:c+e"
 }
 
 test "overflow guests come back in the sheet's order, after the newcomers" {
@@ -199,7 +198,7 @@ test "a run is refused exactly when the two limits together are too few" (
   outcome = both(
     Inn { booked: main_rooms, rooms: main_limit, late_fee: if paid.0 { 100 } else { 50 } },
     Inn { booked: lake_rooms, rooms: lake_limit, late_fee: if paid.1 { 100 } else { 50 } },
-    people.map(person => person[..]),
+    people,
   )
 
   expect outcome.starts_with(full) == (ids.size > limits.0 + limits.1)

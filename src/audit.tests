@@ -2,7 +2,7 @@ import ./fixtures { april, group_of, limited_tour, march, short_tour }
 import ./lists { RoomNight }
 
 // Audits these rooms, such as "a+b", for the tour's last night.
-fn fault_in(people: [Str], rooms: [Str], hotel: Str = "xian", today: Date = april(2)) -> Fault? {
+fn fault_in(people: [Text], rooms: [Str], hotel: Str = "xian", today: Date = april(2)) -> Fault? {
   group = group_of(people)
   var list: lists.RoomingList = Map()
   for room, ids in rooms {
@@ -14,7 +14,7 @@ fn fault_in(people: [Str], rooms: [Str], hotel: Str = "xian", today: Date = apri
   find_fault(Map.of_pairs([(copy hotel, list)]), short_tour(), group, today)
 }
 
-const family: List<Str> = ["ma F family=B1", "pa M family=B1", "kid F family=B1 own_adult=ma"]
+const family: List<Text> = ["ma F family=B1", "pa M family=B1", "kid F family=B1 own_adult=ma"]
 
 test "fair lists pass" {
   expect fault_in(family, ["ma+pa+kid"]) is none

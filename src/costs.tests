@@ -7,7 +7,7 @@ fn night_at(price: Str, free_until: Int = 20, late_fee: Int = 50) -> Itinerary {
 }
 
 // The extra cost after each run, given the itinerary, the travelers and the day in March.
-fn totals(runs: [(Itinerary, List<Str>, Int)]) -> List<Yuan> {
+fn totals(runs: [(Itinerary, List<Text>, Int)]) -> List<Yuan> {
   var history = History(), amounts = List<Yuan>()
   for (tour, people, day) in runs {
     history = history.amended(tour, group_of(people, tour), march(day))
@@ -47,7 +47,7 @@ test "half a fen is rounded up" {
 }
 
 // The rooms that carry a fee when four singles were booked, and a late run has these people.
-fn rooms_charged(rooms: Str, people: [Str]) -> List<Int> {
+fn rooms_charged(rooms: Str, people: [Text]) -> List<Int> {
   row = "xian,Xian,G1,2027-04-01,2027-04-02,2,400,2027-03-20,50"
   (first, tour) = (limited_tour(["{row},,"]), limited_tour(["{row},{rooms},"]))
   history = History()

@@ -5,24 +5,24 @@ import ./travelers { Group }
 
 pub fn april(day: Int) -> Date { Date.of(2027, 4, day) else panic("April has that day") }
 
-pub fn hotels_csv(rows: [Str]) -> Text {
+pub fn hotels_csv(rows: [Text]) -> Text {
   "id,name,reference,check_in,check_out,beds,price,free_until,late_fee\n" + rows.join("\n")
 }
 
-pub fn travelers_csv(rows: [Str]) -> Text {
+pub fn travelers_csv(rows: [Text]) -> Text {
   "id,name,sex,type,family,own_adult,sharing,roommate,arrives,departs\n" + rows.join("\n")
 }
 
-pub fn tour_of(rows: [Str]) -> Itinerary {
+pub fn tour_of(rows: [Text]) -> Itinerary {
   itinerary.parse(hotels_csv(rows)) catch e { panic("{e.message}") }
 }
 
 // These rows end with `rooms` and `overflow_for`.
-pub fn limited_csv(rows: [Str]) -> Text {
+pub fn limited_csv(rows: [Text]) -> Text {
   hotels_csv(rows).replace("late_fee\n", "late_fee,rooms,overflow_for\n")
 }
 
-pub fn limited_tour(rows: [Str]) -> Itinerary {
+pub fn limited_tour(rows: [Text]) -> Itinerary {
   itinerary.parse(limited_csv(rows)) catch e { panic("{e.message}") }
 }
 
@@ -33,7 +33,7 @@ pub fn short_tour(late_fee: Int = 100, beds: Int = 3) -> Itinerary {
 
 // Each traveler is an id and a sex, and then words such as `family=B1`, as in "bo M
 // sharing=anyone".
-pub fn travelers_from(people: [Str]) -> Text {
+pub fn travelers_from(people: [Text]) -> Text {
   rows = people.map(person => {
     words = person.words().list()
     cells = ["family", "own_adult", "sharing", "roommate", "arrives", "departs"].map(column => {
@@ -44,10 +44,10 @@ pub fn travelers_from(people: [Str]) -> Text {
     "{words[0]},{words[0].upper_ascii()},{words[1]},{kind},{cells.join(",")}"
   })
 
-  travelers_csv(rows.map(row => row[..]))
+  travelers_csv(rows)
 }
 
-pub fn group_of(people: [Str], tour: Itinerary = short_tour()) -> Group {
+pub fn group_of(people: [Text], tour: Itinerary = short_tour()) -> Group {
   travelers.parse(travelers_from(people), tour) catch e { panic("{e.message}") }
 }
 

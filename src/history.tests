@@ -74,7 +74,7 @@ fn tour_from(bookings: [Booking], name: Str = "Hotel") -> Itinerary {
     check_in = row.check_out
   }
 
-  limited_tour(rows.map(row => row[..]))
+  limited_tour(rows)
 }
 
 fn Booking.cells(self, name: Str, dates: Str) -> Text {
@@ -147,7 +147,7 @@ fn random_runs(seed: u64, hotels_change: Bool, has_limits: Bool = false) -> List
   var bookings = first_bookings()
   for today in (march(1).through(april(4))).filter(day => day.day % 3 == 1) {
     tour = tour_from(bookings)
-    group = group_of(parties.flat_map(party => copy party).map(person => person[..]), tour)
+    group = group_of(parties.join([]), tour)
     if is_crowded(tour, group, today) {
       expect history.amended(tour, group, today) fails Refusal { .. }
       for edit booking in bookings { booking.beds = max(booking.beds, 3) }

@@ -83,13 +83,11 @@ fn main_rows() -> List<Text> {
   [row("dali", 2, 3), row("dali", 3, 4), row("shaxi", 4, 5), row("dali", 5, 6)]
 }
 
-fn sheet_of(rows: [Text]) -> Text { limited_csv(rows.map(each => each[..])) }
-
 test "an overflow row may stand anywhere, span two stays, and be a main hotel on another night" {
   var rows = main_rows()
   rows.insert(each(0..5), row("shaxi", 2, 4, overflow_for: "dali"))
-  tour = parse(sheet_of(rows + [row("lake", 4, 5, "shaxi"), row("lake", 5, 6, "dali")]))
-  expect tour.stays == parse(sheet_of(main_rows())).stays
+  tour = parse(limited_csv(rows + [row("lake", 4, 5, "shaxi"), row("lake", 5, 6, "dali")]))
+  expect tour.stays == parse(limited_csv(main_rows())).stays
   expect tour.overflows.map(stay => stay.hotel.id) == ["shaxi", "lake", "lake"]
   expect tour.hotel("lake")?.name == "lake"
   expect tour.stay_at("shaxi", april(3))?.check_in == april(2)
@@ -105,18 +103,19 @@ test "an overflow row is refused unless each of its nights is spent at its main 
     (2, 3, "lugu"),
   )
   lake = row("lake", check_in, check_out, main)
-  expect refusal(sheet_of([lake] + each(main_rows(), [])))
+  expect refusal(limited_csv([lake] + each(main_rows(), [])))
     == "hotels.csv, line 2: overflow_for is {main}, but not all of this row's nights are spent there"
 }
 
 test "an overflow row is refused for itself, for another one, or as a night's second" {
   rows = main_rows() + [row("lake", 2, 4, "dali")]
-  expect refusal(sheet_of(rows + [row("dali", 5, 6, "dali").replace("G1", each("G1", "G2"))]))
+  expect refusal(limited_csv(rows + [row("dali", 5, 6, "dali").replace("G1", each("G1", "G2"))]))
     == "hotels.csv, line 7: overflow_for must be another hotel's id"
-  expect refusal(sheet_of(rows + [row("hill", 2, 4, "lake")])).contains("overflow_for is lake, but")
-  expect refusal(sheet_of(rows + [row(each("hill", "lake"), 3, 4, "dali")]))
+  expect refusal(limited_csv(rows + [row("hill", 2, 4, "lake")]))
+    .contains("overflow_for is lake, but")
+  expect refusal(limited_csv(rows + [row(each("hill", "lake"), 3, 4, "dali")]))
     == "hotels.csv, line 7: a row above already has overflow_for dali on one of these nights"
-  expect refusal(sheet_of(rows + [row("shaxi", 5, 6, "dali").replace("G1", "G2")]))
+  expect refusal(limited_csv(rows + [row("shaxi", 5, 6, "dali").replace("G1", "G2")]))
     == "hotels.csv, line 7: shaxi has another name or reference above"
 }
 
@@ -140,10 +139,10 @@ test "a main or an overflow row has up to 30 nights, but a stay may have more" (
     }
 
     night_by_night = List.filled_by(count, at => long_row("dali", at, at + 1))
-    expect refusal(sheet_of(night_by_night)) == "accepted"
-    expect refusal(sheet_of([long_row("dali", 0, count), long_row("lugu", count, count + 1)]))
+    expect refusal(limited_csv(night_by_night)) == "accepted"
+    expect refusal(limited_csv([long_row("dali", 0, count), long_row("lugu", count, count + 1)]))
       .starts_with(expected)
-    expect refusal(sheet_of([long_row("lake", 0, count, "dali")] + night_by_night))
+    expect refusal(limited_csv([long_row("lake", 0, count, "dali")] + night_by_night))
       .starts_with(expected)
   }
 }

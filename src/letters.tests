@@ -2,7 +2,7 @@ import ./fixtures { group_of, march, short_tour }
 import ./history { History }
 
 // The last letter, when the group is `first` on 1 March and `second` on this day.
-fn last_letter(first: [Str], second: [Str], day: Int = 2) -> Text {
+fn last_letter(first: [Text], second: [Text], day: Int = 2) -> Text {
   history = History()
     .amended(short_tour(), group_of(first), march(1))
     .amended(short_tour(), group_of(second), march(day))
@@ -11,7 +11,7 @@ fn last_letter(first: [Str], second: [Str], day: Int = 2) -> Text {
 }
 
 test "the first list has a line for each run of nights with the same guests" {
-  people = ["ma F family=B1", "kid M family=B1 own_adult=ma departs=2027-04-02", "bo M"]
+  people: List<Text> = ["ma F family=B1", "kid M family=B1 own_adult=ma departs=2027-04-02", "bo M"]
   expect last_letter(people, people) == """
     FIRST ROOMING LIST
     Hotel: Xi'an Hotel
@@ -62,8 +62,7 @@ test "a room that's paid for is emptied, and not canceled" {
 }
 
 test "an amendment that only adds, changes or empties rooms says nothing of a fee" {
-  (people, day) = (each(["a F", "b F"], ["b F"]), each(2, 21))
-  expect not last_letter(["a F"], people, day).contains("fee")
+  expect not last_letter(["a F"], each(["a F", "b F"], ["b F"]), each(2, 21)).contains("fee")
   expect not last_letter(["a F"], [], day: 21).contains("fee")
 }
 

@@ -33,7 +33,7 @@ fn with_tour(scene: fn()) {
   })
 }
 
-fn set_travelers(people: [Str]) { write_file("t/travelers.csv", travelers_from(people)) }
+fn set_travelers(people: [Text]) { write_file("t/travelers.csv", travelers_from(people)) }
 
 test "late cancellations are weighed for each hotel, and their cost is shown" with scenarios {
   with_tour(() => {
@@ -217,7 +217,8 @@ type Runs = List<Coming> where it.size <= 2
 
 fn amend_for_each(tour: Str, runs: [Coming]) {
   for coming in runs {
-    people = [a, b, c, d].filter(person => (coming >> Int(person[0] - 'a')) & 1 == 1)
+    women: List<Text> = [a, b, c, d]
+    people = women.filter(person => (coming >> Int(person[0] - 'a')) & 1 == 1)
     write_file("{tour}/travelers.csv", travelers_from(people))
     expect run_command("{tour} amend --today 2027-03-02 --cancel-most").exit_code == 0
   }
@@ -404,7 +405,7 @@ test "a new name causes no letter, and is used even after the hotel is dropped" 
 
 test "a hotel that has no letter may be given any name" with scenarios {
   with_tour(() => {
-    set_travelers([a, b, c, d].map(person => "{person} departs=2027-04-03").map(row => row[..]))
+    set_travelers([a, b, c, d].map(person => "{person} departs=2027-04-03"))
     for name in ["Lugu", "Lake Inn"] {
       lugu = "lugu,{name},G3,2027-04-03,2027-04-04,2,300,2027-03-12,50"
       write_file("t/hotels.csv", hotels_csv([xian_row, lugu]))
@@ -605,8 +606,8 @@ fn Attempt.run(self) -> CommandResult {
     "{id},{name},G{@people.size},{dates},2,400,2027-03-10,50"
   })
 
-  write_file("t/hotels.csv", hotels_csv(rows.map(row => row[..])))
-  set_travelers(@people.map(person => person[..]))
+  write_file("t/hotels.csv", hotels_csv(rows))
+  set_travelers(@people)
   var command = "t amend --today {@today}"
   if @cancel_most { command.add(" --cancel-most") }
   if @backdate { command.add(" --backdate") }
@@ -886,9 +887,9 @@ fn set_inn_and_lodge(inn_rooms: Int, lodge_fee: Int, lodge_rooms: Str) {
 
 test "a guest goes to the overflow hotel, and comes back once that's cheaper" with scenarios {
   scenarios.run(main, autostart: false, () => {
-    couple: List<Str> = ["A1,Zhang Wei,M,adult,B1,,known,,,", "A2,Li Na,F,adult,B1,,known,,,"]
-    women: List<Str> = ["A3,Wang Fang,F,adult,,,anyone,,,", "A4,Liu Yang,F,adult,,,anyone,,,"]
-    man: List<Str> = ["A5,Zhao Lei,M,adult,,,anyone,,,"]
+    couple: List<Text> = ["A1,Zhang Wei,M,adult,B1,,known,,,", "A2,Li Na,F,adult,B1,,known,,,"]
+    women: List<Text> = ["A3,Wang Fang,F,adult,,,anyone,,,", "A4,Liu Yang,F,adult,,,anyone,,,"]
+    man: List<Text> = ["A5,Zhao Lei,M,adult,,,anyone,,,"]
     set_inn_and_lodge(inn_rooms: 3, lodge_fee: 30, lodge_rooms: "")
     write_file("t/travelers.csv", travelers_csv(couple + women + man))
     expect run_command("t amend --today 2027-03-10") == CommandResult {
@@ -997,7 +998,7 @@ test "a guest goes to the overflow hotel, and comes back once that's cheaper" wi
 test "each night has its own limit, and an overflow row stands anywhere" with scenarios {
   scenarios.run(main, autostart: false, () => {
     lake = "lake,Lake Lodge,L1,2027-04-01,2027-04-03,3,300,2027-03-25,30,,dali"
-    var rows: List<Str> = [
+    var rows: List<Text> = [
       "dali,Erhai Inn,R1,2027-04-01,2027-04-02,3,400,2027-03-18,50,,",
       "dali,Erhai Inn,R1,2027-04-02,2027-04-03,3,400,2027-03-18,50,1,",
     ]
@@ -1157,7 +1158,7 @@ fn set_six(without: [Str], a6_departs: Str = "") {
   ]
 
   coming = rows.filter(row => not without.has(row[..2]))
-  write_file("t/travelers.csv", travelers_csv(coming.map(row => row[..])))
+  write_file("t/travelers.csv", travelers_csv(coming))
 }
 
 // Runs a test's commands once all six have their first lists at Dali and Shaxi.
@@ -1521,7 +1522,7 @@ fn set_round_trip(check_out: Int?) {
     rows.push("kunming,Kunming,R1,2027-04-03,{april(day)},2,400,2027-03-25,50")
   }
 
-  write_file("t/hotels.csv", hotels_csv(rows.map(row => row[..])))
+  write_file("t/hotels.csv", hotels_csv(rows))
 }
 
 fn set_three(bea_departs: Str) {

@@ -2,7 +2,7 @@ import random
 import ./fixtures { april, group_of }
 
 // `rooms` says who is in each booked room, as in "a+b", and `usual` who shares on other nights.
-fn paired(people: [Str], rooms: [Str] = [], usual: [Str] = [], paid_rooms: Int = 0) -> Text {
+fn paired(people: [Text], rooms: [Str] = [], usual: [Text] = [], paid_rooms: Int = 0) -> Text {
   lodgers = sharing.parties_on(group_of(people), april(1)).map(party => {
     id = party.adult.id
     pairs = usual.filter(ids => ids.split('+').has(id))
@@ -65,7 +65,7 @@ test "two who shared are apart only for a later roommate, whoever has gone" (see
   rng.shuffle(edit usual)
   here = ids.filter(_ => rng.below(3) > 0)
   people = here.map(id => "{id} F sharing=anyone")
-  outcome = paired(people.map(person => person[..]), usual: usual.map(pair => pair[..]))
+  outcome = paired(people, usual: usual)
   rooms = outcome.words().list()
   for at, pair in usual {
     two = pair.split('+').list()
@@ -86,6 +86,6 @@ test "relatives keep the roommate they have on other nights" {
 }
 
 test "newcomers share with each other before anyone is moved" {
-  people = [a, b, "m M sharing=anyone", "n M sharing=anyone"]
+  people: List<Text> = [a, b, "m M sharing=anyone", "n M sharing=anyone"]
   expect paired(people, ["a", "b"], paid_rooms: 3) == "a b m+n"
 }

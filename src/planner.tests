@@ -7,7 +7,7 @@ const c = "c F sharing=anyone"
 const d = "d F sharing=anyone"
 
 // Plans for each group in turn: the first on 1 March, and the others on `today`.
-fn replan(groups: [List<Str>], today: Date, tour: Itinerary = short_tour()) -> Lists {
+fn replan(groups: [List<Text>], today: Date, tour: Itinerary = short_tour()) -> Lists {
   var planned: Lists = Map()
   for at, people in groups {
     planned = plan(
@@ -84,7 +84,7 @@ test "a hotel that the tour drops loses all its rooms" {
 test "roommates stay together when their night moves to another hotel" {
   dali = "dali,Dali,G2,2027-04-02,2027-04-03,2,300,2027-03-20,100"
   tour = tour_of(["xian,Xian,G1,2027-04-01,2027-04-02,2,400,2027-03-20,100", dali])
-  people: List<Str> = [a, "c F sharing=anyone departs=2027-04-02", d]
+  people: List<Text> = [a, "c F sharing=anyone departs=2027-04-02", d]
   planned = replan([people], march(1), tour)
   moved = tour_of(["lugu,Lugu,G3,2027-04-01,2027-04-02,2,400,2027-03-20,100", dali])
   expect (shown(planned, 1), shown(planned, 2, "dali")) == ("1:a+c 2:d", "1:a+d")
@@ -100,7 +100,7 @@ test "children who don't fit in their adult's room are refused" {
 // Plans for Xian, whose first nights are booked as in "1:a+b 2:c".
 fn plan_from(
   nights: [Str],
-  people: [Str],
+  people: [Text],
   tour: Itinerary = short_tour(),
   today: Date = march(2),
 ) -> Lists {
@@ -148,7 +148,7 @@ test "strangers who are together again don't go back to those they had in betwee
 
 test "a guest keeps her latest roommate, even if that one has since had another who's gone" {
   tour = tour_of(["xian,Xian,G1,2027-04-01,2027-04-05,2,400,2027-03-20,100"])
-  people: List<Str> = [a, b, c, "{d} arrives=2027-04-03 departs=2027-04-04"]
+  people: List<Text> = [a, b, c, "{d} arrives=2027-04-03 departs=2027-04-04"]
   planned = plan_from(["1:a+b 2:c", "1:a+c 2:b", "1:c+d 2:b 3:a"], people, tour, today: april(4))
   expect shown(planned, 4) == "2:b 3:a+c"
 }
@@ -180,7 +180,7 @@ test "two who have shared are apart only for a relative or another roommate of t
   var people = List.filled_by(6, number => draw_people(edit rng, number))
   for _ in 0..4 {
     booked = copy planned.get("xian") else Map()
-    group = group_of(people.flat_map(some_people => copy some_people).map(row => row[..]), tour)
+    group = group_of(people.join([]), tour)
     planned = plan(planned, tour, group, march(1))
     list = planned.get("xian") else panic("the tour has this hotel")
     for night in tour.stays[0].nights() {
@@ -208,7 +208,7 @@ fn tour_through(hotels: [Str]) -> Itinerary {
     "{hotels[at]},Hotel,G1,{april(at + 1)},{april(at + 2)},2,400,2027-03-20,50"
   })
 
-  tour_of(rows.map(row => row[..]))
+  tour_of(rows)
 }
 
 // A group's lists, and the sheets that then give some of the group one more night.
@@ -223,7 +223,7 @@ fn draw_added_night(seed: u64) -> AddedNight {
   for _ in 0..4 {
     number = rng.below(people.size)
     people[number] = draw_people(edit rng, number)
-    group = group_of(people.flat_map(some_people => copy some_people).map(row => row[..]), tour)
+    group = group_of(people.join([]), tour)
     booked = plan(booked, tour, group, march(1))
   }
 
@@ -308,8 +308,8 @@ test "a man isn't put with his brother's wife when their partners go home early"
 }
 
 test "a man and a woman who share are parted from the day that one names someone else" {
-  before: List<Str> = ["m M family=B1", "w F family=B1 sharing=anyone"]
-  after: List<Str> = ["m M family=B1 roommate=gone", "w F family=B1 sharing=anyone"]
+  before: List<Text> = ["m M family=B1", "w F family=B1 sharing=anyone"]
+  after: List<Text> = ["m M family=B1 roommate=gone", "w F family=B1 sharing=anyone"]
   planned = replan([before, after], april(2))
   expect (shown(planned, 1), shown(planned, 2)) == ("1:m+w", "1:m 2:w")
   expect shown(replan([before, after + [a]], march(2))) == "1:a+w 2:m"

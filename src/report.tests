@@ -43,7 +43,7 @@ test "the table names each night that's charged, as often as it's charged" (seed
       "{id} F sharing=anyone arrives={april(arrives)} departs={april(departs)}"
     })
 
-    history = history.amended(tour, group_of(people.map(person => person[..]), tour), march(15))
+    history = history.amended(tour, group_of(people, tour), march(15))
     charged = history.extra_costs.map(cost => {
       "{cost.hotel} {cost.place.room} {cost.place.night} {reason_text(cost.reason)}"
     })
@@ -53,7 +53,7 @@ test "the table names each night that's charged, as often as it's charged" (seed
 }
 
 // Whom the notes name on `today`, as in "m and w", after a first run on 1 March.
-fn noted(people: [Str], today: Date = march(1)) -> List<Text> {
+fn noted(people: [Text], today: Date = march(1)) -> List<Text> {
   group = group_of(people)
   history = History().amended(short_tour(), group, march(1))
   unnamed_relatives(history, group, today).lines().map(line => {
@@ -62,7 +62,7 @@ fn noted(people: [Str], today: Date = march(1)) -> List<Text> {
 }
 
 test "a man and a woman are noted only if their family has more than two adults" {
-  couple: List<Str> = ["a F family=B1", "b M family=B1"]
+  couple: List<Text> = ["a F family=B1", "b M family=B1"]
   expect noted(couple).is_empty()
   expect noted(couple + ["kid F family=B1 own_adult=a", "c F family=B2"]).is_empty()
   expect noted(couple + ["c F family=B1 sharing=single arrives=2027-04-02"]) == ["b and a"]
@@ -80,7 +80,7 @@ test "no note is given for one sex, for two who name each other, or for a child 
 }
 
 test "each pair is noted once, in the order of text, until its last night is over" {
-  people: List<Str> = [
+  people: List<Text> = [
     "m9 M family=B1",
     "a F family=B1 departs=2027-04-02",
     "m10 M family=B1",
@@ -116,7 +116,7 @@ test "a larger family's child is noted exactly when with two who haven't named e
 ) {
   var rng = random.new(seed), expected = List<Text>()
   tour = short_tour(beds: 4)
-  group = group_of(draw_families(edit rng).map(person => person[..]), tour)
+  group = group_of(draw_families(edit rng), tour)
   history = History().amended(tour, group, march(1))
   today = april(1 + rng.below(3))
   rooms = history.current_lists().values().flat_map(list => list.entry_list())
@@ -147,11 +147,11 @@ test "a larger family's child is noted exactly when with two who haven't named e
 test "the leader's list has its rooms in the order of their numbers" {
   people = List.filled_by(11, number => "t{number + 1} F")
   history = History()
-    .amended(short_tour(), group_of(people[1..].map(person => person[..])), march(1))
+    .amended(short_tour(), group_of(people[1..]), march(1))
     .amended(short_tour(), group_of(["t1 F departs=2027-04-02"]), march(2))
-    .amended(short_tour(), group_of(people.map(person => person[..])), march(3))
-  expect night(history, april(2)).lines()[1..].map(line => line.cut(':').0)
-    == List.filled_by(11, number => "Room {number + 1}").map(room => room[..])
+    .amended(short_tour(), group_of(people), march(3))
+  expect night(history, april(2)).lines()[1..].map(line => copy line.cut(':').0)
+    == List.filled_by(11, number => "Room {number + 1}")
   expect night(History(), april(2)) == "No room is booked for that night.\n"
 }
 

@@ -1,6 +1,6 @@
 import ./fixtures { april, group_of }
 
-fn first_two_may_share(people: [Str], beds: Int = 3) -> Bool {
+fn first_two_may_share(people: [Text], beds: Int = 3) -> Bool {
   parties = parties_on(group_of(people), april(1))
   result = may_share(parties[0], parties[1], beds)
   expect may_share(parties[1], parties[0], beds) == result

@@ -73,7 +73,7 @@ test "sex is read in English or in Chinese" {
 
 // The bookings were 202704010001 and 202704010002 until Excel saved the sheet.
 test "two bookings that Excel has shortened to one number aren't taken for a family" {
-  people: List<Str> = [
+  people: List<Text> = [
     "ma F family=2.02704E+11",
     "kid F family=2.02704E+11 own_adult=ma",
     "stranger M family=2.02704E+11",
