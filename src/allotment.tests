@@ -1,4 +1,4 @@
-import ./fixtures { april, group_of, limited_tour, march }
+import ./fixtures { april, group_of, march, tour_of }
 import ./lists { Guest, Lists, RoomNight }
 import ./planner
 
@@ -31,7 +31,7 @@ fn shown(planned: Lists, hotel: Str) -> Text {
 
 // Returns the rooms that a run on that day in March leaves at each hotel, or else its refusal.
 fn planned(rows: [Text], booked: Lists, people: [Text], day: Int) -> Text {
-  tour = limited_tour(rows)
+  tour = tour_of(rows)
   lists = planner.plan(booked, tour, group_of(people, tour), march(day)) catch e {
     return e.message
   }

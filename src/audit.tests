@@ -1,4 +1,4 @@
-import ./fixtures { april, group_of, limited_tour, march, short_tour }
+import ./fixtures { april, group_of, march, short_tour, tour_of }
 import ./lists { RoomNight }
 
 // Audits these rooms, such as "a+b", for the tour's last night.
@@ -80,7 +80,7 @@ test "nights that are over aren't judged" {
 }
 
 test "a room over the limit is found, even an empty one, until its night is over" {
-  tour = limited_tour(["xian,Xian,G1,2027-04-01,2027-04-03,3,400,2027-03-20,100,1,"])
+  tour = tour_of(["xian,Xian,G1,2027-04-01,2027-04-03,3,400,2027-03-20,100,1,"])
   var list: RoomingList = Map.of([1, 2], day => (RoomNight { night: april(day), room: day }, []))
   expect find_fault(Map.of_pairs([("xian", list)]), tour, Map(), april(1)) is none
   list[RoomNight { night: april(1), room: 2 }] = []
@@ -89,7 +89,7 @@ test "a room over the limit is found, even an empty one, until its night is over
 }
 
 test "an overflow hotel has its own nights, beds and limit" {
-  tour = limited_tour([
+  tour = tour_of([
     "xian,Xian,G1,2027-04-01,2027-04-03,3,400,2027-03-20,100,,",
     "lake,Lake,L1,2027-04-02,2027-04-03,2,400,2027-03-20,100,1,xian",
   ])
@@ -116,7 +116,7 @@ test "an overflow room that's added while the main hotel has one to spare is fou
     ("2", guests, false),
     ("", guests, false),
   )
-  tour = limited_tour([
+  tour = tour_of([
     "xian,Xian,G1,2027-04-01,2027-04-02,3,400,2027-03-20,100,{rooms},",
     "lake,Lake,L1,2027-04-01,2027-04-02,2,400,2027-03-20,100,,xian",
   ])

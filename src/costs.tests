@@ -1,4 +1,4 @@
-import ./fixtures { group_of, limited_tour, march, tour_of }
+import ./fixtures { group_of, march, tour_of }
 import ./history { History }
 
 // One night in Xian, on these terms.
@@ -49,7 +49,7 @@ test "half a fen is rounded up" {
 // The rooms that carry a fee when four singles were booked, and a late run has these people.
 fn rooms_charged(rooms: Str, people: [Text]) -> List<Int> {
   row = "xian,Xian,G1,2027-04-01,2027-04-02,2,400,2027-03-20,50"
-  (first, tour) = (limited_tour(["{row},,"]), limited_tour(["{row},{rooms},"]))
+  (first, tour) = (tour_of(["{row},,"]), tour_of(["{row},{rooms},"]))
   history = History()
     .amended(first, group_of(["a F", "b F", "c F", "d F"], first), march(1))
     .amended(tour, group_of(people, tour), march(21))
@@ -67,7 +67,7 @@ test "as many rooms as were over the limit are canceled with no fee" {
 
 // Xian, at 400, has no room, and Lake takes its guests at this price.
 fn lake_at(price: Str, late_fee: Int = 50) -> Itinerary {
-  limited_tour([
+  tour_of([
     "xian,Xian,G1,2027-04-01,2027-04-02,2,400,2027-03-30,10,0,",
     "lake,Lake,L1,2027-04-01,2027-04-02,2,{price},2027-03-20,{late_fee},,xian",
   ])

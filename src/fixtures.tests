@@ -5,8 +5,11 @@ import ./travelers { Group }
 
 pub fn april(day: Int) -> Date { Date.of(2027, 4, day) else panic("April has that day") }
 
+// The sheet has the optional columns, `rooms` and `overflow_for`, if a row has cells for them.
 pub fn hotels_csv(rows: [Text]) -> Text {
-  "id,name,reference,check_in,check_out,beds,price,free_until,late_fee\n" + rows.join("\n")
+  required = "id,name,reference,check_in,check_out,beds,price,free_until,late_fee"
+  has_optional = rows.any(row => row.count(",") > required.count(","))
+  "{required}{if has_optional { ",rooms,overflow_for" } else { "" }}\n{rows.join("\n")}"
 }
 
 pub fn travelers_csv(rows: [Text]) -> Text {
@@ -15,15 +18,6 @@ pub fn travelers_csv(rows: [Text]) -> Text {
 
 pub fn tour_of(rows: [Text]) -> Itinerary {
   itinerary.parse(hotels_csv(rows)) catch e { panic("{e.message}") }
-}
-
-// These rows end with `rooms` and `overflow_for`.
-pub fn limited_csv(rows: [Text]) -> Text {
-  hotels_csv(rows).replace("late_fee\n", "late_fee,rooms,overflow_for\n")
-}
-
-pub fn limited_tour(rows: [Text]) -> Itinerary {
-  itinerary.parse(limited_csv(rows)) catch e { panic("{e.message}") }
 }
 
 // Two nights in one hotel, from 1 April, at 400 a room. It's free to cancel until 20 March.

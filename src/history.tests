@@ -2,7 +2,7 @@
 import json
 import random
 import sim
-import ./fixtures { april, group_of, limited_tour, march, short_tour, tour_of }
+import ./fixtures { april, group_of, march, short_tour, tour_of }
 import ./itinerary { Stay, Terms }
 import ./letters
 import ./lists { Guest }
@@ -74,7 +74,7 @@ fn tour_from(bookings: [Booking], name: Str = "Hotel") -> Itinerary {
     check_in = row.check_out
   }
 
-  limited_tour(rows)
+  tour_of(rows)
 }
 
 fn Booking.cells(self, name: Str, dates: Str) -> Text {

@@ -1,4 +1,4 @@
-import ./fixtures { april, hotels_csv, limited_csv, limited_tour }
+import ./fixtures { april, hotels_csv, tour_of }
 
 const xian = "xian,西安宾馆,G1,2027-04-01,2027-04-03,3,480.5,2027-03-20,50"
 
@@ -66,16 +66,17 @@ test "the deadline's own day is still free" {
 test "rooms is a whole number from 0, or blank or missing for no limit" {
   expect parse(hotels_csv([xian])).stays[0].room_limit is none
   (cell, limit) = each(("", none), ("0", some(0)), (" 1000000 ", 1_000_000))
-  expect limited_tour(["{xian},{cell},"]).stays[0].room_limit == limit
-  expect refusal(limited_csv(["{xian},{each("-1", "2.5", "many")},"]))
+  expect tour_of(["{xian},{cell},"]).stays[0].room_limit == limit
+  expect refusal(hotels_csv(["{xian},{each("-1", "2.5", "many")},"]))
     == "hotels.csv, line 2: rooms must be a whole number from 0, or blank"
-  expect refusal(limited_csv([]).replace("overflow_for", "Rooms"))
+  expect refusal(hotels_csv(["{xian},,"]).replace("overflow_for", "Rooms"))
     == "hotels.csv has two columns named rooms"
 }
 
-// A row from one day in April to another.
+// A row from one day to another. Day 1 is 1 April, and day 31 is 1 May.
 fn row(id: Str, check_in: Int, check_out: Int, overflow_for: Str = "") -> Text {
-  "{id},{id},G1,{april(check_in)},{april(check_out)},2,400,2027-03-20,50,,{overflow_for}"
+  dates = [check_in, check_out].map(day => "{april(1).plus_days(day - 1) else panic("it's 2027")}")
+  "{id},{id},G1,{dates.join(",")},2,400,2027-03-20,50,,{overflow_for}"
 }
 
 // Dali has the nights of 2, 3 and 5 April, and Shaxi has the one between.
@@ -86,8 +87,8 @@ fn main_rows() -> List<Text> {
 test "an overflow row may stand anywhere, span two stays, and be a main hotel on another night" {
   var rows = main_rows()
   rows.insert(each(0..5), row("shaxi", 2, 4, overflow_for: "dali"))
-  tour = parse(limited_csv(rows + [row("lake", 4, 5, "shaxi"), row("lake", 5, 6, "dali")]))
-  expect tour.stays == parse(limited_csv(main_rows())).stays
+  tour = parse(hotels_csv(rows + [row("lake", 4, 5, "shaxi"), row("lake", 5, 6, "dali")]))
+  expect tour.stays == parse(hotels_csv(main_rows())).stays
   expect tour.overflows.map(stay => stay.hotel.id) == ["shaxi", "lake", "lake"]
   expect tour.hotel("lake")?.name == "lake"
   expect tour.stay_at("shaxi", april(3))?.check_in == april(2)
@@ -103,30 +104,23 @@ test "an overflow row is refused unless each of its nights is spent at its main 
     (2, 3, "lugu"),
   )
   lake = row("lake", check_in, check_out, main)
-  expect refusal(limited_csv([lake] + each(main_rows(), [])))
+  expect refusal(hotels_csv([lake] + each(main_rows(), [])))
     == "hotels.csv, line 2: overflow_for is {main}, but not all of this row's nights are spent there"
 }
 
 test "an overflow row is refused for itself, for another one, or as a night's second" {
   rows = main_rows() + [row("lake", 2, 4, "dali")]
-  expect refusal(limited_csv(rows + [row("dali", 5, 6, "dali").replace("G1", each("G1", "G2"))]))
+  expect refusal(hotels_csv(rows + [row("dali", 5, 6, "dali").replace("G1", each("G1", "G2"))]))
     == "hotels.csv, line 7: overflow_for must be another hotel's id"
-  expect refusal(limited_csv(rows + [row("hill", 2, 4, "lake")]))
+  expect refusal(hotels_csv(rows + [row("hill", 2, 4, "lake")]))
     .contains("overflow_for is lake, but")
-  expect refusal(limited_csv(rows + [row(each("hill", "lake"), 3, 4, "dali")]))
+  expect refusal(hotels_csv(rows + [row(each("hill", "lake"), 3, 4, "dali")]))
     == "hotels.csv, line 7: a row above already has overflow_for dali on one of these nights"
-  expect refusal(limited_csv(rows + [row("shaxi", 5, 6, "dali").replace("G1", "G2")]))
+  expect refusal(hotels_csv(rows + [row("shaxi", 5, 6, "dali").replace("G1", "G2")]))
     == "hotels.csv, line 7: shaxi has another name or reference above"
 }
 
 type NightCount = Int where 1 <= it <= 70
-
-// A row that begins and ends this many days after 1 April.
-fn long_row(id: Str, from: Int, to: Int, overflow_for: Str = "") -> Text {
-  [check_in, check_out] =
-    [from, to].filter_map(days => april(1).plus_days(days)) else panic("it's 2027")
-  "{id},{id},G1,{check_in},{check_out},2,400,2027-03-20,50,,{overflow_for}"
-}
 
 test "a main or an overflow row has up to 30 nights, but a stay may have more" (
   nights: NightCount,
@@ -138,11 +132,11 @@ test "a main or an overflow row has up to 30 nights, but a stay may have more" (
       "hotels.csv, line 2: this row has {count} nights"
     }
 
-    night_by_night = List.filled_by(count, at => long_row("dali", at, at + 1))
-    expect refusal(limited_csv(night_by_night)) == "accepted"
-    expect refusal(limited_csv([long_row("dali", 0, count), long_row("lugu", count, count + 1)]))
+    night_by_night = List.filled_by(count, at => row("dali", at + 1, at + 2))
+    expect refusal(hotels_csv(night_by_night)) == "accepted"
+    expect refusal(hotels_csv([row("dali", 1, count + 1), row("lugu", count + 1, count + 2)]))
       .starts_with(expected)
-    expect refusal(limited_csv([long_row("lake", 0, count, "dali")] + night_by_night))
+    expect refusal(hotels_csv([row("lake", 1, count + 1, "dali")] + night_by_night))
       .starts_with(expected)
   }
 }

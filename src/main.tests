@@ -4,7 +4,7 @@ import server/scenarios {
   CommandResult, check_all_or_nothing, check_concurrent, move_clock, read_file, remove_file,
   run_command, start_command, write_file,
 }
-import ./fixtures { april, hotels_csv, limited_csv, march, travelers_csv, travelers_from }
+import ./fixtures { april, hotels_csv, march, travelers_csv, travelers_from }
 import ./letters
 
 const a = "a F sharing=anyone"
@@ -486,7 +486,7 @@ test "an empty room needs --drop too, until its night is over" with scenarios {
 test "a hotel that keeps its row with no rooms needs no --drop, and is owed nothing"
     with scenarios {
   with_tour(() => {
-    write_file("t/hotels.csv", limited_csv([
+    write_file("t/hotels.csv", hotels_csv([
       "{xian_row},,",
       "dali,Dali,G2,2027-04-03,2027-04-04,2,300,2027-03-12,50,0,",
       "lake,Lake,L1,2027-04-03,2027-04-04,2,300,2027-03-12,50,,dali",
@@ -879,7 +879,7 @@ test "the leader's list has the letters' rooms and the last accepted name" with 
 }
 
 fn set_inn_and_lodge(inn_rooms: Int, lodge_fee: Int, lodge_rooms: Str) {
-  write_file("t/hotels.csv", limited_csv([
+  write_file("t/hotels.csv", hotels_csv([
     "dali,Erhai Inn,R1,2027-04-01,2027-04-03,3,400,2027-03-18,50,{inn_rooms},",
     "lake,Lake Lodge,L1,2027-04-01,2027-04-03,3,500,2027-03-25,{lodge_fee},{lodge_rooms},dali",
   ]))
@@ -1004,7 +1004,7 @@ test "each night has its own limit, and an overflow row stands anywhere" with sc
     ]
 
     rows.insert(each(0..3), lake)
-    write_file("t/hotels.csv", limited_csv(rows))
+    write_file("t/hotels.csv", hotels_csv(rows))
     write_file("t/travelers.csv", travelers_csv([
       "S1,Zhou Min,F,adult,,,single,,,",
       "C1,Chen Jun,M,adult,B2,,known,,,",
@@ -1043,7 +1043,7 @@ test "each night has its own limit, and an overflow row stands anywhere" with sc
         """,
     }
 
-    write_file("t/hotels.csv", limited_csv([
+    write_file("t/hotels.csv", hotels_csv([
       "dali,Erhai Inn,R1,2027-04-01,2027-04-02,3,400,2027-03-18,50,2,",
       lake,
       "shaxi,Old Town Inn,S1,2027-04-02,2027-04-03,3,360,2027-03-10,100,,",
@@ -1056,19 +1056,19 @@ test "an overflow hotel that has a letter is treated like any other" with scenar
   scenarios.run(main, autostart: false, () => {
     xian = "xian,Xian,G1,2027-04-01,2027-04-02,2,400,2027-03-10,100"
     lake = "lake,Lake,L1,2027-04-01,2027-04-02,2,400,2027-03-10,25,,xian"
-    write_file("t/hotels.csv", limited_csv(["{xian},1,", lake]))
+    write_file("t/hotels.csv", hotels_csv(["{xian},1,", lake]))
     set_travelers([a, b, c, d])
     expect run_command("t amend --today 2027-03-01").exit_code == 0
     expect run_command("t confirm lake 0").exit_code == 0
     expect run_command("t list lake --confirmed").stdout.contains("C (c, F) + D (d, F)")
 
-    write_file("t/hotels.csv", limited_csv(["{xian},1,", lake.replace("Lake", "Lodge")]))
+    write_file("t/hotels.csv", hotels_csv(["{xian},1,", lake.replace("Lake", "Lodge")]))
     expect is_refused("t amend --today 2027-03-02", naming: "--renamed lake")
     expect run_command("t amend --today 2027-03-02 --renamed lake").exit_code == 0
     expect run_command("t night 2027-04-01").stdout
       == "Lodge (lake)\nRoom 1: C (c, F) + D (d, F)\n\nXian (xian)\nRoom 1: A (a, F) + B (b, F)\n"
 
-    write_file("t/hotels.csv", limited_csv(["{xian},2,"]))
+    write_file("t/hotels.csv", hotels_csv(["{xian},2,"]))
     expect is_refused("t amend --today 2027-03-11 --drop xian", naming: "--drop lake")
     expect run_command("t amend --today 2027-03-11 --drop lake").stdout
       .contains("lake      1  2027-04-01       1  canceled after the deadline  100.00\n")
@@ -1143,7 +1143,7 @@ const shaxi_row = "shaxi,Old Town Inn,S1,2027-04-04,2027-04-06,3,333.33,2027-03-
 
 fn set_inn_and(next_row: Str, inn_rooms: Str = "") {
   inn = "dali,Erhai Inn,R1,2027-04-01,2027-04-04,3,800,2027-03-18,50,{inn_rooms},"
-  write_file("t/hotels.csv", limited_csv([inn, next_row]))
+  write_file("t/hotels.csv", hotels_csv([inn, next_row]))
 }
 
 // A couple, two women who share, and two who each paid for a single.

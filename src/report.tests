@@ -1,5 +1,5 @@
 import random
-import ./fixtures { april, group_of, limited_tour, march, short_tour, tour_of }
+import ./fixtures { april, group_of, march, short_tour, tour_of }
 
 test "the cost of two stays at one hotel is shown under the dates of each" {
   tour = tour_of([
@@ -156,7 +156,7 @@ test "the leader's list has its rooms in the order of their numbers" {
 }
 
 test "a dearer room's row follows any other that begins with its room and night" {
-  tour = limited_tour([
+  tour = tour_of([
     "xian,Xian,G1,2027-04-01,2027-04-02,2,400,2027-03-20,50,0,",
     "xian,Xian,G1,2027-04-02,2027-04-03,2,500,2027-03-20,50,0,",
     "xian,Xian,G1,2027-04-03,2027-04-04,2,400,2027-03-20,50,0,",
