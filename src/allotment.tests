@@ -1,10 +1,7 @@
-import ./fixtures { april, group_of, march, tour_of }
-import ./lists { Guest, Lists, RoomNight }
+import ./fixtures { a, b, family, group_of, list_from, march, shown, tour_of }
+import ./lists { Lists }
 import ./planner
 
-const a = "a F sharing=anyone"
-const b = "b F sharing=anyone"
-const family: List<Text> = ["ma F family=B1", "pa M family=B1", "kid F family=B1 own_adult=ma"]
 const full = "dali has too few rooms for the night of 2027-04-01"
 
 // A hotel on the night of 1 April, which is free to cancel until 20 March. Its booked rooms are
@@ -15,20 +12,6 @@ fn Inn.row(self, id: Str, overflow_for: Str) -> Text {
   "{id},{id},G1,2027-04-01,2027-04-02,{@beds},{@price},2027-03-20,{@late_fee},{@rooms},{overflow_for}"
 }
 
-fn Inn.list(self) -> lists.RoomingList {
-  Map.of_pairs(@booked.words().map(room => {
-    (number, some(ids)) = room.cut(':') else panic("a room has a number")
-    place = RoomNight { night: april(1), room: number.to_int() else panic("it's a number") }
-    guests = ids.split('+').filter(id => not id.is_empty())
-    (place, guests.map(id => Guest { id, name: id, sex: :female, is_child: false }))
-  }))
-}
-
-fn shown(planned: Lists, hotel: Str) -> Text {
-  list = planned.get(hotel) else return ""
-  list.map((place, guests) => "{place.room}:{guests.map(g => g.id).join("+")}").sorted().join(" ")
-}
-
 // Returns the rooms that a run on that day in March leaves at each hotel, or else its refusal.
 fn planned(rows: [Text], booked: Lists, people: [Text], day: Int) -> Text {
   tour = tour_of(rows)
@@ -36,15 +19,16 @@ fn planned(rows: [Text], booked: Lists, people: [Text], day: Int) -> Text {
     return e.message
   }
 
-  "{shown(lists, "dali")} | {shown(lists, "lake")}".trim_suffix("| ").trim()
+  hotels = ["dali", "lake"].filter(hotel => lists.has(hotel))
+  hotels.map(hotel => shown(lists, hotel: hotel)).join(" | ").trim_suffix("| ").trim()
 }
 
 fn alone(dali: Inn, people: [Text]) -> Text {
-  planned([dali.row("dali", "")], Map.of_pairs([("dali", dali.list())]), people, 21)
+  planned([dali.row("dali", "")], Map.of_pairs([("dali", list_from([dali.booked]))]), people, 21)
 }
 
 fn lists_of(dali: Inn, lake: Inn) -> Lists {
-  Map.of_pairs([("dali", dali.list()), ("lake", lake.list())])
+  Map.of_pairs([("dali", list_from([dali.booked])), ("lake", list_from([lake.booked]))])
 }
 
 fn both(dali: Inn, lake: Inn, people: [Text], day: Int = 21) -> Text {

@@ -1,4 +1,4 @@
-import ./fixtures { april, group_of, march, short_tour, tour_of }
+import ./fixtures { april, family, group_of, march, short_tour, tour_of }
 import ./lists { RoomNight }
 
 // Audits these rooms, such as "a+b", for the tour's last night.
@@ -13,8 +13,6 @@ fn fault_in(people: [Text], rooms: [Str], hotel: Str = "xian", today: Date = apr
 
   find_fault(Map.of_pairs([(copy hotel, list)]), short_tour(), group, today)
 }
-
-const family: List<Text> = ["ma F family=B1", "pa M family=B1", "kid F family=B1 own_adult=ma"]
 
 test "fair lists pass" {
   expect fault_in(family, ["ma+pa+kid"]) is none

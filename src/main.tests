@@ -4,13 +4,8 @@ import server/scenarios {
   CommandResult, check_all_or_nothing, check_concurrent, move_clock, read_file, remove_file,
   run_command, start_command, write_file,
 }
-import ./fixtures { april, hotels_csv, march, travelers_csv, travelers_from }
+import ./fixtures { a, april, b, c, d, hotels_csv, march, travelers_csv, travelers_from }
 import ./letters
-
-const a = "a F sharing=anyone"
-const b = "b F sharing=anyone"
-const c = "c F sharing=anyone"
-const d = "d F sharing=anyone"
 
 // Runs a test's commands on a tour of four women, whose first lists were written on 1 March.
 fn with_tour(scene: fn()) {
@@ -217,8 +212,7 @@ type Runs = List<Coming> where it.size <= 2
 
 fn amend_for_each(tour: Str, runs: [Coming]) {
   for coming in runs {
-    women: List<Text> = [a, b, c, d]
-    people = women.filter(person => (coming >> Int(person[0] - 'a')) & 1 == 1)
+    people = [a, b, c, d].filter(person => (coming >> Int(person[0] - 'a')) & 1 == 1)
     write_file("{tour}/travelers.csv", travelers_from(people))
     expect run_command("{tour} amend --today 2027-03-02 --cancel-most").exit_code == 0
   }

@@ -1,5 +1,5 @@
 import random
-import ./fixtures { april, group_of }
+import ./fixtures { a, april, b, c, d, group_of }
 
 // `rooms` says who is in each booked room, as in "a+b", and `usual` who shares on other nights.
 fn paired(people: [Text], rooms: [Str] = [], usual: [Text] = [], paid_rooms: Int = 0) -> Text {
@@ -20,11 +20,6 @@ fn paired(people: [Text], rooms: [Str] = [], usual: [Text] = [], paid_rooms: Int
   result = pair_up(lodgers, beds: 3, paid_rooms: paid_rooms).rooms()
   result.map(room => room.map(lodger => lodger.party.adult.id).join("+")).sorted().join(" ")
 }
-
-const a = "a F sharing=anyone"
-const b = "b F sharing=anyone"
-const c = "c F sharing=anyone"
-const d = "d F sharing=anyone"
 
 test "a chosen roommate comes before family, and family before strangers" {
   expect paired([a, "b F family=B1 sharing=anyone", "c M family=B1"]) == "a b+c"
@@ -86,6 +81,6 @@ test "relatives keep the roommate they have on other nights" {
 }
 
 test "newcomers share with each other before anyone is moved" {
-  people: List<Text> = [a, b, "m M sharing=anyone", "n M sharing=anyone"]
+  people = [a, b, "m M sharing=anyone", "n M sharing=anyone"]
   expect paired(people, ["a", "b"], paid_rooms: 3) == "a b m+n"
 }

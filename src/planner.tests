@@ -1,10 +1,5 @@
 import random
-import ./fixtures { april, group_of, march, short_tour, tour_of }
-
-const a = "a F sharing=anyone"
-const b = "b F sharing=anyone"
-const c = "c F sharing=anyone"
-const d = "d F sharing=anyone"
+import ./fixtures { a, april, b, c, d, group_of, list_from, march, short_tour, shown, tour_of }
 
 // Plans for each group in turn: the first on 1 March, and the others on `today`.
 fn replan(groups: [List<Text>], today: Date, tour: Itinerary = short_tour()) -> Lists {
@@ -21,15 +16,6 @@ fn replan(groups: [List<Text>], today: Date, tour: Itinerary = short_tour()) -> 
   }
 
   planned
-}
-
-fn shown(planned: Lists, day: Int = 1, hotel: Str = "xian") -> Text {
-  list = planned.get(hotel) else return "no list"
-  rooms = list.filter_map((place, guests) => {
-    if place.night == april(day) { "{place.room}:{guests.map(g => g.id).join("+")}" } else { none }
-  })
-
-  rooms.sorted().join(" ")
 }
 
 test "a first list has the same rooms every night" {
@@ -104,16 +90,7 @@ fn plan_from(
   tour: Itinerary = short_tour(),
   today: Date = march(2),
 ) -> Lists {
-  var list: RoomingList = Map()
-  for at, rooms in nights {
-    for room in rooms.words() {
-      (number, some(ids)) = room.cut(':') else panic("a room has a number")
-      place = RoomNight { night: april(1 + at), room: number.to_int() else panic("it's a number") }
-      list[place] = ids.split('+').map(id => Guest { id, name: id, sex: :female, is_child: false })
-    }
-  }
-
-  plan(Map.of_pairs([("xian", list)]), tour, group_of(people, tour), today)
+  plan(Map.of_pairs([("xian", list_from(nights))]), tour, group_of(people, tour), today)
 }
 
 test "someone who loses a roommate keeps the room, and the new pair takes the other" {
