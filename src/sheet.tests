@@ -47,50 +47,10 @@ test "a number is read as it was typed, or is refused if digits were lost" (
   }
 }
 
-// What people type, and what formulas leave, in a cell that has nothing to say.
-const fillers: List<Text> = [
-  "-",
-  "—",
-  "/",
-  "\\",
-  "?",
-  "×",
-  "0",
-  "00",
-  "无",
-  "無",
-  "暂无",
-  "没有",
-  "否",
-  "N/A",
-  "n.a.",
-  "Ｎ\u{ff0f}Ａ",
-  "No",
-  "None",
-  "nil",
-  "NULL",
-  "#N/A",
-  "#REF!",
-  "#VALUE!",
-  "#NAME?",
-]
-
-test "a filler is never a family's label, however it's written" (seed: u64) {
-  var rng = random.new(seed)
-  for filler in fillers {
-    (before, after) = [("", ""), ("(", ")"), ("（", "）"), ("-- ", " --"), ("", "。")][rng.below(5)]
-    word = [filler, filler.upper_ascii(), filler.lower_ascii()][rng.below(3)]
-    expect read_label(:family, "{before}{word}{after}") is none
-
-    // More words don't make it a label, but a number does.
-    for label in ["{word}锡张家", "B{word}"] { expect read_label(:family, label) is none }
-    numbered = "{word}{1 + rng.below(999)}"
-    expect read_label(:family, numbered) == numbered
-  }
-}
-
 // Letters, signs, zeros, and numerals that aren't the digits from 1 to 9.
-const other_characters = "散客家庭单人空一二〇WangDIV#/!-.:（）：0０①²Ⅳ٣"
+const other_characters =
+  "散客家庭单人空无無暂没有否锡张一二〇WangDIVNALUREFMoleiＮＡ#/\u{ff0f}\\!?×-—.。:()（）：0０①²Ⅳ٣"
+
 const nonzero_digits = "123456789１２３４５６７８９"
 
 test "a label makes a family exactly when it has a digit from 1 to 9" (seed: u64) {
@@ -103,7 +63,7 @@ test "a label makes a family exactly when it has a digit from 1 to 9" (seed: u64
   for digit in nonzero_digits.chars {
     label[at] = digit
     typed = label.map(c => "{c}").join("")
-    expect read_label(:family, typed) == typed
+    for whole in [typed, "{typed}{rng.below(1000)}"] { expect read_label(:family, whole) == whole }
   }
 }
 

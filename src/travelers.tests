@@ -90,10 +90,12 @@ test "two who have no family aren't taken for one" {
       + "Use a booking number, or leave it blank"
 }
 
-test "a family is a booking number, and not a surname, a zero or a formula's error" {
-  expect refusal(travelers_from(["a F family={each("B1", "家庭1", "家庭１", "10")}"])) == "accepted"
-  label = each("Wang", "0", "B0", "#DIV/0!")
+test "a family is a booking number, and not a surname, a filler or a formula's error" {
+  expect refusal(travelers_from(["a F family={each("B1", "家庭1", "家庭１", "10", "No12")}"]))
+    == "accepted"
+  label = each("Wang", "无锡张家", "0", "B0", "-", "（无）", "N/A", "None", "#N/A", "#DIV/0!")
   expect refusal(travelers_from(["a F family={label}"])).contains("family {label} has no digit")
+  expect refusal(travelers_csv(["a,A,F,adult,-- 无 --,,,,,"])).contains("-- 无 -- has no digit")
 }
 
 test "two columns of remarks may have the same heading" {
