@@ -13,6 +13,7 @@ pub const family: List<Text> = ["ma F family=B1", "pa M family=B1", "kid F famil
 
 pub fn march(day: Int) -> Date { Date.of(2027, 3, day) else panic("March has that day") }
 pub fn april(day: Int) -> Date { Date.of(2027, 4, day) else panic("April has that day") }
+pub fn may(day: Int) -> Date { Date.of(2027, 5, day) else panic("May has that day") }
 
 // The sheet has the optional columns, `rooms` and `overflow_for`, if a row has cells for them.
 pub fn hotels_csv(rows: [Text]) -> Text {

@@ -4,31 +4,16 @@ import server/scenarios {
   CommandResult, check_all_or_nothing, check_concurrent, move_clock, read_file, remove_file,
   run_command, start_command, write_file,
 }
-import ./fixtures { a, april, b, c, d, hotels_csv, march, travelers_csv, travelers_from }
-import ./letters
-
-// Runs a test's commands on a tour of four women, whose first lists were written on 1 March.
-fn with_tour(scene: fn()) {
-  hotels = hotels_csv([
-    "xian,Xian,G1,2027-04-01,2027-04-03,2,400,2027-03-10,100",
-    "dali,Dali,G2,2027-04-03,2027-04-04,2,300,2027-03-12,50",
-  ])
-
-  people = travelers_from([a, b, c, d])
-  files = [("t/hotels.csv", hotels.bytes), ("t/travelers.csv", people.bytes)]
-  scenarios.run(main, autostart: false, files: files, () => {
-    expect run_command("t amend --today 2027-03-01").stdout == """
-      Wrote letters/xian-00-list.txt
-      Wrote letters/dali-00-list.txt
-
-      No extra cost for the operator.
-
-      """
-    scene()
-  })
+import ./fixtures { a, april, b, c, d, march, may, travelers_from }
+import ./scenes {
+  HotelRow, dali, inn, is_refused, lodge, saved_files, set_hotels, set_traveler_rows, set_travelers,
+  with_no_files, with_tour, xian,
 }
 
-fn set_travelers(people: [Text]) { write_file("t/travelers.csv", travelers_from(people)) }
+// Runs a test's commands on a machine that begins with these files. Only this file can name `main`.
+pub fn with_files(files: [(Str, [u8])], scene: fn()) {
+  scenarios.run(main, autostart: false, files: files, scene)
+}
 
 test "late cancellations are weighed for each hotel, and their cost is shown" with scenarios {
   with_tour(() => {
@@ -71,14 +56,10 @@ test "a fee has its own line, and stays when an empty bed is filled" with scenar
 
 test "a letter has the hotel's latest name and reference, even if it's dropped" with scenarios {
   with_tour(() => {
-    xian = "xian,Xian,G1,2027-04-01,2027-04-03,2,400,2027-03-10,100"
-    write_file("t/hotels.csv", hotels_csv([
-      xian,
-      "dali,Erhai,G9,2027-04-03,2027-04-04,2,300,2027-03-12,50",
-    ]))
+    set_hotels([xian, HotelRow { ..dali, name: "Erhai", reference: "G9" }])
     set_travelers([a, b])
     expect run_command("t amend --today 2027-03-02 --renamed dali").exit_code == 0
-    write_file("t/hotels.csv", hotels_csv([xian]))
+    set_hotels([xian])
     expect run_command("t amend --today 2027-03-03 --drop dali").exit_code == 0
     for name in ["dali-01-amendment.txt", "dali-02-amendment.txt"] {
       expect read_file("t/letters/{name}") is some(text)
@@ -366,17 +347,9 @@ test "whatever fails, the history is the old or the new, and a rerun finishes" w
   })
 }
 
-const xian_row = "xian,Xian,G1,2027-04-01,2027-04-03,2,400,2027-03-10,100"
-
-// Gives the id dali this name and reference, as in "Dali,G2".
-fn set_dali(details: Str) {
-  dali = "dali,{details},2027-04-03,2027-04-04,2,300,2027-03-12,50"
-  write_file("t/hotels.csv", hotels_csv([xian_row, dali]))
-}
-
 test "another hotel under an id that has a letter is refused" with scenarios {
   with_tour(() => {
-    set_dali("洱海 Inn,G9")
+    set_hotels([xian, HotelRow { ..dali, name: "洱海 Inn", reference: "G9" }])
     expect run_command("t amend --today 2027-03-02") == CommandResult {
       exit_code: 1,
       stderr: `rooming: dali was "Dali", and hotels.csv now calls it "洱海 Inn". `
@@ -387,10 +360,10 @@ test "another hotel under an id that has a letter is refused" with scenarios {
 
 test "a new name causes no letter, and is used even after the hotel is dropped" with scenarios {
   with_tour(() => {
-    set_dali("Erhai,G2")
+    set_hotels([xian, HotelRow { ..dali, name: "Erhai" }])
     expect run_command("t amend --today 2027-03-02 --renamed dali").stdout
       .starts_with("No hotel's list has changed")
-    write_file("t/hotels.csv", hotels_csv([xian_row]))
+    set_hotels([xian])
     expect run_command("t amend --today 2027-03-02 --drop dali").exit_code == 0
     expect read_file("t/letters/dali-01-amendment.txt") is some(text)
       and text.contains("Hotel: Erhai\n")
@@ -401,8 +374,7 @@ test "a hotel that has no letter may be given any name" with scenarios {
   with_tour(() => {
     set_travelers([a, b, c, d].map(person => "{person} departs=2027-04-03"))
     for name in ["Lugu", "Lake Inn"] {
-      lugu = "lugu,{name},G3,2027-04-03,2027-04-04,2,300,2027-03-12,50"
-      write_file("t/hotels.csv", hotels_csv([xian_row, lugu]))
+      set_hotels([xian, HotelRow { ..dali, id: "lugu", name, reference: "G3" }])
       expect run_command("t amend --today 2027-03-02 --drop dali").exit_code == 0
     }
   })
@@ -437,11 +409,7 @@ test "half of the booked travelers may go, counting children, whoever joins" wit
 test "a hotel whose row is lost or given another id isn't canceled" with scenarios {
   with_tour(() => {
     before = saved_files()
-    erhai = "erhai,Dali,G2,2027-04-03,2027-04-04,2,300,2027-03-12,50"
-    write_file(
-      "t/hotels.csv",
-      hotels_csv(if each(false, true) { [xian_row, erhai] } else { [xian_row] }),
-    )
+    set_hotels(each([xian], [xian, HotelRow { ..dali, id: "erhai" }]))
     expect run_command("t amend --today 2027-04-02{each("", " --dry-run")}") == CommandResult {
       exit_code: 1,
       stderr: "rooming: dali has a room booked for the night of 2027-04-03, "
@@ -450,7 +418,7 @@ test "a hotel whose row is lost or given another id isn't canceled" with scenari
     }
 
     expect saved_files() == before
-    set_dali("Dali,G2")
+    set_hotels([xian, dali])
     expect run_command("t amend --today 2027-04-02").stdout
       .starts_with("No hotel's list has changed.\n\nNo extra cost for the operator.\n")
   })
@@ -461,9 +429,7 @@ test "an empty room needs --drop too, until its night is over" with scenarios {
     set_travelers([])
     expect run_command("t amend --today 2027-03-11 --cancel-most").stdout
       .contains("empty, but paid")
-    write_file("t/hotels.csv", hotels_csv([
-      "lugu,Lugu,G3,2027-04-01,2027-04-04,2,300,2027-03-12,50",
-    ]))
+    set_hotels([HotelRow { ..dali, id: "lugu", name: "Lugu", reference: "G3", check_in: april(1) }])
     expect run_command("t amend --today 2027-03-11 --drop xian --dry-run").exit_code == 0
     for day in [1, 2] {
       expect is_refused(
@@ -480,11 +446,8 @@ test "an empty room needs --drop too, until its night is over" with scenarios {
 test "a hotel that keeps its row with no rooms needs no --drop, and is owed nothing"
     with scenarios {
   with_tour(() => {
-    write_file("t/hotels.csv", hotels_csv([
-      "{xian_row},,",
-      "dali,Dali,G2,2027-04-03,2027-04-04,2,300,2027-03-12,50,0,",
-      "lake,Lake,L1,2027-04-03,2027-04-04,2,300,2027-03-12,50,,dali",
-    ]))
+    lake = HotelRow { ..dali, id: "lake", name: "Lake", reference: "L1", overflow_for: "dali" }
+    set_hotels([xian, HotelRow { ..dali, rooms: 0 }, lake])
     expect run_command("t amend --today 2027-04-02{each("", " --drop dali --drop xian")}").stdout
       .starts_with("""
         Wrote letters/dali-01-amendment.txt
@@ -526,9 +489,7 @@ test "a refused run names every slip, and doesn't even write a missing letter" w
   with_tour(() => {
     remove_file("t/letters/xian-00-list.txt")
     before = saved_files()
-    write_file("t/hotels.csv", hotels_csv([
-      "dali,Erhai,G2,2027-04-03,2027-04-04,2,300,2027-03-12,50",
-    ]))
+    set_hotels([HotelRow { ..dali, name: "Erhai" }])
     set_travelers([a])
     expect run_command("t amend --today 2027-02-28") == CommandResult {
       exit_code: 1,
@@ -595,12 +556,16 @@ fn draw_attempt(edit rng: random.Rng, settled: Settled) -> Attempt {
 }
 
 fn Attempt.run(self) -> CommandResult {
-  rows = @names.map((id, name) => {
-    dates = if id == "xian" { "2027-04-01,{@dali_from}" } else { "{@dali_from},2027-04-04" }
-    "{id},{name},G{@people.size},{dates},2,400,2027-03-10,50"
-  })
+  set_hotels(@names.map((id, name) => {
+    (check_in, check_out) = if id == "xian" {
+      (april(1), @dali_from)
+    } else {
+      (@dali_from, april(4))
+    }
 
-  write_file("t/hotels.csv", hotels_csv(rows))
+    HotelRow { ..xian, id, name, reference: "G{@people.size}", check_in, check_out, late_fee: 50 }
+  }))
+
   set_travelers(@people)
   var command = "t amend --today {@today}"
   if @cancel_most { command.add(" --cancel-most") }
@@ -652,18 +617,6 @@ fn Settled.record(edit self, attempt: Attempt) {
   }
 }
 
-const attempt_count = 6
-
-// The history and every letter, by name.
-fn saved_files() -> Map<Text, Text> {
-  var names: List<Text> = ["history.json"]
-  for hotel in ["xian", "dali"] {
-    for number in 0..=attempt_count { names.push("letters/{letters.file_name(hotel, number)}") }
-  }
-
-  Map.of_pairs(names.filter_map(name => (copy name, try read_file("t/{name}"))))
-}
-
 test "a run is refused exactly when it lacks an option, and then changes nothing" (seed: u64)
     with scenarios {
   with_tour(() => {
@@ -678,7 +631,7 @@ test "a run is refused exactly when it lacks an option, and then changes nothing
       ),
     }
 
-    for _ in 0..attempt_count {
+    for _ in 0..6 {
       attempt = draw_attempt(edit rng, settled)
       lacking = settled.options_lacking(attempt)
       before = saved_files()
@@ -721,39 +674,28 @@ const older_history =
     + `27-04-03"],{"price":300.00,"free_until":"2027-03-12","late_fee":50}]],"extra_costs":[]}}`
 
 test "an older history has its last letter's name, and its latest letter's day" with scenarios {
-  scenarios.run(main, autostart: false, files: [("t/history.json", older_history.bytes)], () => {
+  with_files([("t/history.json", older_history.bytes)], () => {
     if each(false, true) { expect run_command("t confirm dali 1").exit_code == 0 }
     set_travelers(["b F sharing=single arrives=2027-04-03"])
-    set_dali("Dali,G2")
+    set_hotels([xian, dali])
     expect run_command("t amend --today 2027-03-10").stderr.contains(`dali was "Erhai"`)
-    set_dali("Erhai,G2")
+    set_hotels([xian, HotelRow { ..dali, name: "Erhai" }])
     expect run_command("t amend --today 2027-03-09").stderr.contains("last amend's, 2027-03-10")
     expect run_command("t amend --today 2027-03-10").stdout
       .starts_with("Wrote letters/dali-00-list.txt\nWrote letters/dali-01-amendment.txt\n\n")
   })
 }
 
-fn set_inn(name: Str) {
-  write_file("t/hotels.csv", hotels_csv([
-    "dali,{name},R1,2027-04-01,2027-04-03,3,400,2027-03-18,50",
-  ]))
-}
-
-fn is_refused(command: Str, naming: Str) -> Bool {
-  outcome = run_command(command)
-  outcome.exit_code == 1 and outcome.stdout.is_empty() and outcome.stderr.contains(naming)
-}
-
 test "two couples in one family, through each slip and its option" with scenarios {
-  scenarios.run(main, autostart: false, () => {
+  with_no_files(() => {
     (a1, a4) = ("A1,Zhang Wei,M,adult,B1,,known,A2,,", "A4,Wang Fang,F,adult,B1,,known,A3,,")
-    set_inn("Erhai Inn")
-    write_file("t/travelers.csv", travelers_csv([
+    set_hotels([inn])
+    set_traveler_rows([
       a1,
       "A2,Li Na,F,adult,B1,,known,A1,,2027-04-02",
       "A3,Zhang Qiang,M,adult,B1,,known,A4,,2027-04-02",
       a4,
-    ]))
+    ])
     expect run_command("t amend --today 2027-03-10") == CommandResult {
       stdout: """
         Wrote letters/dali-00-list.txt
@@ -767,7 +709,7 @@ test "two couples in one family, through each slip and its option" with scenario
         """,
     }
 
-    set_inn("Erhai Lake Inn")
+    set_hotels([HotelRow { ..inn, name: "Erhai Lake Inn" }])
     expect is_refused("t amend --today 2027-03-12", naming: "--renamed")
     expect run_command("t amend --today 2027-03-12 --renamed dali") == CommandResult {
       stdout: """
@@ -783,9 +725,9 @@ test "two couples in one family, through each slip and its option" with scenario
     }
 
     expect is_refused("t amend --today 2027-03-11 --dry-run", naming: "2027-03-12")
-    write_file("t/travelers.csv", travelers_csv([a1]))
+    set_traveler_rows([a1])
     expect is_refused("t amend --today 2027-03-20 --backdate", naming: "--cancel-most")
-    write_file("t/travelers.csv", travelers_csv([a1, a4]))
+    set_traveler_rows([a1, a4])
     expect run_command("t amend --today 2027-03-12") == CommandResult {
       stdout: """
         Wrote letters/dali-01-amendment.txt
@@ -817,16 +759,16 @@ test "two couples in one family, through each slip and its option" with scenario
 }
 
 test "of two families, only the one with three adults gets a note" with scenarios {
-  scenarios.run(main, autostart: false, () => {
-    set_inn("Erhai Inn")
-    write_file("t/travelers.csv", travelers_csv([
+  with_no_files(() => {
+    set_hotels([inn])
+    set_traveler_rows([
       "C1,Chen Jun,M,adult,B2,,known,,,",
       "C2,Liu Yang,F,adult,B2,,known,,,",
       "C3,Chen Lei,M,adult,B2,,known,,,",
       "D1,Zhao Lei,M,adult,B3,,known,,,",
       "D2,Zhou Min,F,adult,B3,,known,,,",
       "D3,Zhao Yu,F,child,B3,D2,,,,",
-    ]))
+    ])
     expect run_command("t amend --today 2027-03-10") == CommandResult {
       stdout: """
         Wrote letters/dali-00-list.txt
@@ -845,9 +787,9 @@ test "of two families, only the one with three adults gets a note" with scenario
 test "the leader's list has the letters' rooms and the last accepted name" with scenarios {
   with_tour(() => {
     set_travelers([c, d])
-    write_file("t/hotels.csv", hotels_csv([xian_row.replace("Xian", "Bell Tower")]))
+    set_hotels([HotelRow { ..xian, name: "Bell Tower" }])
     expect run_command("t amend --today 2027-03-11 --renamed xian --drop dali").exit_code == 0
-    write_file("t/hotels.csv", hotels_csv([xian_row.replace("Xian", "Wall Inn")]))
+    set_hotels([HotelRow { ..xian, name: "Wall Inn" }])
     expect run_command("t amend --today 2027-03-11 --renamed xian").exit_code == 0
 
     // It doesn't read the sheets, or write a missing letter.
@@ -872,20 +814,25 @@ test "the leader's list has the letters' rooms and the last accepted name" with 
   })
 }
 
-fn set_inn_and_lodge(inn_rooms: Int, lodge_fee: Int, lodge_rooms: Str) {
-  write_file("t/hotels.csv", hotels_csv([
-    "dali,Erhai Inn,R1,2027-04-01,2027-04-03,3,400,2027-03-18,50,{inn_rooms},",
-    "lake,Lake Lodge,L1,2027-04-01,2027-04-03,3,500,2027-03-25,{lodge_fee},{lodge_rooms},dali",
-  ]))
+const old_town_inn = HotelRow {
+  id: "shaxi",
+  name: "Old Town Inn",
+  reference: "S1",
+  check_in: april(2),
+  check_out: april(3),
+  beds: 3,
+  price: "360",
+  free_until: march(10),
+  late_fee: 100,
 }
 
 test "a guest goes to the overflow hotel, and comes back once that's cheaper" with scenarios {
-  scenarios.run(main, autostart: false, () => {
+  with_no_files(() => {
     couple: List<Text> = ["A1,Zhang Wei,M,adult,B1,,known,,,", "A2,Li Na,F,adult,B1,,known,,,"]
     women: List<Text> = ["A3,Wang Fang,F,adult,,,anyone,,,", "A4,Liu Yang,F,adult,,,anyone,,,"]
     man: List<Text> = ["A5,Zhao Lei,M,adult,,,anyone,,,"]
-    set_inn_and_lodge(inn_rooms: 3, lodge_fee: 30, lodge_rooms: "")
-    write_file("t/travelers.csv", travelers_csv(couple + women + man))
+    set_hotels([HotelRow { ..inn, rooms: 3 }, lodge])
+    set_traveler_rows(couple + women + man)
     expect run_command("t amend --today 2027-03-10") == CommandResult {
       stdout: """
         Wrote letters/dali-00-list.txt
@@ -898,7 +845,8 @@ test "a guest goes to the overflow hotel, and comes back once that's cheaper" wi
         """,
     }
 
-    set_inn_and_lodge(inn_rooms: 2, lodge_fee: 30, lodge_rooms: "")
+    small_inn = HotelRow { ..inn, rooms: 2 }
+    set_hotels([small_inn, lodge])
     expect run_command("t amend --today 2027-03-20") == CommandResult {
       stdout: """
         Wrote letters/dali-01-amendment.txt
@@ -926,12 +874,13 @@ test "a guest goes to the overflow hotel, and comes back once that's cheaper" wi
         """,
     }
 
-    set_inn_and_lodge(inn_rooms: 2, lodge_fee: 30, lodge_rooms: "1")
-    write_file(
-      "t/travelers.csv",
-      travelers_csv(couple + women + man + ["A6,Chen Jing,F,adult,,,known,,,"]),
-    )
+    set_hotels([small_inn, HotelRow { ..lodge, rooms: 1 }])
+    set_traveler_rows(couple + women + man + ["A6,Chen Jing,F,adult,,,known,,,"])
     before = saved_files()
+    expect before.keys().sorted() == [
+      "history.json", "letters/dali-00-list.txt", "letters/dali-01-amendment.txt",
+      "letters/lake-00-list.txt",
+    ]
     for option in ["", " --dry-run"] {
       expect is_refused(
         "t amend --today 2027-03-21{option}",
@@ -940,8 +889,8 @@ test "a guest goes to the overflow hotel, and comes back once that's cheaper" wi
     }
 
     expect saved_files() == before
-    set_inn_and_lodge(inn_rooms: 2, lodge_fee: 60, lodge_rooms: "1")
-    write_file("t/travelers.csv", travelers_csv(couple + man))
+    set_hotels([small_inn, HotelRow { ..lodge, rooms: 1, late_fee: 60 }])
+    set_traveler_rows(couple + man)
     expect run_command("t amend --today 2027-03-26 --dry-run") == CommandResult {
       stdout: """
         Would write letters/dali-02-amendment.txt:
@@ -971,7 +920,7 @@ test "a guest goes to the overflow hotel, and comes back once that's cheaper" wi
         """,
     }
 
-    set_inn_and_lodge(inn_rooms: 2, lodge_fee: 30, lodge_rooms: "1")
+    set_hotels([small_inn, HotelRow { ..lodge, rooms: 1 }])
     expect run_command("t amend --today 2027-03-26") == CommandResult {
       stdout: """
         Wrote letters/dali-02-amendment.txt
@@ -990,21 +939,18 @@ test "a guest goes to the overflow hotel, and comes back once that's cheaper" wi
 }
 
 test "each night has its own limit, and an overflow row stands anywhere" with scenarios {
-  scenarios.run(main, autostart: false, () => {
-    lake = "lake,Lake Lodge,L1,2027-04-01,2027-04-03,3,300,2027-03-25,30,,dali"
-    var rows: List<Text> = [
-      "dali,Erhai Inn,R1,2027-04-01,2027-04-02,3,400,2027-03-18,50,,",
-      "dali,Erhai Inn,R1,2027-04-02,2027-04-03,3,400,2027-03-18,50,1,",
-    ]
-
+  with_no_files(() => {
+    lake = HotelRow { ..lodge, price: "300" }
+    first_night = HotelRow { ..inn, check_out: april(2) }
+    var rows: List<HotelRow> = [first_night, HotelRow { ..inn, check_in: april(2), rooms: 1 }]
     rows.insert(each(0..3), lake)
-    write_file("t/hotels.csv", hotels_csv(rows))
-    write_file("t/travelers.csv", travelers_csv([
+    set_hotels(rows)
+    set_traveler_rows([
       "S1,Zhou Min,F,adult,,,single,,,",
       "C1,Chen Jun,M,adult,B2,,known,,,",
       "C2,Liu Yang,F,adult,B2,,known,,,",
       "C3,Chen Yu,F,child,B2,C2,,,,",
-    ]))
+    ])
     expect run_command("t amend --today 2027-03-10 --dry-run") == CommandResult {
       stdout: """
         Would write letters/dali-00-list.txt:
@@ -1037,32 +983,36 @@ test "each night has its own limit, and an overflow row stands anywhere" with sc
         """,
     }
 
-    write_file("t/hotels.csv", hotels_csv([
-      "dali,Erhai Inn,R1,2027-04-01,2027-04-02,3,400,2027-03-18,50,2,",
-      lake,
-      "shaxi,Old Town Inn,S1,2027-04-02,2027-04-03,3,360,2027-03-10,100,,",
-    ]))
+    set_hotels([HotelRow { ..first_night, rooms: 2 }, lake, old_town_inn])
     expect is_refused("t amend --today 2027-03-10", naming: "overflow_for")
   })
 }
 
 test "an overflow hotel that has a letter is treated like any other" with scenarios {
-  scenarios.run(main, autostart: false, () => {
-    xian = "xian,Xian,G1,2027-04-01,2027-04-02,2,400,2027-03-10,100"
-    lake = "lake,Lake,L1,2027-04-01,2027-04-02,2,400,2027-03-10,25,,xian"
-    write_file("t/hotels.csv", hotels_csv(["{xian},1,", lake]))
+  with_no_files(() => {
+    one_night = HotelRow { ..xian, check_out: april(2) }
+    lake = HotelRow {
+      ..one_night,
+      id: "lake",
+      name: "Lake",
+      reference: "L1",
+      late_fee: 25,
+      overflow_for: "xian",
+    }
+
+    set_hotels([HotelRow { ..one_night, rooms: 1 }, lake])
     set_travelers([a, b, c, d])
     expect run_command("t amend --today 2027-03-01").exit_code == 0
     expect run_command("t confirm lake 0").exit_code == 0
     expect run_command("t list lake --confirmed").stdout.contains("C (c, F) + D (d, F)")
 
-    write_file("t/hotels.csv", hotels_csv(["{xian},1,", lake.replace("Lake", "Lodge")]))
+    set_hotels([HotelRow { ..one_night, rooms: 1 }, HotelRow { ..lake, name: "Lodge" }])
     expect is_refused("t amend --today 2027-03-02", naming: "--renamed lake")
     expect run_command("t amend --today 2027-03-02 --renamed lake").exit_code == 0
     expect run_command("t night 2027-04-01").stdout
       == "Lodge (lake)\nRoom 1: C (c, F) + D (d, F)\n\nXian (xian)\nRoom 1: A (a, F) + B (b, F)\n"
 
-    write_file("t/hotels.csv", hotels_csv(["{xian},2,"]))
+    set_hotels([HotelRow { ..one_night, rooms: 2 }])
     expect is_refused("t amend --today 2027-03-11 --drop xian", naming: "--drop lake")
     expect run_command("t amend --today 2027-03-11 --drop lake").stdout
       .contains("lake      1  2027-04-01       1  canceled after the deadline  100.00\n")
@@ -1079,8 +1029,7 @@ test "a lost letter is written again with the fee that it stated" with scenarios
 
     // The next letter, on the same day and on other terms, has only its own fee.
     remove_file(name)
-    dali = "dali,Dali,G2,2027-04-03,2027-04-04,2,900,2027-03-12,10"
-    write_file("t/hotels.csv", hotels_csv([xian_row, dali]))
+    set_hotels([xian, HotelRow { ..dali, price: "900", late_fee: 10 }])
     set_travelers([])
     expect run_command("t amend --today 2027-03-15 --cancel-most").exit_code == 0
     expect read_file(name) == letter
@@ -1119,11 +1068,10 @@ const letter_before_fees = """
   """
 
 test "a letter from before fees were stated keeps its words, even if it's lost" with scenarios {
-  files = [("t/history.json", history_before_fees.bytes)]
-  scenarios.run(main, autostart: false, files: files, () => {
+  with_files([("t/history.json", history_before_fees.bytes)], () => {
     name = "t/letters/dali-01-amendment.txt"
     if each(false, true) { write_file(name, letter_before_fees) }
-    set_inn("Erhai Inn")
+    set_hotels([inn])
     set_travelers([])
     expect run_command("t amend --today 2027-03-20 --cancel-most").exit_code == 0
     expect read_file(name) == letter_before_fees
@@ -1133,11 +1081,19 @@ test "a letter from before fees were stated keeps its words, even if it's lost" 
   })
 }
 
-const shaxi_row = "shaxi,Old Town Inn,S1,2027-04-04,2027-04-06,3,333.33,2027-03-10,50,,"
+// The two hotels of `with_six`.
+const dear_inn = HotelRow { ..inn, check_out: april(4), price: "800" }
 
-fn set_inn_and(next_row: Str, inn_rooms: Str = "") {
-  inn = "dali,Erhai Inn,R1,2027-04-01,2027-04-04,3,800,2027-03-18,50,{inn_rooms},"
-  write_file("t/hotels.csv", hotels_csv([inn, next_row]))
+const shaxi = HotelRow {
+  id: "shaxi",
+  name: "Old Town Inn",
+  reference: "S1",
+  check_in: april(4),
+  check_out: april(6),
+  beds: 3,
+  price: "333.33",
+  free_until: march(10),
+  late_fee: 50,
 }
 
 // A couple, two women who share, and two who each paid for a single.
@@ -1152,13 +1108,13 @@ fn set_six(without: [Str], a6_departs: Str = "") {
   ]
 
   coming = rows.filter(row => not without.has(row[..2]))
-  write_file("t/travelers.csv", travelers_csv(coming))
+  set_traveler_rows(coming)
 }
 
 // Runs a test's commands once all six have their first lists at Dali and Shaxi.
 fn with_six(scene: fn()) {
-  scenarios.run(main, autostart: false, () => {
-    set_inn_and(shaxi_row)
+  with_no_files(() => {
+    set_hotels([dear_inn, shaxi])
     set_six(without: [])
     expect run_command("t amend --today 2027-03-01") == CommandResult {
       stdout: """
@@ -1273,7 +1229,7 @@ test "a guest who is left alone costs money, but brings no line about a fee" wit
 
 test "a room that the hotel took back adds nothing to the letter's fee" with scenarios {
   with_six(() => {
-    set_inn_and(shaxi_row, inn_rooms: "3")
+    set_hotels([HotelRow { ..dear_inn, rooms: 3 }, shaxi])
     set_six(without: ["A5", "A6"])
     expect run_command("t amend --today 2027-03-19 --dry-run") == CommandResult {
       stdout: """
@@ -1330,7 +1286,15 @@ test "a room that the hotel took back adds nothing to the letter's fee" with sce
 
 test "a hotel that's removed is told its fee, on the terms that it last had" with scenarios {
   with_six(() => {
-    set_inn_and("lake,Lake Lodge,L1,2027-04-04,2027-04-06,3,300,2027-03-25,30,,")
+    lake = HotelRow {
+      ..lodge,
+      check_in: april(4),
+      check_out: april(6),
+      price: "300",
+      overflow_for: "",
+    }
+
+    set_hotels([dear_inn, lake])
     expect is_refused("t amend --today 2027-03-19 --dry-run", naming: "--drop shaxi")
     expect run_command("t amend --today 2027-03-19 --dry-run --drop shaxi") == CommandResult {
       stdout: """
@@ -1488,13 +1452,13 @@ test "the files state their fees, and a later letter counts only its own" with s
 }
 
 test "a girl isn't put with a strange man who has the same filler for a family" with scenarios {
-  scenarios.run(main, autostart: false, () => {
-    set_inn("Erhai Inn")
-    write_file("t/travelers.csv", travelers_csv([
+  with_no_files(() => {
+    set_hotels([inn])
+    set_traveler_rows([
       "A,Li Na,F,adult,散客,,known,,,",
       "K,Li Yu,F,child,散客,A,,,,",
       "M,Zhao Lei,M,adult,散客,,known,,,",
-    ]))
+    ])
     expect run_command("t amend --today 2027-03-01{each("", " --dry-run")}") == CommandResult {
       exit_code: 1,
       stderr: "rooming: travelers.csv, line 2: the family 散客 has no digit from 1 to 9. "
@@ -1505,33 +1469,27 @@ test "a girl isn't put with a strange man who has the same filler for a family" 
   })
 }
 
-// The last stay ends on this day in April, or is left out.
-fn set_round_trip(check_out: Int?) {
-  var rows: List<Text> = [
-    "kunming,Kunming,R1,2027-04-01,2027-04-02,2,400,2027-03-25,50",
-    "dali,Dali,R2,2027-04-02,2027-04-03,2,400,2027-03-25,50",
+const kunming = HotelRow { ..inn, id: "kunming", name: "Kunming", beds: 2, free_until: march(25) }
+
+// A night at Kunming, one at Dali, and then Kunming again until this day in April.
+fn round_trip(until: Int) -> List<HotelRow> {
+  second = HotelRow { ..kunming, id: "dali", name: "Dali", reference: "R2" }
+  [
+    HotelRow { ..kunming, check_out: april(2) },
+    HotelRow { ..second, check_in: april(2), check_out: april(3) },
+    HotelRow { ..kunming, check_in: april(3), check_out: april(until) },
   ]
-
-  if check_out is some(day) {
-    rows.push("kunming,Kunming,R1,2027-04-03,{april(day)},2,400,2027-03-25,50")
-  }
-
-  write_file("t/hotels.csv", hotels_csv(rows))
 }
 
 fn set_three(bea_departs: Str) {
   bea = "B,Bea,F,adult,,,anyone,,,{bea_departs}"
-  write_file("t/travelers.csv", travelers_csv([
-    "A,Ann,F,adult,,,anyone,,,",
-    bea,
-    "C,Cat,F,adult,,,anyone,,,",
-  ]))
+  set_traveler_rows(["A,Ann,F,adult,,,anyone,,,", bea, "C,Cat,F,adult,,,anyone,,,"])
 }
 
 // Runs a test's commands once Ann shares with Bea on two nights, and then with Cat on three.
 fn with_round_trip(scene: fn()) {
-  scenarios.run(main, autostart: false, () => {
-    set_round_trip(check_out: 6)
+  with_no_files(() => {
+    set_hotels(round_trip(until: 6))
     set_three(bea_departs: "2027-04-03")
     expect run_command("t amend --today 2027-03-01") == CommandResult {
       stdout: """
@@ -1569,7 +1527,7 @@ fn with_round_trip(scene: fn()) {
 
 test "a night that's added on the day keeps the last night's roommates and rooms" with scenarios {
   with_round_trip(() => {
-    set_round_trip(check_out: 7)
+    set_hotels(round_trip(until: 7))
     today = april(each(5, 6))
     expect run_command("t amend --today {today} --dry-run") == CommandResult {
       stdout: """
@@ -1609,8 +1567,8 @@ test "a wrong year in the last check_out doesn't book a year of rooms" with scen
   with_tour(() => {
     before = saved_files()
     (year, nights) = each((2028, 367), (2207, 65744))
-    dali = "dali,Dali,G2,2027-04-03,{year}-04-04,2,300,2027-03-12,50"
-    write_file("t/hotels.csv", hotels_csv([xian_row, dali]))
+    check_out = Date.of(year, 4, 4) else panic("every year has that day")
+    set_hotels([xian, HotelRow { ..dali, check_out }])
     expect run_command("t amend --today 2027-03-02{each("", " --dry-run")}") == CommandResult {
       exit_code: 1,
       stderr: "rooming: hotels.csv, line 3: this row has {nights} nights, and the limit is 30. "
@@ -1625,34 +1583,34 @@ test "a wrong year in the last check_out doesn't book a year of rooms" with scen
 test "a folder whose row is now too long still opens, and splitting it changes nothing"
     with scenarios {
   with_tour(() => {
-    rows = [
-      ("04-03", "04-20"),
-      ("04-20", "05-10"),
-      ("04-03", "05-10"),
-      ("04-03", "05-03"),
-      ("05-03", "05-10"),
-    ].map(((from, to)) => "dali,Dali,G2,2027-{from},2027-{to},2,300,2027-03-12,50")
-    write_file("t/hotels.csv", hotels_csv([xian_row, rows[0], rows[1]]))
+    long = HotelRow { ..dali, check_out: may(10) }
+    set_hotels([
+      xian,
+      HotelRow { ..long, check_out: april(20) },
+      HotelRow { ..long, check_in: april(20) },
+    ])
     expect run_command("t amend --today 2027-03-02").exit_code == 0
 
-    write_file("t/hotels.csv", hotels_csv([xian_row, rows[2]]))
+    set_hotels([xian, long])
     expect is_refused("t amend --today 2027-03-20", naming: "37 nights")
     for command in ["status", "list dali", "night 2027-05-09", "confirm dali 1"] {
       expect run_command("t {command}").exit_code == 0
     }
 
-    write_file("t/hotels.csv", hotels_csv([xian_row, rows[3], rows[4]]))
+    set_hotels([
+      xian,
+      HotelRow { ..long, check_out: may(3) },
+      HotelRow { ..long, check_in: may(3) },
+    ])
     expect run_command("t amend --today 2027-03-20").stdout
       .starts_with("No hotel's list has changed")
   })
 }
 
 test "a girl who shares with her uncle is noted, after the relatives" with scenarios {
-  scenarios.run(main, autostart: false, () => {
-    write_file("t/hotels.csv", hotels_csv([
-      "dali,Erhai Inn,R1,2027-04-01,2027-05-01,3,400,2027-03-18,50",
-    ]))
-    write_file("t/travelers.csv", travelers_csv([
+  with_no_files(() => {
+    set_hotels([HotelRow { ..inn, check_out: may(1) }])
+    set_traveler_rows([
       "H,Zhang Wei,M,adult,家庭1,,known,W,,",
       "W,Li Na,F,adult,家庭1,,known,H,,",
       "G,Zhang Yu,F,child,家庭1,H,,,,",
@@ -1665,7 +1623,7 @@ test "a girl who shares with her uncle is noted, after the relatives" with scena
       "D1,Zhao Lei,M,adult,B3,,known,,,",
       "D2,Zhou Min,F,adult,B3,,known,,,",
       "D3,Zhao Yu,F,child,B3,D2,,,,",
-    ]))
+    ])
     outcome = """
       Hotel  Room  From        Nights  Reason                  Yuan
       dali      5  2027-04-01      30  C3 has no roommate  6,000.00
@@ -1685,7 +1643,7 @@ test "a girl who shares with her uncle is noted, after the relatives" with scena
 
 test "each hotel that has lost a night from today on needs its own --drop" with scenarios {
   with_round_trip(() => {
-    set_round_trip(check_out: none)
+    set_hotels(round_trip(until: 6)[..2])
     expect is_refused("t amend --today 2027-04-04 --drop dali", naming: "2027-04-04")
     expect run_command("t amend --today 2027-04-04 --drop dali --drop kunming") == CommandResult {
       stdout: """
@@ -1708,11 +1666,9 @@ test "each hotel that has lost a night from today on needs its own --drop" with 
 }
 
 test "a row of 31 nights is refused, even in a dry run" with scenarios {
-  scenarios.run(main, autostart: false, () => {
-    write_file("t/hotels.csv", hotels_csv([
-      "dali,Erhai Inn,R1,2027-04-01,2027-05-02,3,400,2027-03-18,50",
-    ]))
-    write_file("t/travelers.csv", travelers_csv(["A,Ann,F,adult,,,single,,,"]))
+  with_no_files(() => {
+    set_hotels([HotelRow { ..inn, check_out: may(2) }])
+    set_traveler_rows(["A,Ann,F,adult,,,single,,,"])
     expect is_refused("t amend --today 2027-03-01 --dry-run", naming: "31 nights")
   })
 }
