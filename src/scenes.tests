@@ -1,6 +1,6 @@
 // Helpers for the tests that run the real main on a simulated machine. The tour's folder is t/.
 import time { Date }
-import server/scenarios { main_host, run_command, write_file }
+import server/scenarios { CommandResult, main_host, run_command, write_file }
 import ./fixtures { a, april, b, c, d, hotels_csv, march, travelers_csv, travelers_from }
 import ./main { with_files }
 
@@ -119,4 +119,60 @@ pub fn saved_files() -> Map<Text, Text> {
     if name is "hotels.csv" | "travelers.csv" { return none }
     (copy name, contents.utf8_lossy())
   }))
+}
+
+const kunming = HotelRow { ..inn, id: "kunming", name: "Kunming", beds: 2, free_until: march(25) }
+
+// A night at Kunming, one at Dali, and then Kunming again until this day in April.
+pub fn round_trip(until: Int) -> List<HotelRow> {
+  second = HotelRow { ..kunming, id: "dali", name: "Dali", reference: "R2" }
+  [
+    HotelRow { ..kunming, check_out: april(2) },
+    HotelRow { ..second, check_in: april(2), check_out: april(3) },
+    HotelRow { ..kunming, check_in: april(3), check_out: april(until) },
+  ]
+}
+
+fn set_three(bea_departs: Str) {
+  bea = "B,Bea,F,adult,,,anyone,,,{bea_departs}"
+  set_traveler_rows(["A,Ann,F,adult,,,anyone,,,", bea, "C,Cat,F,adult,,,anyone,,,"])
+}
+
+// Runs a test's commands once Ann shares with Bea on two nights, and then with Cat on three.
+pub fn with_round_trip(scene: fn()) {
+  with_no_files(() => {
+    set_hotels(round_trip(until: 6))
+    set_three(bea_departs: "2027-04-03")
+    expect run_command("t amend --today 2027-03-01") == CommandResult {
+      stdout: """
+        Wrote letters/kunming-00-list.txt
+        Wrote letters/dali-00-list.txt
+
+        Hotel    Room  From        Nights  Reason               Yuan
+        kunming     2  2027-04-01       1  C has no roommate  200.00
+        dali        2  2027-04-02       1  C has no roommate  200.00
+        Extra cost for the operator: 400.00 yuan
+        That's 400.00 yuan more than before.
+
+        """,
+    }
+
+    set_three(bea_departs: "")
+    expect run_command("t amend --today 2027-03-10") == CommandResult {
+      stdout: """
+        Wrote letters/kunming-01-amendment.txt
+
+        Hotel    Room  From        Nights  Reason               Yuan
+        kunming     2  2027-04-01       1  C has no roommate  200.00
+        dali        2  2027-04-02       1  C has no roommate  200.00
+        kunming     3  2027-04-03       3  B has no roommate  600.00
+        Extra cost for the operator: 1,000.00 yuan
+        That's 600.00 yuan more than before.
+        Note: earlier letters aren't confirmed yet by kunming, dali. Check that they were sent.
+
+        """,
+    }
+
+    scene()
+  })
 }
