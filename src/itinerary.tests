@@ -1,6 +1,11 @@
-import ./fixtures { april, hotels_csv, tour_of }
+import server/scenarios { CommandResult, run_command }
+import ./fixtures { april, hotels_csv, may, tour_of }
+import ./scenes {
+  HotelRow, dali, inn, is_refused, saved_files, set_hotels, set_traveler_rows, with_no_files,
+  with_tour, xian,
+}
 
-const xian = "xian,西安宾馆,G1,2027-04-01,2027-04-03,3,480.5,2027-03-20,50"
+const xian_row = "xian,西安宾馆,G1,2027-04-01,2027-04-03,3,480.5,2027-03-20,50"
 
 fn refusal(contents: [u8]) -> Text {
   _ = parse(contents) catch e { return e.message }
@@ -23,12 +28,12 @@ test "reads a sheet as Excel saves it, with a hotel that's visited twice" {
 
 test "a night with no hotel, or with two, is refused" {
   day = each(2, 4)
-  expect refusal(hotels_csv([xian, "dali,Dali,G1,{april(day)},2027-04-05,2,1,2027-03-20,0"]))
+  expect refusal(hotels_csv([xian_row, "dali,Dali,G1,{april(day)},2027-04-05,2,1,2027-03-20,0"]))
     == "hotels.csv, line 3: check_in must be 2027-04-03, when the stay above it ends"
 }
 
 test "one id can't stand for two hotels" {
-  expect refusal(hotels_csv([xian, "xian,Other,G1,2027-04-03,2027-04-05,2,1,2027-03-20,0"]))
+  expect refusal(hotels_csv([xian_row, "xian,Other,G1,2027-04-03,2027-04-05,2,1,2027-03-20,0"]))
     == "hotels.csv, line 3: xian has another name or reference above"
 }
 
@@ -45,7 +50,7 @@ test "a bad cell is refused with its line" {
     ("480.5", "0.001", "price must be an amount such as 480.50, from 0 to a billion"),
   )
 
-  expect refusal(hotels_csv([xian.replace(good, bad)])) == "hotels.csv, line 2: {message}"
+  expect refusal(hotels_csv([xian_row.replace(good, bad)])) == "hotels.csv, line 2: {message}"
 }
 
 test "a bad file is refused" {
@@ -64,12 +69,12 @@ test "the deadline's own day is still free" {
 }
 
 test "rooms is a whole number from 0, or blank or missing for no limit" {
-  expect parse(hotels_csv([xian])).stays[0].room_limit is none
+  expect parse(hotels_csv([xian_row])).stays[0].room_limit is none
   (cell, limit) = each(("", none), ("0", some(0)), (" 1000000 ", 1_000_000))
-  expect tour_of(["{xian},{cell},"]).stays[0].room_limit == limit
-  expect refusal(hotels_csv(["{xian},{each("-1", "2.5", "many")},"]))
+  expect tour_of(["{xian_row},{cell},"]).stays[0].room_limit == limit
+  expect refusal(hotels_csv(["{xian_row},{each("-1", "2.5", "many")},"]))
     == "hotels.csv, line 2: rooms must be a whole number from 0, or blank"
-  expect refusal(hotels_csv(["{xian},,"]).replace("overflow_for", "Rooms"))
+  expect refusal(hotels_csv(["{xian_row},,"]).replace("overflow_for", "Rooms"))
     == "hotels.csv has two columns named rooms"
 }
 
@@ -139,4 +144,56 @@ test "a main or an overflow row has up to 30 nights, but a stay may have more" (
     expect refusal(hotels_csv([row("lake", 1, count + 1, "dali")] + night_by_night))
       .starts_with(expected)
   }
+}
+
+test "a row of 31 nights is refused, even in a dry run" with scenarios {
+  with_no_files(() => {
+    set_hotels([HotelRow { ..inn, check_out: may(2) }])
+    set_traveler_rows(["A,Ann,F,adult,,,single,,,"])
+    expect is_refused("t amend --today 2027-03-01 --dry-run", naming: "31 nights")
+  })
+}
+
+test "a wrong year in the last check_out doesn't book a year of rooms" with scenarios {
+  with_tour(() => {
+    before = saved_files()
+    (year, nights) = each((2028, 367), (2207, 65744))
+    check_out = Date.of(year, 4, 4) else panic("every year has that day")
+    set_hotels([xian, HotelRow { ..dali, check_out }])
+    expect run_command("t amend --today 2027-03-02{each("", " --dry-run")}") == CommandResult {
+      exit_code: 1,
+      stderr: "rooming: hotels.csv, line 3: this row has {nights} nights, and the limit is 30. "
+        + "Check its dates. A longer stay can be written as several rows\n",
+    }
+
+    expect saved_files() == before
+  })
+}
+
+// The history keeps nights and not rows, so it's the same as if one long row had booked them.
+test "a folder whose row is now too long still opens, and splitting it changes nothing"
+    with scenarios {
+  with_tour(() => {
+    long = HotelRow { ..dali, check_out: may(10) }
+    set_hotels([
+      xian,
+      HotelRow { ..long, check_out: april(20) },
+      HotelRow { ..long, check_in: april(20) },
+    ])
+    expect run_command("t amend --today 2027-03-02").exit_code == 0
+
+    set_hotels([xian, long])
+    expect is_refused("t amend --today 2027-03-20", naming: "37 nights")
+    for command in ["status", "list dali", "night 2027-05-09", "confirm dali 1"] {
+      expect run_command("t {command}").exit_code == 0
+    }
+
+    set_hotels([
+      xian,
+      HotelRow { ..long, check_out: may(3) },
+      HotelRow { ..long, check_in: may(3) },
+    ])
+    expect run_command("t amend --today 2027-03-20").stdout
+      .starts_with("No hotel's list has changed")
+  })
 }

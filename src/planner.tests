@@ -1,5 +1,7 @@
 import random
+import server/scenarios { CommandResult, run_command }
 import ./fixtures { a, april, b, c, d, group_of, list_from, march, short_tour, shown, tour_of }
+import ./scenes { round_trip, set_hotels, with_round_trip }
 
 // Plans for each group in turn: the first on 1 March, and the others on `today`.
 fn replan(groups: [List<Text>], today: Date, tour: Itinerary = short_tour()) -> Lists {
@@ -267,6 +269,44 @@ test "on an added night, two who shared are apart only for a relative or a later
       })
     }
   }
+}
+
+test "a night that's added on the day keeps the last night's roommates and rooms" with scenarios {
+  with_round_trip(() => {
+    set_hotels(round_trip(until: 7))
+    today = april(each(5, 6))
+    expect run_command("t amend --today {today} --dry-run") == CommandResult {
+      stdout: """
+        Would write letters/kunming-02-amendment.txt:
+
+        ROOMING LIST AMENDMENT 2
+        Hotel: Kunming
+        Booking: R1
+        Date: {today}
+
+        Apply this after amendment 1. All other rooms and nights stay as they are.
+
+        ADD Room 1, in 2027-04-06, out 2027-04-07
+          now: Ann (A, F) + Cat (C, F)
+
+        ADD Room 3, in 2027-04-06, out 2027-04-07
+          now: Bea (B, F)
+
+        The whole list has 10 room-nights and 15 guest-nights.
+        Please confirm amendment 2.
+
+        Hotel    Room  From        Nights  Reason               Yuan
+        kunming     2  2027-04-01       1  C has no roommate  200.00
+        dali        2  2027-04-02       1  C has no roommate  200.00
+        kunming     3  2027-04-03       4  B has no roommate  800.00
+        Extra cost for the operator: 1,200.00 yuan
+        That's 200.00 yuan more than before.
+        Note: the nights before {today} stay as they were.
+        Note: earlier letters aren't confirmed yet by kunming, dali. Check that they were sent.
+
+        """,
+    }
+  })
 }
 
 test "a man isn't put with his brother's wife when their partners go home early" {

@@ -1,4 +1,6 @@
+import server/scenarios { CommandResult, run_command }
 import ./fixtures { april, group_of, short_tour, travelers_csv, travelers_from }
+import ./scenes { inn, saved_files, set_hotels, set_traveler_rows, with_no_files }
 
 fn refusal(contents: [u8]) -> Text {
   _ = parse(contents, short_tour()) catch e { return e.message }
@@ -96,6 +98,24 @@ test "a family is a booking number, and not a surname, a filler or a formula's e
   label = each("Wang", "无锡张家", "0", "B0", "-", "（无）", "N/A", "None", "#N/A", "#DIV/0!")
   expect refusal(travelers_from(["a F family={label}"])).contains("family {label} has no digit")
   expect refusal(travelers_csv(["a,A,F,adult,-- 无 --,,,,,"])).contains("-- 无 -- has no digit")
+}
+
+test "a girl isn't put with a strange man who has the same filler for a family" with scenarios {
+  with_no_files(() => {
+    set_hotels([inn])
+    set_traveler_rows([
+      "A,Li Na,F,adult,散客,,known,,,",
+      "K,Li Yu,F,child,散客,A,,,,",
+      "M,Zhao Lei,M,adult,散客,,known,,,",
+    ])
+    expect run_command("t amend --today 2027-03-01{each("", " --dry-run")}") == CommandResult {
+      exit_code: 1,
+      stderr: "rooming: travelers.csv, line 2: the family 散客 has no digit from 1 to 9. "
+        + "Use a booking number, or leave it blank\n",
+    }
+
+    expect saved_files().is_empty()
+  })
 }
 
 test "two columns of remarks may have the same heading" {
