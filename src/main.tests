@@ -1,10 +1,10 @@
 // The commands themselves. Their other tests are with each subject: fees.tests, folder.tests,
 // notes.tests, overflow.tests and slips.tests. The helpers that they share are in scenes.tests.
 import server/scenarios {
-  CommandResult, move_clock, read_file, remove_file, run_command, start_command,
+  CommandResult, move_clock, read_file, remove_file, run_command, start_command, write_file,
 }
 import ./fixtures { a, b, c, d, march }
-import ./scenes { HotelRow, saved_files, set_hotels, set_travelers, with_tour, xian }
+import ./scenes { HotelRow, saved_files, set_hotels, set_travelers, with_no_files, with_tour, xian }
 
 // Runs a test's commands on a machine that begins with these files. Only this file can name `main`.
 pub fn with_files(files: [(Str, [u8])], scene: fn()) {
@@ -132,5 +132,89 @@ test "the leader's list has the letters' rooms and the last accepted name" with 
       == CommandResult { stdout: "No room is booked for that night.\n" }
     expect run_command("t night tomorrow").exit_code == 2
     expect saved_files() == before
+  })
+}
+
+// Excel begins a sheet with a byte-order mark, and ends each line with CR LF.
+fn save_from_excel(name: Str, lines: [Text]) {
+  write_file("t/{name}", "\u{feff}{lines.join("\r\n")}\r\n")
+}
+
+test "sheets that Excel saved go through amend, confirm, status and list" with scenarios {
+  with_no_files(() => {
+    save_from_excel("hotels.csv", [
+      "id,name,reference,check_in,check_out,beds,price,free_until,late_fee",
+      "kunming,Green Lake,K1,2027/4/1,2027/4/2,3,480,2027/3/15,100",
+      "dali,Erhai Inn,R1,2027/4/2,2027/4/4,3,420,2027/3/18,50",
+    ])
+    var lines: List<Text> = [
+      "id,name,sex,type,family,own_adult,sharing,roommate,arrives,departs,备注",
+      "A,Ann,女,Adult,,,anyone,,,,素食",
+      "B,Bea,女,Adult,,,anyone,,,,",
+      "C,Cat,女,Adult,,,anyone,,,,",
+      "D,Dee,女,Adult,,,anyone,,,,",
+      ",,,,,,,,,,",
+    ]
+
+    save_from_excel("travelers.csv", lines)
+    expect run_command("t amend --today 2027-03-01") == CommandResult {
+      stdout: """
+        Wrote letters/kunming-00-list.txt
+        Wrote letters/dali-00-list.txt
+
+        No extra cost for the operator.
+
+        """,
+    }
+
+    expect run_command("t confirm kunming 0") == CommandResult {
+      stdout: """
+        Hotel    Written         Confirmed       To do
+        kunming  the first list  the first list  nothing
+        dali     the first list  nothing         get it confirmed
+
+        """,
+    }
+
+    lines.retain(line => not line.starts_with("C,") and not line.starts_with("D,"))
+    save_from_excel("travelers.csv", lines)
+    expect run_command("t amend --today 2027-03-16") == CommandResult {
+      stdout: """
+        Wrote letters/kunming-01-amendment.txt
+        Wrote letters/dali-01-amendment.txt
+
+        Hotel    Room  From        Nights  Reason                 Yuan
+        kunming     2  2027-04-01       1  empty, but paid for  480.00
+        Extra cost for the operator: 480.00 yuan
+        That's 480.00 yuan more than before.
+        Note: earlier letters aren't confirmed yet by dali. Check that they were sent.
+
+        """,
+    }
+
+    expect run_command("t status") == CommandResult {
+      stdout: """
+        Hotel    Written      Confirmed       To do
+        kunming  amendment 1  the first list  get it confirmed
+        dali     amendment 1  nothing         get it confirmed by 2027-03-18, as it cancels rooms
+
+        Hotel    Room  From        Nights  Reason                 Yuan
+        kunming     2  2027-04-01       1  empty, but paid for  480.00
+        Extra cost for the operator: 480.00 yuan
+
+        """,
+    }
+
+    expect run_command("t list kunming --confirmed") == CommandResult {
+      stdout: """
+        Green Lake, as of the first list
+
+        Room 1, in 2027-04-01, out 2027-04-02: Ann (A, F) + Bea (B, F)
+        Room 2, in 2027-04-01, out 2027-04-02: Cat (C, F) + Dee (D, F)
+
+        The whole list has 2 room-nights and 4 guest-nights.
+
+        """,
+    }
   })
 }

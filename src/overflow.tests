@@ -210,3 +210,101 @@ test "an overflow hotel that has a letter is treated like any other" with scenar
       .contains("lake      1  2027-04-01       1  canceled after the deadline  100.00\n")
   })
 }
+
+test "two who stay on fill the free beds of wholly paid rooms at both hotels" with scenarios {
+  with_no_files(() => {
+    set_hotels([
+      HotelRow { ..inn, check_out: april(2), free_until: march(25) },
+      HotelRow { ..old_town_inn, rooms: 1 },
+      HotelRow {
+        ..lodge,
+        check_in: april(2),
+        free_until: march(10),
+        late_fee: 100,
+        overflow_for: "shaxi",
+      },
+    ])
+    first_night: List<Text> = [
+      "A,Ann,F,adult,,,anyone,,,2027-04-02", "B,Bea,F,adult,,,anyone,,,2027-04-02",
+    ]
+    cat = "C,Cat,F,adult,,,anyone,,2027-04-02,"
+    dee = "D,Dee,F,adult,,,anyone,,2027-04-02,"
+    eve = "E,Eve,F,adult,,,anyone,,2027-04-02,"
+    fay = "F,Fay,F,adult,,,anyone,,2027-04-02,"
+    set_traveler_rows(first_night + [cat, dee, eve, fay])
+    expect run_command("t amend --today 2027-03-01") == CommandResult {
+      stdout: """
+        Wrote letters/dali-00-list.txt
+        Wrote letters/shaxi-00-list.txt
+        Wrote letters/lake-00-list.txt
+
+        Hotel  Room  From        Nights  Reason               Yuan
+        lake      1  2027-04-02       1  dearer than shaxi  140.00
+        Extra cost for the operator: 140.00 yuan
+        That's 140.00 yuan more than before.
+
+        """,
+    }
+
+    set_traveler_rows(first_night + [cat, eve])
+    expect run_command("t amend --today 2027-03-20") == CommandResult {
+      stdout: """
+        Wrote letters/shaxi-01-amendment.txt
+        Wrote letters/lake-01-amendment.txt
+
+        Hotel  Room  From        Nights  Reason               Yuan
+        shaxi     1  2027-04-02       1  C has no roommate  180.00
+        lake      1  2027-04-02       1  E has no roommate  180.00
+        lake      1  2027-04-02       1  dearer than shaxi  140.00
+        Extra cost for the operator: 500.00 yuan
+        That's 360.00 yuan more than before.
+        Note: earlier letters aren't confirmed yet by dali, shaxi, lake. Check that they were sent.
+
+        """,
+    }
+
+    set_traveler_rows(["A,Ann,F,adult,,,anyone,,,", "B,Bea,F,adult,,,anyone,,,", cat, eve])
+    expect run_command("t amend --today 2027-03-21 --dry-run") == CommandResult {
+      stdout: """
+        Would write letters/shaxi-02-amendment.txt:
+
+        ROOMING LIST AMENDMENT 2
+        Hotel: Old Town Inn
+        Booking: S1
+        Date: 2027-03-21
+
+        Apply this after amendment 1. All other rooms and nights stay as they are.
+
+        CHANGE Room 1, in 2027-04-02, out 2027-04-03
+          was: Cat (C, F)
+          now: Ann (A, F) + Cat (C, F)
+
+        The whole list has 1 room-night and 2 guest-nights.
+        Please confirm amendment 2.
+
+        Would write letters/lake-02-amendment.txt:
+
+        ROOMING LIST AMENDMENT 2
+        Hotel: Lake Lodge
+        Booking: L1
+        Date: 2027-03-21
+
+        Apply this after amendment 1. All other rooms and nights stay as they are.
+
+        CHANGE Room 1, in 2027-04-02, out 2027-04-03
+          was: Eve (E, F)
+          now: Bea (B, F) + Eve (E, F)
+
+        The whole list has 1 room-night and 2 guest-nights.
+        Please confirm amendment 2.
+
+        Hotel  Room  From        Nights  Reason               Yuan
+        lake      1  2027-04-02       1  dearer than shaxi  140.00
+        Extra cost for the operator: 140.00 yuan
+        That's 360.00 yuan less than before.
+        Note: earlier letters aren't confirmed yet by dali, shaxi, lake. Check that they were sent.
+
+        """,
+    }
+  })
+}
