@@ -48,6 +48,11 @@ test "the latest roommate comes before an earlier one" {
   expect paired([a, b, c], usual: ["a+c", "a+b"]) == "a+b c"
 }
 
+test "two who are each other's very latest move together before two who fall back" {
+  usual: List<Text> = ["a+b", "a+gone", "c+d"]
+  expect paired([a, b, c, d], ["a", "b", "c", "d"], usual, paid_rooms: 3) == "a b c+d"
+}
+
 test "two who shared are apart only for a later roommate, whoever has gone" (seed: u64) {
   var rng = random.new(seed), usual = List<Text>()
   ids = ["a", "b", "c", "d", "e", "f"]

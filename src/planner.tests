@@ -107,6 +107,15 @@ test "a guest who comes a night earlier takes over their own room, if that's fre
   expect shown(plan_from(["1:x 2:y", "2:a"], [a])) == "2:a"
 }
 
+// The list has the night of 3 April before that of 2 April.
+test "of the nights to come, the list's last gives the room, and the latest the roommate" {
+  tour = tour_of(["xian,Xian,G1,2027-04-01,2027-04-04,2,400,2027-03-20,100"])
+  rooms = list_from(["", "1:a+b", "2:a+c"]).entry_list().reversed()
+  booked: Lists = Map.of_pairs([("xian", Map.of(rooms, room => (room.key, room.value)))])
+  expect shown(plan(booked, tour, group_of([a], tour), march(2))) == "1:a"
+  expect shown(plan(booked, tour, group_of([a, b, c], tour), march(2))) == "1:a+c 3:b"
+}
+
 test "strangers keep the roommate that they have on a later or an earlier night" {
   expect shown(plan_from(["1:a", "1:a 2:b+c"], [a, b, c])) == "1:a 2:b+c"
   expect shown(replan([["{a} arrives=2027-04-02", b, c]], march(1)), 2) == "1:b+c 2:a"
