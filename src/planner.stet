@@ -2,19 +2,17 @@
 import time { Date }
 import ./allotment { Allotment, Night }
 import ./itinerary { Itinerary, Stay }
-import ./lists { Guest, Lists, RoomNight, RoomingList }
+import ./lists { Lists, RoomNight, RoomingList }
 import ./pairing { Lodger, Room }
 import ./refusal { Refusal }
 import ./rules
 import ./seating { Numbering, Rooms }
 import ./sharing { Party }
 import ./travelers { Group }
+import ./usual { Roommates }
 
 // One night's booked rooms, by hotel id.
 type Booked = Map<Text, Rooms>
-
-// The adults that each adult shares with on any night, with the latest last.
-type Roommates = Map<Text, List<Text>>
 
 // Nights before `today` stay as they were. A later night that the tour no longer has is given up.
 pub fn plan(booked: Lists, tour: Itinerary, group: Group, today: Date) -> Lists {
@@ -26,7 +24,7 @@ pub fn plan(booked: Lists, tour: Itinerary, group: Group, today: Date) -> Lists 
   claim if succeeds { rules.same_past(booked, result, today) }
 
   var planned: Lists = Map(), booked_rooms = Map<Date, Booked>()
-  var numberings = Map<Text, Numbering>(), roommates = roommates_in(booked, today)
+  var numberings = Map<Text, Numbering>(), roommates = usual.roommates_in(booked, today)
   for hotel, list in booked {
     invariant every id, _ in booked { _rest.has(id) or planned.has(id) }
     invariant every id: Text, place: RoomNight {
@@ -66,7 +64,7 @@ pub fn plan(booked: Lists, tour: Itinerary, group: Group, today: Date) -> Lists 
 
         hotel = copy each.stay.hotel.id
         rooms = each.rooms(today, edit numberings.get_or_insert(hotel, Numbering.of(Map(), today)))
-        for _, guests in rooms { note_roommates(edit roommates, guests) }
+        for _, guests in rooms { usual.note_roommates(edit roommates, guests) }
         add_rooms(edit planned, hotel, night, rooms)
       }
     }
@@ -124,31 +122,6 @@ fn past_of(list: RoomingList, today: Date) -> RoomingList {
   }
 
   past
-}
-
-// The nights that are over are noted last, in order, as they would be if this run planned them
-// again. So a night gets the same roommates whichever day it's planned.
-fn roommates_in(booked: Lists, today: Date) -> Roommates {
-  var rooms = List<(Date, [Guest])>(), roommates: Roommates = Map()
-  for _, list in booked {
-    for place, guests in list { rooms.push((place.night, guests[..])) }
-  }
-
-  rooms.sort_by(((night, _)) => (night < today, night))
-  for (_, guests) in rooms { note_roommates(edit roommates, guests) }
-  roommates
-}
-
-fn note_roommates(edit roommates: Roommates, guests: [Guest]) {
-  if guests.filter(guest => not guest.is_child) is [first, second] {
-    note_latest(edit roommates.get_or_insert(first.id, []), second.id)
-    note_latest(edit roommates.get_or_insert(second.id, []), first.id)
-  }
-}
-
-fn note_latest(edit ids: List<Text>, id: Str) {
-  ids.retain(other => other != id)
-  ids.push(id)
 }
 
 fn check_beds(parties: [Party], stay: Stay) {

@@ -1,7 +1,8 @@
 // Gives each set of roommates at one hotel a room number, and moves as few people as it can.
 import time { Date }
-import ./lists { Guest, RoomNight, RoomingList }
+import ./lists { Guest, RoomingList }
 import ./pairing { Lodger, Room }
+import ./usual { RoomNumbers }
 
 // The guests of each room on one night.
 pub type Rooms = Map<Int, List<Guest>>
@@ -57,31 +58,14 @@ pub fn Seating.offer(edit self, choices: fn(Roomful) -> List<Int>) {
 }
 
 pub type Numbering {
-  usual_room: Map<Text, Int>,  // each guest's room on other nights at this hotel
-  highest: Int,
+  usual_room: RoomNumbers,
+  highest: Int,  // the highest number that the hotel's list has on any night
 }
 
-// The nights that are over are noted last, in order, as they would be if this run planned them
-// again. So a guest's usual room is the one that they last slept in.
 pub fn Numbering.of(list: RoomingList, today: Date) -> Numbering {
-  var numbering = Numbering { usual_room: Map(), highest: 0 }
-  var past = List<(RoomNight, [Guest])>()
-  for place, guests in list {
-    if place.night < today {
-      past.push((place, guests[..]))
-    } else {
-      numbering.note(place.room, guests)
-    }
-  }
-
-  past.sort_by(((place, _)) => place.night)
-  for (place, guests) in past { numbering.note(place.room, guests) }
-  numbering
-}
-
-fn Numbering.note(edit self, room: Int, guests: [Guest]) {
-  @highest = max(@highest, room)
-  for guest in guests { @usual_room[guest.id] = room }
+  var highest = 0
+  for place, _ in list { highest = max(highest, place.room) }
+  Numbering { usual_room: usual.room_numbers_in(list, today), highest }
 }
 
 fn Numbering.usual_rooms(self, roomful: Roomful) -> List<Int> {
@@ -105,6 +89,6 @@ pub fn Numbering.assign(
   })
 
   rooms = Map.of_pairs(seating.rooms.map((room, roomful) => (room, roomful.guests())))
-  for room, guests in rooms { @note(room, guests) }
+  for room, guests in rooms { usual.note_room(edit @usual_room, room, guests) }
   rooms
 }
