@@ -6,9 +6,9 @@ pub data Room { number: Int, hotel: Text }
 
 pub data Lodger {
   party: Party,
-  rank: Int,  // the adult's place in the sheet's order
-  room: Room?,  // where tonight's hotels now have this adult tonight, or none for a newcomer
-  last_room: Room?,  // the same, but even if tonight has since moved to another hotel
+  rank: Int,              // the adult's place in the sheet's order
+  booked_room: Room?,     // the room that the old lists give this adult tonight
+  is_newcomer: Bool,      // has no booked room, or has it at a hotel that no longer has tonight
   roommates: List<Text>,  // the adults they share with on other nights, with the latest last
 }
 
@@ -39,8 +39,8 @@ pub fn pair_up(take lodgers: List<Lodger>, beds: Int, paid_rooms: Int) -> Pairin
   if paid_rooms == 0 { pairing.join_usual((_, _) => true) }
 
   // Newcomers fill the free beds first, since that moves nobody and needs no new room.
-  pairing.join_usual_first((a, b) => (a.room is none) != (b.room is none))
-  pairing.join_usual_first((a, b) => a.room is none and b.room is none)
+  pairing.join_usual_first((a, b) => a.is_newcomer != b.is_newcomer)
+  pairing.join_usual_first((a, b) => a.is_newcomer and b.is_newcomer)
   pairing.move_together((_, _) => true, enough_rooms: paid_rooms)
   pairing
 }
@@ -68,7 +68,7 @@ pub fn Pairing.rooms(self) -> List<List<Lodger>> {
 }
 
 fn share_now(a: Lodger, b: Lodger) -> Bool {
-  a.last_room is not none and a.last_room == b.last_room
+  a.booked_room is not none and a.booked_room == b.booked_room
 }
 
 fn shared_last(a: Lodger, b: Lodger) -> Bool {
@@ -80,6 +80,8 @@ fn Pairing.join_usual(edit self, is_wanted: fn(Lodger, Lodger) -> Bool, enough_r
   claim @beds == old @beds
   claim every lodger: Lodger { @places_of(lodger) == (old self).places_of(lodger) }
 
+  // The loop below would make these pairs too, but among others in the sheet's order. They have to
+  // come first, since an earlier pair chooses its room first, and the joining may stop early.
   @join((a, b) => shared_last(a, b) and is_wanted(a, b), enough_rooms)
 
   // Those whose latest roommate can't join them fall back on earlier ones, a step at a time.

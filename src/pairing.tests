@@ -11,8 +11,8 @@ fn paired(people: [Text], rooms: [Str] = [], usual: [Text] = [], paid_rooms: Int
     Lodger {
       party,
       rank: 0,
-      room,
-      last_room: room,
+      booked_room: room,
+      is_newcomer: room is none,
       roommates: pairs.map(ids => ids.split('+').filter(other => other != id).join("")),
     }
   })

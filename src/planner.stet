@@ -149,12 +149,12 @@ fn lodgers_of(
 
   List.filled_by(parties.size, rank => {
     party = parties[rank]
-    last_room = room_of.get(party.adult.id)
+    booked_room = room_of.get(party.adult.id)
     Lodger {
       party,
       rank,
-      room: if last_room is some(room) and night.has_hotel(room.hotel) { room } else { none },
-      last_room,
+      booked_room,
+      is_newcomer: not (booked_room is some(room) and night.has_hotel(room.hotel)),
       roommates: roommates.get(party.adult.id) else [],
     }
   })

@@ -22,7 +22,8 @@ pub fn Roomful.guests(self) -> List<Guest> {
 }
 
 fn Roomful.own_rooms(self) -> List<Room> {
-  var rooms = @lodgers.filter_map(lodger => lodger.room)
+  var rooms =
+    @lodgers.filter_map(lodger => if lodger.is_newcomer { none } else { lodger.booked_room })
   rooms.dedup()
   rooms
 }
