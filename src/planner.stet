@@ -14,6 +14,14 @@ import ./usual { Roommates }
 // One night's booked rooms, by hotel id.
 type Booked = Map<Text, Rooms>
 
+// What planning a night needs to know of the old lists, and of the nights planned before it.
+type Planner {
+  today: Date,
+  booked: Map<Date, Booked>,
+  roommates: Roommates,
+  numberings: Map<Text, Numbering>,  // by hotel id
+}
+
 // Nights before `today` stay as they were. A later night that the tour no longer has is given up.
 pub fn plan(booked: Lists, tour: Itinerary, group: Group, today: Date) -> Lists {
   // No hotel is forgotten, so one that the tour has dropped is told to cancel.
@@ -23,29 +31,7 @@ pub fn plan(booked: Lists, tour: Itinerary, group: Group, today: Date) -> Lists 
 
   claim if succeeds { rules.same_past(booked, result, today) }
 
-  var planned: Lists = Map(), booked_rooms = Map<Date, Booked>()
-  var numberings = Map<Text, Numbering>(), roommates = usual.roommates_in(booked, today)
-  for hotel, list in booked {
-    invariant every id, _ in booked { _rest.has(id) or planned.has(id) }
-    invariant every id: Text, place: RoomNight {
-      lists.guests_at(planned, id, place)
-        == if place.night < today and not _rest.has(id) {
-          lists.guests_at(booked, id, place)
-        } else {
-          none
-        }
-    }
-
-    planned[hotel] = past_of(list, today)
-    numberings[hotel] = Numbering.of(list, today)
-    for place, guests in list {
-      if place.night >= today {
-        edit that_night = booked_rooms.get_or_insert(place.night, Map())
-        that_night.get_or_insert(hotel, Map())[place.room] = guests
-      }
-    }
-  }
-
+  var planned = past_lists(booked, today), planner = Planner(booked, today)
   for stay in tour.stays {
     invariant every id, _ in booked { planned.has(id) }
     invariant rules.same_past(booked, planned, today)
@@ -56,16 +42,12 @@ pub fn plan(booked: Lists, tour: Itinerary, group: Group, today: Date) -> Lists 
       invariant rules.same_past(booked, planned, today)
 
       if night < today { continue }
-      before = booked_rooms.get_or_insert(night, Map())
-      parties = sharing.parties_on(group, night)
-      for each in take settle_night(parties, before, roommates, stay, tour, night, today) {
+      for allotment in take planner.settle_night(group, tour, stay, night) {
         invariant every id, _ in booked { planned.has(id) }
         invariant rules.same_past(booked, planned, today)
 
-        hotel = copy each.stay.hotel.id
-        rooms = each.rooms(today, edit numberings.get_or_insert(hotel, Numbering.of(Map(), today)))
-        for _, guests in rooms { usual.note_roommates(edit roommates, guests) }
-        add_rooms(edit planned, hotel, night, rooms)
+        hotel = copy allotment.stay.hotel.id
+        add_rooms(edit planned, hotel, night, planner.assign_rooms(allotment))
       }
     }
   }
@@ -73,26 +55,57 @@ pub fn plan(booked: Lists, tour: Itinerary, group: Group, today: Date) -> Lists 
   planned
 }
 
+fn Planner.new(booked: Lists, today: Date) -> Planner {
+  Planner {
+    today,
+    booked: rooms_by_night(booked, today),
+    roommates: usual.roommates_in(booked, today),
+    numberings: Map.of_pairs(booked.map((hotel, list) => (copy hotel, Numbering.of(list, today)))),
+  }
+}
+
+// The rooms that are booked from `today` on.
+fn rooms_by_night(booked: Lists, today: Date) -> Map<Date, Booked> {
+  var nights = Map<Date, Booked>()
+  for hotel, list in booked {
+    for place, guests in list {
+      if place.night >= today {
+        edit that_night = nights.get_or_insert(place.night, Map())
+        that_night.get_or_insert(hotel, Map())[place.room] = guests
+      }
+    }
+  }
+
+  nights
+}
+
 // Returns the main hotel's share of the guests, and then any overflow hotel's.
-fn settle_night(
-  parties: [Party],
-  before: Booked,
-  roommates: Roommates,
-  stay: Stay,
+fn Planner.settle_night(
+  self,
+  group: Group,
   tour: Itinerary,
+  stay: Stay,
   date: Date,
-  today: Date,
 ) -> List<Allotment> {
+  parties = sharing.parties_on(group, date)
   check_beds(parties, stay)
-  overflow = tour.overflow_on(date)
+  before = @booked.get(date) else Map()
   var night = Night {
     date,
     main: allotment_at(stay, before),
-    overflow: overflow.map(other => allotment_at(other, before)),
+    overflow: tour.overflow_on(date).map(other => allotment_at(other, before)),
   }
 
-  night.settle(lodgers_of(parties, before, night, roommates), today)
+  night.settle(lodgers_of(parties, before, night, @roommates), @today)
   if night.overflow is some(second) { [night.main, second] } else { [night.main] }
+}
+
+// Numbers one hotel's rooms for a night, and notes them for the nights that follow.
+fn Planner.assign_rooms(edit self, take allotment: Allotment) -> Rooms {
+  edit numbering = @numberings.get_or_insert(allotment.stay.hotel.id, Numbering.of(Map(), @today))
+  rooms = allotment.rooms(@today, edit numbering)
+  for _, guests in rooms { usual.note_roommates(edit @roommates, guests) }
+  rooms
 }
 
 fn allotment_at(stay: Stay, before: Booked) -> Allotment {
@@ -109,6 +122,16 @@ fn add_rooms(edit planned: Lists, hotel: Str, night: Date, take rooms: Rooms) {
   for room, guests in rooms {
     planned.get_or_insert(hotel, Map())[RoomNight { night, room }] = guests
   }
+}
+
+// Every hotel's list, with only the nights before `today`.
+fn past_lists(booked: Lists, today: Date) -> Lists {
+  claim every id, _ in booked { result.has(id) }
+  claim rules.same_past(booked, result, today)
+
+  var past: Lists = Map()
+  for hotel, list in booked { past[hotel] = past_of(list, today) }
+  past
 }
 
 fn past_of(list: RoomingList, today: Date) -> RoomingList {
