@@ -92,38 +92,46 @@ fn is_worth_returning(overflow: Terms, main: Terms, is_booked: Bool, today: Date
   fee + main.price - owed_anyway < overflow.price
 }
 
-// Two strangers who each have a room move together only if that saves one, or frees one that
-// someone needs.
+// Two strangers who each have a room move together only while more rooms are needed than are wholly
+// paid. NOTES.md has the rule, under "Moving together".
 fn Night.choose_roommates(self, take lodgers: List<Lodger>, today: Date) -> Pairing {
   // Nobody is left out or placed twice.
   claim every lodger: Lodger {
     result.places_of(lodger) == (old lodgers).count(l => l == lodger)
   }
 
-  (beds, paid_at_main) = (@main.stay.beds, @main.paid_count(today))
+  paid_at_main = @main.paid_count(today)
   paid_at_overflow = @overflow?.paid_count(today) else 0
-  if paid_at_overflow == 0 { return pairing.pair_up(lodgers, beds, paid_at_main) }
+  has_paid_rooms = paid_at_main + paid_at_overflow > 0
+  var chosen = pairing.pair_up(lodgers, @main.stay.beds, has_paid_rooms)
+  if paid_at_overflow == 0 {
+    chosen.move_together((_, _) => true, rooms_to_save: chosen.room_count() - paid_at_main)
+    return chosen
+  }
 
-  // With a room for everyone, nobody is moved yet.
-  room_each = lodgers.size
-  var chosen = pairing.pair_up(lodgers, beds, paid_rooms: room_each)
-
-  // A paid overflow room is of no use to those who stay at the main hotel.
-  others = chosen.rooms().count(room => not @needs_main(room))
+  // The main hotel's guests move together until its own wholly paid rooms are enough.
   chosen.move_together(
     (a, b) => @main.had_party(a.party) and @main.had_party(b.party),
-    paid_at_main + others,
+    rooms_to_save: chosen.rooms().count(room => @needs_main(room)) - paid_at_main,
   )
 
-  // Any more only make room at the overflow hotel, once newcomers have the main one's free rooms.
-  rooms = chosen.rooms()
-  staying = rooms.count(room => @needs_main(room))
-  newcomers = rooms.count(room => not @needs_main(room) and @overflow?.had(room) == false)
-  at_main = @main.within_limit(max(staying, min(staying + newcomers, @main.booked.size)))
-  chosen.move_together((_, _) => true, max(at_main, paid_at_main) + paid_at_overflow)
+  // Then anyone does, until the overflow hotel's are enough for those who are left to it.
+  left_to_overflow = chosen.room_count() - @rooms_kept_at_main(chosen.rooms(), today)
+  chosen.move_together((_, _) => true, rooms_to_save: left_to_overflow - paid_at_overflow)
   chosen
 }
 
+// The main hotel keeps a room for each roomful that needs it. Of its other booked rooms, it keeps
+// all if they're wholly paid, and otherwise those that newcomers take.
+fn Night.rooms_kept_at_main(self, rooms: [List<Lodger>], today: Date) -> Int {
+  needed = rooms.count(room => @needs_main(room))
+  free = max(@main.booked.size - needed, 0)
+  newcomers = rooms.count(room => not @needs_main(room) and @overflow?.had(room) == false)
+  kept_too = if @main.stay.terms.is_worth_keeping(today) { free } else { min(free, newcomers) }
+  @main.within_limit(needed + kept_too)
+}
+
+// An overflow room is of no use to the main hotel's own guests, or to those who don't fit it.
 fn Night.needs_main(self, lodgers: [Lodger]) -> Bool {
   @main.had(lodgers) or @overflow?.fits(lodgers) != true
 }

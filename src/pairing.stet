@@ -19,9 +19,9 @@ pub type Pairing {
 }
   claim every pair in @pairs { may_share(pair.0.party, pair.1.party, @beds) }
 
-// `paid_rooms` is how many rooms cost the same whether they're used or not. Two strangers who each
-// have a room aren't moved together just to leave one of those empty.
-pub fn pair_up(take lodgers: List<Lodger>, beds: Int, paid_rooms: Int) -> Pairing {
+// Makes every pair but those of two strangers who each have a room, which `move_together` makes.
+// `has_paid_rooms` is whether the night has a room that costs the same whether it's used or not.
+pub fn pair_up(take lodgers: List<Lodger>, beds: Int, has_paid_rooms: Bool) -> Pairing {
   claim result.beds == beds
 
   // Nobody is left out or placed twice.
@@ -36,22 +36,23 @@ pub fn pair_up(take lodgers: List<Lodger>, beds: Int, paid_rooms: Int) -> Pairin
   pairing.join((a, b) => share_now(a, b))
 
   // While rooms can be given up, it costs nothing to have the same roommate as on other nights.
-  if paid_rooms == 0 { pairing.join_usual((_, _) => true) }
+  if not has_paid_rooms { pairing.join_usual((_, _) => true) }
 
   // Newcomers fill the free beds first, since that moves nobody and needs no new room.
   pairing.join_usual_first((a, b) => a.is_newcomer != b.is_newcomer)
   pairing.join_usual_first((a, b) => a.is_newcomer and b.is_newcomer)
-  pairing.move_together((_, _) => true, enough_rooms: paid_rooms)
   pairing
 }
 
-// Pairs those who are still alone, until `enough_rooms` hold everyone.
-pub fn Pairing.move_together(edit self, is_wanted: fn(Lodger, Lodger) -> Bool, enough_rooms: Int) {
+// Makes up to `rooms_to_save` more pairs of those who are still alone, and none if that's below 1.
+pub fn Pairing.move_together(edit self, is_wanted: fn(Lodger, Lodger) -> Bool, rooms_to_save: Int) {
   claim @beds == old @beds
   claim every lodger: Lodger { @places_of(lodger) == (old self).places_of(lodger) }
 
-  @join_usual_first(is_wanted, enough_rooms)
+  @join_usual_first(is_wanted, enough_rooms: @room_count() - rooms_to_save)
 }
+
+pub fn Pairing.room_count(self) -> Int { @pairs.size + @alone.size }
 
 pub spec fn Pairing.places_of(self, lodger: Lodger) -> Int {
   @alone.count(other => other == lodger)
@@ -128,7 +129,7 @@ fn Pairing.join(edit self, is_wanted: fn(Lodger, Lodger) -> Bool, enough_rooms: 
   claim every lodger: Lodger { @places_of(lodger) == (old self).places_of(lodger) }
 
   var at: Size = 0
-  while at < @alone.size and @pairs.size + @alone.size > enough_rooms {
+  while at < @alone.size and @room_count() > enough_rooms {
     found = @alone[at + 1..].find_where(other => {
       is_wanted(@alone[at], other) and may_share(@alone[at].party, other.party, @beds)
     })

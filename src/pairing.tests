@@ -17,8 +17,9 @@ fn paired(people: [Text], rooms: [Str] = [], usual: [Text] = [], paid_rooms: Int
     }
   })
 
-  result = pair_up(lodgers, beds: 3, paid_rooms: paid_rooms).rooms()
-  result.map(room => room.map(lodger => lodger.party.adult.id).join("+")).sorted().join(" ")
+  var chosen = pair_up(lodgers, beds: 3, has_paid_rooms: paid_rooms > 0)
+  chosen.move_together((_, _) => true, rooms_to_save: chosen.room_count() - paid_rooms)
+  chosen.rooms().map(room => room.map(lodger => lodger.party.adult.id).join("+")).sorted().join(" ")
 }
 
 test "a chosen roommate comes before family, and family before strangers" {
