@@ -5,6 +5,7 @@ import system
 import time { Date }
 import ./folder
 import ./itinerary
+import ./notes
 import ./refusal { Refusal }
 import ./report
 import ./rules
@@ -134,14 +135,10 @@ fn amend(tour_folder: Path, today: Date, is_dry_run: Bool, overrides: Overrides)
     report.written_letters(folder.write_letters(tour_folder, after))
   }
 
-  var notes: List<Text> = [report.unnamed_relatives(after, group, today)]
-  notes.append(travelers.unmatched_requests(group).map(request => "Note: {request}.\n"))
-  if today > tour.start() {
-    notes.push("Note: the nights before {today} stay as they were.\n")
-  }
-
-  notes.push(report.unconfirmed(before))
-  letters + report.extra_costs(after) + report.cost_change(before, after) + notes.join("")
+  letters
+    + report.extra_costs(after)
+    + report.cost_change(before, after)
+    + notes.text(before, after, tour, group, today)
 }
 
 fn confirm(tour_folder: Path, hotel: Str, number: Int) -> Text {

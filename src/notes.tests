@@ -1,6 +1,7 @@
 // The notes that `amend` prints.
+import random
 import server/scenarios { CommandResult, run_command }
-import ./fixtures { a, b, c, d, may }
+import ./fixtures { a, april, b, c, d, group_of, march, may, short_tour }
 import ./scenes {
   HotelRow, inn, set_hotels, set_traveler_rows, set_travelers, with_no_files, with_tour,
 }
@@ -84,4 +85,109 @@ test "a girl who shares with her uncle is noted, after the relatives" with scena
     expect run_command("t amend --today 2027-03-01")
       == CommandResult { stdout: "Wrote letters/dali-00-list.txt\n\n{outcome}" }
   })
+}
+
+// The notes on relatives and on children, out of all those for a first run.
+fn on_unnamed(history: History, tour: Itinerary, group: Group, today: Date) -> List<Text> {
+  notes = text(History(), history, tour, group, today)
+  notes.lines().filter(line => line.ends_with("named each other.")).map(line => copy line)
+}
+
+// Whom the notes name on `today`, as in "m and w", after a first run on 1 March.
+fn noted(people: [Text], today: Date = march(1)) -> List<Text> {
+  group = group_of(people)
+  history = History().amended(short_tour(), group, march(1))
+  on_unnamed(history, short_tour(), group, today).map(line => {
+    copy line.trim_prefix("Note: ")
+      .trim_suffix(" share as relatives, but haven't named each other.")
+  })
+}
+
+test "a man and a woman are noted only if their family has more than two adults" {
+  couple: List<Text> = ["a F family=B1", "b M family=B1"]
+  expect noted(couple).is_empty()
+  expect noted(couple + ["kid F family=B1 own_adult=a", "c F family=B2"]).is_empty()
+  expect noted(couple + ["c F family=B1 sharing=single arrives=2027-04-02"]) == ["b and a"]
+  expect noted(couple + ["c F family=B1", "kid F family=B1 own_adult=a"])
+    == ["b and a", "the child kid shares with a and b, who haven't named each other."]
+}
+
+test "no note is given for one sex, for two who name each other, or for a child with one adult" {
+  expect noted(["a F family=B1", "b F family=B1", "c M family=B1"]).is_empty()
+  expect noted(["a F family=B1 roommate=b", "b M family=B1 roommate=a", "c M family=B1"]).is_empty()
+  expect noted(["a F family=B1 roommate=b", "b M family=B1", "c M family=B1"]) == ["b and a"]
+  expect noted(["a F family=B1", "b M family=B1 roommate=a", "c M family=B1"]) == ["b and a"]
+  expect noted(["a F family=B1", "b F family=B1", "c M family=B1", "kid F family=B1 own_adult=c"])
+    .is_empty()
+}
+
+test "each pair is noted once, in the order of text, until its last night is over" {
+  people: List<Text> = [
+    "m9 M family=B1",
+    "a F family=B1 departs=2027-04-02",
+    "m10 M family=B1",
+    "z F family=B1",
+    "b F family=B1 arrives=2027-04-02",
+  ]
+
+  expect noted(people, april(1)) == ["m10 and z", "m9 and a", "m9 and b"]
+  expect noted(people, april(2)) == ["m10 and z", "m9 and b"]
+  expect noted(people, april(3)).is_empty()
+}
+
+// Up to six adults in two families. Each may name another, and may bring one or two children.
+fn draw_families(edit rng: random.Rng) -> List<Text> {
+  var people = List<Text>()
+  ids = ["a", "b", "c", "m9", "m10", "z"]
+  for at, id in ids {
+    if rng.below(6) == 0 { continue }
+    trip = "family=B{[1, 1, 2][rng.below(3)]} {["", "", "arrives=2027-04-02", "departs=2027-04-02"][rng.below(4)]}"
+    roommate = ["", ids[at ^ 1], ids[at ^ 1], "gone"][rng.below(4)]
+    people.push("{id} {["M", "F"][rng.below(2)]} roommate={roommate} {trip}")
+    for child in 0..[0, 0, 1, 2][rng.below(4)] {
+      people.push("k{child}{id} F own_adult={id} {trip}")
+    }
+  }
+
+  rng.shuffle(edit people)
+  people
+}
+
+test "a larger family's child is noted exactly when with two who haven't named each other" (
+  seed: u64,
+) {
+  var rng = random.new(seed), expected = List<Text>()
+  tour = short_tour(beds: 4)
+  group = group_of(draw_families(edit rng), tour)
+  history = History().amended(tour, group, march(1))
+  today = april(1 + rng.below(3))
+  rooms = history.current_lists().values().flat_map(list => list.entry_list())
+  adults = group.values().filter(traveler => traveler.role is :adult(_))
+  for id, child in group {
+    :child(own) = child.role else continue
+    for other in adults {
+      is_together = rooms.any(room => {
+        room.key.night >= today
+          and [id, other.id].all(wanted => room.value.any(guest => guest.id == wanted))
+      })
+
+      if other.id != own
+          and is_together
+          and adults.count(adult => adult.family == child.family) > 2
+          and (other.roommate() != own or group.get(own)?.roommate() != other.id) {
+        expected.push(
+          "Note: the child {id} shares with {own} and {other.id}, who haven't named each other."
+        )
+      }
+    }
+  }
+
+  lines = on_unnamed(history, tour, group, today)
+  expect lines == lines.filter(line => line.contains("share as relatives")) + expected.sorted()
+}
+
+test "a request for a roommate that isn't returned is reported" {
+  group = group_of(["a F roommate=b", "b F roommate=a", "c F roommate=a", "d F roommate=gone"])
+  expect on_unreturned_requests(group)
+    == ["c asks for a, who doesn't ask for c.", "d asks for gone, who isn't in the group."]
 }

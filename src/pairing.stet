@@ -30,9 +30,9 @@ pub fn pair_up(take lodgers: List<Lodger>, beds: Int, has_paid_rooms: Bool) -> P
   }
 
   var pairing = Pairing { beds, pairs: [], alone: lodgers }
-  pairing.join((a, b) => chose_each_other(a.party, b.party))
-  pairing.join((a, b) => share_now(a, b) and are_related(a.party, b.party))
-  pairing.join_usual_first((a, b) => are_related(a.party, b.party))
+  pairing.join((a, b) => chose_each_other(a.party.adult, b.party.adult))
+  pairing.join((a, b) => share_now(a, b) and are_related(a.party.adult, b.party.adult))
+  pairing.join_usual_first((a, b) => are_related(a.party.adult, b.party.adult))
   pairing.join((a, b) => share_now(a, b))
 
   // While rooms can be given up, it costs nothing to have the same roommate as on other nights.

@@ -5,8 +5,7 @@ import ./account { Account }
 import ./costs { Cost, Reason, amount_text }
 import ./history { History }
 import ./letters
-import ./lists { Guest, RoomNight }
-import ./travelers { Group, Traveler }
+import ./lists { RoomNight }
 
 // The whole text of each letter that `after` has and `before` doesn't.
 pub fn new_letters(before: History, after: History) -> Text {
@@ -24,63 +23,6 @@ pub fn new_letters(before: History, after: History) -> Text {
 pub fn written_letters(names: [Text]) -> Text {
   if names.is_empty() { return nothing_new }
   names.map(name => "Wrote letters/{name}\n").join("") + "\n"
-}
-
-// A run that was killed may have written letters without saying so, so every run names the hotels
-// that still have earlier ones to confirm.
-pub fn unconfirmed(history: History) -> Text {
-  hotels = history.accounts.filter_map((hotel, account) => {
-    if account.confirmed_count < account.letters.size { hotel } else { none }
-  })
-
-  if hotels.is_empty() { return "" }
-  "Note: earlier letters aren't confirmed yet by {hotels.join(", ")}. Check that they were sent.\n"
-}
-
-// In a family with more than two adults, the sheet's order may have chosen who shares with whom.
-// The notes on a man and a woman come first, and then those on children.
-pub fn unnamed_relatives(history: History, group: Group, today: Date) -> Text {
-  var adult_counts = Map<Text, Int>(), on_adults = Set<Text>(), on_children = Set<Text>()
-  for _, traveler in group {
-    if traveler.role is :adult(_) and traveler.family is some(label) {
-      adult_counts.increment(label)
-    }
-  }
-
-  for _, rooms in history.current_lists() {
-    for place, guests in rooms {
-      if place.night < today { continue }
-      adults = guests.filter(guest => not guest.is_child).sorted_by(guest => guest.sex == :female)
-      [a, b] = adults else continue
-      (first, second) = (traveler_of(a, group), traveler_of(b, group))
-      is_large_family = first.family is some(label)
-        and second.family == label
-        and adult_counts.get(label) is some(count)
-        and count > 2
-      are_named = first.roommate() == second.id and second.roommate() == first.id
-      if not is_large_family or are_named { continue }
-
-      if first.sex != second.sex {
-        on_adults.add(
-          "Note: {first.id} and {second.id} share as relatives, but haven't named each other.\n"
-        )
-      }
-
-      for guest in guests {
-        :child(own) = traveler_of(guest, group).role else continue
-        other = if own == first.id { second.id } else { first.id }
-        on_children.add(
-          "Note: the child {guest.id} shares with {own} and {other}, who haven't named each other.\n"
-        )
-      }
-    }
-  }
-
-  on_adults.keys().sorted().join("") + on_children.keys().sorted().join("")
-}
-
-fn traveler_of(guest: Guest, group: Group) -> read Traveler {
-  group.get(guest.id) else panic("the audit found every guest in the group")
 }
 
 const nothing_new = "No hotel's list has changed.\n\n"

@@ -28,15 +28,15 @@ pub fn parties_on(group: Group, night: Date) -> List<Party> {
   parties.values()
 }
 
-pub fn are_related(a: Party, b: Party) -> Bool {
-  a.adult.family is not none and a.adult.family == b.adult.family
+pub fn are_related(a: Traveler, b: Traveler) -> Bool {
+  a.family is not none and a.family == b.family
 }
 
-pub fn chose_each_other(a: Party, b: Party) -> Bool {
-  a.adult.role is :adult(first)
-    and b.adult.role is :adult(second)
-    and first.roommate == b.adult.id
-    and second.roommate == a.adult.id
+pub fn chose_each_other(a: Traveler, b: Traveler) -> Bool {
+  a.role is :adult(first)
+    and b.role is :adult(second)
+    and first.roommate == b.id
+    and second.roommate == a.id
 }
 
 fn names_another(party: Party, other: Party) -> Bool {
@@ -71,7 +71,7 @@ pub fn may_share(a: Party, b: Party, beds: Int) -> Bool {
   children = a.children.size + b.children.size
   if 2 + children > beds { return false }
 
-  if are_related(a, b) {
+  if are_related(a.adult, b.adult) {
     if a.adult.sex != b.adult.sex and (names_another(a, b) or names_another(b, a)) { return false }
 
     // Two adults who each have a child fill two rooms, so they aren't crowded into one.
@@ -79,7 +79,7 @@ pub fn may_share(a: Party, b: Party, beds: Int) -> Bool {
   }
 
   if children > 0 { return false }
-  if chose_each_other(a, b) { return true }
+  if chose_each_other(a.adult, b.adult) { return true }
   first.sharing == :anyone and second.sharing == :anyone and a.adult.sex == b.adult.sex
 }
 

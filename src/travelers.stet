@@ -56,15 +56,6 @@ pub fn parse(contents: [u8], tour: Itinerary) -> Group {
   group
 }
 
-// Describes each request for a roommate that doesn't count, as it isn't returned.
-pub fn unmatched_requests(group: Group) -> List<Text> {
-  group.filter_map((id, traveler) => {
-    wanted = try traveler.roommate()
-    other = group.get(wanted) else return "{id} asks for {wanted}, who isn't in the group"
-    if other.roommate() == id { none } else { "{id} asks for {wanted}, who doesn't ask for {id}" }
-  })
-}
-
 fn parse_traveler(row: Row, tour: Itinerary) -> Traveler {
   arrives = row.optional_date("arrives") else tour.start()
   departs = row.optional_date("departs") else tour.end()

@@ -53,12 +53,6 @@ test "a child isn't taken for an adult" {
     .ends_with("only a child has an own_adult")
 }
 
-test "a request for a roommate that isn't returned is reported" {
-  group = group_of(["a F roommate=b", "b F roommate=a", "c F roommate=a", "d F roommate=gone"])
-  expect unmatched_requests(group)
-    == ["c asks for a, who doesn't ask for c", "d asks for gone, who isn't in the group"]
-}
-
 test "a child is refused who has no family, or who arrives before their adult" {
   expect refusal(travelers_from(["ma F", "bo M own_adult=ma"]))
     == "travelers.csv, line 3: bo and own_adult ma must name the same family"
