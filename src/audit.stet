@@ -6,21 +6,30 @@ import ./lists { Guest, Lists, RoomingList }
 import ./rules
 import ./travelers { Group, Traveler }
 
-pub table Fault   | message: Str {
-  wrong_room      | "a room isn't on the itinerary, or has too few beds"
-  over_limit      | "a hotel has more rooms than its limit"
-  wrong_guest     | "a bed is booked for someone who isn't there that night"
-  wrong_bed_count | "a traveler hasn't exactly one bed"
-  child_apart     | "a child isn't with their own adult"
-  no_consent      | "two people share who didn't agree to"
-  wrong_relative  | "a man and a woman of one family share, though one names someone else"
+pub table Fault     | message: Str {
+  wrong_room        | "a room isn't on the itinerary, or has too few beds"
+  over_limit        | "a hotel has more rooms than its limit"
+  wrong_guest       | "a bed is booked for someone who isn't there that night"
+  wrong_bed_count   | "a traveler hasn't exactly one bed"
+  child_apart       | "a child isn't with their own adult"
+  no_consent        | "two people share who didn't agree to"
+  wrong_relative    | "a man and a woman of one family share, though one names someone else"
+  needless_overflow | "an overflow room is added while the main hotel has one to spare"
 }
 
-// Nights before `today` are over, so they aren't judged by the group as it is now.
-pub fn find_fault(lists: Lists, tour: Itinerary, group: Group, today: Date) -> Fault? {
+// Judges the `lists` that are to replace `before`. Nights before `today` are over, so they aren't
+// judged by the group as it is now.
+pub fn find_fault(
+  before: Lists,
+  lists: Lists,
+  tour: Itinerary,
+  group: Group,
+  today: Date,
+) -> Fault? {
   claim if result is none { rules.rooms_are_right(lists, tour, group, today) }
   claim if result is none { rules.one_bed_each(lists, group, today) }
   claim if result is none { rules.within_limits(lists, tour, today) }
+  claim if result is none { rules.overflows_only_when_full(before, lists, tour, today) }
 
   for hotel, list in lists {
     for place, guests in list {
@@ -30,11 +39,13 @@ pub fn find_fault(lists: Lists, tour: Itinerary, group: Group, today: Date) -> F
   }
 
   if not is_within_limits(lists, tour, today) { return :over_limit }
-  if has_one_bed_each(lists, group, today) { none } else { :wrong_bed_count }
+  if not has_one_bed_each(lists, group, today) { return :wrong_bed_count }
+  if not overflows_only_when_full(before, lists, tour, today) { return :needless_overflow }
+  none
 }
 
 // False if an overflow room has been added while the main hotel has one to spare.
-pub fn overflows_only_when_full(before: Lists, after: Lists, tour: Itinerary, today: Date) -> Bool {
+fn overflows_only_when_full(before: Lists, after: Lists, tour: Itinerary, today: Date) -> Bool {
   claim if result { rules.overflows_only_when_full(before, after, tour, today) }
 
   var full = Set<(Text, Date)>()

@@ -11,7 +11,7 @@ fn fault_in(people: [Text], rooms: [Str], hotel: Str = "xian", today: Date = apr
     })
   }
 
-  find_fault(Map.of_pairs([(copy hotel, list)]), short_tour(), group, today)
+  find_fault(Map(), Map.of_pairs([(copy hotel, list)]), short_tour(), group, today)
 }
 
 test "fair lists pass" {
@@ -69,7 +69,7 @@ test "a guest who isn't as the sheet says is found" {
   )
 
   list: RoomingList = Map.of_pairs([(RoomNight { night: april(2), room: 1 }, [guest])])
-  expect find_fault(Map.of_pairs([("xian", list)]), short_tour(), group, march(1))
+  expect find_fault(Map(), Map.of_pairs([("xian", list)]), short_tour(), group, march(1))
     == if guest == right { none } else { Fault.wrong_guest }
 }
 
@@ -80,10 +80,10 @@ test "nights that are over aren't judged" {
 test "a room over the limit is found, even an empty one, until its night is over" {
   tour = tour_of(["xian,Xian,G1,2027-04-01,2027-04-03,3,400,2027-03-20,100,1,"])
   var list: RoomingList = Map.of([1, 2], day => (RoomNight { night: april(day), room: day }, []))
-  expect find_fault(Map.of_pairs([("xian", list)]), tour, Map(), april(1)) is none
+  expect find_fault(Map(), Map.of_pairs([("xian", list)]), tour, Map(), april(1)) is none
   list[RoomNight { night: april(1), room: 2 }] = []
-  expect find_fault(Map.of_pairs([("xian", list)]), tour, Map(), april(1)) == :over_limit
-  expect find_fault(Map.of_pairs([("xian", list)]), tour, Map(), april(2)) is none
+  expect find_fault(Map(), Map.of_pairs([("xian", list)]), tour, Map(), april(1)) == :over_limit
+  expect find_fault(Map(), Map.of_pairs([("xian", list)]), tour, Map(), april(2)) is none
 }
 
 test "an overflow hotel has its own nights, beds and limit" {
@@ -103,27 +103,30 @@ test "an overflow hotel has its own nights, beds and limit" {
     (RoomNight { night: april(day), room }, List.filled(guest_count, guest))
   }))
 
-  expect find_fault(Map.of_pairs([("lake", list)]), tour, Map(), march(1)) == fault
+  booked: Lists = Map.of_pairs([("lake", list)])
+  expect find_fault(booked, booked, tour, Map(), march(1)) == fault
 }
 
 test "an overflow room that's added while the main hotel has one to spare is found" {
-  guests: List<Guest> = [Guest { id: "a", name: "A", sex: :female, is_child: false }]
-  (rooms, at_main, is_full) = each(
-    ("1", guests, true),
-    ("1", List<Guest>(), false),
-    ("2", guests, false),
-    ("", guests, false),
+  (rooms, at_main, fault) = each(
+    ("1", "m", none),
+    ("1", "", some(Fault.needless_overflow)),
+    ("2", "m", Fault.needless_overflow),
+    ("", "m", Fault.needless_overflow),
   )
   tour = tour_of([
     "xian,Xian,G1,2027-04-01,2027-04-02,3,400,2027-03-20,100,{rooms},",
     "lake,Lake,L1,2027-04-01,2027-04-02,2,400,2027-03-20,100,,xian",
   ])
 
-  place = RoomNight { night: april(1), room: 1 }
+  group = group_of(if at_main.is_empty() { ["a F"] } else { ["a F", "m M"] }, tour)
   var after: Lists = Map()
-  after["xian"] = Map.of_pairs([(place, at_main)])
-  after["lake"] = Map.of_pairs([(place, guests)])
-  expect overflows_only_when_full(Map(), after, tour, april(1)) == is_full
-  expect overflows_only_when_full(after, after, tour, april(1))
-  expect overflows_only_when_full(Map(), after, tour, april(2))
+  for (hotel, id) in [("xian", at_main), ("lake", "a")] {
+    guests = group.values().filter(traveler => traveler.id == id).map(traveler => traveler.guest())
+    after[hotel] = Map.of_pairs([(RoomNight { night: april(1), room: 1 }, guests)])
+  }
+
+  expect find_fault(Map(), after, tour, group, april(1)) == fault
+  expect find_fault(after, after, tour, group, april(1)) is none
+  expect find_fault(Map(), after, tour, group, april(2)) is none
 }

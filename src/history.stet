@@ -72,7 +72,7 @@ pub fn History.amended(self, tour: Itinerary, group: Group, today: Date) -> Hist
   }
 
   claim if succeeds {
-    audit.find_fault(result.current_lists(), tour, group, today) is none
+    audit.find_fault(@current_lists(), result.current_lists(), tour, group, today) is none
   }
 
   // Each hotel's amendments, applied in order to its first list, give exactly the planned list.
@@ -167,12 +167,8 @@ pub fn History.amended(self, tour: Itinerary, group: Group, today: Date) -> Hist
 
   // This audits what the hotels will get by applying their letters, and not just the plan.
   current = next.current_lists()
-  if audit.find_fault(current, tour, group, today) is some(fault) {
+  if audit.find_fault(booked, current, tour, group, today) is some(fault) {
     panic("the new lists break a rule, so nothing was written: {fault.message}")
-  }
-
-  if not audit.overflows_only_when_full(booked, current, tour, today) {
-    panic("the new lists add an overflow room needlessly, so nothing was written")
   }
 
   proof costs.fees_go_by_rooms(booked, planned, current, next.rates, tour, today)
