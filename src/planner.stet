@@ -130,7 +130,20 @@ fn past_lists(booked: Lists, today: Date) -> Lists {
   claim rules.same_past(booked, result, today)
 
   var past: Lists = Map()
-  for hotel, list in booked { past[hotel] = past_of(list, today) }
+  for hotel, list in booked {
+    invariant every id, _ in booked { _rest.has(id) or past.has(id) }
+    invariant every id: Text, place: RoomNight {
+      lists.guests_at(past, id, place)
+        == if place.night < today and not _rest.has(id) {
+          lists.guests_at(booked, id, place)
+        } else {
+          none
+        }
+    }
+
+    past[hotel] = past_of(list, today)
+  }
+
   past
 }
 
