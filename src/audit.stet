@@ -26,10 +26,7 @@ pub fn find_fault(
   group: Group,
   today: Date,
 ) -> Fault? {
-  claim if result is none { rules.rooms_are_right(lists, tour, group, today) }
-  claim if result is none { rules.one_bed_each(lists, group, today) }
-  claim if result is none { rules.within_limits(lists, tour, today) }
-  claim if result is none { rules.overflows_only_when_full(before, lists, tour, today) }
+  claim if result is none { rules.are_kept(before, lists, tour, group, today) }
 
   for hotel, list in lists {
     for place, guests in list {

@@ -60,86 +60,32 @@ pub fn History.current_lists(self) -> Lists {
 
 // Returns the history with a new letter for each hotel whose list has to change.
 pub fn History.amended(self, tour: Itinerary, group: Group, today: Date) -> History {
-  // The lists that the hotels get by applying their letters keep the travelers' rules.
-  claim if succeeds { rules.one_bed_each(result.current_lists(), group, today) }
+  spec was = @current_lists()
+  spec now = result.current_lists()
+
+  // The lists. What the hotels get by applying their letters in order is exactly what was planned,
+  // has passed the audit, keeps the travelers' rules and leaves the past alone.
   claim if succeeds {
-    rules.rooms_are_right(result.current_lists(), tour, group, today)
+    planner.plan(was, tour, group, today) returns plan and result.tells(plan)
   }
 
-  claim if succeeds { rules.within_limits(result.current_lists(), tour, today) }
-  claim if succeeds {
-    rules.overflows_only_when_full(@current_lists(), result.current_lists(), tour, today)
-  }
+  claim if succeeds { audit.find_fault(was, now, tour, group, today) is none }
+  claim if succeeds { rules.are_kept(was, now, tour, group, today) }
+  claim if succeeds { rules.same_past(was, now, today) }
 
-  claim if succeeds {
-    audit.find_fault(@current_lists(), result.current_lists(), tour, group, today) is none
-  }
+  // The letters. Each hotel hears only its news, under its right name, and is told its fee.
+  claim if succeeds { result.appends_news(self, today) }
+  claim if succeeds { result.names_hotels(self, tour) }
+  claim if succeeds { result.states_fees(self) }
 
-  // Each hotel's amendments, applied in order to its first list, give exactly the planned list.
-  claim if succeeds {
-    planner.plan(@current_lists(), tour, group, today) returns planned
-      and every hotel: Text, place: RoomNight {
-        result.told(hotel, place) == guests_at(planned, hotel, place)
-      }
-  }
-
-  // Earlier letters stay as they were, and a hotel hears only about rooms that changed.
-  claim if succeeds { result.continues(self) }
-  claim if succeeds {
-    every hotel, now in result.accounts {
-      account.adds_only_news(now.letters, @letter_count(hotel), today)
-        and now.confirmed_count == (@accounts.get(hotel)?.confirmed_count else 0)
-    }
-  }
-
-  // A hotel's new letter goes to the name in hotels.csv, or else to its last one, and that's kept.
-  claim if succeeds {
-    every hotel: Text {
-      is_named(result.accounts.get(hotel), @accounts.get(hotel), tour.hotel(hotel))
-    }
-  }
-
-  claim if succeeds {
-    every hotel, _ in result.accounts {
-      if tour.hotel(hotel) is some(listed) { result.hotel_name(hotel) == listed.name }
-    }
-  }
-
-  claim if succeeds {
-    rules.same_past(@current_lists(), result.current_lists(), today)
-  }
-
-  // This run's day is the last one, even if it's backdated or writes no letter.
-  claim if succeeds { result.last_day() == today }
-
-  // A price, a deadline or a fee that's changed in hotels.csv counts from this run on.
+  // The costs. The latest terms count, and the operator sees every extra cost, and none twice.
   claim if succeeds { costs.are_latest(result.rates, @rates, tour) }
-
-  // The operator sees every extra cost, and none twice.
   claim if succeeds {
-    costs.are_exact(
-      result.extra_costs,
-      @extra_costs,
-      @current_lists(),
-      result.current_lists(),
-      result.rates,
-      tour,
-      group,
-      today,
-    )
+    costs.are_exact(result.extra_costs, @extra_costs, was, now, result.rates, tour, group, today)
   }
 
-  // A letter that cancels rooms states exactly what this run adds to its hotel's late fees. Any
-  // other states no fee, and its hotel is owed no more than before, nor is one that gets no letter.
-  claim if succeeds {
-    every hotel: Text {
-      is_told_fee(
-        result.accounts.get(hotel),
-        @accounts.get(hotel),
-        costs.late_fees(result.extra_costs, hotel) - costs.late_fees(@extra_costs, hotel),
-      )
-    }
-  }
+  // The day. This run's is the last one, even if it's backdated or writes no letter.
+  claim if succeeds { result.last_day() == today }
 
   booked = @current_lists()
   planned = planner.plan(booked, tour, group, today)
@@ -177,15 +123,35 @@ pub fn History.amended(self, tour: Itinerary, group: Group, today: Date) -> Hist
   next
 }
 
-// What one `amend` may do to a hotel's account, which is none until the hotel has a letter.
-spec fn is_next(now: Account?, was: Account?, today: Date) -> Bool {
+// Each hotel's letters, applied in order, give exactly its planned list.
+pub spec fn History.tells(self, planned: Lists) -> Bool {
+  every hotel: Text, place: RoomNight { @told(hotel, place) == guests_at(planned, hotel, place) }
+}
+
+// Earlier letters and confirmations stay as they were, and a hotel gets at most one new letter,
+// which is dated today and mentions only rooms that changed.
+pub spec fn History.appends_news(self, earlier: History, today: Date) -> Bool {
+  every hotel: Text {
+    is_next(@accounts.get(hotel), earlier.accounts.get(hotel), today)
+  }
+}
+
+// An account is none until its hotel has a letter.
+pub spec fn is_next(now: Account?, was: Account?, today: Date) -> Bool {
   some(later) = now else return was is none
   (if was is some(earlier) { later.continues(earlier) } else { true })
     and account.adds_only_news(later.letters, was?.letters.size else 0, today)
     and later.confirmed_count == (was?.confirmed_count else 0)
 }
 
-// Whom one `amend` takes a hotel to be. `listed` is none if the tour has dropped it.
+// A hotel's new letter goes to the name in hotels.csv, or else to its last one, and that's kept.
+pub spec fn History.names_hotels(self, earlier: History, tour: Itinerary) -> Bool {
+  every hotel: Text {
+    is_named(@accounts.get(hotel), earlier.accounts.get(hotel), tour.hotel(hotel))
+  }
+}
+
+// `listed` is none if the tour has dropped the hotel.
 pub spec fn is_named(now: Account?, was: Account?, listed: Hotel?) -> Bool {
   some(later) = now else return true
   later.name is some(name)
@@ -193,7 +159,18 @@ pub spec fn is_named(now: Account?, was: Account?, listed: Hotel?) -> Bool {
     and account.are_addressed(later.letters, was?.letters.size else 0, name)
 }
 
-// What one `amend` tells a hotel that it's owed, in fen.
+// A letter that cancels rooms states exactly what its run adds to its hotel's late fees. Any other
+// states no fee, and its hotel is owed no more than before, nor is one that gets no letter.
+pub spec fn History.states_fees(self, earlier: History) -> Bool {
+  every hotel: Text {
+    is_told_fee(
+      @accounts.get(hotel),
+      earlier.accounts.get(hotel),
+      fen: costs.late_fees(@extra_costs, hotel) - costs.late_fees(earlier.extra_costs, hotel),
+    )
+  }
+}
+
 pub spec fn is_told_fee(now: Account?, was: Account?, fen: Int) -> Bool {
   some(later) = now else return fen == 0
   account.states_fee(later.letters, was?.letters.size else 0, fen)

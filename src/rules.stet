@@ -5,6 +5,20 @@ import ./itinerary { Itinerary }
 import ./lists { Guest, Lists, RoomNight, RoomingList, guests_at }
 import ./travelers { Group, Traveler }
 
+// The lists that replace `before` keep all the rules that the audit checks.
+pub spec fn are_kept(
+  before: Lists,
+  after: Lists,
+  tour: Itinerary,
+  group: Group,
+  today: Date,
+) -> Bool {
+  one_bed_each(after, group, today)
+    and rooms_are_right(after, tour, group, today)
+    and within_limits(after, tour, today)
+    and overflows_only_when_full(before, after, tour, today)
+}
+
 // Every traveler has exactly one bed for each night of their trip, counting all the hotels.
 pub spec fn one_bed_each(lists: Lists, group: Group, today: Date) -> Bool {
   every id, traveler in group {
