@@ -5,7 +5,7 @@ import ./sharing { Party, are_related, chose_each_other, may_share }
 pub data Room { number: Int, hotel: Text }
 
 pub data Lodger {
-  party: Party,
+  party: Frozen<Party>,   // a pointer, since `join` shifts the lodgers along for each pair
   rank: Int,              // the adult's place in the sheet's order
   booked_room: Room?,     // the room that the old lists give this adult tonight
   is_newcomer: Bool,      // has no booked room, or has it at a hotel that no longer has tonight

@@ -9,7 +9,7 @@ fn paired(people: [Text], rooms: [Str] = [], usual: [Text] = [], paid_rooms: Int
     room =
       rooms.find_where(ids => ids.split('+').has(id)).map(number => Room { hotel: "xian", number })
     Lodger {
-      party,
+      party: Frozen.of(party),
       rank: 0,
       booked_room: room,
       is_newcomer: room is none,

@@ -187,7 +187,7 @@ fn lodgers_of(
     party = parties[rank]
     booked_room = room_of.get(party.adult.id)
     Lodger {
-      party,
+      party: Frozen.of(party),
       rank,
       booked_room,
       is_newcomer: not (booked_room is some(room) and night.has_hotel(room.hotel)),
