@@ -18,7 +18,7 @@
 15. On an added night I keep my latest roommate if I can, whichever day it's added. This rule allows one exception. Two roommates who lengthen their trips into a night that the tour already has, and that's wholly paid, fill its free beds first, even if that parts them.
 
 ## Other rules
-A room is *wholly paid* once giving it up would cost its whole price. A *newcomer* to a night has no bed at either of the hotels that hotels.csv now gives that night.
+A room is *wholly paid* once its deadline has passed, if giving it up would cost its whole price. A *newcomer* to a night has no bed at either of the hotels that hotels.csv now gives that night.
 
 ### Who may share
 - Rule 10 holds even if the one who's named is away, has left the group or is a child. It keeps only adults apart, so a father who names his wife still shares with his daughter, and his brother may join them.
@@ -30,7 +30,7 @@ A room is *wholly paid* once giving it up would cost its whole price. A *newcome
 - **The order of pairing.** Each night is paired by itself, across both of its hotels, so a guest's roommate or room may change during a stay. Pairs are made in this order, even if another order would need fewer rooms:
   1. Two who name each other.
   2. Relatives who already share that night, and then other relatives.
-  3. Strangers who already share that night.
+  3. Strangers who already share that night, even if it has moved to another hotel.
   4. Strangers who share on other nights, unless the night has a wholly paid room (rule 15).
   5. A newcomer and someone who has a free bed, and then two newcomers.
   6. Two strangers who each have a room, if they should move together.
@@ -58,13 +58,13 @@ A room is *wholly paid* once giving it up would cost its whole price. A *newcome
 
 ### Letters and notes
 - Each amendment follows the last letter that was written, confirmed or not. Confirming a letter confirms all before it, and can't be undone.
-- A letter whose file is missing is written again, word for word, so one from before letters stated fees still states none. If letters/ has a letter that the history doesn't, or has it in other words, every command is refused.
+- A letter whose file is missing is written again, word for word, so one from before letters stated fees still has no line on its fee. If letters/ has a letter that the history doesn't, or has it in other words, every command is refused.
 - A hotel's new name or reference causes no letter by itself, and new terms do only if a room has become worth giving up. A hotel that has left hotels.csv is written to under its last accepted name, and the reference of its last letter.
 - The notes on a man and a woman come before all others, with one line for each pair and the man's id first. Those on children follow, with one line for each child and other adult, and the child's own adult first. Each kind is sorted as text. Every adult in travelers.csv counts toward a family's size, whatever their nights or wishes.
 
 ### Slips
 - A run with several slips is refused once, with all of them named.
-- Names are compared exactly, and an id that has a letter keeps its name even while hotels.csv leaves it out.
+- Names are compared exactly, and an id that has a letter keeps its name even while hotels.csv leaves it out. `--renamed` and `--drop` do nothing for a hotel that doesn't need them.
 - Each traveler counts once toward `--cancel-most`, children included, and new rows don't make up for missing ones.
-- A backdated run takes its day as today, so it can rewrite nights that are over, and show a late cancellation as free.
+- A backdated run takes its day as today, so it can rewrite nights that are over, and show a late cancellation as free. The last day is that of the last `amend` that was saved, even one that was backdated or wrote no letter.
 - A history that remembers no name for a hotel takes it from the hotel's last letter, and one that remembers no last day takes the latest date on any letter.
