@@ -33,9 +33,6 @@ pub fn plan(booked: Lists, tour: Itinerary, group: Group, today: Date) -> Lists 
 
   var planned = past_lists(booked, today), planner = Planner(booked, today)
   for stay in tour.stays {
-    invariant every id, _ in booked { planned.has(id) }
-    invariant rules.same_past(booked, planned, today)
-
     _ = planned.get_or_insert(stay.hotel.id, Map())
     for night in stay.nights() {
       invariant every id, _ in booked { planned.has(id) }
